@@ -1,0 +1,1 @@
+// Makes a lighter copy of a scanned mesh, by collapsing its edges.
