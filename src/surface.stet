@@ -1,0 +1,196 @@
+// The mesh while it's being reduced, as a table of corners that can be walked around a vertex.
+import vectors { Vec3 }
+import ./mesh { Mesh, Uv }
+
+// What a vertex may do. A border is an open rim or a texture seam.
+pub table Role | can_move: Bool | can_be_target: Bool {
+  inner        | true           | true   // No border touches it.
+  rim          | true           | true   // One rim passes through it.
+  seam         | true           | true   // One seam passes through it.
+  junction     | false          | true   // Borders meet or end at it.
+  set_aside    | false          | false  // The scan has a flaw here.
+  unused       | false          | false  // It's in no triangle.
+}
+
+// `corner` is where a walk around the vertex starts. On a rim, it's the one whose edge is open.
+pub data Vertex { position: Vec3<F64>, corner: u32, role: Role }
+
+// Triangle t has the corners 3t to 3t + 2. A corner also stands for the edge from it to the next
+// one, and `twin` is the same edge in the triangle on its other side, or `no_corner`.
+pub data Corner { vertex: u32, twin: u32, uv: Uv }
+
+pub const no_corner = u32.max_value()
+
+pub type Surface {
+  pub readonly vertices: List<Vertex>,
+  pub readonly corners: List<Corner>,
+  pub readonly triangle_count: Int,
+}
+
+pub fn next(corner: u32) -> u32 {
+  if corner % 3 == 2 { corner - 2 } else { corner + 1 }
+}
+
+pub fn previous(corner: u32) -> u32 {
+  if corner % 3 == 0 { corner + 2 } else { corner - 1 }
+}
+
+// `scan` has to have been validated.
+pub fn Surface.new(scan: Mesh) -> Surface {
+  var surface = Surface {
+    vertices: scan.vertices.map(point => Vertex {
+      position: point.vector(),
+      corner: no_corner,
+      role: :inner,
+    }),
+    corners: [],
+    triangle_count: scan.triangles.size,
+  }
+
+  for triangle in scan.triangles {
+    for i, vertex in triangle.vertices {
+      surface.corners.push(Corner { vertex, twin: no_corner, uv: scan.uv_at(triangle, i) })
+    }
+  }
+
+  surface.pair_edges()
+  surface.set_aside_triangles_without_area()
+  surface.set_aside_touching_rims()
+  surface.assign_roles()
+  surface
+}
+
+// Finds each edge's twin. An edge that has over two triangles, or two that face opposite ways, is
+// set aside.
+fn Surface.pair_edges(edit self) {
+  var edges = List.filled_by(@corners.size, corner => (@edge_key(u32(corner)), u32(corner)))
+  edges.sort_by_int(((key, _)) => key)
+
+  var start = 0
+  while start < edges.size {
+    (key, first) = edges[start]
+    var end = start + 1
+    while end < edges.size and edges[end].0 == key { end += 1 }
+
+    (_, last) = edges[end - 1]
+    if end - start == 2 and @corners[first].vertex != @corners[last].vertex {
+      @join(first, last)
+    } else if end - start > 1 {
+      @set_aside(first)
+      @set_aside(next(first))
+    }
+
+    start = end
+  }
+}
+
+// A number that's the same for an edge in both of its directions.
+fn Surface.edge_key(self, corner: u32) -> Int {
+  (from, to) = (@corners[corner].vertex, @corners[next(corner)].vertex)
+  Int(min(from, to)) * @vertices.size + max(from, to)
+}
+
+fn Surface.join(edit self, edge: u32, twin: u32) {
+  if edge != no_corner { @corners[edge].twin = twin }
+  if twin != no_corner { @corners[twin].twin = edge }
+}
+
+fn Surface.set_aside(edit self, corner: u32) {
+  @vertices[@corners[corner].vertex].role = :set_aside
+}
+
+// Such a triangle faces no way, so nothing could tell whether a collapse had flipped it.
+fn Surface.set_aside_triangles_without_area(edit self) {
+  for first in 0..u32(@corners.size) by 3 {
+    origin = @position_at(first)
+    normal = (@position_at(first + 1) - origin).cross(@position_at(first + 2) - origin)
+    if normal.length_squared() == 0.0 {
+      for corner in first..first + 3 { @set_aside(corner) }
+    }
+  }
+}
+
+// Rim vertices at the same place may be two sides of a seam, which would crack if they moved
+// separately, or two surfaces, which mustn't be welded. Leaving them alone is right for both.
+fn Surface.set_aside_touching_rims(edit self) {
+  var corner_at = Map<(u64, u64, u64), u32>()
+  for corner in 0..u32(@corners.size) {
+    if @corners[corner].twin != no_corner { continue }
+
+    position = @position_at(corner) + 0.0  // This turns -0 into 0.
+    place = (position.x.bits(), position.y.bits(), position.z.bits())
+    other = corner_at.get_or_insert(place, corner)
+    if @corners[other].vertex != @corners[corner].vertex {
+      @set_aside(corner)
+      @set_aside(other)
+    }
+  }
+}
+
+fn Surface.assign_roles(edit self) {
+  var corner_counts = List.filled(@vertices.size, u32(0))
+  for index, corner in @corners {
+    corner_counts[corner.vertex] += 1
+    edit vertex = @vertices[corner.vertex]
+    if vertex.corner == no_corner or corner.twin == no_corner { vertex.corner = u32(index) }
+  }
+
+  for vertex, corner_count in corner_counts {
+    if @vertices[vertex].role is not :set_aside {
+      @vertices[vertex].role = @find_role(u32(vertex), corner_count)
+    }
+  }
+}
+
+fn Surface.find_role(self, vertex: u32, corner_count: u32) -> Role {
+  if corner_count == 0 { return :unused }
+
+  var walked = 0, seam_count = 0
+  for corner in @around(vertex) {
+    walked += 1
+    if @is_seam(corner) { seam_count += 1 }
+  }
+
+  // A walk misses some corners where two sheets are pinched together at a point.
+  if walked != corner_count { return :set_aside }
+  sound_role(@is_on_rim(vertex), seam_count)
+}
+
+table sound_role(is_on_rim: Bool, seam_count: Int) -> Role {
+  false | 0 => :inner
+  false | 2 => :seam
+  true  | 0 => :rim
+  _     | _ => :junction
+}
+
+pub fn Surface.position_at(self, corner: u32) -> Vec3<F64> {
+  @vertices[@corners[corner].vertex].position
+}
+
+pub fn Surface.is_on_rim(self, vertex: u32) -> Bool {
+  @corners[@vertices[vertex].corner].twin == no_corner
+}
+
+// Whether the triangles on an edge's two sides give either of its ends different uvs.
+pub fn Surface.is_seam(self, edge: u32) -> Bool {
+  twin = @corners[edge].twin
+  if twin == no_corner { return false }
+  @corners[edge].uv != @corners[next(twin)].uv or @corners[next(edge)].uv != @corners[twin].uv
+}
+
+pub type Walk { corners: [Corner], start: u32, current: u32 }
+
+// The corners at a vertex, counterclockwise. The vertex can't be set aside or unused.
+pub fn Surface.around(self, vertex: u32) -> Walk {
+  Walk { corners: @corners, start: @vertices[vertex].corner, current: @vertices[vertex].corner }
+}
+
+pub Walk is Iterator {
+  fn next(edit self) -> u32? {
+    corner = @current
+    if corner == no_corner { return none }
+    following = @corners[previous(corner)].twin
+    @current = if following == @start { no_corner } else { following }
+    corner
+  }
+}

@@ -1,0 +1,107 @@
+// Small meshes for the tests.
+import math { pi, tau }
+import /src/mesh { Mesh, Point, Triangle, Uv }
+
+pub fn point(x: F64, y: F64, z: F64) -> Point { Point { x: F32(x), y: F32(y), z: F32(z) } }
+
+// A mesh with no texture.
+pub fn bare(points: [(F64, F64, F64)], triangles: [[u32; 3]]) -> Mesh {
+  Mesh {
+    vertices: points.map(((x, y, z)) => point(x, y, z)),
+    uvs: [],
+    triangles: triangles.map(vertices => Triangle { vertices, uvs: [0, 0, 0] }),
+  }
+}
+
+// A grid of n by n squares. `vertex` and `uv` give the indexes at a column and a row.
+fn grid(n: Int, vertex: fn(Int, Int) -> Int, uv: fn(Int, Int) -> Int) -> List<Triangle> {
+  var triangles = List<Triangle>()
+  for y in 0..n {
+    for x in 0..n {
+      for (b, c) in [((x + 1, y), (x + 1, y + 1)), ((x + 1, y + 1), (x, y + 1))] {
+        triangles.push(Triangle {
+          vertices: [u32(vertex(x, y)), u32(vertex(b.0, b.1)), u32(vertex(c.0, c.1))],
+          uvs: [u32(uv(x, y)), u32(uv(b.0, b.1)), u32(uv(c.0, c.1))],
+        })
+      }
+    }
+  }
+
+  triangles
+}
+
+fn grid_uvs(n: Int) -> List<Uv> {
+  List.filled_by((n + 1) * (n + 1), i => Uv {
+    u: F32(i % (n + 1)) / F32(n),
+    v: F32(i / (n + 1)) / F32(n),
+  })
+}
+
+// The unit square, facing up, with its x and y as its uvs.
+pub fn plate(n: Int, height: fn(F64, F64) -> F64) -> Mesh {
+  uvs = grid_uvs(n)
+  Mesh {
+    vertices: uvs.map(uv => point(F64(uv.u), F64(uv.v), height(F64(uv.u), F64(uv.v)))),
+    uvs,
+    triangles: grid(n, (x, y) => y * (n + 1) + x, (x, y) => y * (n + 1) + x),
+  }
+}
+
+pub fn flat_plate(n: Int) -> Mesh { plate(n, (_, _) => 0.0) }
+
+// Moves the triangles whose first corner passes a test to another island, at 2 more in u.
+pub fn with_island(mesh: Mesh, is_inside: fn(Point) -> Bool) -> Mesh {
+  var cut = Mesh { ..mesh, uvs: mesh.uvs + mesh.uvs.map(uv => Uv { ..uv, u: uv.u + 2.0 }) }
+  for edit triangle in cut.triangles {
+    if is_inside(mesh.vertices[triangle.vertices[0]]) {
+      for edit uv in triangle.uvs { uv += u32(mesh.uvs.size) }
+    }
+  }
+
+  cut
+}
+
+// A closed ring with two seams, which cross at vertex 0.
+pub fn torus(n: Int) -> Mesh {
+  Mesh {
+    vertices: List.filled_by(n * n, i => {
+      (around, through) = (tau * F64(i % n) / F64(n), tau * F64(i / n) / F64(n))
+      radius = 1.0 + 0.4 * through.cos()
+      point(radius * around.cos(), radius * around.sin(), 0.4 * through.sin())
+    }),
+    uvs: grid_uvs(n),
+    triangles: grid(n, (x, y) => (y % n) * n + x % n, (x, y) => y * (n + 1) + x),
+  }
+}
+
+// A bumpy vase, with a rim at each end and a seam between them.
+pub fn vase(n: Int) -> Mesh {
+  Mesh {
+    vertices: List.filled_by(n * (n + 1), i => {
+      (angle, z) = (tau * F64(i % n) / F64(n), F64(i / n) / F64(n))
+      radius = 0.3 + 0.1 * (pi * z).sin() * (1.0 + 0.2 * (3.0 * angle).sin())
+      point(radius * angle.cos(), radius * angle.sin(), z)
+    }),
+    uvs: grid_uvs(n),
+    triangles: grid(n, (x, y) => y * n + x % n, (x, y) => y * (n + 1) + x),
+  }
+}
+
+// Two meshes as one, in which they share nothing.
+pub fn together(first: Mesh, second: Mesh) -> Mesh {
+  var triangles = copy second.triangles
+  for edit triangle in triangles {
+    for edit vertex in triangle.vertices { vertex += u32(first.vertices.size) }
+    for edit uv in triangle.uvs { uv += u32(first.uvs.size) }
+  }
+
+  Mesh {
+    vertices: first.vertices + second.vertices,
+    uvs: first.uvs + second.uvs,
+    triangles: first.triangles + triangles,
+  }
+}
+
+pub fn shifted(mesh: Mesh, x: F32, y: F32, z: F32) -> Mesh {
+  Mesh { ..mesh, vertices: mesh.vertices.map(p => Point { x: p.x + x, y: p.y + y, z: p.z + z }) }
+}
