@@ -1,5 +1,6 @@
 // The mesh while it's being reduced, as a table of corners that can be walked around a vertex.
 import vectors { Vec3 }
+import ./fan { Fan, Target }
 import ./mesh { Mesh, Uv }
 
 // What a vertex may do. A border is an open rim or a texture seam.
@@ -20,6 +21,9 @@ pub data Vertex { position: Vec3<F64>, corner: u32, role: Role }
 pub data Corner { vertex: u32, twin: u32, uv: Uv }
 
 pub const no_corner = u32.max_value()
+
+// The vertex at each corner of a triangle that has vanished.
+const no_vertex = u32.max_value()
 
 pub type Surface {
   pub readonly vertices: List<Vertex>,
@@ -193,4 +197,49 @@ pub Walk is Iterator {
     @current = if following == @start { no_corner } else { following }
     corner
   }
+}
+
+pub fn Surface.has_triangle(self, triangle: Int) -> Bool {
+  @corners[triangle * 3].vertex != no_vertex
+}
+
+// Moves a fan's center onto a target that keeps its connections.
+pub fn Surface.collapse(edit self, fan: Fan, target: Target) {
+  for wedge in fan.wedges {
+    if wedge.start.vertex == target.vertex {
+      @remove_triangle(wedge.corner)
+    } else if wedge.end.vertex == target.vertex {
+      @remove_triangle(previous(wedge.corner))
+    } else {
+      @corners[wedge.corner].vertex = target.vertex
+      @corners[wedge.corner].uv = target.uvs[wedge.side]
+    }
+  }
+
+  @vertices[fan.center].role = :unused
+  for wedge in fan.wedges {
+    if wedge.touches(target.vertex) { continue }
+    for corner in [wedge.corner, next(wedge.corner), previous(wedge.corner)] { @mend_start(corner) }
+  }
+}
+
+// One edge shrinks to nothing, so the triangles beyond the other two become neighbors.
+fn Surface.remove_triangle(edit self, edge: u32) {
+  @join(@corners[next(edge)].twin, @corners[previous(edge)].twin)
+  for corner in [edge, next(edge), previous(edge)] { @corners[corner].vertex = no_vertex }
+  @triangle_count -= 1
+}
+
+// Gives a corner's vertex a new place to start its walks, if the old one has vanished.
+fn Surface.mend_start(edit self, corner: u32) {
+  vertex = @corners[corner].vertex
+  if @vertices[vertex].role is :set_aside { return }
+  if @corners[@vertices[vertex].corner].vertex != no_vertex { return }
+
+  var start = corner
+  if @is_on_rim(vertex) {
+    while @corners[start].twin != no_corner { start = next(@corners[start].twin) }
+  }
+
+  @vertices[vertex].corner = start
 }

@@ -1,5 +1,6 @@
 // Small meshes for the tests.
 import math { pi, tau }
+import random
 import /src/mesh { Mesh, Point, Triangle, Uv }
 
 pub fn point(x: F64, y: F64, z: F64) -> Point { Point { x: F32(x), y: F32(y), z: F32(z) } }
@@ -104,4 +105,37 @@ pub fn together(first: Mesh, second: Mesh) -> Mesh {
 
 pub fn shifted(mesh: Mesh, x: F32, y: F32, z: F32) -> Mesh {
   Mesh { ..mesh, vertices: mesh.vertices.map(p => Point { x: p.x + x, y: p.y + y, z: p.z + z }) }
+}
+
+// Tears holes in a mesh, and adds each kind of flaw that a scan can have.
+pub fn damaged(mesh: Mesh, seed: u32) -> Mesh {
+  var rng = random.new(seed), worse = copy mesh
+  for _ in 0..rng.below(8) {
+    at = rng.below(worse.triangles.size)
+    triangle = worse.triangles[at]
+    (i, vertex) = (rng.below(3), u32(rng.below(worse.vertices.size)))
+    match rng.below(7) {
+      0 => worse.triangles.push(triangle)
+      1 => worse.triangles[at].vertices[i] = vertex
+      2 => worse.triangles[at].vertices.swap(0, 1)
+      3 => worse.triangles[at].uvs[i] = u32(rng.below(worse.uvs.size))
+      4 => worse.vertices[vertex] = worse.vertices[triangle.vertices[i]]
+      else => _ = worse.triangles.swap_remove(at)
+    }
+  }
+
+  worse
+}
+
+pub type Shape = flat | hills | islands | torus | vase | two_sheets
+
+pub fn Shape.mesh(self, n: Int) -> Mesh {
+  match self {
+    :flat => flat_plate(n)
+    :hills => plate(n, (x, y) => 0.1 * (7.0 * x).sin() * (5.0 * y).cos())
+    :islands => with_island(plate(n, (x, y) => 0.2 * x * y), p => p.x > 0.3 and 0.2 < p.y < 0.7)
+    :torus => torus(n)
+    :vase => vase(n)
+    :two_sheets => together(flat_plate(n), shifted(flat_plate(n), 0.0, 0.0, 1e-6))
+  }
 }

@@ -1,0 +1,141 @@
+// The triangles around one vertex, which are all that a collapse changes.
+//
+// A collapse moves that vertex onto a neighbor, its target. The triangles that touch the target
+// vanish, and the others stretch. So every vertex and uv that's left is one of the scan's own.
+import vectors { Vec3 }
+import ./mesh { Uv }
+import ./surface { Role, Surface, next, previous }
+
+// A triangle's corner at a neighbor of the fan's center.
+pub data Tip { vertex: u32, position: Vec3<F64>, uv: Uv }
+
+// One of a fan's triangles. `corner` and `uv` are at the center, and `start` and `end` follow them
+// counterclockwise. `side` is 1 on the far side of a seam, and otherwise 0.
+pub data Wedge { corner: u32, uv: Uv, start: Tip, end: Tip, side: u8 }
+
+// A neighbor that the center could move onto, with its uv on each side.
+pub data Target { vertex: u32, position: Vec3<F64>, uvs: [Uv; 2] }
+
+// The wedges go counterclockwise, starting at a border if the center is on one.
+pub type Fan {
+  pub readonly center: u32 = 0,
+  pub readonly position: Vec3<F64> = Vec3.zero(),
+  pub readonly role: Role = :unused,
+  pub readonly wedges: List<Wedge> = [],
+  pub readonly targets: List<Target> = [],
+  first_side_size: Int = 0,
+}
+
+pub fn Wedge.triangle(self) -> u32 { @corner / 3 }
+
+pub fn Wedge.touches(self, vertex: u32) -> Bool { @start.vertex == vertex or @end.vertex == vertex }
+
+// Becomes the fan around a vertex that can move. It's done in place, to reuse the lists.
+pub fn Fan.load(edit self, surface: Surface, center: u32) {
+  @center = center
+  @position = surface.vertices[center].position
+  @role = surface.vertices[center].role
+  @wedges.clear()
+  for corner in surface.around(center) {
+    @wedges.push(Wedge {
+      corner,
+      uv: surface.corners[corner].uv,
+      start: tip_at(surface, next(corner)),
+      end: tip_at(surface, previous(corner)),
+      side: 0,
+    })
+  }
+
+  @first_side_size = @wedges.size
+  if @role is :seam { @split_at_seam(surface) }
+  @list_targets()
+}
+
+fn tip_at(surface: Surface, corner: u32) -> Tip {
+  Tip {
+    vertex: surface.corners[corner].vertex,
+    position: surface.position_at(corner),
+    uv: surface.corners[corner].uv,
+  }
+}
+
+fn Fan.split_at_seam(edit self, surface: Surface) {
+  first = @wedges.find_where(wedge => surface.is_seam(wedge.corner))
+    else panic("a seam vertex has two seam edges")
+  second = @wedges.find_last_where(wedge => surface.is_seam(wedge.corner))
+    else panic("a seam vertex has two seam edges")
+
+  @wedges = @wedges[first..] + @wedges[..first]
+  @first_side_size = second - first
+  for edit wedge in @wedges[@first_side_size..] { wedge.side = 1 }
+}
+
+// A vertex on a border can only move along it, and takes both sides of a seam with it.
+fn Fan.list_targets(edit self) {
+  @targets.clear()
+  first = @wedges[0].start
+  last = @wedges[@first_side_size - 1].end
+  if @role is :inner {
+    for wedge in @wedges { @targets.push(wedge.start.as_target(wedge.start.uv)) }
+  } else if @role is :rim {
+    @targets.push(first.as_target(first.uv))
+    @targets.push(last.as_target(last.uv))
+  } else {
+    @targets.push(first.as_target(@wedges[@wedges.size - 1].end.uv))
+    @targets.push(last.as_target(@wedges[@first_side_size].start.uv))
+  }
+}
+
+fn Tip.as_target(self, far_uv: Uv) -> Target {
+  Target { vertex: @vertex, position: @position, uvs: [@uv, far_uv] }
+}
+
+// The number of sides that lie along a border.
+pub fn Fan.border_count(self) -> Int {
+  match @role {
+    :rim => 1
+    :seam => 2
+    else => 0
+  }
+}
+
+// The wedges from one of the center's border edges to the other.
+pub fn Fan.side(self, side: Int) -> [Wedge] {
+  if side == 0 { @wedges[..@first_side_size] } else { @wedges[@first_side_size..] }
+}
+
+// Whether the surface would still be connected in the same way, with the same pieces, holes, seams
+// and islands.
+pub fn Fan.keeps_connections(self, surface: Surface, target: Target) -> Bool {
+  if not surface.vertices[target.vertex].role.can_be_target { return false }
+
+  for side in 0..@border_count() {
+    if @side(side).size < 2 { return false }  // Nothing would be left along the border.
+  }
+
+  if @role is :seam and @targets.all(end => end.uvs[0] == end.uvs[1]) {
+    return false  // It's a slit in the texture, which would close.
+  }
+
+  // A neighbor that gets a new edge to the target mustn't have one already, or the two would be
+  // welded. This is the link condition of Dey and others (1999).
+  var target_size = 0
+  for corner in surface.around(target.vertex) {
+    target_size += 1
+    for neighbor in [surface.corners[next(corner)], surface.corners[previous(corner)]] {
+      if @has_neighbor(neighbor.vertex) and not @has_wedge(neighbor.vertex, target.vertex) {
+        return false
+      }
+    }
+  }
+
+  // Only a tetrahedron, or two triangles back to back, passes that test and has no room to shrink.
+  is_closed = @role is not :rim and not surface.is_on_rim(target.vertex)
+  not (is_closed and @wedges.size <= 3 and target_size <= 3)
+}
+
+fn Fan.has_neighbor(self, vertex: u32) -> Bool { @wedges.any(wedge => wedge.touches(vertex)) }
+
+fn Fan.has_wedge(self, first: u32, second: u32) -> Bool {
+  @wedges.any(wedge => wedge.touches(first) and wedge.touches(second))
+}
