@@ -30,6 +30,8 @@ pub fn Wedge.triangle(self) -> u32 { @corner / 3 }
 
 pub fn Wedge.touches(self, vertex: u32) -> Bool { @start.vertex == vertex or @end.vertex == vertex }
 
+pub fn Fan.new() -> Fan { Fan {} }
+
 // Becomes the fan around a vertex that can move. It's done in place, to reuse the lists.
 pub fn Fan.load(edit self, surface: Surface, center: u32) {
   @center = center

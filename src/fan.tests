@@ -7,7 +7,7 @@ import /tests/shapes { Shape }
 // Makes every collapse that keeps the connections, in a random order, whatever it does to the
 // shape.
 fn collapse_at_random(scan: Mesh, seed: u32) -> Mesh {
-  var surface = Surface.new(scan), fan = Fan {}, rng = random.new(seed)
+  var surface = Surface.new(scan), fan = Fan.new(), rng = random.new(seed)
   for _ in 0..scan.vertices.size * 20 {
     vertex = u32(rng.below(scan.vertices.size))
     if not surface.vertices[vertex].role.can_move { continue }

@@ -20,7 +20,7 @@ pub data Vertex { position: Vec3<F64>, corner: u32, role: Role }
 // one, and `twin` is the same edge in the triangle on its other side, or `no_corner`.
 pub data Corner { vertex: u32, twin: u32, uv: Uv }
 
-pub const no_corner = u32.max_value()
+const no_corner = u32.max_value()
 
 // The vertex at each corner of a triangle that has vanished.
 const no_vertex = u32.max_value()
@@ -30,6 +30,8 @@ pub type Surface {
   pub readonly corners: List<Corner>,
   pub readonly triangle_count: Int,
 }
+
+pub fn Corner.is_open(self) -> Bool { @twin == no_corner }
 
 pub fn next(corner: u32) -> u32 {
   if corner % 3 == 2 { corner - 2 } else { corner + 1 }
@@ -105,11 +107,9 @@ fn Surface.set_aside(edit self, corner: u32) {
 
 // Such a triangle faces no way, so nothing could tell whether a collapse had flipped it.
 fn Surface.set_aside_triangles_without_area(edit self) {
-  for first in 0..u32(@corners.size) by 3 {
-    origin = @position_at(first)
-    normal = (@position_at(first + 1) - origin).cross(@position_at(first + 2) - origin)
-    if normal.length_squared() == 0.0 {
-      for corner in first..first + 3 { @set_aside(corner) }
+  for triangle in 0..u32(@corners.size / 3) {
+    if @normal(triangle).length_squared() == 0.0 {
+      for i in 0..u32(3) { @set_aside(triangle * 3 + i) }
     }
   }
 }
@@ -119,7 +119,7 @@ fn Surface.set_aside_triangles_without_area(edit self) {
 fn Surface.set_aside_touching_rims(edit self) {
   var corner_at = Map<(u64, u64, u64), u32>()
   for corner in 0..u32(@corners.size) {
-    if @corners[corner].twin != no_corner { continue }
+    if not @corners[corner].is_open() { continue }
 
     position = @position_at(corner) + 0.0  // This turns -0 into 0.
     place = (position.x.bits(), position.y.bits(), position.z.bits())
@@ -136,7 +136,7 @@ fn Surface.assign_roles(edit self) {
   for index, corner in @corners {
     corner_counts[corner.vertex] += 1
     edit vertex = @vertices[corner.vertex]
-    if vertex.corner == no_corner or corner.twin == no_corner { vertex.corner = u32(index) }
+    if vertex.corner == no_corner or corner.is_open() { vertex.corner = u32(index) }
   }
 
   for vertex, corner_count in corner_counts {
@@ -171,9 +171,13 @@ pub fn Surface.position_at(self, corner: u32) -> Vec3<F64> {
   @vertices[@corners[corner].vertex].position
 }
 
-pub fn Surface.is_on_rim(self, vertex: u32) -> Bool {
-  @corners[@vertices[vertex].corner].twin == no_corner
+// It's as long as twice the triangle's area.
+pub fn Surface.normal(self, triangle: u32) -> Vec3<F64> {
+  origin = @position_at(triangle * 3)
+  (@position_at(triangle * 3 + 1) - origin).cross(@position_at(triangle * 3 + 2) - origin)
 }
+
+pub fn Surface.is_on_rim(self, vertex: u32) -> Bool { @corners[@vertices[vertex].corner].is_open() }
 
 // Whether the triangles on an edge's two sides give either of its ends different uvs.
 pub fn Surface.is_seam(self, edge: u32) -> Bool {
@@ -238,7 +242,7 @@ fn Surface.mend_start(edit self, corner: u32) {
 
   var start = corner
   if @is_on_rim(vertex) {
-    while @corners[start].twin != no_corner { start = next(@corners[start].twin) }
+    while not @corners[start].is_open() { start = next(@corners[start].twin) }
   }
 
   @vertices[vertex].corner = start

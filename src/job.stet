@@ -1,0 +1,83 @@
+// One reduction, which goes a step at a time, and has a sound surface after each.
+import ./costs { Costs }
+import ./facing { Facing }
+import ./fan { Fan, Target }
+import ./mesh { Mesh }
+import ./queue { Entry, Queue }
+import ./surface { Surface }
+
+pub type Job {
+  pub readonly surface: Surface,
+  costs: Costs,
+  facing: Facing,
+  // A vertex's cost here is never more than that of its cheapest allowed collapse. A vertex that
+  // has none is left out, until a collapse beside it changes its fan.
+  queue: Queue,
+  // These two are only here so that their lists are reused.
+  fan: Fan = Fan.new(),
+  choices: List<Choice> = [],
+}
+
+data Choice { cost: F64, target: Target }
+
+// `scan` has to have been validated.
+pub fn Job.new(scan: Mesh) -> Job {
+  surface = Surface.new(scan)
+  (costs, facing) = (Costs.new(surface), Facing.new(surface))
+  var job = Job { surface, costs, facing, queue: Queue.new(scan.vertices.size) }
+  for vertex in 0..u32(scan.vertices.size) { job.enqueue(vertex) }
+  job
+}
+
+fn Job.enqueue(edit self, vertex: u32) {
+  if @surface.vertices[vertex].role.can_move {
+    @queue.put(Entry { cost: @costs.least(@surface, vertex), vertex })
+  }
+}
+
+pub fn Job.is_exhausted(self) -> Bool { @queue.least_cost() is none }
+
+// Looks at the cheapest vertex, and collapses it if it has the cheapest allowed collapse of all.
+pub fn Job.step(edit self) {
+  entry = @queue.pop() else return
+  @load_choices(entry.vertex)
+  for index in 0..@choices.size {
+    Choice { cost, target } = @choices[index]
+    if cost < entry.cost { continue }  // It was refused before, and nothing has changed.
+
+    if @queue.least_cost() is some(other) and other < cost {
+      @queue.put(Entry { cost, vertex: entry.vertex })
+      return
+    }
+
+    if @is_allowed(target) {
+      @collapse(target)
+      return
+    }
+  }
+}
+
+fn Job.load_choices(edit self, vertex: u32) {
+  @fan.load(@surface, vertex)
+  @choices.clear()
+  for target in @fan.targets {
+    @choices.push(Choice { cost: @costs.of(@surface, vertex, target.vertex), target })
+  }
+
+  @choices.sort_with((a, b) => a.cost < b.cost)
+}
+
+fn Job.is_allowed(self, target: Target) -> Bool {
+  @fan.border_count() == 0
+    and @facing.is_kept(@fan, target)
+    and @fan.keeps_connections(@surface, target)
+}
+
+fn Job.collapse(edit self, target: Target) {
+  @costs.merge(@surface, @fan.center, target.vertex)
+  @surface.collapse(@fan, target)
+
+  // The target's other neighbors can wait, since their costs have only risen.
+  for index in 0..@fan.wedges.size { @enqueue(@fan.wedges[index].start.vertex) }
+  if @fan.role is :rim { @enqueue(@fan.wedges[@fan.wedges.size - 1].end.vertex) }
+}

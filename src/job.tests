@@ -1,0 +1,34 @@
+import /tests/shapes { Shape }
+
+// The cost of the cheapest allowed collapse, found by trying all of them.
+fn cheapest_allowed(take job: Job) -> F64? {
+  var costs = List<F64>()
+  for vertex in 0..u32(job.surface.vertices.size) {
+    if not job.surface.vertices[vertex].role.can_move { continue }
+    job.fan.load(job.surface, vertex)
+    for target in job.fan.targets {
+      if job.is_allowed(target) { costs.push(job.costs.of(job.surface, vertex, target.vertex)) }
+    }
+  }
+
+  costs.min_by(cost => cost)
+}
+
+// Steps until there's a collapse, and returns its cost.
+fn next_collapse(edit job: Job) -> F64? {
+  before = job.surface.triangle_count
+  while job.surface.triangle_count == before {
+    if job.is_exhausted() { return none }
+    job.step()
+  }
+
+  // The target is the one choice that has taken over a corner from the fan's center.
+  corners = job.fan.wedges.map(wedge => job.surface.corners[wedge.corner].vertex)
+  job.choices.first_where(choice => corners.has(choice.target.vertex))?.cost
+}
+
+test "each collapse is the cheapest that's allowed, until none is" (shape: Shape, seed: u32) {
+  var job = Job.new(shapes.damaged(shape.mesh(6), seed))
+  while cheapest_allowed(job) is some(cost) { expect next_collapse(edit job) == cost }
+  expect next_collapse(edit job) is none
+}
