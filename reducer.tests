@@ -1,11 +1,13 @@
-import ./tests/shapes
+import ./tests/audit
+import ./tests/connections
+import ./tests/shapes { Shape }
 
-fn reduce_to(scan: Mesh, target_triangles: Size) -> Reduction {
-  reduce(scan, Goal { target_triangles })
+fn reduce_to(scan: Mesh, target_triangles: u64) -> Reduction {
+  reduce(scan, Goal { target_triangles, max_error: F64.infinity() })
 }
 
 test "it stops at the target, or one below it" {
-  target = each(150, 151)
+  target = u64(each(150, 151))
   reduction = reduce_to(shapes.torus(16), target)
   expect reduction.stop == :reached_target
   expect reduction.model.mesh.triangles.size == 150
@@ -40,4 +42,51 @@ test "flat areas give up their triangles before carved detail does" {
 
   kept = reduce_to(scan, 320).model.source_vertices
   expect kept.count(vertex => is_carved[vertex]) == is_carved.count(carved => carved)
+}
+
+fn reduce_within(scan: Mesh, max_error: F64) -> Reduction {
+  reduce(scan, Goal { target_triangles: 0, max_error })
+}
+
+test "an error limit that has no meaning is rejected" {
+  expect reduce_within(shapes.torus(4), each(-0.1, F64.nan())) fails :bad_error_limit
+}
+
+test "it stops early at the error limit, and a looser one goes further" {
+  scan = Shape.hills.mesh(16)
+  (tight, loose) = (reduce_within(scan, 0.004), reduce_within(scan, 0.02))
+  expect tight.stop == :error_limit and loose.stop == :error_limit
+  expect 0.003 < tight.deviation <= 0.004 and 0.015 < loose.deviation <= 0.02
+  expect loose.model.mesh.triangles.size < tight.model.mesh.triangles.size
+}
+
+test "a saddle isn't flattened just because its middle vertex would stay on the surface" {
+  var scan = shapes.flat_plate(2)
+  for vertex in [0, 5, 7] { scan.vertices[vertex].z = 0.01 }
+  for vertex in [1, 3, 8] { scan.vertices[vertex].z = -0.01 }
+  expect reduce_within(scan, 0.001).model.source_vertices.has(4)
+}
+
+table Limit | max_error: F64 {
+  zero      | 0.0
+  tight     | 0.005
+  loose     | 0.05
+  unlimited | F64.infinity()
+}
+
+test "every rule holds, even for a damaged scan" (
+  shape: Shape,
+  seed: u32,
+  target: u8,
+  limit: Limit,
+) {
+  scan = shapes.damaged(shape.mesh(8), seed)
+  goal = Goal { target_triangles: target % 128, max_error: limit.max_error }
+  Reduction { model, stop, deviation } = reduce(scan, goal)
+  expect (stop == :reached_target) == (model.mesh.triangles.size <= goal.target_triangles)
+  expect deviation <= goal.max_error
+  expect connections.of(model.mesh) == connections.of(scan)
+  audit.expect_near(scan, model.mesh, deviation)
+  audit.expect_no_flips(scan, model)
+  audit.expect_scanned_corners(scan, model)
 }

@@ -1,5 +1,6 @@
 // One reduction, which goes a step at a time, and has a sound surface after each.
 import ./costs { Costs }
+import ./drift { Drift }
 import ./facing { Facing }
 import ./fan { Fan, Target }
 import ./mesh { Mesh }
@@ -8,6 +9,9 @@ import ./surface { Surface }
 
 pub type Job {
   pub readonly surface: Surface,
+  pub readonly max_error: F64,
+  pub readonly deviation: F64 = 0.0,
+  drift: Drift,
   costs: Costs,
   facing: Facing,
   // A vertex's cost here is never more than that of its cheapest allowed collapse. A vertex that
@@ -21,10 +25,10 @@ pub type Job {
 data Choice { cost: F64, target: Target }
 
 // `scan` has to have been validated.
-pub fn Job.new(scan: Mesh) -> Job {
+pub fn Job.new(scan: Mesh, max_error: F64) -> Job {
   surface = Surface.new(scan)
-  (costs, facing) = (Costs.new(surface), Facing.new(surface))
-  var job = Job { surface, costs, facing, queue: Queue.new(scan.vertices.size) }
+  (drift, costs, facing) = (Drift.new(surface), Costs.new(surface), Facing.new(surface))
+  var job = Job { surface, max_error, drift, costs, facing, queue: Queue.new(scan.vertices.size) }
   for vertex in 0..u32(scan.vertices.size) { job.enqueue(vertex) }
   job
 }
@@ -50,7 +54,8 @@ pub fn Job.step(edit self) {
       return
     }
 
-    if @is_allowed(target) {
+    if @deviation_if_allowed(target) is some(deviation) {
+      @deviation = deviation
       @collapse(target)
       return
     }
@@ -67,17 +72,36 @@ fn Job.load_choices(edit self, vertex: u32) {
   @choices.sort_with((a, b) => a.cost < b.cost)
 }
 
-fn Job.is_allowed(self, target: Target) -> Bool {
-  @fan.border_count() == 0
-    and @facing.is_kept(@fan, target)
-    and @fan.keeps_connections(@surface, target)
+// What the deviation would be after a collapse, or none if that's unsafe or passes the limit.
+fn Job.deviation_if_allowed(edit self, target: Target) -> F64? {
+  if not @is_safe(@fan, target) { return none }
+  @drift.measure(@fan, target, @deviation, @max_error)
+}
+
+fn Job.is_safe(self, fan: Fan, target: Target) -> Bool {
+  fan.border_count() == 0
+    and @facing.is_kept(fan, target)
+    and fan.keeps_connections(@surface, target)
 }
 
 fn Job.collapse(edit self, target: Target) {
+  @drift.accept(@fan)
   @costs.merge(@surface, @fan.center, target.vertex)
   @surface.collapse(@fan, target)
 
   // The target's other neighbors can wait, since their costs have only risen.
   for index in 0..@fan.wedges.size { @enqueue(@fan.wedges[index].start.vertex) }
   if @fan.role is :rim { @enqueue(@fan.wedges[@fan.wedges.size - 1].end.vertex) }
+}
+
+// Whether some collapse is safe. Once the job is exhausted, only the error limit can be in its way.
+pub fn Job.has_safe_collapse(self) -> Bool {
+  var fan = Fan.new()
+  for index, vertex in @surface.vertices {
+    if not vertex.role.can_move { continue }
+    fan.load(@surface, u32(index))
+    if fan.targets.any(target => @is_safe(fan, target)) { return true }
+  }
+
+  false
 }

@@ -6,8 +6,10 @@ fn cheapest_allowed(take job: Job) -> F64? {
   for vertex in 0..u32(job.surface.vertices.size) {
     if not job.surface.vertices[vertex].role.can_move { continue }
     job.fan.load(job.surface, vertex)
-    for target in job.fan.targets {
-      if job.is_allowed(target) { costs.push(job.costs.of(job.surface, vertex, target.vertex)) }
+    for target in copy job.fan.targets {
+      if job.deviation_if_allowed(target) is not none {
+        costs.push(job.costs.of(job.surface, vertex, target.vertex))
+      }
     }
   }
 
@@ -28,7 +30,7 @@ fn next_collapse(edit job: Job) -> F64? {
 }
 
 test "each collapse is the cheapest that's allowed, until none is" (shape: Shape, seed: u32) {
-  var job = Job.new(shapes.damaged(shape.mesh(6), seed))
+  var job = Job.new(shapes.damaged(shape.mesh(6), seed), each(0.02, F64.infinity()))
   while cheapest_allowed(job) is some(cost) { expect next_collapse(edit job) == cost }
   expect next_collapse(edit job) is none
 }

@@ -14,17 +14,19 @@ pub data Triangle { vertices: [u32; 3], uvs: [u32; 3] }
 // A mesh with no texture has no uvs, and its triangles' indexes in them are ignored.
 pub data Mesh { vertices: List<Point>, uvs: List<Uv>, triangles: List<Triangle> }
 
-// Why a mesh can't be read. The number is the index of the vertex, the uv or the triangle.
-pub type BadMesh =
+// Why a call is rejected. The number is the index of the vertex, the uv or the triangle.
+pub type BadInput =
+  | bad_error_limit
   | too_large
   | vertex_not_finite(Int)
   | uv_not_finite(Int)
   | vertex_missing(Int)
   | uv_missing(Int)
 
-BadMesh is Shown {
+BadInput is Shown {
   fn text(self) -> Text {
     match self {
+      :bad_error_limit => "the error limit has to be 0 or more"
       :too_large => "the mesh has more than {max_count} vertices or triangles"
       :vertex_not_finite(vertex) => "vertex {vertex} isn't finite"
       :uv_not_finite(uv) => "texture coordinate {uv} isn't finite"
@@ -42,7 +44,7 @@ pub fn Point.vector(self) -> Vec3<F64> { vec3(F64(@x), F64(@y), F64(@z)) }
 pub fn Uv.vector(self) -> Vec2<F64> { vec2(F64(@u), F64(@v)) }
 
 // Fails if the mesh has no meaning. A flaw in its shape isn't a reason to reject it.
-pub fn Mesh.validate(self) fails BadMesh {
+pub fn Mesh.validate(self) fails BadInput {
   if @vertices.size > max_count or @triangles.size > max_count { fail :too_large }
 
   for index, point in @vertices {

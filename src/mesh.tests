@@ -37,4 +37,4 @@ test "a mesh with no texture needs no uv indexes" {
   expect mesh.uv_at(mesh.triangles[0], 1) == mesh.uv_at(mesh.triangles[0], 0)
 }
 
-expect "{BadMesh.vertex_missing(7)}" == "triangle 7 names a vertex that doesn't exist"
+expect "{BadInput.vertex_missing(7)}" == "triangle 7 names a vertex that doesn't exist"

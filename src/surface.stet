@@ -177,6 +177,11 @@ pub fn Surface.normal(self, triangle: u32) -> Vec3<F64> {
   (@position_at(triangle * 3 + 1) - origin).cross(@position_at(triangle * 3 + 2) - origin)
 }
 
+pub fn Surface.middle(self, triangle: u32) -> Vec3<F64> {
+  first = triangle * 3
+  (@position_at(first) + @position_at(first + 1) + @position_at(first + 2)) / 3.0
+}
+
 pub fn Surface.is_on_rim(self, vertex: u32) -> Bool { @corners[@vertices[vertex].corner].is_open() }
 
 // Whether the triangles on an edge's two sides give either of its ends different uvs.

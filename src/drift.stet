@@ -1,0 +1,99 @@
+// Measures how far the surface has strayed from the scan.
+//
+// A quadric error isn't a distance, so it only sets the order. Here, each vertex of the scan and
+// the middle of each of its triangles is a sample, which belongs to a triangle that's near it. A
+// collapse shares out its fan's samples among the new triangles, and measures each one again.
+import vectors { Vec3 }
+import ./distance { Facet }
+import ./fan { Fan, Target }
+import ./surface { Surface }
+
+// Each triangle's samples are a linked list.
+data Sample { position: Vec3<F64>, next: u32 }
+
+const no_sample = u32.max_value()
+
+// A triangle as it would be after a collapse.
+data Landing { triangle: u32, facet: Facet }
+
+data Move { sample: u32, triangle: u32 }
+
+pub type Drift {
+  samples: List<Sample>,
+  first_samples: List<u32>,
+  // These describe the collapse that was measured last.
+  landings: List<Landing> = [],
+  moves: List<Move> = [],
+  center_triangle: u32 = 0,
+}
+
+// A vertex only becomes a sample when it's removed. Until then it's on the surface.
+pub fn Drift.new(surface: Surface) -> Drift {
+  count = surface.corners.size / 3
+  Drift {
+    samples: List.filled_by(count, triangle => Sample {
+      position: surface.middle(u32(triangle)),
+      next: no_sample,
+    }),
+    first_samples: List.filled_by(count, triangle => u32(triangle)),
+  }
+}
+
+// Returns a distance that no sample would be farther than after a collapse, given one that none is
+// farther than now. It gives up, and returns none, as soon as one is beyond `limit`.
+pub fn Drift.measure(edit self, fan: Fan, target: Target, deviation: F64, limit: F64) -> F64? {
+  @landings.clear()
+  @moves.clear()
+  for wedge in fan.wedges {
+    if wedge.touches(target.vertex) { continue }
+    facet = Facet.new(target.position, wedge.start.position, wedge.end.position)
+    @landings.push(Landing { triangle: wedge.triangle(), facet })
+  }
+
+  (center_triangle, center_squared) = land(@landings, fan.position, deviation * deviation)
+  @center_triangle = center_triangle
+  var worst_squared = center_squared
+  for wedge in fan.wedges {
+    var sample = @first_samples[wedge.triangle()]
+    while sample != no_sample {
+      if worst_squared > limit * limit { return none }
+
+      (triangle, squared) = land(@landings, @samples[sample].position, deviation * deviation)
+      worst_squared = max(worst_squared, squared)
+      @moves.push(Move { sample, triangle })
+      sample = @samples[sample].next
+    }
+  }
+
+  worst = max(deviation, worst_squared.sqrt())
+  if worst <= limit { worst } else { none }
+}
+
+// Returns the nearest triangle and the square of its distance. To save time, it settles for one
+// that's straight below the point and near enough.
+fn land(landings: [Landing], point: Vec3<F64>, enough_squared: F64) -> (u32, F64) {
+  for landing in landings {
+    if landing.facet.height_squared(point) is some(squared) and squared <= enough_squared {
+      return (landing.triangle, squared)
+    }
+  }
+
+  var nearest = (landings[0].triangle, landings[0].facet.distance_squared(point))
+  for landing in landings[1..] {
+    squared = landing.facet.distance_squared(point)
+    if squared < nearest.1 { nearest = (landing.triangle, squared) }
+  }
+
+  nearest
+}
+
+// Moves the samples for the collapse that was measured last.
+pub fn Drift.accept(edit self, fan: Fan) {
+  for wedge in fan.wedges { @first_samples[wedge.triangle()] = no_sample }
+
+  @moves.push(Move { sample: u32(@samples.size), triangle: @center_triangle })
+  @samples.push(Sample { position: fan.position, next: no_sample })
+  for move in @moves {
+    @samples[move.sample].next = replace(edit @first_samples[move.triangle], move.sample)
+  }
+}

@@ -1,0 +1,92 @@
+// Slow, plain checks of a model against its scan, which share no code with the library.
+import vectors { Vec3, vec3 }
+import /src/mesh { Mesh, Triangle }
+import /src/model { Model }
+import ./connections
+
+// The checks work out the same distances in another way, so they differ by rounding.
+const rounding = 1e-9
+
+fn position(mesh: Mesh, vertex: u32) -> Vec3<F64> {
+  point = mesh.vertices[vertex]
+  vec3(F64(point.x), F64(point.y), F64(point.z))
+}
+
+fn corners(mesh: Mesh, triangle: Triangle) -> [Vec3<F64>; 3] {
+  [a, b, c] = triangle.vertices
+  [position(mesh, a), position(mesh, b), position(mesh, c)]
+}
+
+fn uv_corners(mesh: Mesh, triangle: Triangle) -> List<Vec3<F64>> {
+  triangle.uvs[..].map(index => {
+    uv = connections.uv_of(mesh, index)
+    vec3(F64(uv.u), F64(uv.v), 0.0)
+  })
+}
+
+fn normal(points: [Vec3<F64>]) -> Vec3<F64> { (points[1] - points[0]).cross(points[2] - points[0]) }
+
+fn share_along(point: Vec3<F64>, a: Vec3<F64>, b: Vec3<F64>) -> F64 {
+  if a == b {
+    0.0
+  } else {
+    ((point - a).dot(b - a) / (b - a).length_squared()).clamp(0.0, 1.0)
+  }
+}
+
+fn to_segment(point: Vec3<F64>, a: Vec3<F64>, b: Vec3<F64>) -> F64 {
+  (point - a.mix(b, share_along(point, a, b))).length()
+}
+
+fn to_triangle(point: Vec3<F64>, points: [Vec3<F64>; 3]) -> F64 {
+  up = normal(points)
+  var is_above = up.length() > 0.0, nearest = F64.infinity()
+  for i in 0..3 {
+    (a, b) = (points[i], points[(i + 1) % 3])
+    if (b - a).cross(point - a).dot(up) < 0.0 { is_above = false }
+    nearest = min(nearest, to_segment(point, a, b))
+  }
+
+  if is_above { (point - points[0]).dot(up).abs() / up.length() } else { nearest }
+}
+
+// Each vertex of the scan, and the middle of each of its triangles, is within `deviation`.
+pub fn expect_near(scan: Mesh, lighter: Mesh, deviation: F64) {
+  var points = List<Vec3<F64>>(), seen = Set<u32>()
+  for triangle in scan.triangles {
+    [a, b, c] = corners(scan, triangle)
+    points.push((a + b + c) / 3.0)
+    seen.extend(triangle.vertices)
+  }
+
+  for vertex in seen { points.push(position(scan, vertex)) }
+  triangles = lighter.triangles.map(triangle => corners(lighter, triangle))
+  for point in points {
+    expect triangles.any(triangle => to_triangle(point, triangle) <= deviation + rounding)
+  }
+}
+
+// Each triangle faces the same way as its source, on the surface and in the texture.
+pub fn expect_no_flips(scan: Mesh, model: Model) {
+  for index, triangle in model.mesh.triangles {
+    source = scan.triangles[model.source_triangles[index]]
+    (before, after) = (corners(scan, source), corners(model.mesh, triangle))
+    expect before == after or normal(before).dot(normal(after)) > 0.0
+    expect normal(uv_corners(scan, source)).z.sign()
+      == normal(uv_corners(model.mesh, triangle)).z.sign()
+  }
+}
+
+// Each corner has a vertex of the scan, with a uv that the scan gave to that vertex.
+pub fn expect_scanned_corners(scan: Mesh, model: Model) {
+  expect model.mesh.vertices == model.source_vertices.map(source => scan.vertices[source])
+  for triangle in model.mesh.triangles {
+    for i in 0..3 {
+      vertex = model.source_vertices[triangle.vertices[i]]
+      uv = connections.uv_of(model.mesh, triangle.uvs[i])
+      expect scan.triangles.any(source => [0, 1, 2].any(j => {
+        source.vertices[j] == vertex and connections.uv_of(scan, source.uvs[j]) == uv
+      }))
+    }
+  }
+}
