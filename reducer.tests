@@ -40,7 +40,7 @@ test "flat areas give up their triangles before carved detail does" {
     if carved { scan.vertices[i].z -= 0.001 + 0.001 * F32(i * i).sin().abs() }
   }
 
-  kept = reduce_to(scan, 320).model.source_vertices
+  kept = reduce_to(scan, 200).model.source_vertices
   expect kept.count(vertex => is_carved[vertex]) == is_carved.count(carved => carved)
 }
 
@@ -87,6 +87,51 @@ test "every rule holds, even for a damaged scan" (
   expect deviation <= goal.max_error
   expect connections.of(model.mesh) == connections.of(scan)
   audit.expect_near(scan, model.mesh, deviation)
+  audit.expect_borders_kept(scan, model.mesh, deviation)
   audit.expect_no_flips(scan, model)
   audit.expect_scanned_corners(scan, model)
+}
+
+test "a flat plate ends as its four corners, and never strays" {
+  reduction = reduce_within(shapes.flat_plate(each(7, 16)), each(0.0, F64.infinity()))
+  expect reduction.model.mesh.triangles.size == 2
+  expect reduction.stop == :no_safe_collapse and reduction.deviation == 0.0
+}
+
+test "a straight seam is simplified on both sides at once, and no triangle spans it" {
+  scan = shapes.with_island(shapes.flat_plate(8), p => p.x >= 0.5)
+  lighter = reduce_to(scan, 0).model.mesh
+  expect lighter.triangles.size == 4 and lighter.vertices.size == 6
+  for triangle in lighter.triangles {
+    expect triangle.uvs[..].count(uv => lighter.uvs[uv].u >= 2.0) is 0 | 3
+  }
+}
+
+test "a seam that's straight on the surface keeps a vertex where one side bends in the texture" {
+  var scan = shapes.with_island(shapes.flat_plate(8), p => p.x >= 0.5)
+  middle = u32(4 * 9 + 4)
+  scan.uvs[each(0, 81) + middle].u += 0.01
+  expect reduce_to(scan, 0).model.source_vertices.has(middle)
+}
+
+test "round rims lose vertices but keep their outline, with no error limit" {
+  scan = shapes.vase(128, rings: 2)
+  reduction = reduce_to(scan, 0)
+  expect reduction.stop == :no_safe_collapse
+  expect 32 <= reduction.model.mesh.vertices.count(p => p.z == 0.0) <= 64
+  audit.expect_borders_kept(scan, reduction.model.mesh, reduction.deviation)
+}
+
+test "a seam whose vertices were duplicated doesn't crack, and isn't welded" {
+  left = Shape.hills.mesh(8)
+  right = shapes.shifted(
+    shapes.plate(8, (x, y) => 0.1 * (7.0 + 3.0 * x).sin() * (5.0 * y).cos()),
+    1.0,
+    0.0,
+    0.0,
+  )
+  lighter = reduce_to(shapes.together(left, right), 0).model.mesh
+  expect lighter.triangles.size < 128
+  expect lighter.vertices.count(p => p.x == 1.0) == 2 * 9
+  expect connections.of(lighter).pieces == 2
 }

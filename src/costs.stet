@@ -5,6 +5,10 @@ import ./surface { Surface, next, previous }
 // Each vertex has the planes of all of the scan's triangles that have been merged into it.
 pub type Costs { quadrics: List<Quadric> }
 
+// A border's edge also has a plane that stands on it, so that sliding a border sideways has a cost
+// even where the surface is flat. Its weight is this times the square of the edge's length.
+const border_weight = 4.0
+
 pub fn Costs.new(surface: Surface) -> Costs {
   var quadrics = List.filled(surface.vertices.size, Quadric.zero())
   for triangle in 0..u32(surface.corners.size / 3) {
@@ -13,6 +17,14 @@ pub fn Costs.new(surface: Surface) -> Costs {
     for corner in triangle * 3..triangle * 3 + 3 {
       vertex = surface.corners[corner].vertex
       quadrics[vertex] = quadrics[vertex] + plane
+      if not surface.corners[corner].is_open() and not surface.is_seam(corner) { continue }
+
+      edge = surface.position_at(next(corner)) - surface.position_at(corner)
+      outward = edge.cross(normal).normalize_or_zero()
+      wall = Quadric.of_plane(outward, border_weight * edge.length_squared())
+      for end in [vertex, surface.corners[next(corner)].vertex] {
+        quadrics[end] = quadrics[end] + wall
+      }
     }
   }
 

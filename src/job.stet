@@ -1,4 +1,5 @@
 // One reduction, which goes a step at a time, and has a sound surface after each.
+import ./borders { Borders }
 import ./costs { Costs }
 import ./drift { Drift }
 import ./facing { Facing }
@@ -14,6 +15,7 @@ pub type Job {
   drift: Drift,
   costs: Costs,
   facing: Facing,
+  borders: Borders,
   // A vertex's cost here is never more than that of its cheapest allowed collapse. A vertex that
   // has none is left out, until a collapse beside it changes its fan.
   queue: Queue,
@@ -27,8 +29,16 @@ data Choice { cost: F64, target: Target }
 // `scan` has to have been validated.
 pub fn Job.new(scan: Mesh, max_error: F64) -> Job {
   surface = Surface.new(scan)
-  (drift, costs, facing) = (Drift.new(surface), Costs.new(surface), Facing.new(surface))
-  var job = Job { surface, max_error, drift, costs, facing, queue: Queue.new(scan.vertices.size) }
+  var job = Job {
+    max_error,
+    drift: Drift.new(surface),
+    costs: Costs.new(surface),
+    facing: Facing.new(surface),
+    borders: Borders.new(surface),
+    queue: Queue.new(scan.vertices.size),
+    surface,
+  }
+
   for vertex in 0..u32(scan.vertices.size) { job.enqueue(vertex) }
   job
 }
@@ -74,18 +84,19 @@ fn Job.load_choices(edit self, vertex: u32) {
 
 // What the deviation would be after a collapse, or none if that's unsafe or passes the limit.
 fn Job.deviation_if_allowed(edit self, target: Target) -> F64? {
-  if not @is_safe(@fan, target) { return none }
-  @drift.measure(@fan, target, @deviation, @max_error)
+  border_gap = try @border_gap_if_safe(@fan, target)
+  @drift.measure(@fan, target, max(@deviation, border_gap), @max_error)
 }
 
-fn Job.is_safe(self, fan: Fan, target: Target) -> Bool {
-  fan.border_count() == 0
-    and @facing.is_kept(fan, target)
-    and fan.keeps_connections(@surface, target)
+// Applies every rule but the error limit, and returns how far a border would move.
+fn Job.border_gap_if_safe(self, fan: Fan, target: Target) -> F64? {
+  if not @facing.is_kept(fan, target) or not fan.keeps_connections(@surface, target) { return none }
+  @borders.gap_without(fan)
 }
 
 fn Job.collapse(edit self, target: Target) {
   @drift.accept(@fan)
+  @borders.remove_center(@fan)
   @costs.merge(@surface, @fan.center, target.vertex)
   @surface.collapse(@fan, target)
 
@@ -100,7 +111,7 @@ pub fn Job.has_safe_collapse(self) -> Bool {
   for index, vertex in @surface.vertices {
     if not vertex.role.can_move { continue }
     fan.load(@surface, u32(index))
-    if fan.targets.any(target => @is_safe(fan, target)) { return true }
+    if fan.targets.any(target => @border_gap_if_safe(fan, target) is not none) { return true }
   }
 
   false

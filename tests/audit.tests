@@ -90,3 +90,52 @@ pub fn expect_scanned_corners(scan: Mesh, model: Model) {
     }
   }
 }
+
+// One side of an edge along a rim or a seam.
+data BorderEdge {
+  kind: connections.EdgeKind,
+  from: Vec3<F64>,
+  to: Vec3<F64>,
+  from_uv: Vec3<F64>,
+  to_uv: Vec3<F64>,
+}
+
+fn border_edges(mesh: Mesh) -> List<BorderEdge> {
+  var found = List<BorderEdge>()
+  for _, sides in connections.edges(mesh) {
+    kind = connections.kind_of(sides)
+    if kind is :plain { continue }
+    for side in sides {
+      found.push(BorderEdge {
+        kind,
+        from: position(mesh, side.from),
+        to: position(mesh, side.to),
+        from_uv: vec3(F64(side.from_uv.u), F64(side.from_uv.v), 0.0),
+        to_uv: vec3(F64(side.to_uv.u), F64(side.to_uv.v), 0.0),
+      })
+    }
+  }
+
+  found
+}
+
+// Each of the scan's rims and seams has one of the model's beside it, which shows the same texture.
+// And the model has none anywhere else.
+pub fn expect_borders_kept(scan: Mesh, lighter: Mesh, deviation: F64) {
+  area = scan.triangles.sum(triangle => normal(corners(scan, triangle)).length() / 2.0)
+  reach = min(deviation, area.sqrt() / 1000.0) + rounding
+  (before, after) = (border_edges(scan), border_edges(lighter))
+  for was in before {
+    expect after.any(now => {
+      uv = now.from_uv.mix(now.to_uv, share_along(was.from, now.from, now.to))
+      now.kind == was.kind
+        and to_segment(was.from, now.from, now.to) <= reach
+        and (uv - was.from_uv).length() <= 1.0 / 2048.0 + rounding
+    })
+  }
+
+  for now in after {
+    middle = now.from.mix(now.to, 0.5)
+    expect before.any(was => was.kind == now.kind and to_segment(middle, was.from, was.to) <= reach)
+  }
+}

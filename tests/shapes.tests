@@ -14,10 +14,10 @@ pub fn bare(points: [(F64, F64, F64)], triangles: [[u32; 3]]) -> Mesh {
   }
 }
 
-// A grid of n by n squares. `vertex` and `uv` give the indexes at a column and a row.
-fn grid(n: Int, vertex: fn(Int, Int) -> Int, uv: fn(Int, Int) -> Int) -> List<Triangle> {
+// A grid of n squares in each row. `vertex` and `uv` give the indexes at a column and a row.
+fn grid(n: Int, rows: Int, vertex: fn(Int, Int) -> Int, uv: fn(Int, Int) -> Int) -> List<Triangle> {
   var triangles = List<Triangle>()
-  for y in 0..n {
+  for y in 0..rows {
     for x in 0..n {
       for (b, c) in [((x + 1, y), (x + 1, y + 1)), ((x + 1, y + 1), (x, y + 1))] {
         triangles.push(Triangle {
@@ -31,20 +31,20 @@ fn grid(n: Int, vertex: fn(Int, Int) -> Int, uv: fn(Int, Int) -> Int) -> List<Tr
   triangles
 }
 
-fn grid_uvs(n: Int) -> List<Uv> {
-  List.filled_by((n + 1) * (n + 1), i => Uv {
+fn grid_uvs(n: Int, rows: Int) -> List<Uv> {
+  List.filled_by((n + 1) * (rows + 1), i => Uv {
     u: F32(i % (n + 1)) / F32(n),
-    v: F32(i / (n + 1)) / F32(n),
+    v: F32(i / (n + 1)) / F32(rows),
   })
 }
 
 // The unit square, facing up, with its x and y as its uvs.
 pub fn plate(n: Int, height: fn(F64, F64) -> F64) -> Mesh {
-  uvs = grid_uvs(n)
+  uvs = grid_uvs(n, n)
   Mesh {
     vertices: uvs.map(uv => point(F64(uv.u), F64(uv.v), height(F64(uv.u), F64(uv.v)))),
     uvs,
-    triangles: grid(n, (x, y) => y * (n + 1) + x, (x, y) => y * (n + 1) + x),
+    triangles: grid(n, n, (x, y) => y * (n + 1) + x, (x, y) => y * (n + 1) + x),
   }
 }
 
@@ -70,21 +70,21 @@ pub fn torus(n: Int) -> Mesh {
       radius = 1.0 + 0.4 * through.cos()
       point(radius * around.cos(), radius * around.sin(), 0.4 * through.sin())
     }),
-    uvs: grid_uvs(n),
-    triangles: grid(n, (x, y) => (y % n) * n + x % n, (x, y) => y * (n + 1) + x),
+    uvs: grid_uvs(n, n),
+    triangles: grid(n, n, (x, y) => (y % n) * n + x % n, (x, y) => y * (n + 1) + x),
   }
 }
 
 // A bumpy vase, with a rim at each end and a seam between them.
-pub fn vase(n: Int) -> Mesh {
+pub fn vase(n: Int, rings: Int) -> Mesh {
   Mesh {
-    vertices: List.filled_by(n * (n + 1), i => {
-      (angle, z) = (tau * F64(i % n) / F64(n), F64(i / n) / F64(n))
+    vertices: List.filled_by(n * (rings + 1), i => {
+      (angle, z) = (tau * F64(i % n) / F64(n), F64(i / n) / F64(rings))
       radius = 0.3 + 0.1 * (pi * z).sin() * (1.0 + 0.2 * (3.0 * angle).sin())
       point(radius * angle.cos(), radius * angle.sin(), z)
     }),
-    uvs: grid_uvs(n),
-    triangles: grid(n, (x, y) => y * n + x % n, (x, y) => y * (n + 1) + x),
+    uvs: grid_uvs(n, rings),
+    triangles: grid(n, rings, (x, y) => y * n + x % n, (x, y) => y * (n + 1) + x),
   }
 }
 
@@ -135,7 +135,7 @@ pub fn Shape.mesh(self, n: Int) -> Mesh {
     :hills => plate(n, (x, y) => 0.1 * (7.0 * x).sin() * (5.0 * y).cos())
     :islands => with_island(plate(n, (x, y) => 0.2 * x * y), p => p.x > 0.3 and 0.2 < p.y < 0.7)
     :torus => torus(n)
-    :vase => vase(n)
+    :vase => vase(n, rings: n)
     :two_sheets => together(flat_plate(n), shifted(flat_plate(n), 0.0, 0.0, 1e-6))
   }
 }
