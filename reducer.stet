@@ -9,6 +9,13 @@ pub data Goal {
   max_error: F64,
 }
 
+pub data Progress {
+  triangles: Int,  // How many are left.
+  deviation: F64,  // How far the model strays so far.
+}
+
+pub type Answer = proceed | cancel
+
 // Why a reduction ended.
 pub type Stop =
   // The model has the target number of triangles, or fewer.
@@ -17,6 +24,8 @@ pub type Stop =
   | error_limit
   // Any further collapse would damage a rim or a seam, flip a face or change what's connected.
   | no_safe_collapse
+  // The callback said to cancel. The model is as far as it got, and keeps every rule.
+  | canceled
 
 pub data Reduction {
   model: Model,
@@ -26,24 +35,40 @@ pub data Reduction {
   deviation: F64,
 }
 
-// Returns a lighter model of a scan, which it only reads.
-export fn reduce(scan: Mesh, goal: Goal) -> Reduction fails BadInput {
+// Refused collapses count too, so reports keep coming when little can be removed.
+const steps_per_report = 1024
+
+// Returns a lighter model of a scan, which it only reads. It calls `on_progress` before the first
+// collapse, and then about once for each thousand that it tries.
+export fn reduce(scan: Mesh, goal: Goal, on_progress: fn(Progress) -> Answer) -> Reduction
+    fails BadInput {
   if goal.max_error.is_nan() or goal.max_error < 0.0 { fail :bad_error_limit }
   scan.validate()
 
   var job = Job.new(scan, goal.max_error)
-  stop = run(edit job, goal.target_triangles)
+  stop = run(edit job, goal.target_triangles, on_progress)
   Reduction { model: Model.of(job.surface, scan), stop, deviation: job.deviation }
 }
 
-fn run(edit job: Job, target_triangles: u64) -> Stop {
+fn run(edit job: Job, target_triangles: u64, on_progress: fn(Progress) -> Answer) -> Stop {
+  var steps_until_report = 0
   while job.surface.triangle_count > target_triangles {
     if job.is_exhausted() {
       return if job.has_safe_collapse() { :error_limit } else { :no_safe_collapse }
     }
 
+    if steps_until_report == 0 {
+      progress = Progress { triangles: job.surface.triangle_count, deviation: job.deviation }
+      if on_progress(progress) is :cancel { return :canceled }
+      steps_until_report = steps_per_report
+    }
+
+    steps_until_report -= 1
     job.step()
   }
 
   :reached_target
 }
+
+// Says in English why a call was rejected.
+export fn describe(problem: BadInput) -> Text { "{problem}" }

@@ -3,7 +3,7 @@ import ./tests/connections
 import ./tests/shapes { Shape }
 
 fn reduce_to(scan: Mesh, target_triangles: u64) -> Reduction {
-  reduce(scan, Goal { target_triangles, max_error: F64.infinity() })
+  reduce(scan, Goal { target_triangles, max_error: F64.infinity() }, _ => :proceed)
 }
 
 test "it stops at the target, or one below it" {
@@ -45,7 +45,7 @@ test "flat areas give up their triangles before carved detail does" {
 }
 
 fn reduce_within(scan: Mesh, max_error: F64) -> Reduction {
-  reduce(scan, Goal { target_triangles: 0, max_error })
+  reduce(scan, Goal { target_triangles: 0, max_error }, _ => :proceed)
 }
 
 test "an error limit that has no meaning is rejected" {
@@ -82,7 +82,7 @@ test "every rule holds, even for a damaged scan" (
 ) {
   scan = shapes.damaged(shape.mesh(8), seed)
   goal = Goal { target_triangles: target % 128, max_error: limit.max_error }
-  Reduction { model, stop, deviation } = reduce(scan, goal)
+  Reduction { model, stop, deviation } = reduce(scan, goal, _ => :proceed)
   expect (stop == :reached_target) == (model.mesh.triangles.size <= goal.target_triangles)
   expect deviation <= goal.max_error
   expect connections.of(model.mesh) == connections.of(scan)
@@ -135,3 +135,35 @@ test "a seam whose vertices were duplicated doesn't crack, and isn't welded" {
   expect lighter.vertices.count(p => p.x == 1.0) == 2 * 9
   expect connections.of(lighter).pieces == 2
 }
+
+const no_limits = Goal { target_triangles: 0, max_error: F64.infinity() }
+
+test "progress starts at the whole scan, and only moves forward" {
+  var reports = List<Progress>()
+  reduction = reduce(shapes.torus(48), no_limits, progress => {
+    reports.push(progress)
+    :proceed
+  })
+
+  expect reports.size >= 3 and reports[0] == Progress { triangles: 2 * 48 * 48, deviation: 0.0 }
+  for i in 1..reports.size {
+    expect reports[i].triangles <= reports[i - 1].triangles
+    expect reports[i - 1].deviation <= reports[i].deviation <= reduction.deviation
+  }
+}
+
+test "a cancel stops at once, with the sound model that was last reported" {
+  (scan, cancel_at) = (shapes.torus(48), each(1, 2))
+  var reports = List<Progress>()
+  Reduction { model, stop, deviation } = reduce(scan, no_limits, progress => {
+    reports.push(progress)
+    if reports.size == cancel_at { :cancel } else { :proceed }
+  })
+
+  expect stop == :canceled and reports.size == cancel_at
+  expect reports.last() == Progress { triangles: model.mesh.triangles.size, deviation }
+  expect connections.of(model.mesh) == connections.of(scan)
+  audit.expect_no_flips(scan, model)
+}
+
+expect describe(:bad_error_limit) == "the error limit has to be 0 or more"
