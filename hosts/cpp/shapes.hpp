@@ -1,0 +1,125 @@
+// Bumpy, seamed shapes that stand in for scans. They're in millimeters, with y up.
+#pragma once
+
+#include <algorithm>
+#include <cmath>
+
+#include "reducer.hpp"
+
+namespace shapes {
+
+using reducer::Mesh;
+using reducer::Point;
+
+constexpr double pi = 3.14159265358979323846;
+
+inline double bump(double x, double y, double width, double height) {
+  return std::exp(-x * x / (width * width) - y * y / (height * height));
+}
+
+// Goes smoothly from 0 to 1 as x goes from `low` to `high`.
+inline double ramp(double low, double high, double x) {
+  const double t = std::clamp((x - low) / (high - low), 0.0, 1.0);
+  return t * t * (3 - 2 * t);
+}
+
+// A scanner's noise, from -1 to 1, which is the same in every run.
+inline double noise(uint32_t column, uint32_t row) {
+  uint32_t hash = column * 0x9E3779B1u ^ row * 0x85EBCA77u;
+  hash = (hash ^ hash >> 15) * 0xC2B2AE3Du;
+  return (hash ^ hash >> 13) / 2147483648.0 - 1;
+}
+
+// Adds the triangles of a grid's rows `first` to `last`, as a texture island of their own.
+// `vertex` gives the index at a column and a row. Where a square's corners meet, it's a triangle.
+template <class Vertex>
+void add_island(Mesh &mesh, uint32_t columns, uint32_t first, uint32_t last, float bottom, float top,
+                Vertex vertex) {
+  const auto base = uint32_t(mesh.uvs.size());
+  for (uint32_t row = first; row <= last; row++) {
+    const bool is_pole = vertex(0, row) == vertex(1, row);
+    for (uint32_t column = 0; column <= columns; column++) {
+      mesh.uvs.push_back({is_pole ? 0.5f : float(column) / columns,
+                          bottom + (top - bottom) * (row - first) / (last - first)});
+    }
+  }
+
+  for (uint32_t row = first; row < last; row++) {
+    for (uint32_t column = 0; column < columns; column++) {
+      const uint32_t a = vertex(column, row), b = vertex(column + 1, row);
+      const uint32_t c = vertex(column + 1, row + 1), d = vertex(column, row + 1);
+      const uint32_t uv = base + (row - first) * (columns + 1) + column, above = uv + columns + 1;
+      mesh.triangles.push_back({{{a, b, c}}, {{uv, uv + 1, above + 1}}});
+      if (c != d) mesh.triangles.push_back({{{a, c, d}}, {{uv, above + 1, above}}});
+    }
+  }
+}
+
+// How far the face stands out from the head, at a distance across it and a height.
+inline double face(double x, double y) {
+  const double side = std::abs(x);
+  const double nose = 24 * ramp(222, 180, y) * ramp(168, 178, y) * bump(x, 0, 9, 1);
+  const double nostrils = 6 * bump(side - 12, y - 177, 6, 5);
+  const double brows = 5 * bump(side - 27, y - 224, 22, 5);
+  const double eyes = -9 * bump(side - 28, y - 210, 17, 10) + 6 * bump(side - 28, y - 209, 10, 4.5);
+  const double lips = 6 * bump(x, y - 158, 18, 3.5) + 6 * bump(x, y - 149, 15, 4);
+  const double chin = 10 * bump(x, y - 128, 22, 12);
+  return nose + nostrils + brows + eyes + lips + chin;
+}
+
+// The bust's surface at an angle from its nose, and a share of the way up it.
+inline Point bust_point(double angle, double up, double roughness) {
+  // The last rows go over the crown in even steps.
+  const double crown = std::max(0.0, (up - 0.65) / 0.35) * pi / 2;
+  const double y = up < 0.65 ? up / 0.65 * 220 : 220 + 78 * std::sin(crown);
+  const double shoulders = ramp(85, 20, y), head = ramp(95, 175, y);
+  const double x = (42 + 100 * shoulders + 28 * head) * std::cos(crown) * std::sin(angle);
+  const double z = (44 + 26 * shoulders + 36 * head) * std::cos(crown) * std::cos(angle);
+
+  const double front = ramp(0.2, 0.6, std::cos(angle));
+  const double hair = ramp(0, 8, y - 205 - 48 * std::cos(angle)) * ramp(0.05, 0.4, std::cos(crown));
+  const double chisel = 2.5 * std::abs(std::sin(18 * angle + 1.5 * std::sin(y / 9)));
+  const double scale = 1 + (hair * (3 + chisel) + roughness) / 75;
+  return {float(x * scale), float(y), float(z * scale + front * face(x, y))};
+}
+
+// A head with a nose and chiseled hair, on shoulders that are open below. One seam runs up its back
+// and one around its neck. It has about 2 n² triangles.
+inline Mesh bust(uint32_t n) {
+  Mesh mesh;
+  for (uint32_t row = 0; row < n; row++) {
+    for (uint32_t column = 0; column < n; column++) {
+      const double angle = 2 * pi * column / n - pi;
+      mesh.vertices.push_back(bust_point(angle, double(row) / n, 0.02 * noise(column, row)));
+    }
+  }
+  mesh.vertices.push_back(bust_point(0, 1, 0));
+
+  const auto vertex = [n](uint32_t column, uint32_t row) { return row * n + (row < n ? column % n : 0); };
+  add_island(mesh, n, 0, n / 4, 0.0f, 0.24f, vertex);
+  add_island(mesh, n, n / 4, n, 0.26f, 1.0f, vertex);
+  return mesh;
+}
+
+// A flat slab with a wavy top rim and a rosette chiseled into it, which a seam runs through. It
+// faces along z, and has 2 n² triangles.
+inline Mesh plaque(uint32_t n) {
+  Mesh mesh;
+  for (uint32_t row = 0; row <= n; row++) {
+    for (uint32_t column = 0; column <= n; column++) {
+      const double x = 200.0 * column / n - 100, y = 200.0 * row / n - 100;
+      const double radius = std::hypot(x, y), angle = std::atan2(y, x);
+      const double petals = std::abs(std::sin(6 * angle)) * ramp(8, 30, radius) * ramp(55, 45, radius);
+      const double ring = std::max(0.0, 1 - std::abs(radius - 62) / 3);
+      const double wave = 6 * std::cos(x / 12) * ramp(70, 100, y);
+      mesh.vertices.push_back({float(x), float(y + wave), float(-3 * petals - 2 * ring)});
+    }
+  }
+
+  const auto vertex = [n](uint32_t column, uint32_t row) { return row * (n + 1) + column; };
+  add_island(mesh, n, 0, n * 2 / 5, 0.0f, 0.39f, vertex);
+  add_island(mesh, n, n * 2 / 5, n, 0.41f, 1.0f, vertex);
+  return mesh;
+}
+
+}  // namespace shapes

@@ -1,0 +1,78 @@
+// Tests of the built library, as C++ sees it.
+#include <cstdio>
+#include <cstdlib>
+#include <cstring>
+#include <thread>
+
+#include "reducer.hpp"
+#include "shapes.hpp"
+
+using namespace reducer;
+
+#define EXPECT(condition)                                                   \
+  do {                                                                      \
+    if (!(condition)) {                                                     \
+      std::fprintf(stderr, "%s:%d: %s\n", __FILE__, __LINE__, #condition);  \
+      std::exit(1);                                                         \
+    }                                                                       \
+  } while (false)
+
+// The message of the Error that a call throws, or nothing if it returns.
+template <class Error, class Call> std::string thrown_by(Call call) {
+  try {
+    call();
+  } catch (const Error &error) {
+    return error.what();
+  }
+  return "";
+}
+
+template <class Item> bool same_bytes(const std::vector<Item> &a, const std::vector<Item> &b) {
+  return a.size() == b.size() && std::memcmp(a.data(), b.data(), a.size() * sizeof(Item)) == 0;
+}
+
+static bool same(const Mesh &a, const Mesh &b) {
+  return same_bytes(a.vertices, b.vertices) && same_bytes(a.uvs, b.uvs) &&
+         same_bytes(a.triangles, b.triangles);
+}
+
+static void each_stop_comes_through() {
+  const Mesh scan = shapes::bust(60);
+  EXPECT(reduce(scan, 1000, INFINITY).stop == Stop::reached_target);
+  EXPECT(reduce(scan, 1000, 0.1).stop == Stop::error_limit);
+  EXPECT(reduce(scan, 0, INFINITY).stop == Stop::no_safe_collapse);
+  EXPECT(reduce(scan, 0, INFINITY, [](const Progress &) { return false; }).stop == Stop::canceled);
+  EXPECT(reduce(scan, UINT64_MAX, 0).mesh.triangles.size() == scan.triangles.size());
+  EXPECT(reduce(Mesh{}, 0, 0).mesh.triangles.empty());
+  EXPECT(same(scan, shapes::bust(60)));
+}
+
+static void errors_become_exceptions() {
+  Mesh scan = shapes::plaque(40);
+  EXPECT(thrown_by<std::invalid_argument>([&] { reduce(scan, 10, NAN); }) ==
+         "the error limit has to be 0 or more");
+  EXPECT(thrown_by<std::bad_alloc>([&] { reduce(scan, 10, 1, {}, 100'000); }) != "");
+
+  const auto throws = [](const Progress &) -> bool { throw std::logic_error("window closed"); };
+  EXPECT(thrown_by<std::logic_error>([&] { reduce(scan, 10, 1, throws); }) == "window closed");
+
+  scan.triangles[5].vertices.data[1] = UINT32_MAX;
+  EXPECT(thrown_by<std::invalid_argument>([&] { reduce(scan, 10, 1); }) ==
+         "triangle 5 names a vertex that doesn't exist");
+}
+
+static void threads_share_a_scan_and_agree() {
+  const Mesh scan = shapes::bust(100);
+  std::vector<Reduction> results(4);
+  std::vector<std::thread> threads;
+  for (auto &result : results) threads.emplace_back([&] { result = reduce(scan, 2000, 5); });
+  for (auto &thread : threads) thread.join();
+  for (const auto &result : results) EXPECT(same(result.mesh, reduce(scan, 2000, 5).mesh));
+}
+
+int main() {
+  each_stop_comes_through();
+  errors_become_exceptions();
+  threads_share_a_scan_and_agree();
+  std::puts("The C++ tests passed.");
+}
