@@ -3,12 +3,14 @@ CFLAGS = -O2
 CXXFLAGS = -std=c++17 -O2 -Wall -Wextra -Werror -Idist/c
 LIBRARY = dist/reducer_rt.o dist/reducer_try.o dist/c/libreducer.a
 
-all: dist/tests
+PROGRAMS = dist/scan_tool dist/tests
+
+all: $(PROGRAMS)
 
 dist/%.o: dist/c/%.c dist/c/reducer.h
 	$(CC) $(CFLAGS) -c $< -o $@
 
-dist/tests: dist/%: hosts/cpp/%.cpp $(wildcard hosts/cpp/*.hpp) $(LIBRARY)
+$(PROGRAMS): dist/%: hosts/cpp/%.cpp $(wildcard hosts/cpp/*.hpp) $(LIBRARY)
 	$(CXX) $(CXXFLAGS) $< $(LIBRARY) -pthread -o $@
 
 .PHONY: all

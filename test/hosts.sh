@@ -5,3 +5,18 @@ set -eu
 stet build --lib c reducer.stet -o dist/c
 make --silent --jobs=2
 dist/tests
+
+# The tool saves the models that it reports, and says why it stopped.
+models=$(mktemp -d)
+trap 'rm -r "$models"' EXIT
+
+dist/scan_tool plaque 20000 2000 1 "$models" >"$models/said" 2>"$models/progress"
+grep -q '^Reached the target' "$models/said"
+grep -q '^[5-9]0%' "$models/progress"
+test "$(grep -c '^f ' "$models/before.obj")" = 20000
+grep -q "^20000 triangles became $(grep -c '^f ' "$models/after.obj")," "$models/said"
+
+dist/scan_tool bust 20000 100 0.5 "$models" 2>/dev/null | grep -q 'would pass the error limit'
+
+if dist/scan_tool bust 20000 100 -1 "$models" 2>"$models/said"; then exit 1; fi
+grep -q 'the error limit has to be 0 or more' "$models/said"
