@@ -31,6 +31,8 @@ pub fn Costs.new(surface: Surface) -> Costs {
   Costs { quadrics }
 }
 
+pub fn Costs.prefetch(self, vertex: u32) { @quadrics.prefetch(vertex) }
+
 // The quadric error of moving one vertex onto another. Collapses with no error get negative costs,
 // shortest edge first, or one vertex would swallow a whole flat area and leave a fan of slivers.
 pub fn Costs.of(self, surface: Surface, source: u32, target: u32) -> F64 {

@@ -39,6 +39,8 @@ pub fn Drift.new(surface: Surface) -> Drift {
   }
 }
 
+pub fn Drift.prefetch(self, triangle: u32) { @first_samples.prefetch(triangle) }
+
 // Returns a distance that no sample would be farther than after a collapse, given one that none is
 // farther than now. It gives up, and returns none, as soon as one is beyond `limit`.
 pub fn Drift.measure(edit self, fan: Fan, target: Target, deviation: F64, limit: F64) -> F64? {
@@ -53,20 +55,30 @@ pub fn Drift.measure(edit self, fan: Fan, target: Target, deviation: F64, limit:
   (center_triangle, center_squared) = land(@landings, fan.position, deviation * deviation)
   @center_triangle = center_triangle
   var worst_squared = center_squared
-  for wedge in fan.wedges {
-    var sample = @first_samples[wedge.triangle()]
-    while sample != no_sample {
-      if worst_squared > limit * limit { return none }
 
-      (triangle, squared) = land(@landings, @samples[sample].position, deviation * deviation)
-      worst_squared = max(worst_squared, squared)
-      @moves.push(Move { sample, triangle })
-      sample = @samples[sample].next
-    }
+  // The lists are walked side by side, so that their cache misses overlap.
+  for wedge in fan.wedges { @line_up(@first_samples[wedge.triangle()]) }
+  var index = 0
+  while index < @moves.size {
+    if worst_squared > limit * limit { return none }
+
+    sample = @samples[@moves[index].sample]
+    @line_up(sample.next)
+    (triangle, squared) = land(@landings, sample.position, deviation * deviation)
+    @moves[index].triangle = triangle
+    worst_squared = max(worst_squared, squared)
+    index += 1
   }
 
   worst = max(deviation, worst_squared.sqrt())
   if worst <= limit { worst } else { none }
+}
+
+// Adds a sample to the moves, whose triangle is filled in when its turn comes.
+fn Drift.line_up(edit self, sample: u32) {
+  if sample == no_sample { return }
+  @samples.prefetch(sample)
+  @moves.push(Move { sample, triangle: 0 })
 }
 
 // Returns the nearest triangle and the square of its distance. To save time, it settles for one

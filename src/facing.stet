@@ -23,6 +23,8 @@ pub fn Facing.new(surface: Surface) -> Facing {
   }
 }
 
+pub fn Facing.prefetch(self, triangle: u32) { @scan_normals.prefetch(triangle) }
+
 pub fn Facing.is_kept(self, fan: Fan, target: Target) -> Bool {
   for wedge in fan.wedges {
     if wedge.touches(target.vertex) { continue }

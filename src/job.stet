@@ -6,7 +6,7 @@ import ./facing { Facing }
 import ./fan { Fan, Target }
 import ./mesh { Mesh }
 import ./queue { Entry, Queue }
-import ./surface { Surface }
+import ./surface { Surface, next, previous }
 
 pub type Job {
   pub readonly surface: Surface,
@@ -73,7 +73,9 @@ pub fn Job.step(edit self) {
 }
 
 fn Job.load_choices(edit self, vertex: u32) {
+  @costs.prefetch(vertex)
   @fan.load(@surface, vertex)
+  @prefetch_fan()
   @choices.clear()
   for target in @fan.targets {
     @choices.push(Choice { cost: @costs.of(@surface, vertex, target.vertex), target })
@@ -82,8 +84,36 @@ fn Job.load_choices(edit self, vertex: u32) {
   @choices.sort_with((a, b) => a.cost < b.cost)
 }
 
+// Collapses jump all over a large scan, so most of the time goes to cache misses. This starts the
+// ones that a collapse of the fan would have, all at once.
+fn Job.prefetch_fan(self) {
+  for wedge in @fan.wedges {
+    @costs.prefetch(wedge.start.vertex)
+    @queue.prefetch(wedge.start.vertex)
+    @facing.prefetch(wedge.triangle())
+    @drift.prefetch(wedge.triangle())
+    @surface.corners.prefetch(@surface.corners[next(wedge.corner)].twin)
+    @surface.corners.prefetch(@surface.vertices[wedge.start.vertex].corner)
+  }
+}
+
+// The same for the next ring of triangles, which the neighbors' new costs depend on.
+fn Job.prefetch_beyond_fan(self) {
+  for wedge in @fan.wedges {
+    edge = @surface.corners[next(wedge.corner)]
+    if edge.is_open() { continue }
+
+    far = @surface.corners[previous(edge.twin)]
+    @surface.vertices.prefetch(far.vertex)
+    @costs.prefetch(far.vertex)
+    @surface.corners.prefetch(far.twin)
+    @surface.corners.prefetch(@surface.corners[next(edge.twin)].twin)
+  }
+}
+
 // What the deviation would be after a collapse, or none if that's unsafe or passes the limit.
 fn Job.deviation_if_allowed(edit self, target: Target) -> F64? {
+  @prefetch_beyond_fan()
   border_gap = try @border_gap_if_safe(@fan, target)
   @drift.measure(@fan, target, max(@deviation, border_gap), @max_error)
 }

@@ -17,6 +17,8 @@ pub fn Queue.new(vertex_count: Size) -> Queue {
 
 pub fn Queue.least_cost(self) -> F64? { @heap.first()?.cost }
 
+pub fn Queue.prefetch(self, vertex: u32) { @places.prefetch(vertex) }
+
 // Adds a vertex, or changes its cost if it's already there.
 pub fn Queue.put(edit self, entry: Entry) {
   place = @places[entry.vertex]
