@@ -1,3 +1,4 @@
+import random
 import ./tests/audit
 import ./tests/connections
 import ./tests/shapes { Shape }
@@ -167,3 +168,21 @@ test "a cancel stops at once, with the sound model that was last reported" {
 }
 
 expect describe(:bad_error_limit) == "the error limit has to be 0 or more"
+
+fn expect_rough_relief_faces_up(seed: u32) {
+  // With no texture, nothing but the shape can show that a triangle has tipped over.
+  var rng = random.new(seed), scan = Mesh { ..shapes.flat_plate(32), uvs: [] }
+  for edit vertex in scan.vertices { vertex.z = F32(rng.float() / 20.0) }
+
+  lighter = reduce_to(scan, 400).model.mesh
+  expect lighter.triangles.size <= 400
+  for triangle in lighter.triangles {
+    [a, b, c] =
+      triangle.vertices[..].map(vertex => lighter.vertices[vertex]) else panic("3 corners")
+    expect (b.x - a.x) * (c.y - a.y) > (b.y - a.y) * (c.x - a.x)
+  }
+}
+
+test "no triangle of a rough relief ends up facing its back" {
+  expect_rough_relief_faces_up(u32(each(0..8)))
+}

@@ -11,6 +11,11 @@ pub type Facing { scan_normals: List<Vec3<F32>> }
 const step_cosine = 0.5
 const total_cosine = 0.174
 
+// On a noisy scan a triangle may start out steep, so that a small turn would tip it over. So nor
+// may it lean away from the surface around it by over 45 degrees, unless it already leaned as far.
+const lean_cosine = 0.707
+const lean_rounding = 1e-9
+
 // A triangle's height as a share of its longest edge. Below this it's little more than a line,
 // which faces no definite way, and across which a texture would smear.
 const least_height = 0.002
@@ -26,12 +31,18 @@ pub fn Facing.new(surface: Surface) -> Facing {
 pub fn Facing.prefetch(self, triangle: u32) { @scan_normals.prefetch(triangle) }
 
 pub fn Facing.is_kept(self, fan: Fan, target: Target) -> Bool {
+  var around = Vec3<F64>.zero()
+  for wedge in fan.wedges {
+    around = around + (wedge.start.position - fan.position).cross(wedge.end.position - fan.position)
+  }
+
+  up = around.normalize_or_zero()
   for wedge in fan.wedges {
     if wedge.touches(target.vertex) { continue }
 
     (start, end) = (wedge.start.position, wedge.end.position)
-    after = Shape.of(target.position, start, end)
-    if not after.may_replace(Shape.of(fan.position, start, end)) { return false }
+    (before, after) = (Shape.of(fan.position, start, end), Shape.of(target.position, start, end))
+    if not after.may_replace(before) or after.leans_further(before, up) { return false }
     if not is_within(total_cosine, after.normal, @scan_normals[wedge.triangle()].to_f64()) {
       return false
     }
@@ -67,6 +78,11 @@ fn Shape.may_replace(self, before: Shape) -> Bool {
   is_within(step_cosine, @normal, before.normal)
     and (@height_squared() >= least_height * least_height
       or @height_squared() >= before.height_squared())
+}
+
+fn Shape.leans_further(self, before: Shape, up: Vec3<F64>) -> Bool {
+  cosine = @normal.dot(up) / @normal.length()
+  cosine < lean_cosine and cosine < before.normal.dot(up) / before.normal.length() - lean_rounding
 }
 
 fn Shape.height_squared(self) -> F64 {
