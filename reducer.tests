@@ -186,3 +186,8 @@ fn expect_rough_relief_faces_up(seed: u32) {
 test "no triangle of a rough relief ends up facing its back" {
   expect_rough_relief_faces_up(u32(each(0..8)))
 }
+
+test "a cap with thousands of triangles at one vertex is reduced, and loses that vertex too" {
+  model = reduce_to(shapes.cap(4000), 0).model
+  expect model.mesh.triangles.size < 128 and not model.source_vertices.has(4000)
+}

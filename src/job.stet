@@ -24,6 +24,10 @@ pub type Job {
   choices: List<Choice> = [],
 }
 
+// A vertex with more triangles than this, such as the middle of a cap over a hole, waits until its
+// neighbors have thinned out. Trying it again after each of them would take cubic time.
+const max_fan_size = 128
+
 data Choice { cost: F64, target: Target }
 
 // `scan` has to have been validated.
@@ -44,9 +48,13 @@ pub fn Job.new(scan: Mesh, max_error: F64) -> Job {
 }
 
 fn Job.enqueue(edit self, vertex: u32) {
-  if @surface.vertices[vertex].role.can_move {
+  if @can_move(vertex) {
     @queue.put(Entry { cost: @costs.least(@surface, vertex), vertex })
   }
+}
+
+fn Job.can_move(self, vertex: u32) -> Bool {
+  @surface.vertices[vertex].role.can_move and @surface.around(vertex).get(max_fan_size) is none
 }
 
 pub fn Job.is_exhausted(self) -> Bool { @queue.least_cost() is none }
@@ -54,6 +62,8 @@ pub fn Job.is_exhausted(self) -> Bool { @queue.least_cost() is none }
 // Looks at the cheapest vertex, and collapses it if it has the cheapest allowed collapse of all.
 pub fn Job.step(edit self) {
   entry = @queue.pop() else return
+  if not @can_move(entry.vertex) { return }
+
   @load_choices(entry.vertex)
   for index in 0..@choices.size {
     Choice { cost, target } = @choices[index]
@@ -138,9 +148,9 @@ fn Job.collapse(edit self, target: Target) {
 // Whether some collapse is safe. Once the job is exhausted, only the error limit can be in its way.
 pub fn Job.has_safe_collapse(self) -> Bool {
   var fan = Fan.new()
-  for index, vertex in @surface.vertices {
-    if not vertex.role.can_move { continue }
-    fan.load(@surface, u32(index))
+  for vertex in 0..u32(@surface.vertices.size) {
+    if not @can_move(vertex) { continue }
+    fan.load(@surface, vertex)
     if fan.targets.any(target => @border_gap_if_safe(fan, target) is not none) { return true }
   }
 

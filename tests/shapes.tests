@@ -139,3 +139,9 @@ pub fn Shape.mesh(self, n: Int) -> Mesh {
     :two_sheets => together(flat_plate(n), shifted(flat_plate(n), 0.0, 0.0, 1e-6))
   }
 }
+
+// A flat disk of n triangles, which all meet at its last vertex.
+pub fn cap(n: u32) -> Mesh {
+  rim = List.filled_by(n, i => ((tau * F64(i) / F64(n)).cos(), (tau * F64(i) / F64(n)).sin(), 0.0))
+  bare(rim + [(0.0, 0.0, 0.0)], List.filled_by(n, i => [n, u32(i), u32((i + 1) % n)]))
+}
