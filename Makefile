@@ -3,7 +3,7 @@ CFLAGS = -O2
 CXXFLAGS = -std=c++17 -O2 -Wall -Wextra -Werror -Idist/c
 LIBRARY = dist/reducer_rt.o dist/reducer_try.o dist/c/libreducer.a
 
-PROGRAMS = dist/scan_tool dist/tests
+PROGRAMS = dist/scan_tool dist/tests dist/real_size
 
 all: $(PROGRAMS)
 

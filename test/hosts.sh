@@ -5,6 +5,7 @@ set -eu
 stet build --lib c reducer.stet -o dist/c
 make --silent --jobs=2
 dist/tests
+dist/real_size
 
 # The tool saves the models that it reports, and says why it stopped.
 models=$(mktemp -d)

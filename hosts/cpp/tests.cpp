@@ -1,21 +1,12 @@
 // Tests of the built library, as C++ sees it.
-#include <cstdio>
-#include <cstdlib>
 #include <cstring>
 #include <thread>
 
+#include "expect.hpp"
 #include "reducer.hpp"
 #include "shapes.hpp"
 
 using namespace reducer;
-
-#define EXPECT(condition)                                                   \
-  do {                                                                      \
-    if (!(condition)) {                                                     \
-      std::fprintf(stderr, "%s:%d: %s\n", __FILE__, __LINE__, #condition);  \
-      std::exit(1);                                                         \
-    }                                                                       \
-  } while (false)
 
 // The message of the Error that a call throws, or nothing if it returns.
 template <class Error, class Call> std::string thrown_by(Call call) {

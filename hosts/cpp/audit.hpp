@@ -1,0 +1,122 @@
+// Measures meshes in its own way, quickly enough for scans of a real size.
+#pragma once
+
+#include <algorithm>
+#include <array>
+#include <cmath>
+#include <unordered_map>
+
+#include "expect.hpp"
+#include "reducer.hpp"
+
+namespace audit {
+
+using reducer::Mesh;
+
+struct Vector {
+  double x, y, z;
+
+  Vector operator+(Vector v) const { return {x + v.x, y + v.y, z + v.z}; }
+  Vector operator-(Vector v) const { return {x - v.x, y - v.y, z - v.z}; }
+  Vector operator*(double s) const { return {x * s, y * s, z * s}; }
+  double dot(Vector v) const { return x * v.x + y * v.y + z * v.z; }
+  Vector cross(Vector v) const { return {y * v.z - z * v.y, z * v.x - x * v.z, x * v.y - y * v.x}; }
+  double length() const { return std::sqrt(dot(*this)); }
+};
+
+using Corners = std::array<Vector, 3>;
+
+inline Corners corners(const Mesh &mesh, const reducer::Triangle &triangle) {
+  Corners found;
+  for (int i = 0; i < 3; i++) {
+    const auto &point = mesh.vertices.at(triangle.vertices.data[i]);
+    found[i] = {point.x, point.y, point.z};
+  }
+  return found;
+}
+
+inline Vector normal(const Corners &c) { return (c[1] - c[0]).cross(c[2] - c[0]); }
+
+inline Vector middle(const Corners &c) { return (c[0] + c[1] + c[2]) * (1.0 / 3); }
+
+inline double distance(Vector point, const Corners &c) {
+  const Vector up = normal(c);
+  bool is_above = up.length() > 0;
+  double nearest = INFINITY;
+  for (int i = 0; i < 3; i++) {
+    const Vector edge = c[(i + 1) % 3] - c[i], offset = point - c[i];
+    if (edge.cross(offset).dot(up) < 0) is_above = false;
+    const double share = std::clamp(offset.dot(edge) / edge.dot(edge), 0.0, 1.0);
+    nearest = std::min(nearest, (offset - edge * share).length());
+  }
+  return is_above ? std::abs((point - c[0]).dot(up)) / up.length() : nearest;
+}
+
+// Says whether a point is within `reach` of a mesh, from a grid of cubes that list their triangles.
+class Neighborhood {
+ public:
+  Neighborhood(const Mesh &mesh, double reach) : mesh(mesh), reach(reach) {
+    for (const auto &triangle : mesh.triangles) {
+      const auto [a, b, c] = corners(mesh, triangle);
+      const auto [left, right] = std::minmax({a.x, b.x, c.x});
+      const auto [bottom, top] = std::minmax({a.y, b.y, c.y});
+      const auto [back, front] = std::minmax({a.z, b.z, c.z});
+      for (auto x = cell(left - reach); x <= cell(right + reach); x++) {
+        for (auto y = cell(bottom - reach); y <= cell(top + reach); y++) {
+          for (auto z = cell(back - reach); z <= cell(front + reach); z++) {
+            cubes[key(x, y, z)].push_back(&triangle);
+          }
+        }
+      }
+    }
+  }
+
+  bool has(Vector point) {
+    if (last && distance(point, corners(mesh, *last)) <= reach) return true;
+    for (const auto *triangle : cubes[key(cell(point.x), cell(point.y), cell(point.z))]) {
+      last = triangle;
+      if (distance(point, corners(mesh, *triangle)) <= reach) return true;
+    }
+    return false;
+  }
+
+ private:
+  static int64_t cell(double millimeters) { return int64_t(std::floor(millimeters / 4)); }
+  static int64_t key(int64_t x, int64_t y, int64_t z) { return (x * 100'003 + y) * 100'003 + z; }
+
+  const Mesh &mesh;
+  const double reach;
+  std::unordered_map<int64_t, std::vector<const reducer::Triangle *>> cubes;
+  const reducer::Triangle *last = nullptr;  // The next point is usually near the same one.
+};
+
+// Whether each corner and middle of one mesh's triangles is within `reach` of another mesh.
+inline bool is_within(const Mesh &from, const Mesh &to, double reach) {
+  Neighborhood near(to, reach + 1e-9);
+  return std::all_of(from.triangles.begin(), from.triangles.end(), [&](const auto &triangle) {
+    const Corners c = corners(from, triangle);
+    return near.has(c[0]) && near.has(c[1]) && near.has(c[2]) && near.has(middle(c));
+  });
+}
+
+// Vertices, less edges, plus triangles, which a new hole or a weld would change. It also expects
+// that no edge has two triangles on the same side.
+inline int64_t euler_number(const Mesh &mesh) {
+  std::vector<std::pair<uint32_t, uint32_t>> edges;
+  for (const auto &triangle : mesh.triangles) {
+    for (int i = 0; i < 3; i++) {
+      edges.emplace_back(triangle.vertices.data[i], triangle.vertices.data[(i + 1) % 3]);
+    }
+  }
+  std::sort(edges.begin(), edges.end());
+  EXPECT(std::adjacent_find(edges.begin(), edges.end()) == edges.end());
+
+  for (auto &[from, to] : edges) {
+    if (from > to) std::swap(from, to);
+  }
+  std::sort(edges.begin(), edges.end());
+  const int64_t edge_count = std::unique(edges.begin(), edges.end()) - edges.begin();
+  return int64_t(mesh.vertices.size()) - edge_count + int64_t(mesh.triangles.size());
+}
+
+}  // namespace audit
