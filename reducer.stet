@@ -42,6 +42,14 @@ const steps_per_report = 1024
 // collapse, and then about once for each thousand that it tries.
 export fn reduce(scan: Mesh, goal: Goal, on_progress: fn(Progress) -> Answer) -> Reduction
     fails BadInput {
+  claim succeeds == (goal.max_error >= 0.0 and scan.has_meaning())
+  claim if succeeds { result.deviation <= goal.max_error }
+  claim if succeeds {
+    (result.stop is :reached_target) == (result.model.mesh.triangles.size <= goal.target_triangles)
+  }
+
+  claim if succeeds { result.model.has_vertices_of(scan) }
+
   if goal.max_error.is_nan() or goal.max_error < 0.0 { fail :bad_error_limit }
   scan.validate()
 
@@ -51,15 +59,17 @@ export fn reduce(scan: Mesh, goal: Goal, on_progress: fn(Progress) -> Answer) ->
 }
 
 fn run(edit job: Job, target_triangles: u64, on_progress: fn(Progress) -> Answer) -> Stop {
+  claim (result is :canceled) == (report returned :cancel)
+  claim before Job.step(_) { not (report returned :cancel) }
+
   var steps_until_report = 0
-  while job.surface.triangle_count > target_triangles {
+  while job.surface.triangles.count > target_triangles {
     if job.is_exhausted() {
       return if job.has_safe_collapse() { :error_limit } else { :no_safe_collapse }
     }
 
     if steps_until_report == 0 {
-      progress = Progress { triangles: job.surface.triangle_count, deviation: job.deviation }
-      if on_progress(progress) is :cancel { return :canceled }
+      if report(job, on_progress) is :cancel { return :canceled }
       steps_until_report = steps_per_report
     }
 
@@ -68,6 +78,10 @@ fn run(edit job: Job, target_triangles: u64, on_progress: fn(Progress) -> Answer
   }
 
   :reached_target
+}
+
+fn report(job: Job, on_progress: fn(Progress) -> Answer) -> Answer {
+  on_progress(Progress { triangles: job.surface.triangles.count, deviation: job.deviation })
 }
 
 // Says in English why a call was rejected.

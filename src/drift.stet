@@ -44,6 +44,8 @@ pub fn Drift.prefetch(self, triangle: u32) { @first_samples.prefetch(triangle) }
 // Returns a distance that no sample would be farther than after a collapse, given one that none is
 // farther than now. It gives up, and returns none, as soon as one is beyond `limit`.
 pub fn Drift.measure(edit self, fan: Fan, target: Target, deviation: F64, limit: F64) -> F64? {
+  claim if result is some(worst) { deviation <= worst <= limit }
+
   @landings.clear()
   @moves.clear()
   for wedge in fan.wedges {

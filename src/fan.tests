@@ -18,7 +18,7 @@ fn collapse_at_random(scan: Mesh, seed: u32) -> Mesh {
   }
 
   lighter = Model.of(surface, scan).mesh
-  expect lighter.triangles.size == surface.triangle_count
+  expect lighter.triangles.size == surface.triangles.count
   lighter
 }
 

@@ -32,6 +32,8 @@ data Choice { cost: F64, target: Target }
 
 // `scan` has to have been validated.
 pub fn Job.new(scan: Mesh, max_error: F64) -> Job {
+  claim identical(result.max_error, max_error) and result.deviation == 0.0
+
   surface = Surface.new(scan)
   var job = Job {
     max_error,
@@ -61,6 +63,15 @@ pub fn Job.is_exhausted(self) -> Bool { @queue.least_cost() is none }
 
 // Looks at the cheapest vertex, and collapses it if it has the cheapest allowed collapse of all.
 pub fn Job.step(edit self) {
+  claim identical(@max_error, old @max_error)
+  claim if old @deviation <= @max_error { @deviation <= @max_error }
+  claim before Surface.collapse(_, fan, target) {
+    Facing.is_kept(_, fan, target) returned true
+      and Fan.keeps_connections(fan, _, target) returned true
+      and Borders.gap_without(_, fan) returned some(_)
+      and Drift.measure(_, fan, target) returned some(_)
+  }
+
   entry = @queue.pop() else return
   if not @can_move(entry.vertex) { return }
 

@@ -18,8 +18,8 @@ fn cheapest_allowed(take job: Job) -> F64? {
 
 // Steps until there's a collapse, and returns its cost.
 fn next_collapse(edit job: Job) -> F64? {
-  before = job.surface.triangle_count
-  while job.surface.triangle_count == before {
+  before = job.surface.triangles.count
+  while job.surface.triangles.count == before {
     if job.is_exhausted() { return none }
     job.step()
   }

@@ -43,8 +43,23 @@ pub fn Point.vector(self) -> Vec3<F64> { vec3(F64(@x), F64(@y), F64(@z)) }
 
 pub fn Uv.vector(self) -> Vec2<F64> { vec2(F64(@u), F64(@v)) }
 
+// Every number is finite, and every index names something.
+pub spec fn Mesh.has_meaning(self) -> Bool {
+  @vertices.size <= max_count
+    and @triangles.size <= max_count
+    and @vertices.all(point => point.x.is_finite() and point.y.is_finite() and point.z.is_finite())
+    and @uvs.all(uv => uv.u.is_finite() and uv.v.is_finite())
+    and every triangle in @triangles {
+      every i in 0..3 {
+        triangle.vertices[i] < @vertices.size and (@uvs.size == 0 or triangle.uvs[i] < @uvs.size)
+      }
+    }
+}
+
 // Fails if the mesh has no meaning. A flaw in its shape isn't a reason to reject it.
 pub fn Mesh.validate(self) fails BadInput {
+  claim succeeds == @has_meaning()
+
   if @vertices.size > max_count or @triangles.size > max_count { fail :too_large }
 
   for index, point in @vertices {

@@ -11,8 +11,18 @@ pub data Model {
   source_triangles: List<u32>,
 }
 
+// Each vertex is exactly where the scan had it.
+pub spec fn Model.has_vertices_of(self, scan: Mesh) -> Bool {
+  @source_vertices.size == @mesh.vertices.size and every i, source in @source_vertices {
+    source < scan.vertices.size and identical(@mesh.vertices[i], scan.vertices[source])
+  }
+}
+
 // Leaves out the vertices and uvs that no triangle uses.
 pub fn Model.of(surface: Surface, scan: Mesh) -> Model {
+  claim result.mesh.triangles.size == surface.triangles.count
+  claim result.has_vertices_of(scan)
+
   var model = Model {
     mesh: Mesh { vertices: [], uvs: [], triangles: [] },
     source_vertices: [],
@@ -20,8 +30,11 @@ pub fn Model.of(surface: Surface, scan: Mesh) -> Model {
   }
 
   var vertex_indexes = Map<u32, u32>(), uv_indexes = Map<(u32, u32), u32>()
-  for source in 0..scan.triangles.size {
-    if not surface.has_triangle(source) { continue }
+  for source, is_alive in surface.triangles.is_alive {
+    invariant model.mesh.triangles.size
+      == surface.triangles.is_alive[..source].count(alive => alive)
+
+    if not is_alive { continue }
 
     var triangle = Triangle { vertices: [0; 3], uvs: [0; 3] }
     for i in 0..3 {

@@ -2,6 +2,7 @@
 import vectors { Vec3 }
 import ./fan { Fan, Target }
 import ./mesh { Mesh, Uv }
+import ./survivors { Survivors }
 
 // What a vertex may do. A border is an open rim or a texture seam.
 pub table Role | can_move: Bool | can_be_target: Bool {
@@ -22,13 +23,10 @@ pub data Corner { vertex: u32, twin: u32, uv: Uv }
 
 const no_corner = u32.max_value()
 
-// The vertex at each corner of a triangle that has vanished.
-const no_vertex = u32.max_value()
-
 pub type Surface {
   pub readonly vertices: List<Vertex>,
   pub readonly corners: List<Corner>,
-  pub readonly triangle_count: Int,
+  pub readonly triangles: Survivors,
 }
 
 pub fn Corner.is_open(self) -> Bool { @twin == no_corner }
@@ -50,7 +48,7 @@ pub fn Surface.new(scan: Mesh) -> Surface {
       role: :inner,
     }),
     corners: [],
-    triangle_count: scan.triangles.size,
+    triangles: Survivors.all(scan.triangles.size),
   }
 
   for triangle in scan.triangles {
@@ -208,10 +206,6 @@ pub Walk is Iterator {
   }
 }
 
-pub fn Surface.has_triangle(self, triangle: Int) -> Bool {
-  @corners[triangle * 3].vertex != no_vertex
-}
-
 // Moves a fan's center onto a target that keeps its connections.
 pub fn Surface.collapse(edit self, fan: Fan, target: Target) {
   for wedge in fan.wedges {
@@ -235,15 +229,14 @@ pub fn Surface.collapse(edit self, fan: Fan, target: Target) {
 // One edge shrinks to nothing, so the triangles beyond the other two become neighbors.
 fn Surface.remove_triangle(edit self, edge: u32) {
   @join(@corners[next(edge)].twin, @corners[previous(edge)].twin)
-  for corner in [edge, next(edge), previous(edge)] { @corners[corner].vertex = no_vertex }
-  @triangle_count -= 1
+  @triangles.remove(edge / 3)
 }
 
 // Gives a corner's vertex a new place to start its walks, if the old one has vanished.
 fn Surface.mend_start(edit self, corner: u32) {
   vertex = @corners[corner].vertex
   if @vertices[vertex].role is :set_aside { return }
-  if @corners[@vertices[vertex].corner].vertex != no_vertex { return }
+  if @triangles.is_alive[@vertices[vertex].corner / 3] { return }
 
   var start = corner
   if @is_on_rim(vertex) {
