@@ -1,4 +1,5 @@
 import random
+import ./src/mesh { Point, Uv }
 import ./tests/audit
 import ./tests/connections
 import ./tests/shapes { Shape }
@@ -190,4 +191,47 @@ test "no triangle of a rough relief ends up facing its back" {
 test "a cap with thousands of triangles at one vertex is reduced, and loses that vertex too" {
   model = reduce_to(shapes.cap(4000), 0).model
   expect model.mesh.triangles.size < 128 and not model.source_vertices.has(4000)
+}
+
+test "a block keeps its sharp edges, and ends as its eight corners" {
+  reduction = reduce_within(shapes.cube(6), 0.0)
+  expect reduction.model.mesh.vertices.size == 8 and reduction.model.mesh.triangles.size == 12
+  expect reduction.deviation == 0.0
+}
+
+test "the shortest seam that there can be isn't closed up" {
+  // The triangles above the plate's middle vertex give it a slightly different uv.
+  var scan = shapes.flat_plate(4)
+  scan.uvs.push(Uv { u: 0.5, v: 0.5001 })
+  for edit triangle in scan.triangles[16..] {
+    for edit uv in triangle.uvs {
+      if uv == 12 { uv = 25 }
+    }
+  }
+
+  expect connections.of(scan).seam_networks == 1
+  expect connections.of(reduce_to(scan, 0).model.mesh) == connections.of(scan)
+}
+
+test "the scan's units make no difference, however large or small" {
+  (scan, scale) = (Shape.hills.mesh(12), F32(2.0).powi(each(-100, 120)))
+  scaled = Mesh {
+    ..scan,
+    vertices: scan.vertices.map(p => Point { x: p.x * scale, y: p.y * scale, z: p.z * scale }),
+  }
+
+  (plain, other) = (reduce_within(scan, 0.01), reduce_within(scaled, 0.01 * F64(scale)))
+  expect other.model.mesh.triangles == plain.model.mesh.triangles
+  expect other.deviation == plain.deviation * F64(scale)
+}
+
+test "vertices can be anywhere" (shape: Shape, moves: List<(u8, Point)>, limit: Limit) {
+  var scan = shape.mesh(5)
+  for (vertex, point) in moves {
+    if point.vector().is_finite() { scan.vertices[vertex % scan.vertices.size] = point }
+  }
+
+  reduction = reduce_within(scan, limit.max_error)
+  expect reduction.deviation.is_finite()
+  expect connections.of(reduction.model.mesh) == connections.of(scan)
 }

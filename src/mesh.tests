@@ -38,3 +38,6 @@ test "a mesh with no texture needs no uv indexes" {
 }
 
 expect "{BadInput.vertex_missing(7)}" == "triangle 7 names a vertex that doesn't exist"
+expect "{BadInput.uv_missing(7)}" == "triangle 7 names a texture coordinate that doesn't exist"
+expect "{BadInput.vertex_not_finite(7)}" == "vertex 7 isn't finite"
+expect "{BadInput.uv_not_finite(7)}" == "texture coordinate 7 isn't finite"

@@ -145,3 +145,24 @@ pub fn cap(n: u32) -> Mesh {
   rim = List.filled_by(n, i => ((tau * F64(i) / F64(n)).cos(), (tau * F64(i) / F64(n)).sin(), 0.0))
   bare(rim + [(0.0, 0.0, 0.0)], List.filled_by(n, i => [n, u32(i), u32((i + 1) % n)]))
 }
+
+// A closed cube with no texture, whose sides are n by n squares.
+pub fn cube(n: Int) -> Mesh {
+  var indexes = Map<(Int, Int, Int), Int>(), triangles = List<Triangle>()
+  for side in 0..6 {
+    triangles.append(
+      grid(
+        n,
+        n,
+        (x, y) => {
+          (a, b, c) = if side < 3 { (x, y, n) } else { (y, x, 0) }
+          indexes.get_or_insert([(a, b, c), (b, c, a), (c, a, b)][side % 3], indexes.size)
+        },
+        (_, _) => 0,
+      )
+    )
+  }
+
+  vertices = indexes.keys().map(((x, y, z)) => point(F64(x), F64(y), F64(z)))
+  Mesh { vertices, uvs: [], triangles }
+}
