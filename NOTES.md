@@ -2,8 +2,8 @@
 
 ## Open questions
 - **Does "welds separate surfaces together" cover surfaces that only cross?** It's read as joining
-  them at a vertex or an edge, which never happens. Two surfaces that are closer together than the
-  error limit can still end up passing through each other.
+  them at a vertex or an edge, which never happens. Two surfaces that are closer together than
+  twice the error limit can still end up passing through each other.
 - **Should the error limit cover the texture inside an island?** The spec only speaks of seams, so
   it doesn't. A texture is never mirrored or squashed flat there, but where it was laid out unevenly
   it can shift as triangles grow.
@@ -16,3 +16,26 @@
 5. No face is flipped.
 6. No hole is opened or closed, and separate surfaces stay separate.
 7. When I cancel, it stops, and what I get back is still a sound model.
+
+## Other rules
+- A collapse moves a vertex onto a neighbor, so the model only has the scan's own positions and uvs.
+  Most remove two triangles, so it can end one below the target.
+- A collapse that would pass the error limit is skipped, and dearer ones are still tried. It only
+  stops early when none is left.
+- Among collapses with no error, the shortest edge goes first.
+- A vertex on a rim or a seam only moves along it. One where they meet or end never moves.
+- However loose the error limit is, a rim or a seam stays within a thousandth of the square root of
+  the scan's area, and its texture slips by at most 1/2048 in uv. So a target that's very low is spent
+  on them first.
+- A triangle turns by under 60 degrees in one collapse, and under 80 in all. No collapse makes one
+  lean over 45 degrees from the surface around it, or thinner than 1 in 500 on the surface or in the
+  texture, unless it was already at least as bad.
+- Uvs are compared by value, so repeating one under another index makes no seam.
+- Flaws are set aside, and neither repaired nor rejected. A vertex stays put, and nothing is collapsed
+  onto it, if it's on a triangle with no area, on an edge with over two triangles or with two that face
+  opposite ways, where sheets are pinched together, or on a rim at the same place as another rim's
+  vertex. So a mesh whose triangles share no vertices, as in an STL file, isn't reduced.
+- A vertex with over 128 triangles isn't moved until it has fewer.
+- Vertices and uvs that no triangle uses are left out of the model.
+- The first progress report comes after the scan has been prepared, which is about a tenth of the
+  work and can't be canceled. There's no report at the end, and none if there's nothing to try.

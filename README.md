@@ -1,3 +1,92 @@
 # Sculpture Scan Reducer
 
-A library that a C++ scanning tool calls to make a lighter model of a sculpture.
+A library that a C++ scanning tool calls to make a lighter model of a sculpture. It collapses edges,
+least quadric error first, until it reaches a target number of triangles. Flat areas go first, and
+carving, open rims and texture seams stay. It returns the model, an estimate of how far that strays
+from the scan, and why it stopped.
+
+## Try it
+
+    stet release reducer.stet --lib c -o dist/c
+    make
+    dist/scan_tool bust 500000 10000 1 dist/bust
+
+That generates a bust of half a million triangles, and reduces it to 10,000 without straying over
+1 mm. It saves before.obj and after.obj in dist/bust, with a checkered texture that shows the seams.
+Try `plaque` in place of `bust`, or a limit of `0.1` to see it stop early.
+
+## Call it
+
+```cpp
+#include <cstdio>
+
+#include "reducer.hpp"
+#include "shapes.hpp"
+
+int main() {
+  reducer::Mesh scan = shapes::bust(200);  // Or fill in your own vertices, uvs and triangles.
+
+  auto result = reducer::reduce(scan, 5000, 0.5, [](const reducer::Progress &progress) {
+    std::printf("%lld triangles left\n", (long long)progress.triangles);
+    return true;  // false cancels.
+  });
+
+  if (result.stop == reducer::Stop::error_limit) std::puts("Fewer triangles would stray too far.");
+  std::printf("%zu triangles, within about %.2f mm\n", result.mesh.triangles.size(), result.deviation);
+}
+```
+
+    c++ -std=c++17 -Ihosts/cpp -Idist/c example.cpp dist/reducer_rt.o dist/reducer_try.o dist/c/libreducer.a -pthread
+
+Each corner of a triangle has an index in `vertices` and one in `uvs`, as in an OBJ file. A seam is
+an edge whose two triangles share its vertices but give them different uvs. **If your format
+duplicates vertices along seams, as glTF does, merge them first,** or those seams are left at full
+detail. Leave `uvs` empty if there's no texture.
+
+| `result.stop` | Meaning |
+|-|-|
+| `reached_target` | The model has the target number of triangles, or fewer. |
+| `error_limit` | Going on would pass your error limit. A looser one goes further. |
+| `no_safe_collapse` | Going on would damage a rim or a seam, flip a face or change what's connected. |
+| `canceled` | Your callback returned false. The model is sound, and as light as it had got. |
+
+The error limit and `result.deviation` are distances in the scan's units. No vertex of the scan, and
+no middle of one of its triangles, is farther than `deviation` from the model. It's an estimate
+because other points, and the distance from the model back to the scan, aren't measured.
+`source_vertices` and `source_triangles` lead back to the scan, for carrying over colors or normals.
+
+A number that isn't finite, an index that's out of range or a negative limit throws
+`std::invalid_argument`. Flawed parts of a scan are left in place, and the rest is reduced around
+them. NOTES.md has the details. A million triangles took about 7 s and 210 MB on one core of a
+server, and eight million took 85 s and 1.7 GB. Several threads can each run a reduction at once.
+
+## What's proved
+For every call that returns:
+- It's rejected exactly when the limit is negative or NaN, a coordinate isn't finite, an index is out
+  of range, or there are over 2^30 vertices or triangles.
+- It says that it reached the target exactly when the model has that many triangles or fewer.
+- The deviation that it reports is never over the error limit. That the model really is that close is
+  only tested.
+- Each vertex of the model is exactly where one of the scan's was.
+- Each collapse has first passed the checks for flips, connections, borders and distance. That those
+  checks are right is only tested.
+- It says that it was canceled exactly when the callback canceled, and makes no collapse after that.
+
+## What's only tested
+On generated shapes with random holes and flaws, slow and independent checks confirm the deviation,
+that rims and seams stay in place with their texture, that no face flips, and that pieces, holes and
+islands stay as they were. Other tests cover the order of collapses, flat areas going before carving,
+the choice between `error_limit` and `no_safe_collapse`, the C++ header, and a bust of a million
+triangles. No real scan has been tried.
+
+Indexes inside the library are checked at run time. If one failed, C++ would get a
+`std::runtime_error`.
+
+## Where things are
+| Place | What it has |
+|-|-|
+| reducer.stet | The interface, and the main loop |
+| src/job.stet | One step of a reduction, which uses the other modules in src/ |
+| tests/ | Shapes and independent checks for the tests |
+| hosts/cpp/ | reducer.hpp, which is the header to include, the scanning tool and the C++ tests |
+| test/hosts.sh | Builds and runs those |
