@@ -28,7 +28,7 @@
   the scan's area, and its texture slips by at most 1/2048 in uv. So a target that's very low is spent
   on them first.
 - A triangle turns by under 60 degrees in one collapse, and under 80 in all. No collapse makes one
-  lean over 45 degrees from the surface around it, or thinner than 1 in 500 on the surface or in the
+  lean over 45 degrees from the surface around it, or thinner than 1 in 50 on the surface or in the
   texture, unless it was already at least as bad.
 - Uvs are compared by value, so repeating one under another index makes no seam.
 - Flaws are set aside, and neither repaired nor rejected. A vertex stays put, and nothing is collapsed

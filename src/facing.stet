@@ -16,9 +16,9 @@ const total_cosine = 0.174
 const lean_cosine = 0.707
 const lean_rounding = 1e-9
 
-// A triangle's height as a share of its longest edge. Below this it's little more than a line,
-// which faces no definite way, and across which a texture would smear.
-const least_height = 0.002
+// A triangle's height as a share of its longest edge. A thinner one tilts at the least unevenness,
+// so that it looks like a scratch, and a texture would smear across it.
+const least_height = 0.02
 
 pub fn Facing.new(surface: Surface) -> Facing {
   Facing {
