@@ -175,7 +175,10 @@ fn expect_rough_relief_faces_up(seed: u32) {
   var rng = random.new(seed), scan = Mesh { ..shapes.flat_plate(32), uvs: [] }
   for edit vertex in scan.vertices { vertex.z = F32(rng.float() / 20.0) }
 
-  lighter = reduce_to(scan, 400).model.mesh
+  model = reduce_to(scan, 400).model
+  audit.expect_no_flips(scan, model)
+
+  lighter = model.mesh
   expect lighter.triangles.size <= 400
   for triangle in lighter.triangles {
     [a, b, c] =

@@ -13,7 +13,7 @@ const total_cosine = 0.174
 
 // On a noisy scan a triangle may start out steep, so that a small turn would tip it over. So nor
 // may it lean away from the surface around it by over 45 degrees, unless it already leaned as far.
-const lean_cosine = 0.707
+const lean_cosine = 0.7072
 const lean_rounding = 1e-9
 
 // A triangle's height as a share of its longest edge. A thinner one tilts at the least unevenness,

@@ -66,14 +66,33 @@ pub fn expect_near(scan: Mesh, lighter: Mesh, deviation: F64) {
   }
 }
 
-// Each triangle faces the same way as its source, on the surface and in the texture.
+// A triangle's height, as a share of its longest edge.
+fn plumpness(points: [Vec3<F64>]) -> F64 {
+  var longest = 0.0
+  for i in 0..3 {
+    longest = max(longest, (points[(i + 1) % 3] - points[i]).length())
+  }
+
+  if longest == 0.0 { 0.0 } else { normal(points).length() / longest / longest }
+}
+
+fn degrees_between(a: Vec3<F64>, b: Vec3<F64>) -> F64 {
+  a.cross(b).length().atan2(a.dot(b)).to_degrees()
+}
+
+// Each triangle faces the same way as its source, on the surface and in the texture, and hasn't
+// become a sliver in either.
 pub fn expect_no_flips(scan: Mesh, model: Model) {
   for index, triangle in model.mesh.triangles {
     source = scan.triangles[model.source_triangles[index]]
     (before, after) = (corners(scan, source), corners(model.mesh, triangle))
     expect before == after or normal(before).dot(normal(after)) > 0.0
-    expect normal(uv_corners(scan, source)).z.sign()
-      == normal(uv_corners(model.mesh, triangle)).z.sign()
+    expect degrees_between(normal(before), normal(after)) < 80.0
+    expect plumpness(after) >= min(plumpness(before), 1.0 / 50.0) - rounding
+
+    (uv_before, uv_after) = (uv_corners(scan, source), uv_corners(model.mesh, triangle))
+    expect normal(uv_before).z.sign() == normal(uv_after).z.sign()
+    expect plumpness(uv_after) >= min(plumpness(uv_before), 1.0 / 50.0) - rounding
   }
 }
 
