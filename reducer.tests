@@ -116,6 +116,30 @@ test "a seam that's straight on the surface keeps a vertex where one side bends 
   expect reduce_to(scan, 0).model.source_vertices.has(middle)
 }
 
+test "a seam whose texture wanders loses vertices, but never slips too far" (seed: u32) {
+  // The wander grows from nothing to three times the tolerance, so some vertices can always go.
+  var rng = random.new(seed), scan = shapes.with_island(shapes.flat_plate(16), p => p.x >= 0.5)
+  for edit uv in scan.uvs {
+    wander = uv.v * 3.0 / 2048.0
+    uv.u += wander * F32(rng.float())
+    uv.v += wander * F32(rng.float())
+  }
+
+  reduction = reduce_to(scan, 0)
+  expect reduction.model.mesh.vertices.count(p => p.x == 0.5) < 17
+  audit.expect_borders_kept(scan, reduction.model.mesh, reduction.deviation)
+}
+
+test "a seam that moves within a flat surface counts toward the error limit" {
+  var scan = shapes.with_island(shapes.flat_plate(8), p => p.x >= 0.5)
+  middle = u32(4 * 9 + 4)
+  scan.vertices[middle].x += 0.0005
+  expect reduce_within(scan, 0.0004).model.source_vertices.has(middle)
+
+  Reduction { model, deviation, .. } = reduce_within(scan, 0.0006)
+  expect not model.source_vertices.has(middle) and deviation.is_near(0.0005, 1e-7)
+}
+
 test "round rims lose vertices but keep their outline, with no error limit" {
   scan = shapes.vase(128, rings: 2)
   reduction = reduce_to(scan, 0)
