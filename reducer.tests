@@ -46,6 +46,16 @@ test "flat areas give up their triangles before carved detail does" {
   expect kept.count(vertex => is_carved[vertex]) == is_carved.count(carved => carved)
 }
 
+test "on a flat area, the shortest edge goes first" {
+  // This vertex is moved most of the way to the next one in its row.
+  vertex = each(u32(6), 12, 17)
+  var scan = shapes.flat_plate(4)
+  scan.vertices[vertex].x += 0.2
+
+  kept = reduce_to(scan, 31).model.source_vertices
+  expect kept.size == 24 and kept.has(vertex) != kept.has(vertex + 1)
+}
+
 fn reduce_within(scan: Mesh, max_error: F64) -> Reduction {
   reduce(scan, Goal { target_triangles: 0, max_error }, _ => :proceed)
 }
