@@ -102,6 +102,7 @@ test "every rule holds, even for a damaged scan" (
   audit.expect_borders_kept(scan, model.mesh, deviation)
   audit.expect_no_flips(scan, model)
   audit.expect_scanned_corners(scan, model)
+  audit.expect_flaws_and_junctions_kept(scan, model)
 }
 
 test "a flat plate ends as its four corners, and never strays" {
@@ -170,6 +171,19 @@ test "a seam whose vertices were duplicated doesn't crack, and isn't welded" {
   expect lighter.triangles.size < 128
   expect lighter.vertices.count(p => p.x == 1.0) == 2 * 9
   expect connections.of(lighter).pieces == 2
+}
+
+test "nor does such a seam crack where one half is a mirror image, with -0 for the other's 0" {
+  half = Shape.hills.mesh(8)
+  var mirrored = Mesh { ..half, vertices: half.vertices.map(p => Point { ..p, x: -p.x }) }
+  for edit triangle in mirrored.triangles {
+    triangle.vertices.swap(0, 1)
+    triangle.uvs.swap(0, 1)
+  }
+
+  lighter = reduce_to(shapes.together(half, mirrored), 0).model.mesh
+  expect lighter.triangles.size < 128
+  expect lighter.vertices.count(p => p.x == 0.0) == 2 * 9
 }
 
 const no_limits = Goal { target_triangles: 0, max_error: F64.infinity() }

@@ -39,3 +39,28 @@ test "rims that touch are set aside" {
   scan = shapes.together(shapes.flat_plate(1), shapes.shifted(shapes.flat_plate(1), 1.0, 0.0, 0.0))
   expect roles(scan) == "r!r!" + "!r!r"
 }
+
+// Two triangles that have no vertex in common, and whose first corners are at these places.
+fn roles_of_two_corners(first: [F64; 3], second: [F64; 3]) -> Text {
+  points = [
+    (first[0], first[1], first[2]),
+    (1.0, 2.0, 3.0),
+    (3.0, 1.0, 2.0),
+    (second[0], second[1], second[2]),
+    (-1.0, -2.0, -3.0),
+    (-3.0, -1.0, -2.0),
+  ]
+
+  roles(shapes.bare(points, [[0, 1, 2], [3, 4, 5]]))
+}
+
+test "rims touch where all three coordinates are equal, as 0 and -0 are" {
+  var place = [0.0; 3]
+  axis = each(0..3)
+  place[axis] = -0.0
+  expect place[axis].bits() != 0
+  expect roles_of_two_corners([0.0; 3], place) == "!rr" + "!rr"
+
+  place[axis] = 1e-30
+  expect roles_of_two_corners([0.0; 3], place) == "rrr" + "rrr"
+}

@@ -158,3 +158,55 @@ pub fn expect_borders_kept(scan: Mesh, lighter: Mesh, deviation: F64) {
     expect before.any(was => was.kind == now.kind and to_segment(middle, was.from, was.to) <= reach)
   }
 }
+
+// The vertices at the flaws that NOTES.md lists, apart from sheets that are pinched together.
+fn flawed_vertices(scan: Mesh) -> Set<u32> {
+  var flawed = Set<u32>(), on_rims = Set<u32>()
+  for triangle in scan.triangles {
+    if normal(corners(scan, triangle)) == Vec3.zero() { flawed.extend(triangle.vertices) }
+  }
+
+  for (low, high), sides in connections.edges(scan) {
+    match connections.kind_of(sides) {
+      :flawed => flawed.extend([low, high])
+      :rim => on_rims.extend([low, high])
+      :plain | :seam => {}
+    }
+  }
+
+  for vertex in on_rims {
+    if on_rims.count(other => scan.vertices[other] == scan.vertices[vertex]) > 1 {
+      flawed.add(vertex)
+    }
+  }
+
+  flawed
+}
+
+// The vertices where rims and seams meet or end.
+fn junctions(scan: Mesh) -> List<u32> {
+  var kinds_at = Map<u32, List<connections.EdgeKind>>()
+  for (low, high), sides in connections.edges(scan) {
+    kind = connections.kind_of(sides)
+    if kind is :plain { continue }
+    for vertex in [low, high] { kinds_at.get_or_insert(vertex, []).push(kind) }
+  }
+
+  kinds_at.filter_map((vertex, kinds) => {
+    if kinds.size == 2 and kinds[0] == kinds[1] { none } else { vertex }
+  })
+}
+
+// No flaw or junction has moved, and nothing has been collapsed onto a flaw.
+pub fn expect_flaws_and_junctions_kept(scan: Mesh, model: Model) {
+  flawed = flawed_vertices(scan)
+  for vertex in flawed.keys() + junctions(scan) { expect model.source_vertices.has(vertex) }
+
+  for index, triangle in model.mesh.triangles {
+    for i in 0..3 {
+      vertex = model.source_vertices[triangle.vertices[i]]
+      was = scan.triangles[model.source_triangles[index]].vertices[i]
+      expect vertex == was or not (flawed.has(vertex) or flawed.has(was))
+    }
+  }
+}
