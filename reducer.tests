@@ -26,6 +26,15 @@ test "an empty scan gives an empty model" {
   expect reduce_to(empty, 0).model.mesh == empty
 }
 
+test "vertices and uvs that no triangle uses are left out, however far away they are" {
+  plate = shapes.flat_plate(1)
+  var scan = copy plate
+  scan.vertices.push(shapes.point(0.0, 0.0, 1000.0))
+  scan.uvs.push(Uv { u: 9.0, v: 9.0 })
+  expect reduce_to(scan, 0) == reduce_to(plate, 0)
+  expect reduce_to(scan, 0).model.mesh.uvs.size == 4
+}
+
 test "it says when no collapse is safe" {
   expect reduce_to(shapes.torus(8), 0).stop == :no_safe_collapse
 }
@@ -72,6 +81,13 @@ test "it stops early at the error limit, and a looser one goes further" {
   expect loose.model.mesh.triangles.size < tight.model.mesh.triangles.size
 }
 
+test "the error limit is named even when it only holds back a rim" {
+  var scan = shapes.flat_plate(2)
+  scan.vertices[1].y = -0.0005
+  expect reduce_within(scan, 0.0004).stop == :error_limit
+  expect reduce_within(scan, 0.0006).stop == :no_safe_collapse
+}
+
 test "a saddle isn't flattened just because its middle vertex would stay on the surface" {
   var scan = shapes.flat_plate(2)
   for vertex in [0, 5, 7] { scan.vertices[vertex].z = 0.01 }
@@ -96,6 +112,7 @@ test "every rule holds, even for a damaged scan" (
   goal = Goal { target_triangles: target % 128, max_error: limit.max_error }
   Reduction { model, stop, deviation } = reduce(scan, goal, _ => :proceed)
   expect (stop == :reached_target) == (model.mesh.triangles.size <= goal.target_triangles)
+  expect stop != :canceled and (stop != :error_limit or limit != :unlimited)
   expect deviation <= goal.max_error
   expect connections.of(model.mesh) == connections.of(scan)
   audit.expect_near(scan, model.mesh, deviation)
@@ -200,6 +217,24 @@ test "progress starts at the whole scan, and only moves forward" {
     expect reports[i].triangles <= reports[i - 1].triangles
     expect reports[i - 1].deviation <= reports[i].deviation <= reduction.deviation
   }
+}
+
+test "a report comes about once in a thousand tries, and none if there's nothing to try" {
+  var counts = List<Int>()
+  _ = reduce(shapes.flat_plate(64), no_limits, progress => {
+    counts.push(progress.triangles)
+    :proceed
+  })
+
+  // On a flat plate nearly every try is a collapse, which removes two triangles or one.
+  expect 4 <= counts.size <= 8
+  for i in 1..counts.size { expect counts[i - 1] - counts[i] <= 2048 }
+
+  light_enough = Goal { ..no_limits, target_triangles: 32 }
+  expect reduce(shapes.torus(4), light_enough, _ => :cancel).stop == :reached_target
+
+  pinned = shapes.together(shapes.flat_plate(1), shapes.flat_plate(1))
+  expect reduce(pinned, no_limits, _ => :cancel).stop == :no_safe_collapse
 }
 
 test "a cancel stops at once, with the sound model that was last reported" {

@@ -34,3 +34,19 @@ test "each collapse is the cheapest that's allowed, until none is" (shape: Shape
   while cheapest_allowed(job) is some(cost) { expect next_collapse(edit job) == cost }
   expect next_collapse(edit job) is none
 }
+
+test "the error limit is blamed exactly when lifting it would allow a collapse" (
+  shape: Shape,
+  seed: u32,
+) {
+  var job = Job.new(shapes.damaged(shape.mesh(5), seed), each(0.0, 0.02, 0.2))
+  while not job.is_exhausted() { job.step() }
+
+  unlimited = Job { ..job, max_error: F64.infinity() }
+  expect job.has_safe_collapse() == (cheapest_allowed(unlimited) is not none)
+}
+
+test "a vertex with over 128 triangles isn't moved" {
+  expect Job.new(shapes.cap(128), 1.0).can_move(128)
+  expect not Job.new(shapes.cap(129), 1.0).can_move(129)
+}
