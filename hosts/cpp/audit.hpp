@@ -13,9 +13,13 @@ namespace audit {
 
 using reducer::Mesh;
 
+// The checks work out the same distances in another way, so they differ by rounding.
+constexpr double rounding = 1e-9;
+
 struct Vector {
   double x, y, z;
 
+  bool operator==(Vector v) const { return x == v.x && y == v.y && z == v.z; }
   Vector operator+(Vector v) const { return {x + v.x, y + v.y, z + v.z}; }
   Vector operator-(Vector v) const { return {x - v.x, y - v.y, z - v.z}; }
   Vector operator*(double s) const { return {x * s, y * s, z * s}; }
@@ -26,11 +30,22 @@ struct Vector {
 
 using Corners = std::array<Vector, 3>;
 
+inline Vector position(const Mesh &mesh, uint32_t vertex) {
+  const auto &point = mesh.vertices.at(vertex);
+  return {point.x, point.y, point.z};
+}
+
 inline Corners corners(const Mesh &mesh, const reducer::Triangle &triangle) {
-  Corners found;
-  for (int i = 0; i < 3; i++) {
-    const auto &point = mesh.vertices.at(triangle.vertices.data[i]);
-    found[i] = {point.x, point.y, point.z};
+  const auto &[a, b, c] = triangle.vertices.data;
+  return {position(mesh, a), position(mesh, b), position(mesh, c)};
+}
+
+// They're all 0 in a mesh with no texture.
+inline Corners uv_corners(const Mesh &mesh, const reducer::Triangle &triangle) {
+  Corners found{};
+  for (int i = 0; i < 3 && !mesh.uvs.empty(); i++) {
+    const auto &uv = mesh.uvs.at(triangle.uvs.data[i]);
+    found[i] = {uv.u, uv.v, 0};
   }
   return found;
 }
@@ -92,7 +107,7 @@ class Neighborhood {
 
 // Whether each corner and middle of one mesh's triangles is within `reach` of another mesh.
 inline bool is_within(const Mesh &from, const Mesh &to, double reach) {
-  Neighborhood near(to, reach + 1e-9);
+  Neighborhood near(to, reach + rounding);
   return std::all_of(from.triangles.begin(), from.triangles.end(), [&](const auto &triangle) {
     const Corners c = corners(from, triangle);
     return near.has(c[0]) && near.has(c[1]) && near.has(c[2]) && near.has(middle(c));

@@ -2,15 +2,32 @@
 #include <chrono>
 
 #include "audit.hpp"
+#include "borders.hpp"
 #include "expect.hpp"
 #include "shapes.hpp"
 
 using namespace reducer;
 
+// Each triangle is within 80 degrees of its source, and its texture isn't mirrored or squashed flat.
+static void expect_no_flips(const Mesh &scan, const Reduction &result) {
+  using namespace audit;
+  for (size_t i = 0; i < result.mesh.triangles.size(); i++) {
+    const Triangle &source = scan.triangles.at(result.source_triangles.at(i));
+    const Triangle &triangle = result.mesh.triangles[i];
+    const Vector before = normal(corners(scan, source)), after = normal(corners(result.mesh, triangle));
+    EXPECT(before.dot(after) > std::cos(shapes::pi * 80 / 180) * before.length() * after.length());
+
+    const double uv_before = normal(uv_corners(scan, source)).z;
+    const double uv_after = normal(uv_corners(result.mesh, triangle)).z;
+    EXPECT((uv_before > 0) == (uv_after > 0) && (uv_before < 0) == (uv_after < 0));
+  }
+}
+
 // Reduces a scan, and checks what's true of any result.
-static Reduction checked(const char *name, const Mesh &scan, uint64_t target, double max_error) {
+static Reduction checked(const char *name, const Mesh &scan, uint64_t target, double max_error,
+                         const OnProgress &on_progress = {}) {
   const auto start = std::chrono::steady_clock::now();
-  const Reduction result = reduce(scan, target, max_error);
+  const Reduction result = reduce(scan, target, max_error, on_progress);
   const std::chrono::duration<double> time = std::chrono::steady_clock::now() - start;
   std::printf("%s: %zu triangles to %zu, straying %.3f mm, in %.1f s\n", name, scan.triangles.size(),
               result.mesh.triangles.size(), result.deviation, time.count());
@@ -18,11 +35,8 @@ static Reduction checked(const char *name, const Mesh &scan, uint64_t target, do
   EXPECT((result.stop == Stop::reached_target) == (result.mesh.triangles.size() <= target));
   EXPECT(result.deviation <= max_error);
   EXPECT(audit::euler_number(result.mesh) == audit::euler_number(scan));
-  for (size_t i = 0; i < result.mesh.triangles.size(); i++) {
-    const auto before = audit::corners(scan, scan.triangles.at(result.source_triangles.at(i)));
-    const auto after = audit::corners(result.mesh, result.mesh.triangles[i]);
-    EXPECT(audit::normal(before).dot(audit::normal(after)) > 0);
-  }
+  expect_no_flips(scan, result);
+  audit::expect_borders_kept(scan, result);
 
   // The estimate covers the whole scan, and isn't far too high.
   EXPECT(audit::is_within(scan, result.mesh, result.deviation));
@@ -61,8 +75,15 @@ static void a_rough_plaque_stops_at_the_limit_and_faces_forward() {
   }
 }
 
+static void a_canceled_bust_keeps_every_rule() {
+  const auto until_a_tenth = [](const Progress &progress) { return progress.triangles > 18'000; };
+  const Reduction result = checked("canceled bust", shapes::bust(300), 0, INFINITY, until_a_tenth);
+  EXPECT(result.stop == Stop::canceled && result.mesh.triangles.size() > 15'000);
+}
+
 int main() {
   a_bust_keeps_its_nose_and_chisel_marks();
   a_plaque_spends_its_triangles_on_the_carving();
   a_rough_plaque_stops_at_the_limit_and_faces_forward();
+  a_canceled_bust_keeps_every_rule();
 }
