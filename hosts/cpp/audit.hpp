@@ -114,6 +114,14 @@ inline bool is_within(const Mesh &from, const Mesh &to, double reach) {
   });
 }
 
+inline size_t used_vertex_count(const Mesh &mesh) {
+  std::vector<bool> is_used(mesh.vertices.size());
+  for (const auto &triangle : mesh.triangles) {
+    for (const uint32_t vertex : triangle.vertices.data) is_used.at(vertex) = true;
+  }
+  return std::count(is_used.begin(), is_used.end(), true);
+}
+
 // Vertices, less edges, plus triangles, which a new hole or a weld would change. It also expects
 // that no edge has two triangles on the same side.
 inline int64_t euler_number(const Mesh &mesh) {
@@ -131,7 +139,7 @@ inline int64_t euler_number(const Mesh &mesh) {
   }
   std::sort(edges.begin(), edges.end());
   const int64_t edge_count = std::unique(edges.begin(), edges.end()) - edges.begin();
-  return int64_t(mesh.vertices.size()) - edge_count + int64_t(mesh.triangles.size());
+  return int64_t(used_vertex_count(mesh)) - edge_count + int64_t(mesh.triangles.size());
 }
 
 }  // namespace audit

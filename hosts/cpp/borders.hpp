@@ -69,7 +69,8 @@ inline const Side &following(const Borders &borders, const Side &side) {
 
 // The vertices that a model keeps cut the scan's borders into runs. This expects each run to have
 // become one edge, which is beside it and shows the same texture, and no other edge to be a border.
-inline void expect_borders_kept(const Mesh &scan, const reducer::Reduction &result) {
+// It returns the farthest that a border has moved.
+inline double expect_borders_kept(const Mesh &scan, const reducer::Reduction &result) {
   double area = 0;
   for (const auto &triangle : scan.triangles) area += normal(corners(scan, triangle)).length() / 2;
   const double reach = std::min(result.deviation, std::sqrt(area) / 1000) + rounding;
@@ -85,6 +86,7 @@ inline void expect_borders_kept(const Mesh &scan, const reducer::Reduction &resu
   }
 
   size_t followed = 0;
+  double farthest = 0;
   for (const auto &[from, first] : before.sides) {
     if (!is_kept[from]) continue;
     std::vector<Side> run{first};
@@ -102,13 +104,15 @@ inline void expect_borders_kept(const Mesh &scan, const reducer::Reduction &resu
       const double share = std::clamp(offset.dot(edge) / edge.dot(edge), 0.0, 1.0);
       const Vector uv = now.from_uv + (now.to_uv - now.from_uv) * share;
       EXPECT(was.is_rim == now.is_rim);
-      EXPECT((offset - edge * share).length() <= reach);
       EXPECT((uv - was.from_uv).length() <= 1.0 / 2048 + rounding);
+      farthest = std::max(farthest, (offset - edge * share).length());
     }
   }
 
   EXPECT(followed == before.sides.size());
   EXPECT(unmatched.empty());
+  EXPECT(farthest <= reach);
+  return farthest;
 }
 
 }  // namespace audit

@@ -34,13 +34,16 @@ static Reduction checked(const char *name, const Mesh &scan, uint64_t target, do
 
   EXPECT((result.stop == Stop::reached_target) == (result.mesh.triangles.size() <= target));
   EXPECT(result.deviation <= max_error);
+  EXPECT(audit::used_vertex_count(result.mesh) == result.mesh.vertices.size());
   EXPECT(audit::euler_number(result.mesh) == audit::euler_number(scan));
   expect_no_flips(scan, result);
-  audit::expect_borders_kept(scan, result);
+  const double border_gap = audit::expect_borders_kept(scan, result);
 
-  // The estimate covers the whole scan, and isn't far too high.
+  // The estimate covers the whole scan, and isn't far too high. It counts a seam that has moved
+  // within the surface, which leaves each point as near as it was.
   EXPECT(audit::is_within(scan, result.mesh, result.deviation));
-  EXPECT(!audit::is_within(scan, result.mesh, result.deviation / 2));
+  EXPECT(std::abs(border_gap - result.deviation) <= audit::rounding ||
+         !audit::is_within(scan, result.mesh, result.deviation / 2));
   return result;
 }
 
@@ -75,6 +78,18 @@ static void a_rough_plaque_stops_at_the_limit_and_faces_forward() {
   }
 }
 
+static void hundreds_of_jagged_seams_are_kept() {
+  const Mesh scan = shapes::photographed_bust(500);
+  const audit::Borders before = audit::borders(scan);
+  EXPECT(before.island_count > 300 && before.sides.size() > 40'000);
+  EXPECT(checked("photographed bust", scan, 100'000, 0.5).stop == Stop::reached_target);
+
+  // With nothing else to stop it, the seams are thinned out as far as they may be, and no further.
+  const Reduction least = checked("photographed bust", scan, 0, INFINITY);
+  EXPECT(least.stop == Stop::no_safe_collapse && least.mesh.triangles.size() < 25'000);
+  EXPECT(audit::borders(least.mesh).sides.size() < before.sides.size() * 2 / 3);
+}
+
 static void a_canceled_bust_keeps_every_rule() {
   const auto until_a_tenth = [](const Progress &progress) { return progress.triangles > 18'000; };
   const Reduction result = checked("canceled bust", shapes::bust(300), 0, INFINITY, until_a_tenth);
@@ -85,5 +100,6 @@ int main() {
   a_bust_keeps_its_nose_and_chisel_marks();
   a_plaque_spends_its_triangles_on_the_carving();
   a_rough_plaque_stops_at_the_limit_and_faces_forward();
+  hundreds_of_jagged_seams_are_kept();
   a_canceled_bust_keeps_every_rule();
 }

@@ -2,7 +2,9 @@
 #pragma once
 
 #include <algorithm>
+#include <array>
 #include <cmath>
+#include <map>
 
 #include "reducer.hpp"
 
@@ -119,6 +121,91 @@ inline Mesh plaque(uint32_t n) {
   const auto vertex = [n](uint32_t column, uint32_t row) { return row * (n + 1) + column; };
   add_island(mesh, n, 0, n * 2 / 5, 0.0f, 0.39f, vertex);
   add_island(mesh, n, n * 2 / 5, n, 0.41f, 1.0f, vertex);
+  return mesh;
+}
+
+// A block of space with wavy sides, and the axis that it's seen along. 3 to 5 are 0 to 2 reversed.
+using Patch = std::array<int, 4>;
+constexpr double patch_size = 30;
+
+// The patch of each triangle. It's seen as most of its block is, unless it would be nearly edge on.
+inline std::vector<Patch> patches(const Mesh &mesh) {
+  using Views = std::array<double, 6>;  // How large something looks along each axis.
+  const auto best = [](const Views &v) { return int(std::max_element(v.begin(), v.end()) - v.begin()); };
+  const auto cell = [](double at, double across) {
+    return int(std::floor((at + 3 * std::sin(across / 5)) / patch_size));
+  };
+
+  std::vector<Patch> found;
+  std::vector<Views> views;
+  std::map<Patch, Views> block_views;
+  for (const auto &triangle : mesh.triangles) {
+    const auto &[i, j, k] = triangle.vertices.data;
+    const Point a = mesh.vertices[i], b = mesh.vertices[j], c = mesh.vertices[k];
+    const double x = (b.y - a.y) * (c.z - a.z) - (b.z - a.z) * (c.y - a.y);
+    const double y = (b.z - a.z) * (c.x - a.x) - (b.x - a.x) * (c.z - a.z);
+    const double z = (b.x - a.x) * (c.y - a.y) - (b.y - a.y) * (c.x - a.x);
+    found.push_back({cell(a.x, a.y), cell(a.y, a.z), cell(a.z, a.x), 0});
+    views.push_back({x, y, z, -x, -y, -z});
+    Views &total = block_views[found.back()];
+    for (int axis = 0; axis < 6; axis++) total[axis] += views.back()[axis];
+  }
+
+  for (size_t i = 0; i < found.size(); i++) {
+    const int common = best(block_views[found[i]]), own = best(views[i]);
+    found[i][3] = views[i][common] > views[i][own] / 10 ? common : own;
+  }
+  return found;
+}
+
+// Gives a mesh a new texture, in which each patch is seen along its axis in a square of its own.
+inline void lay_out_patches(Mesh &mesh) {
+  constexpr uint32_t squares_across = 24;
+  constexpr double square_size = 40;  // In millimeters, which has room for the wavy sides.
+  std::map<Patch, uint32_t> squares;
+  std::map<std::pair<uint32_t, uint32_t>, uint32_t> uv_indexes;  // By square and vertex.
+  mesh.uvs.clear();
+  auto next_triangle = mesh.triangles.begin();
+  for (const Patch &patch : patches(mesh)) {
+    auto &triangle = *next_triangle++;
+    const uint32_t square = squares.emplace(patch, squares.size()).first->second;
+    for (int i = 0; i < 3; i++) {
+      const uint32_t vertex = triangle.vertices.data[i];
+      const auto [entry, is_new] = uv_indexes.emplace(std::pair(square, vertex), mesh.uvs.size());
+      triangle.uvs.data[i] = entry->second;
+      if (!is_new) continue;
+
+      const Point point = mesh.vertices[vertex];
+      const auto place = [&](int axis, uint32_t first) {
+        const double within = std::array{point.x, point.y, point.z}[axis] - patch_size * patch[axis] + 5;
+        return float((first + within / square_size) / squares_across);
+      };
+      mesh.uvs.push_back({place((patch[3] + 1) % 3, square % squares_across),
+                          place((patch[3] + 2) % 3, square / squares_across)});
+    }
+  }
+}
+
+// The bust as photogrammetry would capture it. Its vertices are uneven, it has ragged holes that no
+// camera saw, and its texture is in hundreds of islands with jagged seams, down to lone triangles.
+inline Mesh photographed_bust(uint32_t n) {
+  Mesh mesh = bust(n);
+  for (uint32_t row = 1; row < n; row++) {
+    for (uint32_t column = 0; column < n; column++) {
+      const double angle = 2 * pi * (column + 0.2 * noise(column + n, row)) / n - pi;
+      const double up = (row + 0.2 * noise(column, row + n)) / n;
+      mesh.vertices[row * n + column] = bust_point(angle, up, 0.02 * noise(column, row));
+    }
+  }
+
+  const auto is_unseen = [&](const reducer::Triangle &triangle) {
+    const auto &[i, j, k] = triangle.vertices.data;
+    const Point p = mesh.vertices[i];
+    return std::sin(p.x / 11) * std::sin(p.y / 13) * std::sin(p.z / 9) + 0.01 * noise(j, k) > 0.9;
+  };
+  mesh.triangles.erase(std::remove_if(mesh.triangles.begin(), mesh.triangles.end(), is_unseen),
+                       mesh.triangles.end());
+  lay_out_patches(mesh);
   return mesh;
 }
 
