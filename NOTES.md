@@ -1,6 +1,9 @@
 # Notes
 
 ## Open questions
+- **Should the error limit be a bound on every point?** The spec asks for "an estimate of how far it
+  strays", so the limit applies to that estimate (rule 1). README.md says how far off it can be. A
+  true bound would take longer and keep more triangles.
 - **Does "welds separate surfaces together" cover surfaces that only cross?** It's read as joining
   them at a vertex or an edge, which never happens. Two surfaces that are closer together than
   twice the error limit can still end up passing through each other.
@@ -9,7 +12,9 @@
   it can shift as triangles grow.
 
 ## Rules that must always hold
-1. The model never strays past my error limit, and the library tells me truthfully why it stopped.
+1. The deviation that's reported is never over my error limit. No corner or middle of one of the
+   scan's triangles is farther than that from the model, and no rim or seam has moved farther. Other
+   points aren't measured, and can be past the limit. The library tells me truthfully why it stopped.
 2. Flat areas give up their triangles before carved detail does.
 3. Open rims keep their outline.
 4. Texture seams never split or smear.

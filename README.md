@@ -43,6 +43,10 @@ an edge whose two triangles share its vertices but give them different uvs. **If
 duplicates vertices along seams, as glTF does, merge them first,** or those seams are left at full
 detail. Leave `uvs` empty if there's no texture.
 
+Jagged seams limit how light a model can get. A bust of half a million triangles in 390 islands, as
+photogrammetry makes, goes no lower than about 24,000. Give such a scan an error limit, or a target
+that's out of reach will cost it its carving.
+
 | `result.stop` | Meaning |
 |-|-|
 | `reached_target` | The model has the target number of triangles, or fewer. |
@@ -50,9 +54,17 @@ detail. Leave `uvs` empty if there's no texture.
 | `no_safe_collapse` | Going on would damage a rim or a seam, flip a face or change what's connected. |
 | `canceled` | Your callback returned false. The model is sound, and as light as it had got. |
 
-The error limit and `result.deviation` are distances in the scan's units. No vertex of the scan, and
-no middle of one of its triangles, is farther than `deviation` from the model. It's an estimate
-because other points, and the distance from the model back to the scan, aren't measured.
+The error limit and `result.deviation` are distances in the scan's units. No corner or middle of one
+of the scan's triangles is farther than `deviation` from the model, and no rim or seam has moved
+farther.
+
+**The deviation is an estimate, and the model can stray past your limit.** Other points of the scan
+aren't measured, and nor is the distance from the model back to the scan. With a limit of 0.05 mm, a
+bust of half a million triangles reports 0.050, yet has points 0.11 from its model, and the model has
+points 0.12 from the bust. Two to three times the estimate is usual with a tight limit, and the worst
+seen on the test shapes is about 3.5 times, but no factor is guaranteed. If you have a tolerance to
+meet, ask for a quarter of it, and measure the result.
+
 `source_vertices` and `source_triangles` lead back to the scan, for carrying over colors or normals.
 
 A number that isn't finite, an index that's out of range or a negative limit throws

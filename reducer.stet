@@ -5,7 +5,7 @@ import ./src/model { Model }
 
 pub data Goal {
   target_triangles: u64,
-  // How far the model may stray, in the scan's own units. It can be 0 or infinity.
+  // The most that the reported deviation may be, in the scan's own units. It can be 0 or infinity.
   max_error: F64,
 }
 
@@ -30,8 +30,8 @@ pub type Stop =
 pub data Reduction {
   model: Model,
   stop: Stop,
-  // An estimate of how far the model strays. No vertex of the scan is farther from it than this,
-  // and nor is the middle of any of the scan's triangles.
+  // An estimate of how far the model strays. No corner or middle of one of the scan's triangles is
+  // farther from it than this. Other points can be a few times as far.
   deviation: F64,
 }
 

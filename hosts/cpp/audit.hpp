@@ -114,6 +114,21 @@ inline bool is_within(const Mesh &from, const Mesh &to, double reach) {
   });
 }
 
+// The same for 28 points that are spread over each triangle and its edges.
+inline bool is_all_within(const Mesh &from, const Mesh &to, double reach) {
+  constexpr int steps = 6;
+  Neighborhood near(to, reach + rounding);
+  for (const auto &triangle : from.triangles) {
+    const auto [a, b, c] = corners(from, triangle);
+    for (int i = 0; i <= steps; i++) {
+      for (int j = 0; i + j <= steps; j++) {
+        if (!near.has((a * i + b * j + c * (steps - i - j)) * (1.0 / steps))) return false;
+      }
+    }
+  }
+  return true;
+}
+
 inline size_t used_vertex_count(const Mesh &mesh) {
   std::vector<bool> is_used(mesh.vertices.size());
   for (const auto &triangle : mesh.triangles) {

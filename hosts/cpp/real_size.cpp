@@ -90,6 +90,18 @@ static void hundreds_of_jagged_seams_are_kept() {
   EXPECT(audit::borders(least.mesh).sides.size() < before.sides.size() * 2 / 3);
 }
 
+// Only some points are measured. README.md says how much farther off the others were found to be.
+static void expect_estimate_within(double factor, const Mesh &scan, double max_error) {
+  const Reduction result = checked("estimate", scan, 0, max_error);
+  EXPECT(audit::is_all_within(scan, result.mesh, factor * result.deviation));
+  EXPECT(audit::is_all_within(result.mesh, scan, factor * result.deviation));
+}
+
+static void the_estimate_is_no_worse_than_the_readme_says() {
+  expect_estimate_within(2.5, shapes::bust(500), 0.05);
+  expect_estimate_within(3.5, shapes::photographed_bust(200), 0.01);
+}
+
 static void a_canceled_bust_keeps_every_rule() {
   const auto until_a_tenth = [](const Progress &progress) { return progress.triangles > 18'000; };
   const Reduction result = checked("canceled bust", shapes::bust(300), 0, INFINITY, until_a_tenth);
@@ -101,5 +113,6 @@ int main() {
   a_plaque_spends_its_triangles_on_the_carving();
   a_rough_plaque_stops_at_the_limit_and_faces_forward();
   hundreds_of_jagged_seams_are_kept();
+  the_estimate_is_no_worse_than_the_readme_says();
   a_canceled_bust_keeps_every_rule();
 }
