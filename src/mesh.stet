@@ -49,11 +49,15 @@ pub spec fn Mesh.has_meaning(self) -> Bool {
     and @triangles.size <= max_count
     and @vertices.all(point => point.x.is_finite() and point.y.is_finite() and point.z.is_finite())
     and @uvs.all(uv => uv.u.is_finite() and uv.v.is_finite())
-    and every triangle in @triangles {
-      every i in 0..3 {
-        triangle.vertices[i] < @vertices.size and (@uvs.size == 0 or triangle.uvs[i] < @uvs.size)
-      }
+    and @has_indexes_in_range()
+}
+
+pub spec fn Mesh.has_indexes_in_range(self) -> Bool {
+  every triangle in @triangles {
+    every i in 0..3 {
+      triangle.vertices[i] < @vertices.size and (@uvs.size == 0 or triangle.uvs[i] < @uvs.size)
     }
+  }
 }
 
 // Fails if the mesh has no meaning. A flaw in its shape isn't a reason to reject it.

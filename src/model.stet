@@ -1,5 +1,5 @@
 // Turns what's left of a surface back into a mesh.
-import ./mesh { Mesh, Triangle }
+import ./mesh { Mesh, Triangle, Uv }
 import ./surface { Surface }
 
 // A mesh that was made from a scan.
@@ -18,40 +18,83 @@ pub spec fn Model.has_vertices_of(self, scan: Mesh) -> Bool {
   }
 }
 
+// Each corner has the vertex and the uv that it has in the surface.
+pub spec fn Model.is_copy_of(self, surface: Surface, is_textured: Bool) -> Bool {
+  @source_triangles.size == @mesh.triangles.size and every index, triangle in @mesh.triangles {
+    every i in 0..3 {
+      surface.corners.get(Int(@source_triangles[index]) * 3 + i) is some(corner)
+        and @source_vertices.get(triangle.vertices[i]) == corner.vertex
+        and if is_textured { identical(@mesh.uvs.get(triangle.uvs[i]), some(corner.uv)) }
+    }
+  }
+}
+
 // Leaves out the vertices and uvs that no triangle uses.
 pub fn Model.of(surface: Surface, scan: Mesh) -> Model {
   claim result.mesh.triangles.size == surface.triangles.count
   claim result.has_vertices_of(scan)
+  claim result.is_copy_of(surface, scan.uvs.size > 0)
+  claim if scan.uvs.size == 0 { result.mesh.uvs.size == 0 }
 
-  var model = Model {
-    mesh: Mesh { vertices: [], uvs: [], triangles: [] },
-    source_vertices: [],
-    source_triangles: [],
-  }
-
-  var vertex_indexes = Map<u32, u32>(), uv_indexes = Map<(u32, u32), u32>()
+  var triangles = List<Triangle>(), source_triangles = List<u32>()
+  var vertices = VertexList {}, uvs = UvList {}
   for source, is_alive in surface.triangles.is_alive {
-    invariant model.mesh.triangles.size
-      == surface.triangles.is_alive[..source].count(alive => alive)
+    invariant triangles.size == surface.triangles.is_alive[..source].count(alive => alive)
 
     if not is_alive { continue }
 
     var triangle = Triangle { vertices: [0; 3], uvs: [0; 3] }
     for i in 0..3 {
       corner = surface.corners[source * 3 + i]
-      triangle.vertices[i] = vertex_indexes.get_or_insert(corner.vertex, u32(vertex_indexes.size))
-      if scan.uvs.is_empty() { continue }
-
-      bits = (corner.uv.u.bits(), corner.uv.v.bits())
-      triangle.uvs[i] = uv_indexes.get_or_insert(bits, u32(uv_indexes.size))
-      if uv_indexes.size > model.mesh.uvs.size { model.mesh.uvs.push(corner.uv) }
+      triangle.vertices[i] = vertices.index_of(corner.vertex)
+      if not scan.uvs.is_empty() { triangle.uvs[i] = uvs.index_of(corner.uv) }
     }
 
-    model.mesh.triangles.push(triangle)
-    model.source_triangles.push(u32(source))
+    triangles.push(triangle)
+    source_triangles.push(u32(source))
   }
 
-  model.source_vertices = vertex_indexes.keys()
-  model.mesh.vertices = model.source_vertices.map(source => scan.vertices[source])
-  model
+  Model {
+    mesh: Mesh {
+      vertices: vertices.sources.map(source => scan.vertices[source]),
+      uvs: uvs.values,
+      triangles,
+    },
+    source_vertices: vertices.sources,
+    source_triangles,
+  }
+}
+
+// The scan's vertices that the model uses, each of them once.
+type VertexList { sources: List<u32> = [], indexes: Map<u32, u32> = Map() }
+  claim every source, index in @indexes { @sources.get(index) == source }
+
+// Adds the vertex if it's new.
+fn VertexList.index_of(edit self, source: u32) -> u32 {
+  claim @sources.get(result) == source and (old @sources).is_prefix_of(@sources)
+
+  if @indexes.get(source) is some(index) { return index }
+  index = u32(@sources.size)
+  @indexes[source] = index
+  @sources.push(source)
+  index
+}
+
+// The same for uvs, which are told apart by their values.
+type UvList { values: List<Uv> = [], indexes: Map<(u32, u32), u32> = Map() }
+  claim every bits, index in @indexes {
+    @values.get(index) is some(uv) and bits == (uv.u.bits(), uv.v.bits())
+  }
+
+fn UvList.index_of(edit self, uv: Uv) -> u32 {
+  claim @values.get(result) is some(found) and identical(found, uv)
+  claim @values.size >= (old @values).size
+    and every i, was in old @values { identical(@values[i], was) }
+
+  bits = (uv.u.bits(), uv.v.bits())
+  if @indexes.get(bits) is some(index) { return index }
+  index = u32(@values.size)
+  @indexes[bits] = index
+  @values.push(uv)
+  index
 }
