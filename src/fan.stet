@@ -3,7 +3,7 @@
 // A collapse moves that vertex onto a neighbor, its target. The triangles that touch the target
 // vanish, and the others stretch. So every vertex and uv that's left is one of the scan's own.
 import vectors { Vec3 }
-import ./mesh { Uv }
+import ./mesh { Mesh, Uv }
 import ./surface { Role, Surface, next, previous }
 
 // A triangle's corner at a neighbor of the fan's center.
@@ -30,10 +30,17 @@ pub fn Wedge.triangle(self) -> u32 { @corner / 3 }
 
 pub fn Wedge.touches(self, vertex: u32) -> Bool { @start.vertex == vertex or @end.vertex == vertex }
 
+// The scan gave both of the target's uvs to its vertex.
+pub spec fn Target.is_in(self, scan: Mesh) -> Bool {
+  scan.has_corner(@vertex, @uvs[0]) and scan.has_corner(@vertex, @uvs[1])
+}
+
 pub fn Fan.new() -> Fan { Fan {} }
 
 // Becomes the fan around a vertex that can move. It's done in place, to reuse the lists.
 pub fn Fan.load(edit self, surface: Surface, center: u32) {
+  claim every target in @targets { target.is_in(surface.scan) }
+
   @center = center
   @position = surface.vertices[center].position
   @role = surface.vertices[center].role
@@ -78,18 +85,21 @@ fn Fan.list_targets(edit self) {
   first = @wedges[0].start
   last = @wedges[@first_side_size - 1].end
   if @role is :inner {
-    for wedge in @wedges { @targets.push(wedge.start.as_target(wedge.start.uv)) }
+    for wedge in @wedges { @targets.push(wedge.start.as_target(wedge.start)) }
   } else if @role is :rim {
-    @targets.push(first.as_target(first.uv))
-    @targets.push(last.as_target(last.uv))
+    @targets.push(first.as_target(first))
+    @targets.push(last.as_target(last))
   } else {
-    @targets.push(first.as_target(@wedges[@wedges.size - 1].end.uv))
-    @targets.push(last.as_target(@wedges[@first_side_size].start.uv))
+    @targets.push(first.as_target(@wedges[@wedges.size - 1].end))
+    @targets.push(last.as_target(@wedges[@first_side_size].start))
   }
 }
 
-fn Tip.as_target(self, far_uv: Uv) -> Target {
-  Target { vertex: @vertex, position: @position, uvs: [@uv, far_uv] }
+// `far` is the same vertex as it's seen from the far side of a seam.
+fn Tip.as_target(self, far: Tip) -> Target {
+  require far.vertex == @vertex
+
+  Target { vertex: @vertex, position: @position, uvs: [@uv, far.uv] }
 }
 
 // The number of sides that lie along a border.

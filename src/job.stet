@@ -33,6 +33,7 @@ data Choice { cost: F64, target: Target }
 // `scan` has to have been validated.
 pub fn Job.new(scan: Mesh, max_error: F64) -> Job {
   claim identical(result.max_error, max_error) and result.deviation == 0.0
+  claim identical(result.surface.scan, scan)
 
   surface = Surface.new(scan)
   var job = Job {
@@ -63,7 +64,7 @@ pub fn Job.is_exhausted(self) -> Bool { @queue.least_cost() is none }
 
 // Looks at the cheapest vertex, and collapses it if it has the cheapest allowed collapse of all.
 pub fn Job.step(edit self) {
-  claim identical(@max_error, old @max_error)
+  claim identical(@max_error, old @max_error) and identical(@surface.scan, old @surface.scan)
   claim if old @deviation <= @max_error { @deviation <= @max_error }
   claim before Surface.collapse(_, fan, target) {
     Facing.is_kept(_, fan, target) returned true
@@ -94,6 +95,8 @@ pub fn Job.step(edit self) {
 }
 
 fn Job.load_choices(edit self, vertex: u32) {
+  claim every choice in @choices { choice.target.is_in(@surface.scan) }
+
   @costs.prefetch(vertex)
   @fan.load(@surface, vertex)
   @prefetch_fan()
@@ -146,6 +149,8 @@ fn Job.border_gap_if_safe(self, fan: Fan, target: Target) -> F64? {
 }
 
 fn Job.collapse(edit self, target: Target) {
+  proved require target.is_in(@surface.scan)
+
   @drift.accept(@fan)
   @borders.remove_center(@fan)
   @costs.merge(@surface, @fan.center, target.vertex)

@@ -60,6 +60,18 @@ pub spec fn Mesh.has_indexes_in_range(self) -> Bool {
   }
 }
 
+// Whether one of the triangles gives this uv to this vertex. With no texture, any uv will do.
+pub spec fn Mesh.has_corner(self, vertex: u32, uv: Uv) -> Bool {
+  opaque
+
+  any triangle in @triangles {
+    any i in 0..3 {
+      triangle.vertices[i] == vertex
+        and (@uvs.size == 0 or identical(@uvs.get(triangle.uvs[i]), some(uv)))
+    }
+  }
+}
+
 // Fails if the mesh has no meaning. A flaw in its shape isn't a reason to reject it.
 pub fn Mesh.validate(self) fails BadInput {
   claim succeeds == @has_meaning()

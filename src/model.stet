@@ -18,6 +18,18 @@ pub spec fn Model.has_vertices_of(self, scan: Mesh) -> Bool {
   }
 }
 
+// Each corner has a uv that the scan gave to its vertex, so none shows another part of the texture.
+pub spec fn Model.has_uvs_of(self, scan: Mesh) -> Bool {
+  if scan.uvs.size == 0 { return @mesh.uvs.size == 0 }
+  every triangle in @mesh.triangles {
+    every i in 0..3 {
+      @source_vertices.get(triangle.vertices[i]) is some(vertex)
+        and @mesh.uvs.get(triangle.uvs[i]) is some(uv)
+        and scan.has_corner(vertex, uv)
+    }
+  }
+}
+
 // Each corner has the vertex and the uv that it has in the surface.
 pub spec fn Model.is_copy_of(self, surface: Surface, is_textured: Bool) -> Bool {
   @source_triangles.size == @mesh.triangles.size and every index, triangle in @mesh.triangles {

@@ -27,7 +27,9 @@ pub type Surface {
   pub readonly vertices: List<Vertex>,
   pub readonly corners: List<Corner>,
   pub readonly triangles: Survivors,
+  pub readonly scan: ProofOnly<Mesh>,
 }
+  claim every corner in @corners { @scan.has_corner(corner.vertex, corner.uv) }
 
 pub fn Corner.is_open(self) -> Bool { @twin == no_corner }
 
@@ -41,20 +43,20 @@ pub fn previous(corner: u32) -> u32 {
 
 // `scan` has to have been validated.
 pub fn Surface.new(scan: Mesh) -> Surface {
+  claim identical(result.scan, scan)
+
   var surface = Surface {
     vertices: scan.vertices.map(point => Vertex {
       position: point.vector(),
       corner: no_corner,
       role: :inner,
     }),
-    corners: [],
+    corners: List.filled_by(scan.triangles.size * 3, corner => {
+      (triangle, i) = (scan.triangles[corner / 3], corner % 3)
+      Corner { vertex: triangle.vertices[i], twin: no_corner, uv: scan.uv_at(triangle, i) }
+    }),
     triangles: Survivors.all(scan.triangles.size),
-  }
-
-  for triangle in scan.triangles {
-    for i, vertex in triangle.vertices {
-      surface.corners.push(Corner { vertex, twin: no_corner, uv: scan.uv_at(triangle, i) })
-    }
+    scan: proof_only(scan),
   }
 
   surface.pair_edges()
@@ -208,6 +210,9 @@ pub Walk is Iterator {
 
 // Moves a fan's center onto a target that keeps its connections.
 pub fn Surface.collapse(edit self, fan: Fan, target: Target) {
+  proved require target.is_in(@scan)
+  claim identical(@scan, old @scan)
+
   for wedge in fan.wedges {
     if wedge.start.vertex == target.vertex {
       @remove_triangle(wedge.corner)
