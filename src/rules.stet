@@ -1,0 +1,82 @@
+// The terms in which claims state the rules of NOTES.md. None of this is built.
+//
+// The formulas and numbers are written out again on purpose, so that a slip in the code can't
+// change the rule too. They're worked out in F64s, so they're true to within rounding.
+import vectors { Vec3, vec3 }
+import ./mesh { Uv }
+
+// A triangle's corners, counterclockwise, on the surface or in the texture.
+pub data Corners { a: Vec3<F64>, b: Vec3<F64>, c: Vec3<F64> }
+
+pub spec fn in_texture(a: Uv, b: Uv, c: Uv) -> Corners {
+  opaque
+
+  Corners {
+    a: vec3(F64(a.u), F64(a.v), 0.0),
+    b: vec3(F64(b.u), F64(b.v), 0.0),
+    c: vec3(F64(c.u), F64(c.v), 0.0),
+  }
+}
+
+pub spec fn Corners.normal(self) -> Vec3<F64> { (@b - @a).cross(@c - @a) }
+
+pub spec fn is_under_60_degrees(a: Vec3<F64>, b: Vec3<F64>) -> Bool {
+  a.dot(b) > 0.5 * a.length() * b.length()
+}
+
+pub spec fn is_under_80_degrees(a: Vec3<F64>, b: Vec3<F64>) -> Bool {
+  a.dot(b) > 0.174 * a.length() * b.length()
+}
+
+pub spec fn Corners.longest_edge_squared(self) -> F64 {
+  max((@b - @a).length_squared(), max((@c - @b).length_squared(), (@a - @c).length_squared()))
+}
+
+// The square of its height, as a share of its longest edge.
+spec fn Corners.plumpness(self) -> F64 {
+  @normal().length_squared() / (@longest_edge_squared() * @longest_edge_squared())
+}
+
+// It has turned by under 60 degrees, and isn't thinner than 1 in 50 unless it was at least as thin.
+pub spec fn Corners.may_follow(self, before: Corners) -> Bool {
+  opaque
+
+  is_under_60_degrees(@normal(), before.normal())
+    and (@plumpness() >= 0.02 * 0.02 or @plumpness() >= before.plumpness())
+}
+
+// It leans over 45 degrees from `up`, and further than it did.
+pub spec fn Corners.tips_over(self, before: Corners, up: Vec3<F64>) -> Bool {
+  opaque
+
+  cosine = @normal().dot(up) / @normal().length()
+  cosine < 0.7072 and cosine < before.normal().dot(up) / before.normal().length() - 1e-9
+}
+
+// The texture runs the same way round in both triangles, or neither has any of it.
+pub spec fn Corners.winds_like(self, other: Corners) -> Bool {
+  opaque
+
+  (now, was) = (@normal().z, other.normal().z)
+  (now > 0.0 and was > 0.0) or (now < 0.0 and was < 0.0) or (now == 0.0 and was == 0.0)
+}
+
+// In a plane, a triangle can only turn by being mirrored.
+pub proof fn a_small_turn_never_mirrors(a: Uv, b: Uv, c: Uv, moved: Uv) {
+  spec (before, after) = (in_texture(a, b, c), in_texture(moved, b, c))
+  claim if after.may_follow(before) { after.winds_like(before) }
+
+  texture_is_flat(moved, b, c)
+  same_side(after.normal(), before.normal())
+}
+
+spec fn is_along_z(v: Vec3<F64>) -> Bool { not (v.x > 0.0 or v.x < 0.0 or v.y > 0.0 or v.y < 0.0) }
+
+proof fn texture_is_flat(a: Uv, b: Uv, c: Uv) { claim is_along_z(in_texture(a, b, c).normal()) }
+
+proof fn same_side(a: Vec3<F64>, b: Vec3<F64>) {
+  require is_along_z(a)
+  claim if is_under_60_degrees(a, b) { (a.z > 0.0 and b.z > 0.0) or (a.z < 0.0 and b.z < 0.0) }
+
+  prove if is_under_60_degrees(a, b) { a.dot(b) > 0.0 }
+}
