@@ -51,6 +51,7 @@ export fn reduce(scan: Mesh, goal: Goal, on_progress: fn(Progress) -> Answer) ->
   claim if succeeds { result.model.has_vertices_of(scan) }
   claim if succeeds { result.model.has_uvs_of(scan) }
   claim if succeeds { result.model.mesh.has_indexes_in_range() }
+  claim if succeeds { result.model.has_no_flips(scan) }
 
   if goal.max_error.is_nan() or goal.max_error < 0.0 { fail :bad_error_limit }
   scan.validate()

@@ -1,7 +1,7 @@
 // Keeps each triangle facing the way that it did, on the surface and in the texture.
 import vectors { Vec3 }
 import ./fan { Fan, Target, Wedge }
-import ./mesh { Uv }
+import ./mesh { Mesh, Uv }
 import ./rules { Corners }
 import ./surface { Surface }
 
@@ -21,7 +21,13 @@ const lean_rounding = 1e-9
 // so that it looks like a scratch, and a texture would smear across it.
 const least_height = 0.02
 
+pub spec fn Facing.is_of(self, scan: Mesh) -> Bool {
+  every triangle, normal in @scan_normals { identical(normal, rules.direction(scan, triangle)) }
+}
+
 pub fn Facing.new(surface: Surface) -> Facing {
+  claim if surface.is_as_scanned() { result.is_of(surface.scan) }
+
   Facing {
     scan_normals: List.filled_by(surface.corners.size / 3, triangle => {
       surface.normal(u32(triangle)).normalize_or_zero().to_f32()
@@ -54,6 +60,12 @@ spec fn uv_after(wedge: Wedge, target: Target) -> Corners {
 pub fn Facing.is_kept(self, fan: Fan, target: Target) -> Bool {
   claim result == every wedge in fan.wedges {
     wedge.touches(target.vertex) or @permits(fan, wedge, target, up_from(fan))
+  }
+
+  claim every surface: Surface {
+    if result and @is_of(surface.scan) and fan.is_in(surface) and target.is_in(surface.scan) {
+      fan.flips_nothing(surface.scan, target.vertex)
+    }
   }
 
   up = up_from(fan)

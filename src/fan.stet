@@ -4,6 +4,7 @@
 // vanish, and the others stretch. So every vertex and uv that's left is one of the scan's own.
 import vectors { Vec3 }
 import ./mesh { Mesh, Uv }
+import ./rules
 import ./surface { Role, Surface, next, previous }
 
 // A triangle's corner at a neighbor of the fan's center.
@@ -30,34 +31,76 @@ pub fn Wedge.triangle(self) -> u32 { @corner / 3 }
 
 pub fn Wedge.touches(self, vertex: u32) -> Bool { @start.vertex == vertex or @end.vertex == vertex }
 
-// The scan gave both of the target's uvs to its vertex.
+// It's where the scan had its vertex, and the scan gave both of its uvs to that vertex.
 pub spec fn Target.is_in(self, scan: Mesh) -> Bool {
-  scan.has_corner(@vertex, @uvs[0]) and scan.has_corner(@vertex, @uvs[1])
+  identical(@position, rules.position(scan, @vertex))
+    and scan.has_corner(@vertex, @uvs[0])
+    and scan.has_corner(@vertex, @uvs[1])
+}
+
+// Each wedge is one of the surface's triangles as it is now, and has just one corner at the center.
+pub spec fn Fan.is_in(self, surface: Surface) -> Bool {
+  every wedge in @wedges { wedge.is_in(surface, @center) }
+}
+
+pub spec fn Wedge.is_in(self, surface: Surface, center: u32) -> Bool {
+  first = @corner / 3 * 3
+  surface.corners.get(@corner)?.vertex == center
+    and not @touches(center)
+    and @start.is_at(surface, first + (@corner + 1) % 3)
+    and @end.is_at(surface, first + (@corner + 2) % 3)
+}
+
+spec fn Tip.is_at(self, surface: Surface, corner: Int) -> Bool {
+  surface.corners.get(corner)?.vertex == @vertex
+    and identical(@position, rules.position(surface.scan, @vertex))
+    and surface.scan.has_corner(@vertex, @uv)
+}
+
+// Each triangle that moving the center onto a vertex would stretch would still face like its
+// source.
+pub spec fn Fan.flips_nothing(self, scan: Mesh, onto: u32) -> Bool {
+  every wedge in @wedges {
+    wedge.touches(onto)
+      or rules.faces_like(scan, wedge.corner / 3, onto, wedge.start.vertex, wedge.end.vertex)
+  }
 }
 
 pub fn Fan.new() -> Fan { Fan {} }
 
 // Becomes the fan around a vertex that can move. It's done in place, to reuse the lists.
 pub fn Fan.load(edit self, surface: Surface, center: u32) {
+  claim @center == center and @is_in(surface)
   claim every target in @targets { target.is_in(surface.scan) }
 
   @center = center
   @position = surface.vertices[center].position
   @role = surface.vertices[center].role
   @wedges.clear()
-  for corner in surface.around(center) {
-    @wedges.push(Wedge {
-      corner,
-      uv: surface.corners[corner].uv,
-      start: tip_at(surface, next(corner)),
-      end: tip_at(surface, previous(corner)),
-      side: 0,
-    })
-  }
+  for corner in surface.around(center) { @wedges.push(wedge_at(surface, corner, center)) }
 
   @first_side_size = @wedges.size
   if @role is :seam { @split_at_seam(surface) }
   @list_targets()
+}
+
+// The links that a walk follows aren't proved right, so this checks where they've led.
+fn wedge_at(surface: Surface, corner: u32, center: u32) -> Wedge {
+  claim result.is_in(surface, center)
+
+  wedge = Wedge {
+    corner,
+    uv: surface.corners[corner].uv,
+    start: tip_at(surface, next(corner)),
+    end: tip_at(surface, previous(corner)),
+    side: 0,
+  }
+
+  if surface.corners[corner].vertex != center or wedge.touches(center) {
+    panic("each of a fan's triangles has one corner at its center")
+  }
+
+  wedge
 }
 
 fn tip_at(surface: Surface, corner: u32) -> Tip {

@@ -23,6 +23,8 @@ pub type Job {
   fan: Fan = Fan.new(),
   choices: List<Choice> = [],
 }
+  claim @surface.has_no_flips()
+  claim @facing.is_of(@surface.scan)
 
 // A vertex with more triangles than this, such as the middle of a cap over a hole, waits until its
 // neighbors have thinned out. Trying it again after each of them would take cubic time.
@@ -95,6 +97,7 @@ pub fn Job.step(edit self) {
 }
 
 fn Job.load_choices(edit self, vertex: u32) {
+  claim @fan.is_in(@surface)
   claim every choice in @choices { choice.target.is_in(@surface.scan) }
 
   @costs.prefetch(vertex)
@@ -149,7 +152,8 @@ fn Job.border_gap_if_safe(self, fan: Fan, target: Target) -> F64? {
 }
 
 fn Job.collapse(edit self, target: Target) {
-  proved require target.is_in(@surface.scan)
+  proved require @fan.is_in(@surface) and target.is_in(@surface.scan)
+  proved require @fan.flips_nothing(@surface.scan, target.vertex)
 
   @drift.accept(@fan)
   @borders.remove_center(@fan)

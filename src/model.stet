@@ -1,5 +1,6 @@
 // Turns what's left of a surface back into a mesh.
 import ./mesh { Mesh, Triangle, Uv }
+import ./rules
 import ./surface { Surface }
 
 // A mesh that was made from a scan.
@@ -27,6 +28,18 @@ pub spec fn Model.has_uvs_of(self, scan: Mesh) -> Bool {
         and @mesh.uvs.get(triangle.uvs[i]) is some(uv)
         and scan.has_corner(vertex, uv)
     }
+  }
+}
+
+// Each triangle is its source, unchanged, or faces within 80 degrees of how that did.
+pub spec fn Model.has_no_flips(self, scan: Mesh) -> Bool {
+  every index, triangle in @mesh.triangles {
+    @source_triangles.get(index) is some(source)
+      and source < scan.triangles.size
+      and @source_vertices.get(triangle.vertices[0]) is some(a)
+      and @source_vertices.get(triangle.vertices[1]) is some(b)
+      and @source_vertices.get(triangle.vertices[2]) is some(c)
+      and rules.is_unflipped(scan, source, a, b, c)
   }
 }
 

@@ -3,7 +3,7 @@
 // The formulas and numbers are written out again on purpose, so that a slip in the code can't
 // change the rule too. They're worked out in F64s, so they're true to within rounding.
 import vectors { Vec3, vec3 }
-import ./mesh { Uv }
+import ./mesh { Mesh, Uv }
 
 // A triangle's corners, counterclockwise, on the surface or in the texture.
 pub data Corners { a: Vec3<F64>, b: Vec3<F64>, c: Vec3<F64> }
@@ -79,4 +79,43 @@ proof fn same_side(a: Vec3<F64>, b: Vec3<F64>) {
   claim if is_under_60_degrees(a, b) { (a.z > 0.0 and b.z > 0.0) or (a.z < 0.0 and b.z < 0.0) }
 
   prove if is_under_60_degrees(a, b) { a.dot(b) > 0.0 }
+}
+
+pub spec fn position(scan: Mesh, vertex: Int) -> Vec3<F64> {
+  opaque
+
+  point = scan.vertices.get(vertex) else return Vec3.zero()
+  vec3(F64(point.x), F64(point.y), F64(point.z))
+}
+
+pub spec fn normal(scan: Mesh, a: u32, b: u32, c: u32) -> Vec3<F64> {
+  Corners { a: position(scan, a), b: position(scan, b), c: position(scan, c) }.normal()
+}
+
+// The way that one of the scan's triangles faces, to the precision of an F32.
+pub spec fn direction(scan: Mesh, source: Int) -> Vec3<F32> {
+  opaque
+
+  triangle = scan.triangles.get(source) else return Vec3.zero()
+  normal(scan, triangle.vertices[0], triangle.vertices[1], triangle.vertices[2])
+    .normalize_or_zero()
+    .to_f32()
+}
+
+// A triangle on three of the scan's vertices faces within 80 degrees of how its source did.
+pub spec fn faces_like(scan: Mesh, source: Int, a: u32, b: u32, c: u32) -> Bool {
+  opaque
+
+  is_under_80_degrees(normal(scan, a, b, c), direction(scan, source).to_f64())
+}
+
+// It's the source itself, or faces like it. Only rounding depends on which corner comes first.
+pub spec fn is_unflipped(scan: Mesh, source: Int, a: u32, b: u32, c: u32) -> Bool {
+  (scan.triangles.get(source) is some(was)
+      and was.vertices[0] == a
+      and was.vertices[1] == b
+      and was.vertices[2] == c)
+    or faces_like(scan, source, a, b, c)
+    or faces_like(scan, source, b, c, a)
+    or faces_like(scan, source, c, a, b)
 }

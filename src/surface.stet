@@ -2,6 +2,7 @@
 import vectors { Vec3 }
 import ./fan { Fan, Target }
 import ./mesh { Mesh, Uv }
+import ./rules
 import ./survivors { Survivors }
 
 // What a vertex may do. A border is an open rim or a texture seam.
@@ -30,6 +31,28 @@ pub type Surface {
   pub readonly scan: ProofOnly<Mesh>,
 }
   claim every corner in @corners { @scan.has_corner(corner.vertex, corner.uv) }
+  claim every index, vertex in @vertices {
+    identical(vertex.position, rules.position(@scan, index))
+  }
+  claim @corners.size == 3 * @scan.triangles.size
+
+// No collapse has been made yet.
+pub spec fn Surface.is_as_scanned(self) -> Bool {
+  every index, corner in @corners {
+    corner.vertex == @scan.triangles[index / 3].vertices[index % 3]
+  }
+}
+
+pub spec fn Surface.has_no_flips(self) -> Bool {
+  every triangle in 0..@scan.triangles.size { @is_unflipped(triangle) }
+}
+
+pub spec fn Surface.is_unflipped(self, triangle: Int) -> Bool {
+  @corners.get(triangle * 3) is some(a)
+    and @corners.get(triangle * 3 + 1) is some(b)
+    and @corners.get(triangle * 3 + 2) is some(c)
+    and rules.is_unflipped(@scan, triangle, a.vertex, b.vertex, c.vertex)
+}
 
 pub fn Corner.is_open(self) -> Bool { @twin == no_corner }
 
@@ -43,7 +66,7 @@ pub fn previous(corner: u32) -> u32 {
 
 // `scan` has to have been validated.
 pub fn Surface.new(scan: Mesh) -> Surface {
-  claim identical(result.scan, scan)
+  claim identical(result.scan, scan) and result.is_as_scanned()
 
   var surface = Surface {
     vertices: scan.vertices.map(point => Vertex {
@@ -208,12 +231,44 @@ pub Walk is Iterator {
   }
 }
 
+// A corner only has another vertex than before if it's the center of a wedge that was stretched.
+spec fn Surface.is_stretched_from(self, before: Surface, fan: Fan, onto: u32) -> Bool {
+  every index, corner in @corners {
+    before.corners.get(index)?.vertex == corner.vertex
+      or (corner.vertex == onto
+        and any wedge in fan.wedges { wedge.corner == index and not wedge.touches(onto) })
+  }
+}
+
+proof fn stretching_flips_nothing(before: Surface, after: Surface, fan: Fan, onto: u32) {
+  require identical(after.scan, before.scan), fan.is_in(before)
+  require after.is_stretched_from(before, fan, onto)
+  require before.has_no_flips(), fan.flips_nothing(before.scan, onto)
+  claim after.has_no_flips()
+
+  prove every triangle in 0..after.scan.triangles.size { after.is_unflipped(triangle) } by {
+    prove before.is_unflipped(triangle)
+    if fan.wedges.first_where(
+      wedge => wedge.corner / 3 == triangle
+        and not wedge.touches(onto)
+        and after.corners.get(wedge.corner)?.vertex == onto
+    ) is some(wedge) {
+      prove wedge.is_in(before, fan.center)
+      prove after.is_unflipped(triangle) by { cases wedge.corner % 3 }
+    }
+  }
+}
+
 // Moves a fan's center onto a target that keeps its connections.
 pub fn Surface.collapse(edit self, fan: Fan, target: Target) {
   proved require target.is_in(@scan)
+  proved require fan.is_in(self)
   claim identical(@scan, old @scan)
+  claim if (old self).has_no_flips() and fan.flips_nothing(@scan, target.vertex) { @has_no_flips() }
 
   for wedge in fan.wedges {
+    invariant @is_stretched_from(old self, fan, target.vertex)
+
     if wedge.start.vertex == target.vertex {
       @remove_triangle(wedge.corner)
     } else if wedge.end.vertex == target.vertex {
@@ -228,6 +283,13 @@ pub fn Surface.collapse(edit self, fan: Fan, target: Target) {
   for wedge in fan.wedges {
     if wedge.touches(target.vertex) { continue }
     for corner in [wedge.corner, next(wedge.corner), previous(wedge.corner)] { @mend_start(corner) }
+  }
+
+  prove @is_stretched_from(old self, fan, target.vertex)
+  prove if (old self).has_no_flips() and fan.flips_nothing(@scan, target.vertex) {
+    @has_no_flips()
+  } by {
+    stretching_flips_nothing(old self, self, fan, target.vertex)
   }
 }
 
