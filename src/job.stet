@@ -73,6 +73,7 @@ pub fn Job.step(edit self) {
       and Fan.keeps_connections(fan, _, target) returned true
       and Borders.gap_without(_, fan) returned some(_)
       and Drift.measure(_, fan, target) returned some(_)
+      and Borders.remove_center(_, fan) returned _
   }
 
   entry = @queue.pop() else return
@@ -140,6 +141,13 @@ fn Job.prefetch_beyond_fan(self) {
 
 // What the deviation would be after a collapse, or none if that's unsafe or passes the limit.
 fn Job.deviation_if_allowed(edit self, target: Target) -> F64? {
+  // It counts how far a border would move, and never forgets an earlier collapse.
+  claim if result is some(deviation) {
+    @borders.gap_without(@fan) is some(gap)
+      and not (deviation < gap)
+      and not (deviation < @deviation)
+  }
+
   @prefetch_beyond_fan()
   border_gap = try @border_gap_if_safe(@fan, target)
   @drift.measure(@fan, target, max(@deviation, border_gap), @max_error)
