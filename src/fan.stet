@@ -5,7 +5,7 @@
 import vectors { Vec3 }
 import ./mesh { Mesh, Uv }
 import ./rules
-import ./surface { Role, Surface, next, previous }
+import ./surface { Role, Surface, next, previous, stays_ended }
 
 // A triangle's corner at a neighbor of the fan's center.
 pub data Tip { vertex: u32, position: Vec3<F64>, uv: Uv }
@@ -66,12 +66,22 @@ pub spec fn Fan.flips_nothing(self, scan: Mesh, onto: u32) -> Bool {
   }
 }
 
+// A vertex only moves onto a neighbor, and one on a border only onto the next one along it.
+pub spec fn Fan.may_move_onto(self, vertex: u32) -> Bool {
+  if @role is :inner {
+    return any wedge in @wedges { wedge.touches(vertex) }
+  }
+
+  @wedges.first()?.start.vertex == vertex or @wedges.get(@first_side_size - 1)?.end.vertex == vertex
+}
+
 pub fn Fan.new() -> Fan { Fan {} }
 
 // Becomes the fan around a vertex that can move. It's done in place, to reuse the lists.
 pub fn Fan.load(edit self, surface: Surface, center: u32) {
   claim @center == center and @is_in(surface)
-  claim every target in @targets { target.is_in(surface.scan) }
+  claim @role == surface.vertices[center].role
+  claim every target in @targets { target.is_in(surface.scan) and @may_move_onto(target.vertex) }
 
   @center = center
   @position = surface.vertices[center].position
@@ -162,6 +172,26 @@ pub fn Fan.side(self, side: Int) -> [Wedge] {
 // Whether the surface would still be connected in the same way, with the same pieces, holes, seams
 // and islands.
 pub fn Fan.keeps_connections(self, surface: Surface, target: Target) -> Bool {
+  // Nothing is collapsed onto a flaw.
+  claim if result {
+    surface.vertices[target.vertex].role is :inner | :rim | :seam | :junction
+  }
+
+  // Each side of a border keeps a triangle, and a seam is still a seam.
+  claim if result and @role is :rim | :seam { @side(0).size >= 2 }
+  claim if result and @role is :seam {
+    @side(1).size >= 2 and any end in @targets { end.uvs[0] != end.uvs[1] }
+  }
+
+  // No two edges are welded into one, apart from two of a triangle that vanishes.
+  claim if result {
+    every steps: Size {
+      if surface.around(target.vertex).ahead(steps) is some(corner) {
+        @welds_nothing_at(surface, corner, target.vertex)
+      }
+    }
+  }
+
   if not surface.vertices[target.vertex].role.can_be_target { return false }
 
   for side in 0..@border_count() {
@@ -176,6 +206,13 @@ pub fn Fan.keeps_connections(self, surface: Surface, target: Target) -> Bool {
   // welded. This is the link condition of Dey and others (1999).
   var target_size = 0
   for corner in surface.around(target.vertex) {
+    invariant target_size >= 0 and _rest.continues(surface.around(target.vertex), target_size)
+    invariant every steps in 0..target_size {
+      if surface.around(target.vertex).ahead(steps) is some(done) {
+        @welds_nothing_at(surface, done, target.vertex)
+      }
+    }
+
     target_size += 1
     for neighbor in [surface.corners[next(corner)], surface.corners[previous(corner)]] {
       if @has_neighbor(neighbor.vertex) and not @has_wedge(neighbor.vertex, target.vertex) {
@@ -184,9 +221,28 @@ pub fn Fan.keeps_connections(self, surface: Surface, target: Target) -> Bool {
     }
   }
 
+  prove every steps: Size {
+    steps < target_size or surface.around(target.vertex).ahead(steps) is none
+  } by {
+    if steps >= target_size {
+      stays_ended(surface.around(target.vertex), target_size, steps)
+    }
+  }
+
   // Only a tetrahedron, or two triangles back to back, passes that test and has no room to shrink.
   is_closed = @role is not :rim and not surface.is_on_rim(target.vertex)
   not (is_closed and @wedges.size <= 3 and target_size <= 3)
+}
+
+// If a corner's triangle joins the target to one of the center's neighbors, those two are also in
+// a triangle with the center.
+spec fn Fan.welds_nothing_at(self, surface: Surface, corner: u32, target: u32) -> Bool {
+  every turn in 1..3 {
+    surface.corners.get(corner / 3 * 3 + (corner + turn) % 3) is some(other)
+      and if any wedge in @wedges { wedge.touches(other.vertex) } {
+        any wedge in @wedges { wedge.touches(other.vertex) and wedge.touches(target) }
+      }
+  }
 }
 
 fn Fan.has_neighbor(self, vertex: u32) -> Bool { @wedges.any(wedge => wedge.touches(vertex)) }

@@ -76,6 +76,13 @@ pub fn Job.step(edit self) {
       and Borders.remove_center(_, fan) returned _
   }
 
+  // A junction or a flaw never moves, and a border only moves along itself.
+  claim before Surface.collapse(surface, fan, target) {
+    surface.vertices.get(fan.center)?.role == fan.role
+      and fan.role is :inner | :rim | :seam
+      and fan.may_move_onto(target.vertex)
+  }
+
   entry = @queue.pop() else return
   if not @can_move(entry.vertex) { return }
 
@@ -99,7 +106,11 @@ pub fn Job.step(edit self) {
 
 fn Job.load_choices(edit self, vertex: u32) {
   claim @fan.is_in(@surface)
-  claim every choice in @choices { choice.target.is_in(@surface.scan) }
+    and @fan.center == vertex
+    and @fan.role == @surface.vertices[vertex].role
+  claim every choice in @choices {
+    choice.target.is_in(@surface.scan) and @fan.may_move_onto(choice.target.vertex)
+  }
 
   @costs.prefetch(vertex)
   @fan.load(@surface, vertex)

@@ -221,6 +221,27 @@ pub fn Surface.around(self, vertex: u32) -> Walk {
   Walk { corners: @corners, start: @vertices[vertex].corner, current: @vertices[vertex].corner }
 }
 
+// The corner that a walk gives after so many others, or none if it has ended by then.
+pub spec fn Walk.ahead(self, steps: Int) -> u32? {
+  if steps <= 0 {
+    return if @current == no_corner { none } else { @current }
+  }
+
+  corner = try @ahead(steps - 1)
+  following = (try @corners.get(corner / 3 * 3 + (corner + 2) % 3)).twin
+  if following == @start or following == no_corner { none } else { following }
+}
+
+// It's what's left of another walk, after so many steps.
+pub spec fn Walk.continues(self, walk: Walk, steps: Int) -> Bool {
+  identical(@corners, walk.corners) and @start == walk.start and @ahead(0) == walk.ahead(steps)
+}
+
+pub proof fn stays_ended(walk: Walk, end: Int, steps: Int) {
+  require 0 <= end <= steps, walk.ahead(end) is none
+  claim walk.ahead(steps) is none
+}
+
 pub Walk is Iterator {
   fn next(edit self) -> u32? {
     corner = @current
