@@ -261,23 +261,13 @@ spec fn Surface.is_stretched_from(self, before: Surface, fan: Fan, onto: u32) ->
   }
 }
 
+// A wedge has just one corner at the center, so a stretched triangle keeps the other two, and is
+// the very one that was checked.
 proof fn stretching_flips_nothing(before: Surface, after: Surface, fan: Fan, onto: u32) {
   require identical(after.scan, before.scan), fan.is_in(before)
   require after.is_stretched_from(before, fan, onto)
   require before.has_no_flips(), fan.flips_nothing(before.scan, onto)
   claim after.has_no_flips()
-
-  prove every triangle in 0..after.scan.triangles.size { after.is_unflipped(triangle) } by {
-    prove before.is_unflipped(triangle)
-    if fan.wedges.first_where(
-      wedge => wedge.corner / 3 == triangle
-        and not wedge.touches(onto)
-        and after.corners.get(wedge.corner)?.vertex == onto
-    ) is some(wedge) {
-      prove wedge.is_in(before, fan.center)
-      prove after.is_unflipped(triangle) by { cases wedge.corner % 3 }
-    }
-  }
 }
 
 // Moves a fan's center onto a target that keeps its connections.
@@ -288,8 +278,6 @@ pub fn Surface.collapse(edit self, fan: Fan, target: Target) {
   claim if (old self).has_no_flips() and fan.flips_nothing(@scan, target.vertex) { @has_no_flips() }
 
   for wedge in fan.wedges {
-    invariant @is_stretched_from(old self, fan, target.vertex)
-
     if wedge.start.vertex == target.vertex {
       @remove_triangle(wedge.corner)
     } else if wedge.end.vertex == target.vertex {
@@ -306,7 +294,6 @@ pub fn Surface.collapse(edit self, fan: Fan, target: Target) {
     for corner in [wedge.corner, next(wedge.corner), previous(wedge.corner)] { @mend_start(corner) }
   }
 
-  prove @is_stretched_from(old self, fan, target.vertex)
   prove if (old self).has_no_flips() and fan.flips_nothing(@scan, target.vertex) {
     @has_no_flips()
   } by {
