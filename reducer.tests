@@ -299,6 +299,21 @@ test "the shortest seam that there can be isn't closed up" {
   expect connections.of(reduce_to(scan, 0).model.mesh) == connections.of(scan)
 }
 
+test "a seam that ends inside an island is simplified right up to its end" {
+  // It runs from the rim at vertex 10, through 11 and 12, and ends at 13.
+  var scan = shapes.flat_plate(4)
+  scan.uvs.extend(scan.uvs[10..13].map(uv => Uv { ..uv, v: uv.v + 0.0001 }))
+  for edit triangle in scan.triangles[16..] {
+    for edit uv in triangle.uvs {
+      if 10 <= uv < 13 { uv += 15 }
+    }
+  }
+
+  model = reduce_to(scan, 0).model
+  expect model.source_vertices.sorted() == [0, 4, 10, 13, 20, 24]
+  expect connections.of(model.mesh) == connections.of(scan)
+}
+
 test "the scan's units make no difference, however large or small" {
   (scan, scale) = (Shape.hills.mesh(12), F32(2.0).powi(each(-100, 120)))
   scaled = Mesh {

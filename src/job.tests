@@ -1,3 +1,4 @@
+import random
 import /tests/shapes { Shape }
 
 // The cost of the cheapest allowed collapse, found by trying all of them.
@@ -29,10 +30,24 @@ fn next_collapse(edit job: Job) -> F64? {
   job.choices.first_where(choice => corners.has(choice.target.vertex))?.cost
 }
 
-test "each collapse is the cheapest that's allowed, until none is" (shape: Shape, seed: u32) {
-  var job = Job.new(shapes.damaged(shape.mesh(6), seed), each(0.02, F64.infinity()))
+fn expect_cheapest_first(take job: Job) {
   while cheapest_allowed(job) is some(cost) { expect next_collapse(edit job) == cost }
   expect next_collapse(edit job) is none
+}
+
+test "each collapse is the cheapest that's allowed, until none is" (shape: Shape, seed: u32) {
+  expect_cheapest_first(Job.new(shapes.damaged(shape.mesh(6), seed), each(0.02, F64.infinity())))
+}
+
+test "so is each one on a band whose vertices are all on its rims" (seed: u32) {
+  // The shapes above have rims that are straight, or too coarse to lose a vertex.
+  var rng = random.new(seed), band = shapes.band(24)
+  for edit vertex in band.vertices {
+    vertex.x += F32(rng.float() / 25.0)
+    vertex.z += F32(rng.float() / 1000.0)
+  }
+
+  expect_cheapest_first(Job.new(band, F64.infinity()))
 }
 
 test "the error limit is blamed exactly when lifting it would allow a collapse" (

@@ -50,6 +50,15 @@ pub fn plate(n: Int, height: fn(F64, F64) -> F64) -> Mesh {
 
 pub fn flat_plate(n: Int) -> Mesh { plate(n, (_, _) => 0.0) }
 
+// The unit square as a single row of n rectangles, with no texture.
+pub fn band(n: Int) -> Mesh {
+  Mesh {
+    vertices: grid_uvs(n, 1).map(uv => point(F64(uv.u), F64(uv.v), 0.0)),
+    uvs: [],
+    triangles: grid(n, 1, (x, y) => y * (n + 1) + x, (_, _) => 0),
+  }
+}
+
 // Moves the triangles whose first corner passes a test to another island, at 2 more in u.
 pub fn with_island(mesh: Mesh, is_inside: fn(Point) -> Bool) -> Mesh {
   var cut = Mesh { ..mesh, uvs: mesh.uvs + mesh.uvs.map(uv => Uv { ..uv, u: uv.u + 2.0 }) }
