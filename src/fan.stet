@@ -40,19 +40,24 @@ pub spec fn Target.is_in(self, scan: Mesh) -> Bool {
 
 // Each wedge is one of the surface's triangles as it is now, and has just one corner at the center.
 pub spec fn Fan.is_in(self, surface: Surface) -> Bool {
-  every wedge in @wedges { wedge.is_in(surface, @center) }
+  identical(@position, rules.position(surface.scan, @center))
+    and every wedge in @wedges { wedge.is_in(surface, @center) }
 }
 
 pub spec fn Wedge.is_in(self, surface: Surface, center: u32) -> Bool {
   first = @corner / 3 * 3
-  surface.corners.get(@corner)?.vertex == center
+  surface.corners.get(@corner) is some(corner)
+    and corner.vertex == center
+    and identical(corner.uv, @uv)
     and not @touches(center)
     and @start.is_at(surface, first + (@corner + 1) % 3)
     and @end.is_at(surface, first + (@corner + 2) % 3)
 }
 
 spec fn Tip.is_at(self, surface: Surface, corner: Int) -> Bool {
-  surface.corners.get(corner)?.vertex == @vertex
+  surface.corners.get(corner) is some(found)
+    and found.vertex == @vertex
+    and identical(found.uv, @uv)
     and identical(@position, rules.position(surface.scan, @vertex))
     and surface.scan.has_corner(@vertex, @uv)
 }

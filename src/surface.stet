@@ -252,21 +252,28 @@ pub Walk is Iterator {
   }
 }
 
-// A corner only has another vertex than before if it's the center of a wedge that was stretched.
-spec fn Surface.is_stretched_from(self, before: Surface, fan: Fan, onto: u32) -> Bool {
+// A corner has only changed if its wedge was stretched, and then has the target's vertex, and the
+// target's uv for that side.
+pub spec fn Surface.is_stretched_from(self, before: Surface, fan: Fan, target: Target) -> Bool {
   every index, corner in @corners {
-    before.corners.get(index)?.vertex == corner.vertex
-      or (corner.vertex == onto
-        and any wedge in fan.wedges { wedge.corner == index and not wedge.touches(onto) })
+    (before.corners.get(index) is some(was)
+        and was.vertex == corner.vertex
+        and identical(was.uv, corner.uv))
+      or (corner.vertex == target.vertex and any wedge in fan.wedges {
+        wedge.corner == index
+          and not wedge.touches(target.vertex)
+          and wedge.side < 2
+          and identical(corner.uv, target.uvs[wedge.side])
+      })
   }
 }
 
 // A wedge has just one corner at the center, so a stretched triangle keeps the other two, and is
 // the very one that was checked.
-proof fn stretching_flips_nothing(before: Surface, after: Surface, fan: Fan, onto: u32) {
+proof fn stretching_flips_nothing(before: Surface, after: Surface, fan: Fan, target: Target) {
   require identical(after.scan, before.scan), fan.is_in(before)
-  require after.is_stretched_from(before, fan, onto)
-  require before.has_no_flips(), fan.flips_nothing(before.scan, onto)
+  require after.is_stretched_from(before, fan, target)
+  require before.has_no_flips(), fan.flips_nothing(before.scan, target.vertex)
   claim after.has_no_flips()
 }
 
@@ -274,7 +281,7 @@ proof fn stretching_flips_nothing(before: Surface, after: Surface, fan: Fan, ont
 pub fn Surface.collapse(edit self, fan: Fan, target: Target) {
   proved require target.is_in(@scan)
   proved require fan.is_in(self)
-  claim identical(@scan, old @scan)
+  claim identical(@scan, old @scan) and @is_stretched_from(old self, fan, target)
   claim if (old self).has_no_flips() and fan.flips_nothing(@scan, target.vertex) { @has_no_flips() }
 
   for wedge in fan.wedges {
@@ -297,7 +304,7 @@ pub fn Surface.collapse(edit self, fan: Fan, target: Target) {
   prove if (old self).has_no_flips() and fan.flips_nothing(@scan, target.vertex) {
     @has_no_flips()
   } by {
-    stretching_flips_nothing(old self, self, fan, target.vertex)
+    stretching_flips_nothing(old self, self, fan, target)
   }
 }
 
