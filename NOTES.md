@@ -40,7 +40,8 @@
   onto it, if it's on a triangle with no area, on an edge with over two triangles or with two that face
   opposite ways, where sheets are pinched together, or on a rim at the same place as another rim's
   vertex. So a mesh whose triangles share no vertices, as in an STL file, isn't reduced.
-- A vertex with over 128 triangles isn't moved until it has fewer.
+- A vertex with over 128 triangles isn't moved until it has 128 or fewer. Until then it counts as
+  having no safe collapse.
 - Vertices and uvs that no triangle uses are left out of the model.
 - The first progress report comes after the scan has been prepared, which is about a tenth of the
   work and can't be canceled. There's no report at the end, and none if there's nothing to try.

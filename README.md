@@ -73,32 +73,67 @@ them. NOTES.md has the details. A million triangles took about 7 s and 210 MB on
 server, and eight million took 85 s and 1.7 GB. Several threads can each run a reduction at once.
 
 ## What's proved
+Angles and distances are as F64 arithmetic works them out, so they hold to within rounding.
+
 For every call that returns:
 - It's rejected exactly when the limit is negative or NaN, a coordinate isn't finite, an index is out
   of range, or there are over 2^30 vertices or triangles.
 - It says that it reached the target exactly when the model has that many triangles or fewer.
-- The deviation that it reports is never over the error limit. That the model really is that close is
-  only tested.
-- Each vertex of the model is exactly where one of the scan's was.
-- Each collapse has first passed the checks for flips, connections, borders and distance. That those
-  checks are right is only tested.
 - It says that it was canceled exactly when the callback canceled, and makes no collapse after that.
+- The deviation that it reports is never over the error limit. That the measured points really are
+  that close is only tested.
+- Every index in the model is in range.
+- Each vertex of the model is exactly where one of the scan's was, and each corner has a uv that the
+  scan gave to that vertex. That it's the uv for the right side of a seam is only tested.
+- Each triangle is the scan's own, or faces within 80 degrees of the one that it was made from.
+
+For every collapse:
+- No triangle turns 60 degrees or more, or has its texture mirrored or squashed flat. None becomes
+  thinner than 1 in 50 or leans over 45 degrees, unless it was already at least as bad. The direction
+  that leaning is measured from is only tested.
+- A vertex that was found to be a junction or a flaw never moves, and nothing moves onto a flaw. One
+  on a rim or a seam only moves onto a neighbor along it. Finding the rims, seams, junctions and
+  flaws, and which neighbors are along them, is only tested.
+- A new edge on a rim or a seam passes within the tolerance of the vertex that's removed, and of each
+  that its two old edges remembered, and its texture is within 1/2048 of theirs. It then remembers
+  them all. The scan's area, the formula for distance, and that this adds up to an unbroken outline
+  are only tested.
+- Each side of a rim or a seam keeps a triangle, and a seam's two sides still differ.
+- The two vertices that are joined have no neighbor in common, apart from in the triangles that
+  vanish. That this keeps holes and pieces as they were is only tested.
+
+The proofs stop at the links between triangles. So "no triangle" and "no neighbor" in that list mean
+those that a walk around the vertex finds, and that it finds them all is only tested. Nothing proves
+that a reduction ends, or makes any collapse at all.
+
+## What's checked at run time
+- Each walk around a vertex that's to move finds only triangles with one corner there, and a seam's
+  two sides lead to the same vertices. The proofs about uvs and about 80 degrees rest on these.
+- Indexes inside the library are in range.
+
+If one failed, C++ would get a `std::runtime_error`, and no model.
 
 ## What's only tested
-On generated shapes with random holes and flaws, slow and independent checks confirm the deviation,
-that rims and seams stay in place with their texture, that no face flips, and that pieces, holes and
-islands stay as they were. Other tests cover the order of collapses, flat areas going before carving,
-the choice between `error_limit` and `no_safe_collapse`, the C++ header, and a bust of a million
-triangles. No real scan has been tried.
+- On generated shapes with random holes and flaws, slow and independent checks confirm the deviation,
+  that rims and seams stay in place with their texture, that flaws and junctions stay put, and that
+  pieces, holes and islands stay as they were.
+- Each limit on angles, thinness, outlines and texture is tried from just inside and just outside.
+- Other tests cover the costs and the order of collapses, flat areas going before carving, the choice
+  between `error_limit` and `no_safe_collapse`, progress reports and the C++ header.
+- At real size, every rim and seam is followed into the model, and the deviation and flips are
+  checked. That's on a bust of a million triangles, a canceled reduction, and a bust with ragged
+  holes and 390 jagged islands, among others. On two busts, points between those that the library
+  measures are checked too, in both directions.
 
-Indexes inside the library are checked at run time. If one failed, C++ would get a
-`std::runtime_error`.
+No real scan has been tried.
 
 ## Where things are
 | Place | What it has |
 |-|-|
 | reducer.stet | The interface, and the main loop |
 | src/job.stet | One step of a reduction, which uses the other modules in src/ |
+| src/rules.stet | The geometry that the claims are stated in |
+| proofs/found/ | Proofs that took a long search, which `stet prove` keeps |
 | tests/ | Shapes and independent checks for the tests |
 | hosts/cpp/ | reducer.hpp, which is the header to include, the scanning tool and the C++ tests |
 | test/hosts.sh | Builds and runs those |
