@@ -61,7 +61,7 @@ farther.
 **The deviation is an estimate, and the model can stray past your limit.** Other points of the scan
 aren't measured, and nor is the distance from the model back to the scan. With a limit of 0.05 mm, a
 bust of half a million triangles reports 0.050, yet has points 0.11 from its model, and the model has
-points 0.12 from the bust. Two to three times the estimate is usual with a tight limit, and the worst
+points 0.12 from the bust. About twice the estimate is usual with a tight limit, and the worst
 seen on the test shapes is about 3.5 times, but no factor is guaranteed. If you have a tolerance to
 meet, ask for a quarter of it, and measure the result.
 
@@ -95,9 +95,9 @@ For every collapse:
   on a rim or a seam only moves onto a neighbor along it. Finding the rims, seams, junctions and
   flaws, and which neighbors are along them, is only tested.
 - A new edge on a rim or a seam passes within the tolerance of the vertex that's removed, and of each
-  that its two old edges remembered, and its texture is within 1/2048 of theirs. It then remembers
-  them all. The scan's area, the formula for distance, and that this adds up to an unbroken outline
-  are only tested.
+  that its two old edges remembered, and its texture is within 1/2048 of theirs. Each side's new edge
+  then takes them all over. The scan's area, the formula for distance, and that these steps keep a
+  whole rim or seam in place are only tested.
 - Each side of a rim or a seam keeps a triangle, and a seam's two sides still differ.
 - The two vertices that are joined have no neighbor in common, apart from in the triangles that
   vanish. That this keeps holes and pieces as they were is only tested.

@@ -102,6 +102,14 @@ fn Borders.gap_along(self, fan: Fan, wedges: [Wedge]) -> F64? {
 
 // Joins the two border edges on each side of a fan whose center is being removed.
 pub fn Borders.remove_center(edit self, fan: Fan) {
+  claim if fan.role is :rim | :seam {
+    any Borders.join_edges(_, _, wedges) returned _ { identical(wedges, fan.side(0)) }
+  }
+
+  claim if fan.role is :seam {
+    any Borders.join_edges(_, _, wedges) returned _ { identical(wedges, fan.side(1)) }
+  }
+
   for side in 0..fan.border_count() { @join_edges(fan, fan.side(side)) }
 }
 
