@@ -128,6 +128,27 @@ test "a flat plate ends as its four corners, and never strays" {
   expect reduction.stop == :no_safe_collapse and reduction.deviation == 0.0
 }
 
+test "so does one that was scanned in slivers" {
+  scan = Mesh { ..shapes.ruled_plate(400, 4), uvs: [] }
+  expect reduce_to(scan, 0).model.mesh.triangles.size == 2
+}
+
+test "and one whose texture is long and narrow, like a frieze's" {
+  var scan = shapes.flat_plate(16)
+  for edit uv in scan.uvs { uv.v /= 100.0 }
+  expect reduce_to(scan, 0).model.mesh.triangles.size == 2
+}
+
+test "a flat side that the texture's photograph saw edge on is reduced too" {
+  // Only the scanner's noise gives its triangles any area in the texture.
+  var rng = random.new(1), scan = shapes.flat_plate(32)
+  for edit uv in scan.uvs { uv.v = F32(rng.float() / 10_000.0) }
+
+  reduction = reduce_to(scan, 100)
+  expect reduction.stop == :reached_target
+  audit.expect_no_flips(scan, reduction.model)
+}
+
 test "a straight seam is simplified on both sides at once, and no triangle spans it" {
   scan = shapes.with_island(shapes.flat_plate(8), p => p.x >= 0.5)
   lighter = reduce_to(scan, 0).model.mesh

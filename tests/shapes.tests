@@ -50,6 +50,21 @@ pub fn plate(n: Int, height: fn(F64, F64) -> F64) -> Mesh {
 
 pub fn flat_plate(n: Int) -> Mesh { plate(n, (_, _) => 0.0) }
 
+// The unit square in rectangles of any shape, with its x and y as its uvs.
+pub fn ruled_plate(columns: Int, rows: Int) -> Mesh {
+  uvs = grid_uvs(columns, rows)
+  Mesh {
+    vertices: uvs.map(uv => point(F64(uv.u), F64(uv.v), 0.0)),
+    uvs,
+    triangles: grid(
+      columns,
+      rows,
+      (x, y) => y * (columns + 1) + x,
+      (x, y) => y * (columns + 1) + x,
+    ),
+  }
+}
+
 // The unit square as a single row of n rectangles, with no texture.
 pub fn band(n: Int) -> Mesh {
   Mesh {
