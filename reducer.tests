@@ -55,6 +55,23 @@ test "flat areas give up their triangles before carved detail does" {
   expect kept.count(vertex => is_carved[vertex]) == is_carved.count(carved => carved)
 }
 
+test "a flat area goes before carving whatever shape its triangles and their uvs have" (seed: u32) {
+  // The cells are up to 500 times as long as they're wide, and in the texture up to 1,000 times
+  // more or less than that.
+  var rng = random.new(seed)
+  var flat = shapes.ruled_plate(F64(500.0).pow(rng.float()).to_int_clamped(1, 500) * 2, 2)
+  stretch = F32(F64(1000.0).pow(2.0 * rng.float() - 1.0))
+  for edit uv in flat.uvs {
+    uv = Uv { u: uv.u / max(stretch, 1.0), v: uv.v * min(stretch, 1.0) }
+  }
+
+  carved = shapes.shifted(Shape.hills.mesh(4), 2.0, 0.0, 0.0)
+  reduction = reduce_to(shapes.together(carved, flat), u64(carved.triangles.size + 8))
+  expect reduction.stop == :reached_target
+  expect reduction.model.source_triangles.count(source => source < carved.triangles.size)
+    == carved.triangles.size
+}
+
 test "on a flat area, the shortest edge goes first" {
   // This vertex is moved most of the way to the next one in its row.
   vertex = each(u32(6), 12, 17)

@@ -78,6 +78,10 @@ static void a_rough_plaque_stops_at_the_limit_and_faces_forward() {
   }
 }
 
+static void a_base_of_slivers_is_reduced_like_any_flat_area() {
+  EXPECT(checked("turntable base", shapes::turntable_base(30), 500, 0.1).stop == Stop::reached_target);
+}
+
 static void hundreds_of_jagged_seams_are_kept() {
   const Mesh scan = shapes::photographed_bust(500);
   const audit::Borders before = audit::borders(scan);
@@ -112,6 +116,7 @@ int main() {
   a_bust_keeps_its_nose_and_chisel_marks();
   a_plaque_spends_its_triangles_on_the_carving();
   a_rough_plaque_stops_at_the_limit_and_faces_forward();
+  a_base_of_slivers_is_reduced_like_any_flat_area();
   hundreds_of_jagged_seams_are_kept();
   the_estimate_is_no_worse_than_the_readme_says();
   a_canceled_bust_keeps_every_rule();

@@ -124,6 +124,23 @@ inline Mesh plaque(uint32_t n) {
   return mesh;
 }
 
+// A flat, round base as a turntable scans it, in 3,600 steps around each of its rings. Its triangles
+// get thinner toward the hole in its middle.
+inline Mesh turntable_base(uint32_t rings) {
+  constexpr uint32_t steps = 3600;
+  Mesh mesh;
+  for (uint32_t ring = 0; ring <= rings; ring++) {
+    for (uint32_t step = 0; step < steps; step++) {
+      const double radius = 100 - 99.0 * ring / rings, angle = 2 * pi * step / steps;
+      mesh.vertices.push_back({float(radius * std::sin(angle)), 0, float(radius * std::cos(angle))});
+    }
+  }
+
+  const auto vertex = [](uint32_t step, uint32_t ring) { return ring * steps + step % steps; };
+  add_island(mesh, steps, 0, rings, 0.0f, 1.0f, vertex);
+  return mesh;
+}
+
 // A block of space with wavy sides, and the axis that it's seen along. 3 to 5 are 0 to 2 reversed.
 using Patch = std::array<int, 4>;
 constexpr double patch_size = 30;
