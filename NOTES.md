@@ -33,8 +33,12 @@
   the scan's area, and its texture slips by at most 1/2048 in uv. So a target that's very low is spent
   on them first.
 - A triangle turns by under 60 degrees in one collapse, and under 80 in all. No collapse makes one
-  lean over 45 degrees from the surface around it, or thinner than 1 in 50 on the surface or in the
-  texture, unless it was already at least as bad.
+  lean over 45 degrees from the surface around it, unless it already leaned as far.
+- No collapse makes a new sliver, which is a triangle thinner than 1 in 50. So a long, narrow face
+  keeps more triangles than its shape needs. A sliver that's already there may lose up to half of its
+  height in one collapse.
+- A triangle may only become a sliver in the texture if, for its size, it still shows half as much
+  of the texture as in the scan. One that the scan already had as such a sliver has no limit.
 - Uvs are compared by value, so repeating one under another index makes no seam.
 - Flaws are set aside, and neither repaired nor rejected. A vertex stays put, and nothing is collapsed
   onto it, if it's on a triangle with no area, on an edge with over two triangles or with two that face

@@ -89,8 +89,8 @@ For every call that returns:
 
 For every collapse:
 - No triangle turns 60 degrees or more, or has its texture mirrored or squashed flat. None becomes
-  thinner than 1 in 50 or leans over 45 degrees, unless it was already at least as bad. The direction
-  that leaning is measured from is only tested.
+  thinner than 1 in 50 unless it already was, or leans over 45 degrees unless it already leaned as
+  far. The direction that leaning is measured from is only tested.
 - A vertex that was found to be a junction or a flaw never moves, and nothing moves onto a flaw. One
   on a rim or a seam only moves onto a neighbor along it. Finding the rims, seams, junctions and
   flaws, and which neighbors are along them, is only tested.

@@ -5,8 +5,13 @@ import ./mesh { Mesh, Uv }
 import ./rules { Corners }
 import ./surface { Surface }
 
-// The way that each triangle faced in the scan. Without it, small turns could add up to a flip.
-pub type Facing { scan_normals: List<Vec3<F32>> }
+// How each triangle was in the scan. Without it, small changes could add up to a flip or a smear.
+pub type Facing {
+  scan_normals: List<Vec3<F32>>,
+  // A density is a triangle's area in the texture over its area on the surface. It's 0 here for one
+  // that was a sliver in the texture. Where a photograph saw a side edge on, those are only noise.
+  scan_densities: List<F64>,
+}
 
 // One collapse turns a triangle by under 60 degrees, and all of them together by under 80.
 const step_cosine = 0.5
@@ -17,9 +22,17 @@ const total_cosine = 0.174
 const lean_cosine = 0.7072
 const lean_rounding = 1e-9
 
-// A triangle's height as a share of its longest edge. A thinner one tilts at the least unevenness,
-// so that it looks like a scratch, and a texture would smear across it.
+// A triangle's height as a share of its longest edge. A thinner one is a sliver, which tilts at the
+// least unevenness, so that it looks like a scratch.
 const least_height = 0.02
+
+// A sliver that's already there may get thinner, down to this share in one collapse. Otherwise an
+// area of them would never be reduced, since widening some makes others a little longer.
+const least_kept_height = 0.5
+
+// A sliver in the texture is smeared if it has less than this share of the density that it had in
+// the scan. Its shape alone says nothing, since a frieze's whole texture is long and narrow.
+const least_kept_density = 0.5
 
 pub spec fn Facing.is_of(self, scan: Mesh) -> Bool {
   every triangle, normal in @scan_normals { identical(normal, rules.direction(scan, triangle)) }
@@ -31,6 +44,11 @@ pub fn Facing.new(surface: Surface) -> Facing {
   Facing {
     scan_normals: List.filled_by(surface.corners.size / 3, triangle => {
       surface.normal(u32(triangle)).normalize_or_zero().to_f32()
+    }),
+    scan_densities: List.filled_by(surface.corners.size / 3, triangle => {
+      corners = surface.corners[triangle * 3..]
+      uvs = Shape.in_texture(corners[0].uv, corners[1].uv, corners[2].uv)
+      if uvs.is_sliver() { 0.0 } else { uvs.density_on(surface.normal(u32(triangle))) }
     }),
   }
 }
@@ -45,8 +63,10 @@ spec fn Facing.permits(self, fan: Fan, wedge: Wedge, target: Target, up: Vec3<F6
     and not after.tips_over(before, up)
     and @scan_normals.get(wedge.corner / 3) is some(scanned)
     and rules.is_under_80_degrees(after.normal(), scanned.to_f64())
-    and (uv_after(wedge, target).may_follow(uv_before(wedge))
-      or (uv_before(wedge).normal().z == 0.0 and uv_after(wedge, target).normal().z == 0.0))
+    and ((uv_before(wedge).normal().z == 0.0 and uv_after(wedge, target).normal().z == 0.0)
+      or (uv_after(wedge, target).turns_little_from(uv_before(wedge))
+        and @scan_densities.get(wedge.corner / 3) is some(density)
+        and not uv_after(wedge, target).is_smeared_on(after, density)))
 }
 
 spec fn uv_before(wedge: Wedge) -> Corners {
@@ -93,8 +113,9 @@ fn Facing.may_stretch(self, fan: Fan, wedge: Wedge, target: Target, up: Vec3<F64
     wedge.end.uv,
     target.uvs[wedge.side],
   )
-  is_untextured = uv_was.normal.z == 0.0 and uv_now.normal.z == 0.0
-  is_untextured or uv_now.may_replace(uv_was)
+  if uv_was.normal.z == 0.0 and uv_now.normal.z == 0.0 { return true }  // It has no texture.
+  uv_now.turns_little_from(uv_was)
+    and not uv_now.is_smeared_on(after, @scan_densities[wedge.triangle()])
 }
 
 // The way that a fan faces as a whole.
@@ -131,13 +152,19 @@ fn Shape.in_texture(a: Uv, b: Uv, c: Uv) -> Shape {
   Shape.of(Vec3.of(a.vector(), 0.0), Vec3.of(b.vector(), 0.0), Vec3.of(c.vector(), 0.0))
 }
 
-// A scan's own slivers may be replaced, but not by thinner ones.
 fn Shape.may_replace(self, before: Shape) -> Bool {
   claim result == @corners.may_follow(before.corners)
 
+  if not @turns_little_from(before) { return false }
+  if not @is_sliver() { return true }
+  before.is_sliver()
+    and @height_squared() >= least_kept_height * least_kept_height * before.height_squared()
+}
+
+fn Shape.turns_little_from(self, before: Shape) -> Bool {
+  claim result == @corners.turns_little_from(before.corners)
+
   is_within(step_cosine, @normal, before.normal)
-    and (@height_squared() >= least_height * least_height
-      or @height_squared() >= before.height_squared())
 }
 
 fn Shape.leans_further(self, before: Shape, up: Vec3<F64>) -> Bool {
@@ -146,6 +173,17 @@ fn Shape.leans_further(self, before: Shape, up: Vec3<F64>) -> Bool {
   cosine = @normal.dot(up) / @normal.length()
   cosine < lean_cosine and cosine < before.normal.dot(up) / before.normal.length() - lean_rounding
 }
+
+fn Shape.is_sliver(self) -> Bool { @height_squared() < least_height * least_height }
+
+fn Shape.is_smeared_on(self, face: Shape, scan_density: F64) -> Bool {
+  claim result == @corners.is_smeared_on(face.corners, scan_density)
+
+  @is_sliver() and @density_on(face.normal) < least_kept_density * scan_density
+}
+
+// For a shape in the texture, given the normal of its triangle on the surface.
+fn Shape.density_on(self, normal: Vec3<F64>) -> F64 { @normal.length() / normal.length() }
 
 fn Shape.height_squared(self) -> F64 {
   @normal.length_squared() / (@longest_edge_squared * @longest_edge_squared)

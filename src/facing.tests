@@ -118,10 +118,26 @@ fn may_thin(space: Space, from: F64, to: F64) -> Bool {
   may_move(scan, 0)
 }
 
-test "a collapse doesn't leave a triangle thinner than 1 in 50, unless it was thinner still" {
+test "a collapse doesn't squeeze a triangle to thinner than 1 in 50, unless it already was" {
   space = each(Space.all)
   expect may_thin(space, from: 0.3, to: 0.0201)
   expect not may_thin(space, from: 0.3, to: 0.0199)
   expect may_thin(space, from: 0.0099, to: 0.01)
-  expect not may_thin(space, from: 0.0101, to: 0.01)
+  expect may_thin(space, from: 0.0199, to: 0.015)
+}
+
+test "on the surface no sliver is new, and an old one keeps half of its height" {
+  expect not may_thin(:on_surface, from: 0.0201, to: 0.015)
+  expect may_thin(:on_surface, from: 0.01, to: 0.00501)
+  expect not may_thin(:on_surface, from: 0.01, to: 0.00499)
+}
+
+test "in the texture a new sliver keeps half of its area, and an old one only some of it" {
+  // Its area on the surface stays the same. In the texture it would halve from a height of 0.1219.
+  expect may_thin(:in_texture, from: 0.121, to: 0.01)
+  expect not may_thin(:in_texture, from: 0.123, to: 0.01)
+
+  expect may_thin(:in_texture, from: 0.0199, to: 0.0001)
+  expect not may_thin(:in_texture, from: 0.0201, to: 0.0001)
+  expect not may_thin(:in_texture, from: 0.0199, to: -0.0001)
 }

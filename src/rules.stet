@@ -37,12 +37,28 @@ spec fn Corners.plumpness(self) -> F64 {
   @normal().length_squared() / (@longest_edge_squared() * @longest_edge_squared())
 }
 
-// It has turned by under 60 degrees, and isn't thinner than 1 in 50 unless it was at least as thin.
-pub spec fn Corners.may_follow(self, before: Corners) -> Bool {
+// It's thinner than 1 in 50.
+spec fn Corners.is_sliver(self) -> Bool { @plumpness() < 0.02 * 0.02 }
+
+pub spec fn Corners.turns_little_from(self, before: Corners) -> Bool {
   opaque
 
   is_under_60_degrees(@normal(), before.normal())
-    and (@plumpness() >= 0.02 * 0.02 or @plumpness() >= before.plumpness())
+}
+
+// It has turned by under 60 degrees. A sliver already was one, and keeps half of its height.
+pub spec fn Corners.may_follow(self, before: Corners) -> Bool {
+  opaque
+
+  @turns_little_from(before)
+    and (not @is_sliver() or (before.is_sliver() and @plumpness() >= 0.25 * before.plumpness()))
+}
+
+// It's a sliver of the texture, which is spread over a face at less than half of some density.
+pub spec fn Corners.is_smeared_on(self, face: Corners, density: F64) -> Bool {
+  opaque
+
+  @is_sliver() and @normal().length() / face.normal().length() < 0.5 * density
 }
 
 // It leans over 45 degrees from `up`, and further than it did.
@@ -64,7 +80,7 @@ pub spec fn Corners.winds_like(self, other: Corners) -> Bool {
 // In a plane, a triangle can only turn by being mirrored.
 pub proof fn a_small_turn_never_mirrors(a: Uv, b: Uv, c: Uv, moved: Uv) {
   spec (before, after) = (in_texture(a, b, c), in_texture(moved, b, c))
-  claim if after.may_follow(before) { after.winds_like(before) }
+  claim if after.turns_little_from(before) { after.winds_like(before) }
 
   texture_is_flat(moved, b, c)
   same_side(after.normal(), before.normal())

@@ -76,23 +76,30 @@ fn plumpness(points: [Vec3<F64>]) -> F64 {
   if longest == 0.0 { 0.0 } else { normal(points).length() / longest / longest }
 }
 
+fn is_new_sliver(before: [Vec3<F64>], after: [Vec3<F64>]) -> Bool {
+  plumpness(after) < 1.0 / 50.0 - rounding and plumpness(before) >= 1.0 / 50.0 + rounding
+}
+
 fn degrees_between(a: Vec3<F64>, b: Vec3<F64>) -> F64 {
   a.cross(b).length().atan2(a.dot(b)).to_degrees()
 }
 
 // Each triangle faces the same way as its source, on the surface and in the texture, and hasn't
-// become a sliver in either.
+// become a sliver, or had a sliver of the texture smeared over it.
 pub fn expect_no_flips(scan: Mesh, model: Model) {
   for index, triangle in model.mesh.triangles {
     source = scan.triangles[model.source_triangles[index]]
     (before, after) = (corners(scan, source), corners(model.mesh, triangle))
     expect before == after or normal(before).dot(normal(after)) > 0.0
     expect degrees_between(normal(before), normal(after)) < 80.0
-    expect plumpness(after) >= min(plumpness(before), 1.0 / 50.0) - rounding
+    expect not is_new_sliver(before, after)
 
     (uv_before, uv_after) = (uv_corners(scan, source), uv_corners(model.mesh, triangle))
     expect normal(uv_before).z.sign() == normal(uv_after).z.sign()
-    expect plumpness(uv_after) >= min(plumpness(uv_before), 1.0 / 50.0) - rounding
+    if is_new_sliver(uv_before, uv_after) {
+      growth = normal(after).length() / normal(before).length()
+      expect normal(uv_after).z / normal(uv_before).z >= (0.5 - rounding) * growth
+    }
   }
 }
 
