@@ -1,3 +1,4 @@
+import math { tau }
 import random
 import ./src/mesh { Point, Uv }
 import ./tests/audit
@@ -239,6 +240,20 @@ test "nor does such a seam crack where one half is a mirror image, with -0 for t
   lighter = reduce_to(shapes.together(half, mirrored), 0).model.mesh
   expect lighter.triangles.size < 128
   expect lighter.vertices.count(p => p.x == 0.0) == 2 * 9
+}
+
+test "nor where its two sides differ by rounding, as the sines of 0 and of a whole turn do" {
+  // A wavy pipe, whose first and last columns are separate vertices.
+  var pipe = shapes.flat_plate(32)
+  for edit vertex in pipe.vertices {
+    (angle, y) = (tau * F64(vertex.x), F64(vertex.y))
+    radius = 0.3 + 0.01 * (9.0 * y).sin() * (1.0 + 0.5 * angle.sin())
+    vertex = shapes.point(radius * angle.sin(), y, radius * angle.cos())
+  }
+
+  kept = reduce_within(pipe, 0.01).model.source_vertices
+  expect kept.size < pipe.vertices.size / 2
+  for row in 0..=u32(32) { expect kept.has(row * 33) == kept.has(row * 33 + 32) }
 }
 
 const no_limits = Goal { target_triangles: 0, max_error: F64.infinity() }
