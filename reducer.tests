@@ -1,5 +1,6 @@
 import math { tau }
 import random
+import vectors { vec3 }
 import ./src/mesh { Point, Uv }
 import ./tests/audit
 import ./tests/connections
@@ -254,6 +255,28 @@ test "nor where its two sides differ by rounding, as the sines of 0 and of a who
   kept = reduce_within(pipe, 0.01).model.source_vertices
   expect kept.size < pipe.vertices.size / 2
   for row in 0..=u32(32) { expect kept.has(row * 33) == kept.has(row * 33 + 32) }
+}
+
+test "a scan that's cut in two never cracks along the cut, whatever its size and place" (
+  shape: Shape,
+  seed: u32,
+) {
+  var rng = random.new(seed), whole = shape.mesh(12)
+  (scale, offset, line) = (F64(10.0).pow(rng.float() * 8.0 - 4.0), rng.float() * 30.0, rng.float())
+  for edit vertex in whole.vertices {
+    place = (vertex.vector() + vec3(offset, offset, offset)) * scale
+    vertex = shapes.point(place.x, place.y, place.z)
+  }
+
+  scan = shapes.cut_apart(whole, seed, p => F64(p.y) > (offset + line / 2.0) * scale)
+  used = Set.of(scan.triangles.flat_map(triangle => copy triangle.vertices[..]))
+  kept = Set.of(reduce_to(scan, 0).model.source_vertices)
+
+  // The two sides only stay together if they're thinned out alike.
+  for vertex in 0..u32(whole.vertices.size) {
+    twin = vertex + u32(whole.vertices.size)
+    if used.has(vertex) and used.has(twin) { expect kept.has(vertex) == kept.has(twin) }
+  }
 }
 
 const no_limits = Goal { target_triangles: 0, max_error: F64.infinity() }

@@ -1,6 +1,7 @@
 // Small meshes for the tests.
 import math { pi, tau }
 import random
+import vectors { vec3 }
 import /src/mesh { Mesh, Point, Triangle, Uv }
 
 pub fn point(x: F64, y: F64, z: F64) -> Point { Point { x: F32(x), y: F32(y), z: F32(z) } }
@@ -129,6 +130,25 @@ pub fn together(first: Mesh, second: Mesh) -> Mesh {
 
 pub fn shifted(mesh: Mesh, x: F32, y: F32, z: F32) -> Mesh {
   Mesh { ..mesh, vertices: mesh.vertices.map(p => Point { x: p.x + x, y: p.y + y, z: p.z + z }) }
+}
+
+// Gives the triangles whose first corner passes a test vertices of their own. Each is a copy of the
+// one that's `mesh.vertices.size` before it, to within a few roundings of an F32.
+pub fn cut_apart(mesh: Mesh, seed: u32, is_inside: fn(Point) -> Bool) -> Mesh {
+  var rng = random.new(seed), cut = copy mesh
+  for vertex in mesh.vertices {
+    place = vertex.vector()
+    error = vec3(rng.float() - 0.5, rng.float() - 0.5, rng.float() - 0.5) * place.length() * 4e-7
+    cut.vertices.push(point(place.x + error.x, place.y + error.y, place.z + error.z))
+  }
+
+  for edit triangle in cut.triangles {
+    if is_inside(mesh.vertices[triangle.vertices[0]]) {
+      for edit vertex in triangle.vertices { vertex += u32(mesh.vertices.size) }
+    }
+  }
+
+  cut
 }
 
 // Tears holes in a mesh, and adds each kind of flaw that a scan can have.
