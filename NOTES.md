@@ -42,8 +42,9 @@
 - Uvs are compared by value, so repeating one under another index makes no seam.
 - Flaws are set aside, and neither repaired nor rejected. A vertex stays put, and nothing is collapsed
   onto it, if it's on a triangle with no area, on an edge with over two triangles or with two that face
-  opposite ways, where sheets are pinched together, or on a rim at the same place as another rim's
-  vertex. So a mesh whose triangles share no vertices, as in an STL file, isn't reduced.
+  opposite ways, where sheets are pinched together, or on a rim at the same place as another rim
+  vertex, to within a hundredth of their edges. So a mesh whose triangles share no vertices, as in
+  an STL file, isn't reduced.
 - A vertex with over 128 triangles isn't moved until it has 128 or fewer. Until then it counts as
   having no safe collapse.
 - Vertices and uvs that no triangle uses are left out of the model.

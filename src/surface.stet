@@ -4,6 +4,7 @@ import ./fan { Fan, Target }
 import ./mesh { Mesh, Uv }
 import ./rules
 import ./survivors { Survivors }
+import ./touching { Spot }
 
 // What a vertex may do. A border is an open rim or a texture seam.
 pub table Role | can_move: Bool | can_be_target: Bool {
@@ -23,6 +24,10 @@ pub data Vertex { position: Vec3<F64>, corner: u32, role: Role }
 pub data Corner { vertex: u32, twin: u32, uv: Uv }
 
 const no_corner = u32.max_value()
+
+// Two rim vertices are at the same place if they're this close, as a share of the shorter of the
+// edges that leave them. Copies of a vertex often differ by rounding.
+const touching_share = 0.01
 
 pub type Surface {
   pub readonly vertices: List<Vertex>,
@@ -140,18 +145,16 @@ fn Surface.set_aside_triangles_without_area(edit self) {
 // Rim vertices at the same place may be two sides of a seam, which would crack if they moved
 // separately, or two surfaces, which mustn't be welded. Leaving them alone is right for both.
 fn Surface.set_aside_touching_rims(edit self) {
-  var corner_at = Map<(u64, u64, u64), u32>()
+  var spots = List<Spot>()
   for corner in 0..u32(@corners.size) {
     if not @corners[corner].is_open() { continue }
 
-    position = @position_at(corner) + 0.0  // This turns -0 into 0.
-    place = (position.x.bits(), position.y.bits(), position.z.bits())
-    other = corner_at.get_or_insert(place, corner)
-    if @corners[other].vertex != @corners[corner].vertex {
-      @set_aside(corner)
-      @set_aside(other)
-    }
+    position = @position_at(corner)
+    reach = touching_share * (@position_at(next(corner)) - position).length()
+    spots.push(Spot { corner, position, reach })
   }
+
+  for corner in touching.find(spots) { @set_aside(corner) }
 }
 
 fn Surface.assign_roles(edit self) {

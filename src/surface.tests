@@ -60,7 +60,20 @@ test "rims touch where all three coordinates are equal, as 0 and -0 are" {
   place[axis] = -0.0
   expect place[axis].bits() != 0
   expect roles_of_two_corners([0.0; 3], place) == "!rr" + "!rr"
+}
 
-  place[axis] = 1e-30
+test "and where they're within a hundredth of an edge" {
+  var place = [0.0; 3]
+  (axis, edge) = (each(0..3), 14.0.sqrt())
+  place[axis] = 0.0099 * edge
+  expect roles_of_two_corners([0.0; 3], place) == "!rr" + "!rr"
+
+  place[axis] = 0.0101 * edge
   expect roles_of_two_corners([0.0; 3], place) == "rrr" + "rrr"
+}
+
+test "a very short edge doesn't make a rim touch itself" {
+  var scan = shapes.flat_plate(2)
+  scan.vertices[1].x = each(1e-6, 1.0 - 1e-6)
+  expect roles(scan) == "rrr" + "rir" + "rrr"
 }

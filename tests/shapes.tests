@@ -180,7 +180,7 @@ pub fn Shape.mesh(self, n: Int) -> Mesh {
     :islands => with_island(plate(n, (x, y) => 0.2 * x * y), p => p.x > 0.3 and 0.2 < p.y < 0.7)
     :torus => torus(n)
     :vase => vase(n, rings: n)
-    :two_sheets => together(flat_plate(n), shifted(flat_plate(n), 0.0, 0.0, 1e-6))
+    :two_sheets => together(flat_plate(n), shifted(flat_plate(n), 0.01, 0.0, 1e-6))
   }
 }
 
