@@ -51,7 +51,7 @@ that's out of reach will cost it its carving.
 |-|-|
 | `reached_target` | The model has the target number of triangles, or fewer. |
 | `error_limit` | Going on would pass your error limit. A looser one goes further. |
-| `no_safe_collapse` | Going on would damage a rim or a seam, flip a face or change what's connected. |
+| `no_safe_collapse` | Going on would damage a rim or a seam, flip a face, make a sliver, change what's connected or move a flaw. |
 | `canceled` | Your callback returned false. The model is sound, and as light as it had got. |
 
 The error limit and `result.deviation` are distances in the scan's units. No corner or middle of one
