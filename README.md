@@ -61,15 +61,20 @@ farther.
 **The deviation is an estimate, and the model can stray past your limit.** Other points of the scan
 aren't measured, and nor is the distance from the model back to the scan. With a limit of 0.05 mm, a
 bust of half a million triangles reports 0.050, yet has points 0.11 from its model, and the model has
-points 0.12 from the bust. About twice the estimate is usual with a tight limit, and the worst
-seen on the test shapes is about 3.5 times, but no factor is guaranteed. If you have a tolerance to
-meet, ask for a quarter of it, and measure the result.
+points 0.12 from the bust. About twice the estimate is usual with a tight limit. The worst seen is
+just over 4 times, on a model that had been reduced once already, and no factor is guaranteed. If you
+have a tolerance to meet, ask for a fifth of it, and measure the result.
+
+Two more things aren't measured at all:
+- **The texture inside an island can shift,** where it was laid out unevenly. That matters most for
+  paint on a flat area, which is reduced even with a limit of 0.
+- **A thin wall's two sides can pass through each other.** Keep the limit well under its thickness.
 
 `source_vertices` and `source_triangles` lead back to the scan, for carrying over colors or normals.
 
 A number that isn't finite, an index that's out of range or a negative limit throws
 `std::invalid_argument`. Flawed parts of a scan are left in place, and the rest is reduced around
-them. NOTES.md has the details. A million triangles took about 7 s and 210 MB on one core of a
+them. NOTES.md has the details. A million triangles took about 7 s and 215 MB on one core of a
 server, and eight million took 85 s and 1.7 GB. Several threads can each run a reduction at once.
 
 ## What's proved
@@ -118,8 +123,9 @@ If one failed, C++ would get a `std::runtime_error`, and no model.
   that rims and seams stay in place with their texture, that flaws and junctions stay put, and that
   pieces, holes and islands stay as they were.
 - Each limit on angles, thinness, outlines and texture is tried from just inside and just outside.
-- Other tests cover the costs and the order of collapses, flat areas going before carving, the choice
-  between `error_limit` and `no_safe_collapse`, progress reports and the C++ header.
+- Other tests cover the costs and the order of collapses, flat areas going before carving even if
+  they're made of slivers, seams with duplicated vertices staying closed, the choice between
+  `error_limit` and `no_safe_collapse`, progress reports and the C++ header.
 - At real size, every rim and seam is followed into the model, and the deviation and flips are
   checked. That's on a bust of a million triangles, a canceled reduction, and a bust with ragged
   holes and 390 jagged islands, among others. On two busts, points between those that the library
