@@ -1,22 +1,11 @@
 # Notes
 
 ## Open questions
-- **Should the error limit be a bound on every point?** The spec asks for "an estimate of how far it
-  strays", so the limit applies to that estimate (rule 1). README.md says how far off it can be. A
-  true bound would take longer and keep more triangles.
 - **Does "welds separate surfaces together" cover surfaces that only cross?** It's read as joining
   them at a vertex or an edge, which never happens. Two surfaces that are close together can still
   end up passing through each other. A hollow ball with a wall of 0.3 mm has 1,566 such triangles of
   3,480 at a limit of 0.5, and none at 0.1. Preventing it would take a search for nearby triangles at
   each collapse.
-- **Should the error limit cover the texture inside an island?** The spec only speaks of seams, so
-  it doesn't. A texture is never mirrored or squashed flat there, but where it was laid out unevenly
-  it can shift as triangles grow. A flat panel of 200 mm whose uvs bulge by 5% becomes two
-  triangles, with a deviation of 0, and its paint moves 10 mm. Covering it would keep more triangles
-  on flat areas.
-- **Should pieces that meet without matching vertices stay closed?** They're treated as separate
-  rims, so a crack can open between them, as wide as two rims may move. Keeping it closed would leave
-  such rims at full detail.
 
 ## Rules that must always hold
 1. The deviation that's reported is never over my error limit. No corner or middle of one of the
@@ -34,9 +23,12 @@
   Most remove two triangles, so it can end one below the target.
 - A collapse that would pass the error limit is skipped, and dearer ones are still tried. It only
   stops early when none is left.
+- The error limit applies to the estimate, and isn't a bound on every point. It's a distance between
+  surfaces, so it doesn't cover the texture inside an island.
 - A limit of 0 leaves no room for rounding, so a flat area that's tilted is then hardly reduced.
 - Among collapses with no error, the shortest edge goes first.
 - A vertex on a rim or a seam only moves along it. One where they meet or end never moves.
+- Pieces that meet without matching vertices have separate rims, so a crack can open between them.
 - However loose the error limit is, a rim or a seam stays within a thousandth of the square root of
   the scan's area, and its texture slips by at most 1/2048 in uv. So a target that's very low is spent
   on them first.

@@ -65,10 +65,17 @@ points 0.12 from the bust. About twice the estimate is usual with a tight limit.
 just over 4 times, on a model that had been reduced once already, and no factor is guaranteed. If you
 have a tolerance to meet, ask for a fifth of it, and measure the result.
 
-Two more things aren't measured at all:
-- **The texture inside an island can shift,** where it was laid out unevenly. That matters most for
-  paint on a flat area, which is reduced even with a limit of 0.
-- **A thin wall's two sides can pass through each other.** Keep the limit well under its thickness.
+**The limit doesn't cover the texture inside an island,** since it's a distance between surfaces. A
+texture can shift where it was laid out unevenly. That matters most for paint on a flat area, which
+is reduced even with a limit of 0. A flat panel of 200 mm whose uvs bulge by 5% becomes two
+triangles, with a deviation of 0, and its paint moves 10 mm.
+
+**A crack can open between pieces that meet without matching vertices.** They have separate rims, and
+each may move by your error limit, or by a thousandth of the square root of the scan's area if that's
+less. So the gap can widen by twice that. On a scan with the bust's area of 157,000 mm², that's
+0.8 mm with no limit, and 0.2 mm with a limit of 0.1. To keep such pieces closed, stitch them first.
+
+**A thin wall's two sides can pass through each other.** Keep the limit well under its thickness.
 
 `source_vertices` and `source_triangles` lead back to the scan, for carrying over colors or normals.
 
