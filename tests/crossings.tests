@@ -1,0 +1,93 @@
+// A slow, plain count of the triangles that cross, which shares no code with the library.
+import vectors { Vec3, vec3 }
+import /src/mesh { Mesh }
+import ./shapes
+
+// The depth to count at in a shape of about unit size, where only the arithmetic is rounded.
+const any_depth = 1e-9
+
+// The number of pairs whose insides meet, and that reach over `depth` through each other.
+pub fn count(mesh: Mesh, depth: F64 = any_depth) -> Int {
+  var faces = mesh.triangles.map(triangle => {
+    triangle.vertices[..].map(vertex => {
+      point = mesh.vertices[vertex]
+      vec3(F64(point.x), F64(point.y), F64(point.z))
+    })
+  })
+
+  // In order from left to right, each is only compared with those that start before it ends.
+  faces.sort_by(face => left_of(face))
+  var found = 0
+  for index, face in faces {
+    right = max(face[0].x, max(face[1].x, face[2].x))
+    for other in faces[index + 1..] {
+      if left_of(other) > right { break }
+      if cross(face, other, depth) { found += 1 }
+    }
+  }
+
+  found
+}
+
+fn left_of(face: [Vec3<F64>]) -> F64 { min(face[0].x, min(face[1].x, face[2].x)) }
+
+// Each has a stretch of the line where their planes meet, and they cross if those overlap.
+pub fn cross(first: [Vec3<F64>], second: [Vec3<F64>], depth: F64 = any_depth) -> Bool {
+  (low, high) = stretch(first, second, depth) else return false
+  (other_low, other_high) = stretch(second, first, depth) else return false
+
+  // The second was measured in the opposite direction.
+  min(high, -other_low) - max(low, -other_high) > depth
+}
+
+fn facing(face: [Vec3<F64>]) -> Vec3<F64> {
+  (face[1] - face[0]).cross(face[2] - face[0]).normalize_or_zero()
+}
+
+// Where a triangle starts and ends along the line in which another's plane cuts it in two.
+fn stretch(face: [Vec3<F64>], cutter: [Vec3<F64>], depth: F64) -> (F64, F64)? {
+  up = facing(cutter)
+  heights = face.map(point => (point - cutter[0]).dot(up))
+  if heights.all(height => height <= depth) or heights.all(height => height >= -depth) {
+    return none
+  }
+
+  along = facing(face).cross(up).normalize_or_zero()
+  var low = F64.infinity(), high = -F64.infinity()
+  for i in 0..3 {
+    for j in 0..3 {
+      if heights[i] <= depth or heights[j] > depth { continue }
+      share = if heights[j] >= -depth { 1.0 } else { heights[i] / (heights[i] - heights[j]) }
+      place = face[i].mix(face[j], share).dot(along)
+      (low, high) = (min(low, place), max(high, place))
+    }
+  }
+
+  (low, high)
+}
+
+// A level triangle, and one other.
+fn with_floor(a: (F64, F64, F64), b: (F64, F64, F64), c: (F64, F64, F64)) -> Mesh {
+  shapes.bare([(0.0, 0.0, 0.0), (8.0, 0.0, 0.0), (0.0, 8.0, 0.0), a, b, c], [[0, 1, 2], [3, 4, 5]])
+}
+
+test "a triangle crosses another if it pierces it, cuts its edge or leaves a corner through it" {
+  expect count(with_floor((1.0, 1.0, 1.0), (3.0, 1.0, 1.0), (2.0, 1.0, -1.0))) == 1
+  expect count(with_floor((1.0, 1.0, 0.0), (1.0, -5.0, 1.0), (1.0, -5.0, -1.0))) == 1
+  expect count(with_floor((0.0, 0.0, 0.0), (1.0, 1.0, 1.0), (1.0, 1.0, -1.0))) == 1
+}
+
+test "it doesn't if it's close, touches at a corner or along an edge, or lies in the same plane" {
+  expect count(with_floor((1.0, 1.0, 1.0), (3.0, 1.0, 1.0), (2.0, 1.0, 1e-6))) == 0
+  expect count(with_floor((1.0, 1.0, 1.0), (3.0, 1.0, 1.0), (2.0, 1.0, 0.0))) == 0
+  expect count(with_floor((0.0, 0.0, 0.0), (-1.0, -1.0, 1.0), (-1.0, -1.0, -1.0))) == 0
+  expect count(with_floor((1.0, 1.0, 0.0), (3.0, 1.0, 0.0), (2.0, 1.0, 1.0))) == 0
+  expect count(with_floor((1.0, 0.0, 1.0), (3.0, 0.0, 1.0), (2.0, 0.0, -1.0))) == 0
+  expect count(with_floor((1.0, 1.0, 0.0), (9.0, 1.0, 0.0), (1.0, 9.0, 0.0))) == 0
+}
+
+test "each pair is counted once" {
+  // The slope passes through one column of 4 squares, whose 8 triangles each meet their own twin.
+  slope = shapes.plate(4, (x, _) => x - 0.3)
+  expect count(shapes.together(shapes.flat_plate(4), slope)) == 8
+}
