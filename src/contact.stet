@@ -1,0 +1,89 @@
+// Whether two triangles cross, which they do if their insides meet and they don't lie in one plane.
+import vectors { Vec3, vec3 }
+
+pub type Face = [Vec3<F64>; 3]
+
+pub type Contact =
+  // They're apart, only touch, or lie in one plane to within the rounding of their corners.
+  | clear
+  // They cross, but by so little that they may have only touched before their corners were rounded.
+  | shallow
+  | deep
+
+// How far off a volume can be, as a share of the sum of its terms' sizes (Shewchuk, 1997).
+const arithmetic_error = 4.0 * F64.epsilon()
+
+// How far off a coordinate can be, as a share of itself, from being stored as an F32.
+const storage_error = F64(F32.epsilon()) / 2.0
+
+// A triangle with no area has no inside, so it crosses nothing.
+pub fn between(first: Face, second: Face) -> Contact {
+  if not insides_meet(first, second, side_as_stored) { return :clear }
+  if is_in_plane(first, second) and is_in_plane(second, first) { return :clear }
+  if insides_meet(first, second, side_despite_rounding) { :deep } else { :shallow }
+}
+
+// 1 or -1 for the two sides of a face's plane, and 0 for the plane itself.
+type Side = Int where -1 <= it <= 1
+
+// Each triangle has to cut the other's plane, on the line where the planes meet. One edge goes down
+// through that line and one comes up, so the two cuts overlap if the downward edges are in one
+// order along it and the upward ones are in the other. This is the test of Guigue and Devillers
+// (2003).
+fn insides_meet(first: Face, second: Face, side_of: fn(Face, Vec3<F64>) -> Side) -> Bool {
+  (down, up) = edges_through(first, second, side_of) else return false
+  (other_down, other_up) = edges_through(second, first, side_of) else return false
+  side_of([down.top, down.bottom, other_down.top], other_down.bottom)
+      * side_of([up.top, up.bottom, other_up.top], other_up.bottom)
+    < 0
+}
+
+// An edge from above a plane to a point that's on it or below.
+data Edge { top: Vec3<F64>, bottom: Vec3<F64> }
+
+// A face's downward and upward edges, or none unless it has corners on both sides of the plane.
+fn edges_through(face: Face, plane: Face, side_of: fn(Face, Vec3<F64>) -> Side) -> (Edge, Edge)? {
+  sides = [side_of(plane, face[0]), side_of(plane, face[1]), side_of(plane, face[2])]
+  if not sides.has(1) or not sides.has(-1) { return none }
+
+  var down = 0, up = 0
+  for i in 0..3 {
+    (is_above, is_next_above) = (sides[i] > 0, sides[(i + 1) % 3] > 0)
+    if is_above and not is_next_above { down = i }
+    if is_next_above and not is_above { up = i }
+  }
+
+  (
+    Edge { top: face[down], bottom: face[(down + 1) % 3] },
+    Edge { top: face[(up + 1) % 3], bottom: face[up] },
+  )
+}
+
+fn is_in_plane(face: Face, plane: Face) -> Bool {
+  face.all(corner => side_despite_rounding(plane, corner) == 0)
+}
+
+fn side_as_stored(plane: Face, point: Vec3<F64>) -> Side {
+  (b, c, offset) = (plane[1] - plane[0], plane[2] - plane[0], point - plane[0])
+  volume = b.cross(c).dot(offset)
+  doubt = arithmetic_error * cross_without_signs(b.abs(), c.abs()).dot(offset.abs())
+  Int(volume > doubt) - Int(volume < -doubt)
+}
+
+// It's 0 if rounding the four points to F32s could have taken them out of one plane. Moving one
+// changes their volume in proportion to the normal of the other three.
+fn side_despite_rounding(plane: Face, point: Vec3<F64>) -> Side {
+  [a, b, c] = plane
+  doubt = normal(a, b, c).abs().dot(point.abs())
+    + normal(point, b, c).abs().dot(a.abs())
+    + normal(a, point, c).abs().dot(b.abs())
+    + normal(a, b, point).abs().dot(c.abs())
+  if normal(a, b, c).dot(point - a).abs() <= storage_error * doubt { return 0 }
+  side_as_stored(plane, point)
+}
+
+fn normal(a: Vec3<F64>, b: Vec3<F64>, c: Vec3<F64>) -> Vec3<F64> { (b - a).cross(c - a) }
+
+fn cross_without_signs(a: Vec3<F64>, b: Vec3<F64>) -> Vec3<F64> {
+  vec3(a.y * b.z + a.z * b.y, a.z * b.x + a.x * b.z, a.x * b.y + a.y * b.x)
+}
