@@ -1,0 +1,102 @@
+// Finds the items whose boxes overlap a given one, among items that change and vanish.
+import sorted
+import vectors { Vec3 }
+import extra/space { Bounds }
+
+pub type Box3 = Bounds<F32>
+
+// An item keeps the place that it's given at the start, and the boxes above it are kept tight. So
+// searches stay quick as long as each item stays near where it began, for its size.
+pub type BoxTree {
+  // The first level has the items' boxes. In each one above, box i is around the boxes from
+  // `i * child_count` on in the level below. The last has no more than `child_count`.
+  levels: List<List<Box3>>,
+  items: List<u32>,   // The item at each place in the first level.
+  places: List<u32>,  // Each item's place there.
+}
+
+const child_count = 4
+
+data Placed { item: u32, corner: Vec3<F32> }
+
+// The items are numbered from 0.
+pub fn BoxTree.new(count: Size, box_of: fn(u32) -> Box3) -> BoxTree {
+  var placed = List.filled_by(count, i => Placed { item: u32(i), corner: box_of(u32(i)).low })
+  arrange(edit placed)
+
+  items = placed.map(each => each.item)
+  var places = List.filled(count, u32(0))
+  for place, item in items { places[item] = u32(place) }
+
+  var levels = List<List<Box3>>(), level = items.map(item => box_of(item))
+  while level.size > child_count {
+    above = List.filled_by(level.size.ceil_div(child_count), parent => around(level, parent))
+    levels.push(replace(edit level, above))
+  }
+
+  levels.push(level)
+  BoxTree { levels, items, places }
+}
+
+// Splits the items across their widest direction, again and again. Each split is at a power of two,
+// so that it falls between the tree's branches.
+fn arrange(edit placed: [Placed]) {
+  if placed.size <= child_count { return }
+
+  var spread = Box3.empty()
+  for each in placed { spread = spread.expand_to_point(each.corner) }
+  axis = spread.size().dominant_axis()
+  split = 1 << ((placed.size - 1).bit_width() - 1)
+  sorted.select_nth(edit placed, split, (a, b) => {
+    a.corner.component(axis) < b.corner.component(axis)
+  })
+
+  arrange(edit placed[..split])
+  arrange(edit placed[split..])
+}
+
+// The box around a parent's children.
+fn around(level: [Box3], parent: Int) -> Box3 {
+  var all = Box3.empty()
+  for box in level[parent * child_count..].first_items(child_count) { all = all.union(box) }
+  all
+}
+
+// Gives an item a new box. With an empty one, it's never found.
+pub fn BoxTree.set(edit self, item: u32, box: Box3) {
+  var place = Int(@places[item]), changed = box
+  for edit level in @levels {
+    if level[place] == changed { return }
+    level[place] = changed
+    place /= child_count
+    changed = around(level, place)
+  }
+}
+
+// Boxes that only touch don't overlap, but a flat one overlaps any that reaches both its sides.
+pub fn overlap(a: Box3, b: Box3) -> Bool {
+  (a.low.x < b.high.x)
+    & (b.low.x < a.high.x)
+    & (a.low.y < b.high.y)
+    & (b.low.y < a.high.y)
+    & (a.low.z < b.high.z)
+    & (b.low.z < a.high.z)
+}
+
+pub fn BoxTree.overlapping(self, box: Box3) -> List<u32> {
+  // Each level is searched as a whole, so that its cache misses overlap.
+  var found: List<u32> = [0], parents = List<u32>()
+  for level in reverse @levels {
+    swap(edit found, edit parents)
+    found.clear()
+    for parent in parents {
+      first = Int(parent) * child_count
+      for place in first..min(first + child_count, level.size) {
+        if overlap(level[place], box) { found.push(u32(place)) }
+      }
+    }
+  }
+
+  for edit place in found { place = @items[place] }
+  found
+}
