@@ -3,8 +3,10 @@
 
 #include "audit.hpp"
 #include "borders.hpp"
+#include "crossings.hpp"
 #include "expect.hpp"
 #include "shapes.hpp"
+#include "walls.hpp"
 
 using namespace reducer;
 
@@ -112,7 +114,59 @@ static void a_canceled_bust_keeps_every_rule() {
   EXPECT(result.stop == Stop::canceled && result.mesh.triangles.size() > 15'000);
 }
 
+// Reduces a scan in which nothing crosses, and checks that nothing does in its model.
+static Reduction uncrossed(const char *name, const Mesh &scan, uint64_t target, double max_error,
+                           const OnProgress &on_progress = {}) {
+  const Reduction result = checked(name, scan, target, max_error, on_progress);
+  EXPECT(audit::crossing_count(scan) == 0 && audit::crossing_count(result.mesh) == 0);
+  return result;
+}
+
+static void thin_walls_get_light_without_crossing() {
+  const Reduction ball = uncrossed("hollow ball", walls::hollow_ball(), 0, 0.5);
+  EXPECT(ball.stop == Stop::error_limit && ball.mesh.triangles.size() <= 4300);
+  EXPECT(uncrossed("wavy sheets", walls::wavy_sheets(), 1000, 1).mesh.triangles.size() <= 2300);
+  EXPECT(uncrossed("scroll", walls::scroll(), 0, 0.5).mesh.triangles.size() <= 3500);
+}
+
+static void nor_do_they_cross_with_no_limit_or_when_canceled() {
+  const Mesh scan = walls::hollow_ball();
+  int report_count = 0;
+  const auto count = [&](const Progress &) { return ++report_count > 0; };
+  EXPECT(uncrossed("hollow ball", scan, 0, INFINITY, count).stop == Stop::no_safe_collapse);
+
+  const auto until_light = [](const Progress &progress) { return progress.triangles >= 3000; };
+  EXPECT(uncrossed("canceled ball", scan, 0, INFINITY, until_light).stop == Stop::canceled);
+  const auto until_last = [&](const Progress &) { return --report_count > 0; };
+  EXPECT(uncrossed("canceled ball", scan, 0, INFINITY, until_last).stop == Stop::canceled);
+}
+
+static void being_close_holds_nothing_back() {
+  const Mesh scan = walls::together(walls::level_sheet(0), walls::level_sheet(0.05));
+  const Reduction sheets = uncrossed("level sheets", scan, 0, 0);
+  EXPECT(sheets.mesh.triangles.size() == 4 && sheets.deviation == 0);
+  EXPECT(sheets.stop == Stop::no_safe_collapse);
+  EXPECT(uncrossed("bust", shapes::bust(500), 10'000, 1).stop == Stop::reached_target);
+}
+
+static void expect_reduced_despite(size_t crossings, const char *name, const Mesh &scan, uint64_t target) {
+  const size_t before = audit::crossing_count(scan);
+  EXPECT(0.95 * crossings < before && before < 1.05 * crossings);
+
+  const Reduction result = checked(name, scan, target, INFINITY);
+  EXPECT(result.stop == Stop::reached_target && audit::crossing_count(result.mesh) <= before);
+}
+
+static void a_scan_that_crosses_itself_is_still_reduced() {
+  expect_reduced_despite(700, "two balls", walls::together(walls::ball(50), walls::ball(50, 30, 60)), 2000);
+  expect_reduced_despite(11'000, "noisy bust", walls::shaken(shapes::bust(500), 0.075), 10'000);
+}
+
 int main() {
+  thin_walls_get_light_without_crossing();
+  nor_do_they_cross_with_no_limit_or_when_canceled();
+  being_close_holds_nothing_back();
+  a_scan_that_crosses_itself_is_still_reduced();
   a_bust_keeps_its_nose_and_chisel_marks();
   a_plaque_spends_its_triangles_on_the_carving();
   a_rough_plaque_stops_at_the_limit_and_faces_forward();

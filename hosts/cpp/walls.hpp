@@ -1,0 +1,108 @@
+// Thin walls, which stand in for beaten metal, vessels and drapery. They're in millimeters.
+#pragma once
+
+#include <random>
+#include <utility>
+
+#include "audit.hpp"
+#include "shapes.hpp"
+
+namespace walls {
+
+using audit::Vector;
+using reducer::Mesh;
+using shapes::pi;
+
+inline reducer::Point rounded(Vector v) { return {float(v.x), float(v.y), float(v.z)}; }
+
+inline Mesh together(Mesh first, const Mesh &second) {
+  for (auto triangle : second.triangles) {
+    for (uint32_t &vertex : triangle.vertices.data) vertex += first.vertices.size();
+    first.triangles.push_back(triangle);
+  }
+  first.vertices.insert(first.vertices.end(), second.vertices.begin(), second.vertices.end());
+  return first;
+}
+
+inline Mesh inside_out(Mesh mesh) {
+  for (auto &triangle : mesh.triangles) std::swap(triangle.vertices.data[1], triangle.vertices.data[2]);
+  return mesh;
+}
+
+// An octahedron whose triangles are split in four six times, which makes 32,768. It's turned about z,
+// and then moved along x.
+inline Mesh ball(double radius, double degrees = 0, double x = 0) {
+  std::vector<Vector> points{{1, 0, 0}, {0, 1, 0}, {-1, 0, 0}, {0, -1, 0}, {0, 0, 1}, {0, 0, -1}};
+  std::vector<std::array<uint32_t, 3>> faces{{0, 1, 4}, {1, 2, 4}, {2, 3, 4}, {3, 0, 4},
+                                             {1, 0, 5}, {2, 1, 5}, {3, 2, 5}, {0, 3, 5}};
+  std::map<std::pair<uint32_t, uint32_t>, uint32_t> middles;
+  const auto middle = [&](uint32_t a, uint32_t b) {
+    const auto [entry, is_new] = middles.emplace(std::minmax(a, b), points.size());
+    const Vector sum = points[a] + points[b];
+    if (is_new) points.push_back(sum * (1 / sum.length()));
+    return entry->second;
+  };
+  for (int split = 0; split < 6; split++) {
+    for (const auto &[a, b, c] : std::exchange(faces, {})) {
+      const uint32_t ab = middle(a, b), bc = middle(b, c), ca = middle(c, a);
+      faces.insert(faces.end(), {{a, ab, ca}, {ab, b, bc}, {ca, bc, c}, {ab, bc, ca}});
+    }
+  }
+
+  Mesh mesh;
+  const double cosine = std::cos(degrees * pi / 180), sine = std::sin(degrees * pi / 180);
+  for (const Vector p : points) {
+    const Vector turned{p.x * cosine - p.y * sine, p.x * sine + p.y * cosine, p.z};
+    mesh.vertices.push_back(rounded(turned * radius + Vector{x, 0, 0}));
+  }
+  for (const auto &[a, b, c] : faces) mesh.triangles.push_back({{{a, b, c}}, {}});
+  return mesh;
+}
+
+inline Mesh hollow_ball() { return together(ball(50), inside_out(ball(49.7, 30))); }
+
+// A grid with no texture. `place` is given how far across and along it a vertex is, from 0 to 1.
+template <class Place> Mesh sheet(uint32_t columns, uint32_t rows, Place place) {
+  Mesh mesh;
+  for (uint32_t row = 0; row <= rows; row++) {
+    for (uint32_t column = 0; column <= columns; column++) {
+      mesh.vertices.push_back(rounded(place(double(column) / columns, double(row) / rows)));
+    }
+  }
+  const auto vertex = [&](uint32_t column, uint32_t row) { return row * (columns + 1) + column; };
+  shapes::add_island(mesh, columns, 0, rows, 0, 1, vertex);
+  mesh.uvs.clear();
+  return mesh;
+}
+
+inline Mesh wavy_sheet(uint32_t cells, double height) {
+  return sheet(cells, cells, [&](double across, double along) {
+    const double x = 200 * across - 100, y = 200 * along - 100;
+    return Vector{x, y, 10 * std::sin(x / 12 + std::sin(y / 30)) + height};
+  });
+}
+
+inline Mesh wavy_sheets() { return together(wavy_sheet(300, 0), inside_out(wavy_sheet(293, -0.8))); }
+
+// One sheet that goes two and a half times around the y axis, 0.3 farther out each time.
+inline Mesh scroll() {
+  return sheet(600, 60, [](double across, double along) {
+    const double turns = 2.5 * across, radius = 30 + 0.3 * turns + 5 * std::sin(pi * along);
+    return Vector{radius * std::cos(2 * pi * turns), 60 * along, radius * std::sin(2 * pi * turns)};
+  });
+}
+
+inline Mesh level_sheet(double height) {
+  return sheet(20, 20, [&](double across, double along) { return Vector{20 * across, 20 * along, height}; });
+}
+
+// Drops the texture, and moves each coordinate by up to `reach` either way.
+inline Mesh shaken(Mesh mesh, double reach) {
+  std::mt19937 random;
+  const auto noise = [&] { return reach * (random() / 2147483648.0 - 1); };
+  mesh.uvs.clear();
+  for (auto &p : mesh.vertices) p = rounded({p.x + noise(), p.y + noise(), p.z + noise()});
+  return mesh;
+}
+
+}  // namespace walls
