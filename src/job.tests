@@ -1,5 +1,8 @@
 import random
+import ./model { Model }
+import /tests/crossings
 import /tests/shapes { Shape }
+import /tests/walls { Wall }
 
 // The cost of the cheapest allowed collapse, found by trying all of them.
 fn cheapest_allowed(take job: Job) -> F64? {
@@ -64,4 +67,17 @@ test "the error limit is blamed exactly when lifting it would allow a collapse" 
 test "a vertex with over 128 triangles isn't moved" {
   expect Job.new(shapes.cap(128), 1.0).can_move(128)
   expect not Job.new(shapes.cap(129), 1.0).can_move(129)
+}
+
+fn crossing_count(surface: Surface, scan: Mesh) -> Int {
+  crossings.count(Model.of(surface, scan).mesh)
+}
+
+test "no collapse adds to the pairs that cross" (seed: u32) {
+  scan = each(Wall.all).mesh(6, seed)
+  var job = Job.new(scan, F64.infinity()), count = crossings.count(scan)
+  while next_collapse(edit job) is not none {
+    before = replace(edit count, crossing_count(job.surface, scan))
+    expect count <= before
+  }
 }

@@ -1,0 +1,100 @@
+// Small scans with surfaces that are close together, which a collapse could push through each other.
+import math { pi, tau }
+import random
+import vectors { Vec3 }
+import /src/mesh { Mesh }
+import ./shapes
+
+pub type Wall =
+  | sheets      // Two wavy ones.
+  | hollow      // One closed shape inside another.
+  | scroll      // One sheet that's rolled up.
+  | flawed      // A sheet, and a second one of loose triangles, which are all set aside.
+  | ramp        // A sheet that winds over itself around its middle, so triangles share a vertex.
+  | overlapping // Two sheets that already cross.
+  | crumpled    // One sheet whose noise is larger than its triangles.
+
+// The seed sets how thick the wall is, among other things.
+pub fn Wall.mesh(self, n: Int, seed: u32) -> Mesh {
+  var rng = random.new(seed)
+  (gap, phase) = (0.005 + 0.04 * rng.float(), tau * rng.float())
+  match self {
+    :sheets => shapes.together(waves(n, phase, 0.0), waves(n - 1, phase, gap))
+    :hollow => shapes.together(shapes.torus(n), inner_torus(n, 2.0 * gap))
+    :scroll => scroll(n, gap)
+    :flawed => shapes.together(waves(n, phase, 0.0), loosened(waves(n - 1, phase, gap)))
+    :ramp => ramp(3 * n, seed)
+    :overlapping => shapes.together(waves(n, phase, 0.0), waves(n - 1, phase + 20.0 * gap, 0.0))
+    :crumpled => shaken(shapes.flat_plate(n + 2), 0.9 / F64(n), seed)
+  }
+}
+
+fn waves(n: Int, phase: F64, height: F64) -> Mesh {
+  shapes.plate(n, (x, y) => height + 0.1 * (4.0 * x + phase + (3.0 * y).sin()).sin())
+}
+
+// It's `gap` inside the torus of the same n.
+fn inner_torus(n: Int, gap: F64) -> Mesh {
+  var inner = shapes.torus(n)
+  for edit vertex in inner.vertices {
+    place = vertex.vector()
+    core = Vec3.of(place.xy().normalize_or_zero(), 0.0)
+    moved = place.mix(core, gap / 0.4)
+    vertex = shapes.point(moved.x, moved.y, moved.z)
+  }
+
+  inner
+}
+
+fn scroll(n: Int, gap: F64) -> Mesh {
+  var sheet = shapes.ruled_plate(3 * n, n / 2)
+  for edit vertex in sheet.vertices {
+    (turns, y) = (1.5 * F64(vertex.x), F64(vertex.y))
+    radius = 0.3 + gap * turns + 0.05 * (pi * y).sin()
+    vertex = shapes.point(radius * (tau * turns).cos(), y, radius * (tau * turns).sin())
+  }
+
+  sheet
+}
+
+fn loosened(mesh: Mesh) -> Mesh {
+  var loose = Mesh { ..mesh, vertices: [] }
+  for edit triangle in loose.triangles {
+    for edit vertex in triangle.vertices {
+      loose.vertices.push(mesh.vertices[vertex])
+      vertex = u32(loose.vertices.size - 1)
+    }
+  }
+
+  loose
+}
+
+// Two rings of n steps, which go one and a half times around vertex 0 as they rise.
+fn ramp(n: Int, seed: u32) -> Mesh {
+  var rng = random.new(seed), points: List<(F64, F64, F64)> = [(0.0, 0.0, 0.0)]
+  var triangles = List<[u32; 3]>()
+  for step in 0..=u32(n) {
+    turns = 1.5 * F64(step) / F64(n)
+    for radius in [0.3, 0.6] {
+      height = radius * (0.1 * turns + 0.09 * rng.float())
+      points.push((radius * (tau * turns).cos(), radius * (tau * turns).sin(), height))
+    }
+
+    if step == 0 { continue }
+    (inner, outer) = (2 * step + 1, 2 * step + 2)
+    triangles.extend([[0, inner - 2, inner], [inner - 2, outer - 2, outer], [inner - 2, outer, inner]])
+  }
+
+  shapes.bare(points, triangles)
+}
+
+fn shaken(mesh: Mesh, reach: F64, seed: u32) -> Mesh {
+  var rng = random.new(seed), noisy = Mesh { ..mesh, uvs: [] }
+  for edit vertex in noisy.vertices {
+    vertex.x += F32(reach * (2.0 * rng.float() - 1.0))
+    vertex.y += F32(reach * (2.0 * rng.float() - 1.0))
+    vertex.z += F32(reach * rng.float() / 8.0)
+  }
+
+  noisy
+}
