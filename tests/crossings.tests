@@ -6,6 +6,9 @@ import ./shapes
 // The depth to count at in a shape of about unit size, where only the arithmetic is rounded.
 const any_depth = 1e-9
 
+// A corner that's this close to a plane is on it, as a shared one has to be.
+const on_plane = 1e-14
+
 // The number of pairs whose insides meet, and that reach over `depth` through each other.
 pub fn count(mesh: Mesh, depth: F64 = any_depth) -> Int {
   var faces = mesh.triangles.map(triangle => {
@@ -56,8 +59,8 @@ fn stretch(face: [Vec3<F64>], cutter: [Vec3<F64>], depth: F64) -> (F64, F64)? {
   var low = F64.infinity(), high = -F64.infinity()
   for i in 0..3 {
     for j in 0..3 {
-      if heights[i] <= depth or heights[j] > depth { continue }
-      share = if heights[j] >= -depth { 1.0 } else { heights[i] / (heights[i] - heights[j]) }
+      if heights[i] <= on_plane or heights[j] > on_plane { continue }
+      share = if heights[j] >= -on_plane { 1.0 } else { heights[i] / (heights[i] - heights[j]) }
       place = face[i].mix(face[j], share).dot(along)
       (low, high) = (min(low, place), max(high, place))
     }
@@ -84,6 +87,18 @@ test "it doesn't if it's close, touches at a corner or along an edge, or lies in
   expect count(with_floor((1.0, 1.0, 0.0), (3.0, 1.0, 0.0), (2.0, 1.0, 1.0))) == 0
   expect count(with_floor((1.0, 0.0, 1.0), (3.0, 0.0, 1.0), (2.0, 0.0, -1.0))) == 0
   expect count(with_floor((1.0, 1.0, 0.0), (9.0, 1.0, 0.0), (1.0, 9.0, 0.0))) == 0
+}
+
+test "nor if a corner is just off the other's plane, and just misses its edge" {
+  points = [
+    (-0.31553733348846436, 0.5465266704559326, 0.0),
+    (-1.1844626665115356, 0.0, -0.3194987177848816),
+    (-0.5922313928604126, 1.0257747173309326, -0.3194987177848816),
+    (0.6, 1.039230465888977, 0.3464101552963257),
+    (-0.7, 1.2124356031417847, 0.0),
+    (-0.3, 0.5196152329444885, 0.0),
+  ]
+  expect count(shapes.bare(points, [[0, 1, 2], [3, 4, 5]])) == 0
 }
 
 test "each pair is counted once" {

@@ -14,18 +14,18 @@ struct Stretch {
 // Where a triangle starts and ends along the line in which another's plane cuts it in two.
 inline std::optional<Stretch> stretch(const Corners &face, const Corners &cutter) {
   const Vector up = normal(cutter);
-  const double flat = rounding * up.length();
+  const double depth = rounding * up.length(), on_plane = 1e-12 * up.length();
   double heights[3];
   for (int i = 0; i < 3; i++) heights[i] = (face[i] - cutter[0]).dot(up);
   const auto [lowest, highest] = std::minmax_element(heights, heights + 3);
-  if (*lowest >= -flat || *highest <= flat) return std::nullopt;
+  if (*lowest >= -depth || *highest <= depth) return std::nullopt;
 
   const Vector along = normal(face).cross(up);
   Stretch found;
   for (int i = 0; i < 3; i++) {
     for (int j = 0; j < 3; j++) {
-      if (heights[i] <= flat || heights[j] > flat) continue;
-      const double share = heights[j] >= -flat ? 1 : heights[i] / (heights[i] - heights[j]);
+      if (heights[i] <= on_plane || heights[j] > on_plane) continue;
+      const double share = heights[j] >= -on_plane ? 1 : heights[i] / (heights[i] - heights[j]);
       const double place = (face[i] + (face[j] - face[i]) * share).dot(along) / along.length();
       found = {std::min(found.low, place), std::max(found.high, place)};
     }
