@@ -1,11 +1,7 @@
 # Notes
 
 ## Open questions
-- **Does "welds separate surfaces together" cover surfaces that only cross?** It's read as joining
-  them at a vertex or an edge, which never happens. Two surfaces that are close together can still
-  end up passing through each other. A hollow ball with a wall of 0.3 mm has 1,566 such triangles of
-  3,480 at a limit of 0.5, and none at 0.1. Preventing it would take a search for nearby triangles at
-  each collapse.
+None.
 
 ## Rules that must always hold
 1. The deviation that's reported is never over my error limit. No corner or middle of one of the
@@ -17,6 +13,8 @@
 5. No face is flipped.
 6. No hole is opened or closed, and separate surfaces stay separate.
 7. When I cancel, it stops, and what I get back is still a sound model.
+8. No collapse adds to the number of pairs of triangles that cross. If nothing in my scan passes
+   through anything else, nothing in my model does.
 
 ## Other rules
 - A collapse moves a vertex onto a neighbor, so the model only has the scan's own positions and uvs.
@@ -39,6 +37,15 @@
   height in one collapse.
 - A triangle may only become a sliver in the texture if, for its size, it still shows half as much
   of the texture as in the scan. One that the scan already had as such a sliver has no limit.
+- Two triangles cross if their insides meet and they don't lie in one plane, to within the rounding of
+  their F32 coordinates. It makes no difference whether they're in the same piece, share a vertex or
+  belong to a flaw. Being close isn't crossing, and nor is touching at a corner or along an edge.
+- A collapse that would add a crossing is unsafe. It's skipped, dearer ones are still tried, and it's
+  tried again once what was in its way has moved.
+- A scan that already crosses itself is neither rejected nor repaired. It's reduced there too, and a
+  collapse may trade one crossing for another.
+- A crossing that's no deeper than rounding counts, but is never traded for a deeper one. So where
+  one piece stands on a slope of another, a few more triangles may stay.
 - Uvs are compared by value, so repeating one under another index makes no seam.
 - Flaws are set aside, and neither repaired nor rejected. A vertex stays put, and nothing is collapsed
   onto it, if it's on a triangle with no area, on an edge with over two triangles or with two that face

@@ -51,7 +51,7 @@ that's out of reach will cost it its carving.
 |-|-|
 | `reached_target` | The model has the target number of triangles, or fewer. |
 | `error_limit` | Going on would pass your error limit. A looser one goes further. |
-| `no_safe_collapse` | Going on would damage a rim or a seam, flip a face, make a sliver, change what's connected or move a flaw. |
+| `no_safe_collapse` | Going on would damage a rim or a seam, flip a face, make a sliver, add a crossing, change what's connected or move a flaw. |
 | `canceled` | Your callback returned false. The model is sound, and as light as it had got. |
 
 The error limit and `result.deviation` are distances in the scan's units. No corner or middle of one
@@ -75,7 +75,10 @@ each may move by your error limit, or by a thousandth of the square root of the 
 less. So the gap can widen by twice that. On a scan with the bust's area of 157,000 mm², that's
 0.8 mm with no limit, and 0.2 mm with a limit of 0.1. To keep such pieces closed, stitch them first.
 
-**A thin wall's two sides can pass through each other.** Keep the limit well under its thickness.
+A thin wall's two sides never pass through each other, whatever the target and the limit, and also
+if you cancel. A hollow ball with a wall of 0.3 mm goes from 65,536 triangles to 1,920 with a limit of
+0.5. The wall's thickness isn't kept, so its sides can come as close as touching. A scan that already
+crosses itself is still reduced, and its model has no more pairs of triangles that cross.
 
 `source_vertices` and `source_triangles` lead back to the scan, for carrying over colors or normals.
 

@@ -22,8 +22,8 @@ pub type Stop =
   | reached_target
   // A further collapse would be safe, but would pass the error limit.
   | error_limit
-  // Any further collapse would damage a rim or a seam, flip a face, make a sliver, change what's
-  // connected or move a flaw.
+  // Any further collapse would damage a rim or a seam, flip a face, make a sliver, add a crossing,
+  // change what's connected or move a flaw.
   | no_safe_collapse
   // The callback said to cancel. The model is as far as it got, and keeps every rule.
   | canceled

@@ -5,6 +5,7 @@ import ./drift { Drift }
 import ./facing { Facing }
 import ./fan { Fan, Target }
 import ./mesh { Mesh }
+import ./obstacles { Obstacles }
 import ./queue { Entry, Queue }
 import ./surface { Surface, next, previous }
 
@@ -16,8 +17,9 @@ pub type Job {
   costs: Costs,
   facing: Facing,
   borders: Borders,
+  obstacles: Obstacles,
   // A vertex's cost here is never more than that of its cheapest allowed collapse. A vertex that
-  // has none is left out, until a collapse beside it changes its fan.
+  // has none is left out, until a collapse changes its fan or what's in its way.
   queue: Queue,
   // These two are only here so that their lists are reused.
   fan: Fan = Fan.new(),
@@ -44,6 +46,7 @@ pub fn Job.new(scan: Mesh, max_error: F64) -> Job {
     costs: Costs.new(surface),
     facing: Facing.new(surface),
     borders: Borders.new(surface),
+    obstacles: Obstacles.new(surface),
     queue: Queue.new(scan.vertices.size),
     surface,
   }
@@ -160,14 +163,18 @@ fn Job.deviation_if_allowed(edit self, target: Target) -> F64? {
   }
 
   @prefetch_beyond_fan()
-  border_gap = try @border_gap_if_safe(@fan, target)
+  border_gap = try @border_gap_if_safe(target)
   @drift.measure(@fan, target, max(@deviation, border_gap), @max_error)
 }
 
 // Applies every rule but the error limit, and returns how far a border would move.
-fn Job.border_gap_if_safe(self, fan: Fan, target: Target) -> F64? {
-  if not @facing.is_kept(fan, target) or not fan.keeps_connections(@surface, target) { return none }
-  @borders.gap_without(fan)
+fn Job.border_gap_if_safe(edit self, target: Target) -> F64? {
+  if not @facing.is_kept(@fan, target) or not @fan.keeps_connections(@surface, target) {
+    return none
+  }
+
+  border_gap = try @borders.gap_without(@fan)
+  if @obstacles.allow(@surface, @fan, target) { border_gap } else { none }
 }
 
 fn Job.collapse(edit self, target: Target) {
@@ -182,15 +189,17 @@ fn Job.collapse(edit self, target: Target) {
   // The target's other neighbors can wait, since their costs have only risen.
   for index in 0..@fan.wedges.size { @enqueue(@fan.wedges[index].start.vertex) }
   if @fan.role is :rim { @enqueue(@fan.wedges[@fan.wedges.size - 1].end.vertex) }
+  for vertex in @obstacles.accept(@surface, @fan) { @enqueue(vertex) }
 }
 
 // Whether some collapse is safe. Once the job is exhausted, only the error limit can be in its way.
-pub fn Job.has_safe_collapse(self) -> Bool {
-  var fan = Fan.new()
+pub fn Job.has_safe_collapse(edit self) -> Bool {
   for vertex in 0..u32(@surface.vertices.size) {
     if not @can_move(vertex) { continue }
-    fan.load(@surface, vertex)
-    if fan.targets.any(target => @border_gap_if_safe(fan, target) is not none) { return true }
+    @fan.load(@surface, vertex)
+    for index in 0..@fan.targets.size {
+      if @border_gap_if_safe(@fan.targets[index]) is not none { return true }
+    }
   }
 
   false

@@ -1,4 +1,5 @@
-// Small scans with surfaces that are close together, which a collapse could push through each other.
+// Small scans with surfaces that are close together, which a collapse could push through each
+// other.
 import math { pi, tau }
 import random
 import vectors { Vec3 }
@@ -6,13 +7,13 @@ import /src/mesh { Mesh }
 import ./shapes
 
 pub type Wall =
-  | sheets      // Two wavy ones.
-  | hollow      // One closed shape inside another.
-  | scroll      // One sheet that's rolled up.
-  | flawed      // A sheet, and a second one of loose triangles, which are all set aside.
-  | ramp        // A sheet that winds over itself around its middle, so triangles share a vertex.
-  | overlapping // Two sheets that already cross.
-  | crumpled    // One sheet whose noise is larger than its triangles.
+  | sheets       // Two wavy ones.
+  | hollow       // One closed shape inside another.
+  | scroll       // One sheet that's rolled up.
+  | flawed       // A sheet, and a second one of loose triangles, which are all set aside.
+  | ramp         // A sheet that winds over itself around its middle, so triangles share a vertex.
+  | overlapping  // Two sheets that already cross.
+  | crumpled     // One sheet whose noise is larger than its triangles.
 
 // The seed sets how thick the wall is, among other things.
 pub fn Wall.mesh(self, n: Int, seed: u32) -> Mesh {
@@ -82,7 +83,11 @@ fn ramp(n: Int, seed: u32) -> Mesh {
 
     if step == 0 { continue }
     (inner, outer) = (2 * step + 1, 2 * step + 2)
-    triangles.extend([[0, inner - 2, inner], [inner - 2, outer - 2, outer], [inner - 2, outer, inner]])
+    triangles.extend([
+      [0, inner - 2, inner],
+      [inner - 2, outer - 2, outer],
+      [inner - 2, outer, inner],
+    ])
   }
 
   shapes.bare(points, triangles)
