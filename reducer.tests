@@ -4,6 +4,7 @@ import vectors { vec3 }
 import ./src/mesh { Point, Uv }
 import ./tests/audit
 import ./tests/connections
+import ./tests/crossings
 import ./tests/shapes { Shape }
 
 fn reduce_to(scan: Mesh, target_triangles: u64) -> Reduction {
@@ -139,6 +140,36 @@ test "every rule holds, even for a damaged scan" (
   audit.expect_no_flips(scan, model)
   audit.expect_scanned_corners(scan, model)
   audit.expect_flaws_and_junctions_kept(scan, model)
+
+  // Damage can leave triangles in one plane to within rounding, and those don't cross.
+  expect crossings.count(model.mesh, crossings.real_depth) <= crossings.count(scan)
+}
+
+test "a thin wall that's blocked by its other side has no safe collapse, whatever the limit" {
+  // The tent's top can only go down, where a loose triangle stands.
+  var tent = Mesh { ..shapes.flat_plate(2), uvs: [] }
+  tent.vertices[4].z = 0.1
+  pin = shapes.bare([(0.39, 0.25, -1.0), (0.41, 0.25, -1.0), (0.4, 0.25, 0.01)], [[0, 1, 2]])
+  expect reduce_within(tent, 0.09).stop == :error_limit
+
+  reduction = reduce_within(shapes.together(tent, pin), each(0.09, F64.infinity()))
+  expect reduction.stop == :no_safe_collapse and reduction.model.source_vertices.has(4)
+}
+
+test "two sheets that overlap on one slope are reduced as if each were alone" {
+  scan = shapes.together(slope(8, 0.0), slope(7, 0.3))
+  expect crossings.count(scan) > 0  // Only rounding has taken them out of one plane.
+  expect reduce_to(scan, 0).model.mesh.triangles.size == 4
+}
+
+fn slope(n: Int, shift: F64) -> Mesh {
+  plate = shapes.flat_plate(n)
+  vertices = plate.vertices.map(p => {
+    (x, y) = (F64(p.x) + shift, F64(p.y) + shift)
+    shapes.point(x, y, 10.0 + 0.3 * x + 0.7 * y)
+  })
+
+  Mesh { ..plate, vertices }
 }
 
 test "a flat plate ends as its four corners, and never strays" {

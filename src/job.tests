@@ -53,15 +53,29 @@ test "so is each one on a band whose vertices are all on its rims" (seed: u32) {
   expect_cheapest_first(Job.new(band, F64.infinity()))
 }
 
-test "the error limit is blamed exactly when lifting it would allow a collapse" (
-  shape: Shape,
+test "so is each one on a thin wall, where a collapse can free one on the other side" (
+  wall: Wall,
   seed: u32,
 ) {
-  var job = Job.new(shapes.damaged(shape.mesh(5), seed), each(0.0, 0.02, 0.2))
+  expect_cheapest_first(Job.new(wall.mesh(5, seed), F64.infinity()))
+}
+
+fn expect_limit_blamed_rightly(take job: Job) {
   while not job.is_exhausted() { job.step() }
 
   unlimited = Job { ..job, max_error: F64.infinity() }
   expect job.has_safe_collapse() == (cheapest_allowed(unlimited) is not none)
+}
+
+test "the error limit is blamed exactly when lifting it would allow a collapse" (
+  shape: Shape,
+  seed: u32,
+) {
+  expect_limit_blamed_rightly(Job.new(shapes.damaged(shape.mesh(5), seed), each(0.0, 0.02, 0.2)))
+}
+
+test "so it is on a thin wall" (wall: Wall, seed: u32) {
+  expect_limit_blamed_rightly(Job.new(wall.mesh(6, seed), each(0.02, 0.2)))
 }
 
 test "a vertex with over 128 triangles isn't moved" {
@@ -69,15 +83,31 @@ test "a vertex with over 128 triangles isn't moved" {
   expect not Job.new(shapes.cap(129), 1.0).can_move(129)
 }
 
-fn crossing_count(surface: Surface, scan: Mesh) -> Int {
-  crossings.count(Model.of(surface, scan).mesh)
+test "a collapse is refused for crossing exactly when a plain count would rise" (seed: u32) {
+  scan = each(Wall.all).mesh(5, seed)
+  var job = Job.new(scan, F64.infinity()), rng = random.new(seed)
+  while next_collapse(edit job) is not none {
+    vertex = u32(rng.below(scan.vertices.size))
+    if not job.can_move(vertex) { continue }
+
+    job.fan.load(job.surface, vertex)
+    target = job.fan.targets[rng.below(job.fan.targets.size)]
+    if not job.fan.keeps_connections(job.surface, target) { continue }
+
+    var after = copy job.surface
+    after.collapse(job.fan, target)
+    (was, now) = (Model.of(job.surface, scan).mesh, Model.of(after, scan).mesh)
+    is_no_worse = crossings.count(now) <= crossings.count(was)
+      and crossings.count(now, crossings.real_depth) <= crossings.count(was, crossings.real_depth)
+    expect job.obstacles.allow(job.surface, job.fan, target) == is_no_worse
+  }
 }
 
 test "no collapse adds to the pairs that cross" (seed: u32) {
   scan = each(Wall.all).mesh(6, seed)
   var job = Job.new(scan, F64.infinity()), count = crossings.count(scan)
   while next_collapse(edit job) is not none {
-    before = replace(edit count, crossing_count(job.surface, scan))
+    before = replace(edit count, crossings.count(Model.of(job.surface, scan).mesh))
     expect count <= before
   }
 }

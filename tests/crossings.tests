@@ -3,8 +3,11 @@ import vectors { Vec3, vec3 }
 import /src/mesh { Mesh }
 import ./shapes
 
-// The depth to count at in a shape of about unit size, where only the arithmetic is rounded.
-const any_depth = 1e-9
+// The least depth that the arithmetic can measure, in a shape of about unit size.
+const any_depth = 1e-13
+
+// A depth that rounding such a shape's corners to F32s can't explain.
+pub const real_depth = 1e-6
 
 // A corner that's this close to a plane is on it, as a shared one has to be.
 const on_plane = 1e-14
@@ -62,7 +65,8 @@ fn stretch(face: [Vec3<F64>], cutter: [Vec3<F64>], depth: F64) -> (F64, F64)? {
       if heights[i] <= on_plane or heights[j] > on_plane { continue }
       share = if heights[j] >= -on_plane { 1.0 } else { heights[i] / (heights[i] - heights[j]) }
       place = face[i].mix(face[j], share).dot(along)
-      (low, high) = (min(low, place), max(high, place))
+      doubt = on_plane / (heights[i] - heights[j])  // It's large for an edge that's almost level.
+      (low, high) = (min(low, place + doubt), max(high, place - doubt))
     }
   }
 
@@ -97,6 +101,18 @@ test "nor if a corner is just off the other's plane, and just misses its edge" {
     (0.6, 1.039230465888977, 0.3464101552963257),
     (-0.7, 1.2124356031417847, 0.0),
     (-0.3, 0.5196152329444885, 0.0),
+  ]
+  expect count(shapes.bare(points, [[0, 1, 2], [3, 4, 5]])) == 0
+}
+
+test "nor if a corner touches an edge that's almost in its own plane" {
+  points = [
+    (0.75, 0.75, 0.1125),
+    (0.75, 0.5, 0.075),
+    (1.0, 1.0, 0.2),
+    (0.375, 0.25, 0.01875),
+    (1.0, 0.25, 0.05),
+    (0.75, 0.625, 0.09375),
   ]
   expect count(shapes.bare(points, [[0, 1, 2], [3, 4, 5]])) == 0
 }
