@@ -75,9 +75,13 @@ pub fn Job.step(edit self) {
     Facing.is_kept(_, fan, target) returned true
       and Fan.keeps_connections(fan, _, target) returned true
       and Borders.gap_without(_, fan) returned some(_)
+      and Obstacles.allow(_, _, fan, target) returned true
       and Drift.measure(_, fan, target) returned some(_)
       and Borders.remove_center(_, fan) returned _
   }
+
+  // The next collapse is checked against the triangles as this one left them.
+  claim after Surface.collapse(_, fan, _) returned _ { Obstacles.accept(_, _, fan) returned _ }
 
   // A junction or a flaw never moves, and a border only moves along itself.
   claim before Surface.collapse(surface, fan, target) {

@@ -37,8 +37,33 @@ fn box_of(face: Face) -> Box3 {
   Box3.from_points([face[0].to_f32(), face[1].to_f32(), face[2].to_f32()])
 }
 
+// If some faces took a fan's place, none would cross another, or a triangle that's found near them.
+spec fn Obstacles.has_room(self, faces: [Face], surface: Surface, fan: Fan) -> Bool {
+  (every index in 0..faces.size { misses_all(faces[index], faces[..index]) })
+    and every triangle in @near(faces) { is_out_of_the_way(triangle, faces, surface, fan) }
+}
+
+spec fn is_out_of_the_way(triangle: u32, faces: [Face], surface: Surface, fan: Fan) -> Bool {
+  (any wedge in fan.wedges { wedge.corner / 3 == triangle })
+    or misses_all(face_of(surface, triangle), faces)
+}
+
+spec fn misses_all(face: Face, others: [Face]) -> Bool {
+  opaque
+
+  every other in others {
+    not box_tree.overlap(box_of(face), box_of(other)) or contact.between(face, other) is :clear
+  }
+}
+
 // Whether a collapse would add no crossing. If it would, its vertex waits for those in its way.
 pub fn Obstacles.allow(edit self, surface: Surface, fan: Fan, target: Target) -> Bool {
+  // A collapse that crosses nothing is allowed, and where nothing crosses yet, no other is.
+  spec crosses_nothing = (old self).has_room(stretched_faces(fan, target), surface, fan)
+
+  claim if crosses_nothing { result }
+  claim if result and (old self).has_room(faces_of(fan), surface, fan) { crosses_nothing }
+
   after = @crossings_of(stretched_faces(fan, target), surface, fan)
   @crossed = after.crossed
   if after.count == 0 or after.is_no_worse_than(@crossings_of(faces_of(fan), surface, fan)) {
@@ -68,32 +93,57 @@ fn stretched_faces(fan: Fan, target: Target) -> List<Face> {
 
 // How some faces would cross each other and the rest of the surface, if they took a fan's place.
 fn Obstacles.crossings_of(self, faces: [Face], surface: Surface, fan: Fan) -> Crossings {
-  var found = Crossings {}, reach = Box3.empty()
+  claim result.count >= 0 and (result.count == 0) == @has_room(faces, surface, fan)
+
+  var found = Crossings {}
   boxes = faces.map(face => box_of(face))
   for index, face in faces {
-    reach = reach.union(boxes[index])
-    for other in faces[..index] { found.add(face, other) }
+    invariant found.count >= 0
+    invariant (found.count == 0)
+      == every done in 0..index { misses_all(faces[done], faces[..done]) }
+
+    found.add(face, faces[..index], boxes[..index])
   }
 
-  for triangle in @boxes.overlapping(reach) {
+  spec own_count = found.count
+  near = @near(faces)
+  for index, triangle in near {
+    invariant found.count >= own_count
+    invariant (found.count == own_count)
+      == every done in near[..index] { is_out_of_the_way(done, faces, surface, fan) }
+
     if fan.wedges.any(wedge => wedge.triangle() == triangle) { continue }
 
-    (other, count) = (face_of(surface, triangle), found.count)
-    other_box = box_of(other)
-    for index, face in faces {
-      if box_tree.overlap(boxes[index], other_box) { found.add(face, other) }
-    }
-
+    count = found.count
+    found.add(face_of(surface, triangle), faces, boxes)
     if found.count > count { found.crossed.push(triangle) }
   }
 
   found
 }
 
-fn Crossings.add(edit self, first: Face, second: Face) {
-  found = contact.between(first, second)
-  if found is not :clear { @count += 1 }
-  if found is :deep { @deep_count += 1 }
+fn Obstacles.near(self, faces: [Face]) -> List<u32> {
+  var reach = Box3.empty()
+  for face in faces { reach = reach.union(box_of(face)) }
+  @boxes.overlapping(reach)
+}
+
+// Counts one face against some others, whose boxes are given too.
+fn Crossings.add(edit self, face: Face, others: [Face], boxes: [Box3]) {
+  proved require boxes.size == others.size
+  proved require every index, other in others { identical(boxes[index], box_of(other)) }
+  claim @count >= old @count and (@count == old @count) == misses_all(face, others)
+
+  box = box_of(face)
+  for index, other in others {
+    invariant @count >= old @count and (@count == old @count) == misses_all(face, others[..index])
+
+    if not box_tree.overlap(box, boxes[index]) { continue }
+
+    found = contact.between(face, other)
+    if found is not :clear { @count += 1 }
+    if found is :deep { @deep_count += 1 }
+  }
 }
 
 // Follows the collapse that was checked last, once the surface has made it. Returns the vertices
