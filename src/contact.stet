@@ -17,11 +17,24 @@ const arithmetic_error = 4.0 * F64.epsilon()
 const storage_error = F64(F32.epsilon()) / 2.0
 
 // A triangle with no area has no inside, so it crosses nothing.
-pub fn between(first: Face, second: Face) -> Contact {
+pub fn between(one: Face, other: Face) -> Contact {
+  // Rounding mustn't depend on which triangle or corner comes first, or counts wouldn't add up.
+  (a, b) = (least_corner_first(one), least_corner_first(other))
+  is_in_order = (key(a[0]), key(a[1]), key(a[2])) < (key(b[0]), key(b[1]), key(b[2]))
+  (first, second) = if is_in_order { (a, b) } else { (b, a) }
+
   if not insides_meet(first, second, side_as_stored) { return :clear }
   if is_in_plane(first, second) and is_in_plane(second, first) { return :clear }
   if insides_meet(first, second, side_despite_rounding) { :deep } else { :shallow }
 }
+
+fn least_corner_first(face: Face) -> Face {
+  [a, b, c] = face
+  if key(a) < key(b) and key(a) < key(c) { return face }
+  if key(b) < key(c) { [b, c, a] } else { [c, a, b] }
+}
+
+fn key(corner: Vec3<F64>) -> (F64, F64, F64) { (corner.x, corner.y, corner.z) }
 
 // 1 or -1 for the two sides of a face's plane, and 0 for the plane itself.
 type Side = Int where -1 <= it <= 1

@@ -20,6 +20,20 @@ test "it agrees with the plain count, whichever triangle or corner comes first" 
   }
 }
 
+// A generated shape has many coordinates that are nearly 0, such as the sine of half a turn.
+fn almost_on_grid(edit rng: random.Rng) -> Vec3<F64> {
+  (on_grid(edit rng, 3) + on_grid(edit rng, 3) * 1e-15).to_f32().to_f64()
+}
+
+test "the order makes no difference even where the arithmetic can hardly tell" (seed: u32) {
+  var rng = random.new(seed)
+  for _ in 0..200 {
+    first = drawn_face(() => almost_on_grid(edit rng))
+    second = drawn_face(() => almost_on_grid(edit rng))
+    expect between([second[1], second[2], second[0]], first) == between(first, second)
+  }
+}
+
 // A point that's at some height over a slope, as a scan would store it.
 fn on_slope(x: F64, y: F64, height: F64) -> Vec3<F64> {
   vec3(100.0 + x, 70.0 + y, 50.0 + 0.3 * x + 0.7 * y + height).to_f32().to_f64()
