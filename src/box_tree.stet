@@ -6,7 +6,7 @@ import extra/space { Bounds }
 pub type Box3 = Bounds<F32>
 
 // An item keeps the place that it's given at the start, and the boxes above it are kept tight. So
-// searches stay quick as long as each item stays near where it began, for its size.
+// searches stay quick as long as each item stays near its home, for its size.
 pub type BoxTree {
   // The first level has the items' boxes. In each one above, box i is around the boxes from
   // `i * child_count` on in the level below. The last has no more than `child_count`.
@@ -17,11 +17,11 @@ pub type BoxTree {
 
 const child_count = 4
 
-data Placed { item: u32, corner: Vec3<F32> }
+data Placed { item: u32, home: Vec3<F32> }
 
-// The items are numbered from 0.
-pub fn BoxTree.new(count: Size, box_of: fn(u32) -> Box3) -> BoxTree {
-  var placed = List.filled_by(count, i => Placed { item: u32(i), corner: box_of(u32(i)).low })
+// The items are numbered from 0. Each has a home, which is a point that its box will stay near.
+pub fn BoxTree.new(count: Size, home_of: fn(u32) -> Vec3<F32>, box_of: fn(u32) -> Box3) -> BoxTree {
+  var placed = List.filled_by(count, i => Placed { item: u32(i), home: home_of(u32(i)) })
   arrange(edit placed)
 
   items = placed.map(each => each.item)
@@ -44,11 +44,11 @@ fn arrange(edit placed: [Placed]) {
   if placed.size <= child_count { return }
 
   var spread = Box3.empty()
-  for each in placed { spread = spread.expand_to_point(each.corner) }
+  for each in placed { spread = spread.expand_to_point(each.home) }
   axis = spread.size().dominant_axis()
   split = 1 << ((placed.size - 1).bit_width() - 1)
   sorted.select_nth(edit placed, split, (a, b) => {
-    a.corner.component(axis) < b.corner.component(axis)
+    a.home.component(axis) < b.home.component(axis)
   })
 
   arrange(edit placed[..split])

@@ -9,7 +9,7 @@ fn drawn_box(edit rng: random.Rng) -> Box3 {
 
 test "it finds the same items as trying each, while they change and vanish" (count: u8, seed: u32) {
   var rng = random.new(seed), boxes = List.filled_by(count, _ => drawn_box(edit rng))
-  var tree = BoxTree.new(boxes.size, item => boxes[item])
+  var tree = BoxTree.new(boxes.size, item => boxes[item].low, item => boxes[item])
   for _ in 0..40 {
     box = drawn_box(edit rng)
     expected = List.filled_by(count, item => u32(item)).filter(item => overlap(boxes[item], box))
@@ -36,6 +36,6 @@ test "a branch has items that are near each other, whatever their order and howe
   boxes.push(slab(1e30, 1e30))
   rng.shuffle(edit boxes)
 
-  tree = BoxTree.new(boxes.size, item => boxes[item])
+  tree = BoxTree.new(boxes.size, item => boxes[item].low, item => boxes[item])
   expect tree.levels[1].count(box => box.size().z == F32(child_count)) == 256 / child_count
 }

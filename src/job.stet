@@ -7,6 +7,7 @@ import ./fan { Fan, Target }
 import ./mesh { Mesh }
 import ./obstacles { Obstacles }
 import ./queue { Entry, Queue }
+import ./refusals { Refusals }
 import ./surface { Surface, next, previous }
 
 pub type Job {
@@ -18,6 +19,7 @@ pub type Job {
   facing: Facing,
   borders: Borders,
   obstacles: Obstacles,
+  refusals: Refusals,
   // A vertex's cost here is never more than that of its cheapest allowed collapse. A vertex that
   // has none is left out, until a collapse changes its fan or what's in its way.
   queue: Queue,
@@ -47,6 +49,7 @@ pub fn Job.new(scan: Mesh, max_error: F64) -> Job {
     facing: Facing.new(surface),
     borders: Borders.new(surface),
     obstacles: Obstacles.new(surface),
+    refusals: Refusals.new(surface),
     queue: Queue.new(scan.vertices.size),
     surface,
   }
@@ -75,13 +78,13 @@ pub fn Job.step(edit self) {
     Facing.is_kept(_, fan, target) returned true
       and Fan.keeps_connections(fan, _, target) returned true
       and Borders.gap_without(_, fan) returned some(_)
-      and Obstacles.allow(_, _, fan, target) returned true
       and Drift.measure(_, fan, target) returned some(_)
+      and Obstacles.excess(_, _, fan, target) returned none
       and Borders.remove_center(_, fan) returned _
   }
 
   // The next collapse is checked against the triangles as this one left them.
-  claim after Surface.collapse(_, fan, _) returned _ { Obstacles.accept(_, _, fan) returned _ }
+  claim after Surface.collapse(_, fan, _) returned _ { Obstacles.update(_, _, fan) returned _ }
 
   // A junction or a flaw never moves, and a border only moves along itself.
   claim before Surface.collapse(surface, fan, target) {
@@ -167,18 +170,19 @@ fn Job.deviation_if_allowed(edit self, target: Target) -> F64? {
   }
 
   @prefetch_beyond_fan()
-  border_gap = try @border_gap_if_safe(target)
-  @drift.measure(@fan, target, max(@deviation, border_gap), @max_error)
+  border_gap = try @border_gap_if_sound(@fan, target)
+  deviation = try @drift.measure(@fan, target, max(@deviation, border_gap), @max_error)
+
+  // This comes last, so that a refusal is only kept up to date if nothing else holds it back.
+  excess = @obstacles.excess(@surface, @fan, target) else return deviation
+  @refusals.add(@fan, target, excess)
+  none
 }
 
-// Applies every rule but the error limit, and returns how far a border would move.
-fn Job.border_gap_if_safe(edit self, target: Target) -> F64? {
-  if not @facing.is_kept(@fan, target) or not @fan.keeps_connections(@surface, target) {
-    return none
-  }
-
-  border_gap = try @borders.gap_without(@fan)
-  if @obstacles.allow(@surface, @fan, target) { border_gap } else { none }
+// Applies every rule but the error limit and crossing, and returns how far a border would move.
+fn Job.border_gap_if_sound(self, fan: Fan, target: Target) -> F64? {
+  if not @facing.is_kept(fan, target) or not fan.keeps_connections(@surface, target) { return none }
+  @borders.gap_without(fan)
 }
 
 fn Job.collapse(edit self, target: Target) {
@@ -189,22 +193,26 @@ fn Job.collapse(edit self, target: Target) {
   @borders.remove_center(@fan)
   @costs.merge(@surface, @fan.center, target.vertex)
   @surface.collapse(@fan, target)
+  @obstacles.update(@surface, @fan)
 
   // The target's other neighbors can wait, since their costs have only risen.
   for index in 0..@fan.wedges.size { @enqueue(@fan.wedges[index].start.vertex) }
   if @fan.role is :rim { @enqueue(@fan.wedges[@fan.wedges.size - 1].end.vertex) }
-  for vertex in @obstacles.accept(@surface, @fan) { @enqueue(vertex) }
+  for vertex in @refusals.update(@surface, @fan, target) { @enqueue(vertex) }
 }
 
 // Whether some collapse is safe. Once the job is exhausted, only the error limit can be in its way.
-pub fn Job.has_safe_collapse(edit self) -> Bool {
+pub fn Job.has_safe_collapse(self) -> Bool {
+  var fan = Fan.new()
   for vertex in 0..u32(@surface.vertices.size) {
     if not @can_move(vertex) { continue }
-    @fan.load(@surface, vertex)
-    for index in 0..@fan.targets.size {
-      if @border_gap_if_safe(@fan.targets[index]) is not none { return true }
-    }
+    fan.load(@surface, vertex)
+    if fan.targets.any(target => @is_safe(fan, target)) { return true }
   }
 
   false
+}
+
+fn Job.is_safe(self, fan: Fan, target: Target) -> Bool {
+  @border_gap_if_sound(fan, target) is not none and @obstacles.excess(@surface, fan, target) is none
 }

@@ -99,7 +99,7 @@ test "a collapse is refused for crossing exactly when a plain count would rise" 
     (was, now) = (Model.of(job.surface, scan).mesh, Model.of(after, scan).mesh)
     is_no_worse = crossings.count(now) <= crossings.count(was)
       and crossings.count(now, crossings.real_depth) <= crossings.count(was, crossings.real_depth)
-    expect job.obstacles.allow(job.surface, job.fan, target) == is_no_worse
+    expect (job.obstacles.excess(job.surface, job.fan, target) is none) == is_no_worse
   }
 }
 

@@ -1,40 +1,43 @@
 // Keeps a collapse from pushing triangles through others, however the two are connected.
-//
-// It's the one rule that looks beyond a fan, so it also says when a collapse that it has refused is
-// worth trying again.
 import ./box_tree { Box3, BoxTree }
 import ./contact { Face }
 import ./fan { Fan, Target }
 import ./surface { Surface }
 
-pub type Obstacles {
-  boxes: BoxTree,  // Around each triangle that's left, flawed or not.
-  // For a triangle, the vertices that had a collapse refused which would have crossed it.
-  waiting: Map<u32, List<u32>> = Map(),
-  // The triangles that the collapse which was checked last would cross.
-  crossed: List<u32> = [],
+// It has a box around each triangle that's left, flawed or not.
+pub type Obstacles { boxes: BoxTree }
+
+// A number of pairs that cross, or a change in one. Deep ones are also counted alone, or a scan
+// that only touches itself, to within rounding, could have that traded for a real crossing.
+pub data Crossings { count: Int = 0, deep_count: Int = 0 }
+
+pub fn Crossings.is_any(self) -> Bool { @count > 0 or @deep_count > 0 }
+
+pub fn Crossings.plus(self, other: Crossings) -> Crossings {
+  Crossings { count: @count + other.count, deep_count: @deep_count + other.deep_count }
 }
 
-// The pairs that cross, of those in which a fan has a triangle.
-data Crossings {
-  count: Int = 0,
-  deep_count: Int = 0,
-  crossed: List<u32> = [],  // The triangles in those pairs that aren't the fan's.
+pub fn Crossings.minus(self, other: Crossings) -> Crossings {
+  Crossings { count: @count - other.count, deep_count: @deep_count - other.deep_count }
 }
 
 pub fn Obstacles.new(surface: Surface) -> Obstacles {
-  count = surface.corners.size / 3
-  Obstacles { boxes: BoxTree.new(count, triangle => box_of(face_of(surface, triangle))) }
+  boxes = BoxTree.new(
+    surface.corners.size / 3,
+    triangle => surface.middle(triangle).to_f32(),
+    triangle => box_of(face_of(surface, triangle)),
+  )
+
+  Obstacles { boxes }
 }
 
-fn face_of(surface: Surface, triangle: u32) -> Face {
-  first = triangle * 3
-  [surface.position_at(first), surface.position_at(first + 1), surface.position_at(first + 2)]
-}
-
-// Every position came from an F32, so nothing is rounded.
-fn box_of(face: Face) -> Box3 {
-  Box3.from_points([face[0].to_f32(), face[1].to_f32(), face[2].to_f32()])
+// Follows a collapse that the surface has just made.
+pub fn Obstacles.update(edit self, surface: Surface, fan: Fan) {
+  for wedge in fan.wedges {
+    triangle = wedge.triangle()
+    is_alive = surface.triangles.is_alive[triangle]
+    @boxes.set(triangle, if is_alive { box_of(face_of(surface, triangle)) } else { Box3.empty() })
+  }
 }
 
 // If some faces took a fan's place, none would cross another, or a triangle that's found near them.
@@ -56,39 +59,19 @@ spec fn misses_all(face: Face, others: [Face]) -> Bool {
   }
 }
 
-// Whether a collapse would add no crossing. If it would, its vertex waits for those in its way.
-pub fn Obstacles.allow(edit self, surface: Surface, fan: Fan, target: Target) -> Bool {
-  // A collapse that crosses nothing is allowed, and where nothing crosses yet, no other is.
-  spec crosses_nothing = (old self).has_room(stretched_faces(fan, target), surface, fan)
+// How many more pairs would cross after a collapse than now, or none if it would add no crossing.
+pub fn Obstacles.excess(self, surface: Surface, fan: Fan, target: Target) -> Crossings? {
+  // A collapse that crosses nothing is safe, and where nothing crosses yet, no other is.
+  spec crosses_nothing = @has_room(stretched_faces(fan, target), surface, fan)
 
-  claim if crosses_nothing { result }
-  claim if result and (old self).has_room(faces_of(fan), surface, fan) { crosses_nothing }
+  claim if crosses_nothing { result is none }
+  claim if result is none and @has_room(faces_of(fan), surface, fan) { crosses_nothing }
 
   after = @crossings_of(stretched_faces(fan, target), surface, fan)
-  @crossed = after.crossed
-  if after.count == 0 or after.is_no_worse_than(@crossings_of(faces_of(fan), surface, fan)) {
-    return true
-  }
+  if after.count == 0 { return none }
 
-  for triangle in @crossed { @waiting.get_or_insert(triangle, []).push_unique(fan.center) }
-  false
-}
-
-// Deep ones are also counted alone, or a scan that only touches itself, to within rounding, could
-// have that traded for a real crossing.
-fn Crossings.is_no_worse_than(self, before: Crossings) -> Bool {
-  @count <= before.count and @deep_count <= before.deep_count
-}
-
-fn faces_of(fan: Fan) -> List<Face> {
-  fan.wedges.map(wedge => [fan.position, wedge.start.position, wedge.end.position])
-}
-
-fn stretched_faces(fan: Fan, target: Target) -> List<Face> {
-  fan.wedges.filter_map(wedge => {
-    if wedge.touches(target.vertex) { return none }
-    [target.position, wedge.start.position, wedge.end.position]
-  })
+  excess = after.minus(@crossings_of(faces_of(fan), surface, fan))
+  if excess.is_any() { excess } else { none }
 }
 
 // How some faces would cross each other and the rest of the surface, if they took a fan's place.
@@ -113,19 +96,19 @@ fn Obstacles.crossings_of(self, faces: [Face], surface: Surface, fan: Fan) -> Cr
       == every done in near[..index] { is_out_of_the_way(done, faces, surface, fan) }
 
     if fan.wedges.any(wedge => wedge.triangle() == triangle) { continue }
-
-    count = found.count
     found.add(face_of(surface, triangle), faces, boxes)
-    if found.count > count { found.crossed.push(triangle) }
   }
 
   found
 }
 
-fn Obstacles.near(self, faces: [Face]) -> List<u32> {
-  var reach = Box3.empty()
-  for face in faces { reach = reach.union(box_of(face)) }
-  @boxes.overlapping(reach)
+fn Obstacles.near(self, faces: [Face]) -> List<u32> { @boxes.overlapping(box_around(faces)) }
+
+pub fn crossings_between(faces: [Face], others: [Face]) -> Crossings {
+  var found = Crossings {}
+  boxes = others.map(other => box_of(other))
+  for face in faces { found.add(face, others, boxes) }
+  found
 }
 
 // Counts one face against some others, whose boxes are given too.
@@ -146,21 +129,30 @@ fn Crossings.add(edit self, face: Face, others: [Face], boxes: [Box3]) {
   }
 }
 
-// Follows the collapse that was checked last, once the surface has made it. Returns the vertices
-// outside the fan whose collapses it may have made safe.
-pub fn Obstacles.accept(edit self, surface: Surface, fan: Fan) -> List<u32> {
-  var freed = List<u32>()
-  for wedge in fan.wedges {
-    triangle = wedge.triangle()
-    is_alive = surface.triangles.is_alive[triangle]
-    @boxes.set(triangle, if is_alive { box_of(face_of(surface, triangle)) } else { Box3.empty() })
-    if @waiting.swap_remove(triangle) is some(vertices) { freed.extend(vertices) }
-  }
+fn face_of(surface: Surface, triangle: u32) -> Face {
+  first = triangle * 3
+  [surface.position_at(first), surface.position_at(first + 1), surface.position_at(first + 2)]
+}
 
-  // A triangle that's now crossed gives its vertices a crossing that they can trade for another.
-  for triangle in @crossed {
-    for corner in surface.corners[triangle * 3..triangle * 3 + 3] { freed.push(corner.vertex) }
-  }
+pub fn faces_of(fan: Fan) -> List<Face> {
+  fan.wedges.map(wedge => [fan.position, wedge.start.position, wedge.end.position])
+}
 
-  freed
+// The faces that a collapse would leave in a fan's place.
+pub fn stretched_faces(fan: Fan, target: Target) -> List<Face> {
+  fan.wedges.filter_map(wedge => {
+    if wedge.touches(target.vertex) { return none }
+    [target.position, wedge.start.position, wedge.end.position]
+  })
+}
+
+// Every position came from an F32, so nothing is rounded.
+fn box_of(face: Face) -> Box3 {
+  Box3.from_points([face[0].to_f32(), face[1].to_f32(), face[2].to_f32()])
+}
+
+pub fn box_around(faces: [Face]) -> Box3 {
+  var all = Box3.empty()
+  for face in faces { all = all.union(box_of(face)) }
+  all
 }

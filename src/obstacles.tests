@@ -23,9 +23,8 @@ fn may_flatten(pieces: [Mesh]) -> Bool {
   for piece in pieces { scan = shapes.together(scan, piece) }
 
   var surface = Surface.new(scan), fan = Fan.new()
-  var obstacles = Obstacles.new(surface)
   fan.load(surface, 4)
-  obstacles.allow(surface, fan, fan.targets[0])
+  Obstacles.new(surface).excess(surface, fan, fan.targets[0]) is none
 }
 
 test "a collapse may come close to a triangle or touch it, but not cross it" {
@@ -51,15 +50,4 @@ test "a crossing that's no deeper than rounding isn't traded for a real one" {
   resting = pin_in_tent(1.0, F64(F32.from_bits(F32(0.1).bits() - 1)))
   expect crossings.count(shapes.together(tent(), resting)) == 1
   expect not may_flatten([resting, pin_in_tent(-1.0, 0.04)])
-}
-
-test "a triangle that a trade has crossed has its vertices tried again, since they may now trade" {
-  (above, below) = (pin_in_tent(1.0, 0.05), pin_in_tent(-1.0, 0.04))
-  var surface = Surface.new(shapes.together(shapes.together(tent(), above), below)), fan = Fan.new()
-  var obstacles = Obstacles.new(surface)
-  fan.load(surface, 4)
-  expect obstacles.allow(surface, fan, fan.targets[0])
-
-  surface.collapse(fan, fan.targets[0])
-  expect obstacles.accept(surface, fan) == [12, 13, 14]
 }

@@ -1,5 +1,6 @@
 // Tests of the built library on scans as large as a museum's.
 #include <chrono>
+#include <ctime>
 
 #include "audit.hpp"
 #include "borders.hpp"
@@ -38,6 +39,7 @@ static Reduction checked(const char *name, const Mesh &scan, uint64_t target, do
   EXPECT(result.deviation <= max_error);
   EXPECT(audit::used_vertex_count(result.mesh) == result.mesh.vertices.size());
   EXPECT(audit::euler_number(result.mesh) == audit::euler_number(scan));
+  EXPECT(audit::crossing_count(result.mesh) <= audit::crossing_count(scan));
   expect_no_flips(scan, result);
   const double border_gap = audit::expect_borders_kept(scan, result);
 
@@ -114,12 +116,11 @@ static void a_canceled_bust_keeps_every_rule() {
   EXPECT(result.stop == Stop::canceled && result.mesh.triangles.size() > 15'000);
 }
 
-// Reduces a scan in which nothing crosses, and checks that nothing does in its model.
+// Reduces a scan in which nothing crosses, so that nothing may in its model.
 static Reduction uncrossed(const char *name, const Mesh &scan, uint64_t target, double max_error,
                            const OnProgress &on_progress = {}) {
-  const Reduction result = checked(name, scan, target, max_error, on_progress);
-  EXPECT(audit::crossing_count(scan) == 0 && audit::crossing_count(result.mesh) == 0);
-  return result;
+  EXPECT(audit::crossing_count(scan) == 0);
+  return checked(name, scan, target, max_error, on_progress);
 }
 
 static void thin_walls_get_light_without_crossing() {
@@ -152,9 +153,7 @@ static void being_close_holds_nothing_back() {
 static void expect_reduced_despite(size_t crossings, const char *name, const Mesh &scan, uint64_t target) {
   const size_t before = audit::crossing_count(scan);
   EXPECT(0.95 * crossings < before && before < 1.05 * crossings);
-
-  const Reduction result = checked(name, scan, target, INFINITY);
-  EXPECT(result.stop == Stop::reached_target && audit::crossing_count(result.mesh) <= before);
+  EXPECT(checked(name, scan, target, INFINITY).stop == Stop::reached_target);
 }
 
 static void a_scan_that_crosses_itself_is_still_reduced() {
@@ -162,11 +161,28 @@ static void a_scan_that_crosses_itself_is_still_reduced() {
   expect_reduced_despite(11'000, "noisy bust", walls::shaken(shapes::bust(500), 0.075), 10'000);
 }
 
+// The slab's triangles are soon large, and each then crosses hundreds of the bust's. Counting those
+// again at each of the bust's collapses would take over five times as long.
+static void a_slab_that_cuts_through_a_bust_adds_little_time() {
+  const auto cpu_time = [](const Mesh &scan) {
+    const std::clock_t start = std::clock();
+    EXPECT(reduce(scan, 2000, INFINITY).stop == Stop::reached_target);
+    return std::clock() - start;
+  };
+
+  const Mesh bust = walls::shaken(shapes::bust(400), 0);
+  const Mesh slab = walls::sheet(100, 100, [](double across, double along) {
+    return audit::Vector{400 * across - 200, 400 * along - 50, 3.3};
+  });
+  EXPECT(cpu_time(walls::together(bust, slab)) < 3 * cpu_time(bust));
+}
+
 int main() {
   thin_walls_get_light_without_crossing();
   nor_do_they_cross_with_no_limit_or_when_canceled();
   being_close_holds_nothing_back();
   a_scan_that_crosses_itself_is_still_reduced();
+  a_slab_that_cuts_through_a_bust_adds_little_time();
   a_bust_keeps_its_nose_and_chisel_marks();
   a_plaque_spends_its_triangles_on_the_carving();
   a_rough_plaque_stops_at_the_limit_and_faces_forward();

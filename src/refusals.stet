@@ -1,0 +1,76 @@
+// The collapses that were refused for adding a crossing, which another collapse can make safe.
+//
+// Each keeps its excess up to date, from the few triangles that a collapse near it changes. Trying
+// it again each time would be quadratic where a large, flat fan cuts through fine carving.
+import ./box_tree { Box3, BoxTree }
+import ./contact { Face }
+import ./fan { Fan, Target }
+import ./obstacles { Crossings, box_around, crossings_between, faces_of, stretched_faces }
+import ./surface { Surface }
+
+data Refusal { target: Target, excess: Crossings }
+
+pub type Refusals {
+  by_vertex: Map<u32, List<Refusal>> = Map(),
+  boxes: BoxTree,        // Around the fan of each of those vertices, and empty for the others.
+  fan: Fan = Fan.new(),  // It's only here so that its lists are reused.
+}
+
+pub fn Refusals.new(surface: Surface) -> Refusals {
+  vertices = surface.vertices
+  Refusals {
+    boxes: BoxTree.new(
+      vertices.size,
+      vertex => vertices[vertex].position.to_f32(),
+      _ => Box3.empty(),
+    ),
+  }
+}
+
+pub fn Refusals.add(edit self, fan: Fan, target: Target, excess: Crossings) {
+  @by_vertex.get_or_insert(fan.center, []).push(Refusal { target, excess })
+  @boxes.set(fan.center, box_around(faces_of(fan)))
+}
+
+// Follows a collapse that the surface has just made, and returns the vertices that it has given a
+// safe one. The caller has to try those again, and the fan's own vertices, which are forgotten too.
+pub fn Refusals.update(edit self, surface: Surface, fan: Fan, target: Target) -> List<u32> {
+  @forget(fan.center)
+  for wedge in fan.wedges {
+    @forget(wedge.start.vertex)
+    @forget(wedge.end.vertex)
+  }
+
+  change = Change { removed: faces_of(fan), added: stretched_faces(fan, target) }
+  var freed = List<u32>()
+  for vertex in @boxes.overlapping(box_around(change.removed)) {
+    if @is_freed_by(change, surface, vertex) { freed.push(vertex) }
+  }
+
+  for vertex in freed { @forget(vertex) }
+  freed
+}
+
+data Change { removed: List<Face>, added: List<Face> }
+
+// How many more crossings it leaves some faces with.
+fn Change.effect_on(self, faces: [Face]) -> Crossings {
+  crossings_between(@added, faces).minus(crossings_between(@removed, faces))
+}
+
+// Brings a vertex's refusals up to date, and says whether one has no excess left.
+fn Refusals.is_freed_by(edit self, change: Change, surface: Surface, vertex: u32) -> Bool {
+  @fan.load(surface, vertex)
+  on_fan = change.effect_on(faces_of(@fan))
+  edit refusals = @by_vertex.get(vertex) else panic("only a vertex with refusals has a box")
+  for edit refusal in refusals {
+    on_collapse = change.effect_on(stretched_faces(@fan, refusal.target))
+    refusal.excess = refusal.excess.plus(on_collapse).minus(on_fan)
+  }
+
+  refusals.any(refusal => not refusal.excess.is_any())
+}
+
+fn Refusals.forget(edit self, vertex: u32) {
+  if @by_vertex.swap_remove(vertex) is not none { @boxes.set(vertex, Box3.empty()) }
+}
