@@ -1,6 +1,7 @@
 // Tests of the built library on scans as large as a museum's.
 #include <chrono>
 #include <ctime>
+#include <thread>
 
 #include "audit.hpp"
 #include "borders.hpp"
@@ -178,16 +179,20 @@ static void a_slab_that_cuts_through_a_bust_adds_little_time() {
 }
 
 int main() {
-  thin_walls_get_light_without_crossing();
-  nor_do_they_cross_with_no_limit_or_when_canceled();
-  being_close_holds_nothing_back();
-  a_scan_that_crosses_itself_is_still_reduced();
-  a_slab_that_cuts_through_a_bust_adds_little_time();
-  a_bust_keeps_its_nose_and_chisel_marks();
-  a_plaque_spends_its_triangles_on_the_carving();
-  a_rough_plaque_stops_at_the_limit_and_faces_forward();
-  a_base_of_slivers_is_reduced_like_any_flat_area();
-  hundreds_of_jagged_seams_are_kept();
-  the_estimate_is_no_worse_than_the_readme_says();
-  a_canceled_bust_keeps_every_rule();
+  std::thread tests[] = {
+      std::thread(thin_walls_get_light_without_crossing),
+      std::thread(nor_do_they_cross_with_no_limit_or_when_canceled),
+      std::thread(being_close_holds_nothing_back),
+      std::thread(a_scan_that_crosses_itself_is_still_reduced),
+      std::thread(a_bust_keeps_its_nose_and_chisel_marks),
+      std::thread(a_plaque_spends_its_triangles_on_the_carving),
+      std::thread(a_rough_plaque_stops_at_the_limit_and_faces_forward),
+      std::thread(a_base_of_slivers_is_reduced_like_any_flat_area),
+      std::thread(hundreds_of_jagged_seams_are_kept),
+      std::thread(the_estimate_is_no_worse_than_the_readme_says),
+      std::thread(a_canceled_bust_keeps_every_rule),
+  };
+  for (auto &test : tests) test.join();
+
+  a_slab_that_cuts_through_a_bust_adds_little_time();  // It's timed, so it runs alone.
 }
