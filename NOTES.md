@@ -41,7 +41,7 @@ None.
   their F32 coordinates. It makes no difference whether they're in the same piece, share a vertex or
   belong to a flaw. Being close isn't crossing, and nor is touching at a corner or along an edge.
 - A collapse that would add a crossing is unsafe. It's skipped, dearer ones are still tried, and it's
-  tried again once what was in its way has moved.
+  tried again as soon as another collapse has made it safe.
 - A scan that already crosses itself is neither rejected nor repaired. It's reduced there too, and a
   collapse may trade one crossing for another.
 - A crossing that's no deeper than rounding counts, but is never traded for a deeper one. So where

@@ -2,8 +2,8 @@
 
 A library that a C++ scanning tool calls to make a lighter model of a sculpture. It collapses edges,
 least quadric error first, until it reaches a target number of triangles. Flat areas go first, and
-carving, open rims and texture seams stay. It returns the model, an estimate of how far that strays
-from the scan, and why it stopped.
+carving, open rims and texture seams stay. Thin walls never pass through each other. It returns the
+model, an estimate of how far that strays from the scan, and why it stopped.
 
 ## Try it
 
@@ -78,14 +78,24 @@ less. So the gap can widen by twice that. On a scan with the bust's area of 157,
 A thin wall's two sides never pass through each other, whatever the target and the limit, and also
 if you cancel. A hollow ball with a wall of 0.3 mm goes from 65,536 triangles to 1,920 with a limit of
 0.5. The wall's thickness isn't kept, so its sides can come as close as touching. A scan that already
-crosses itself is still reduced, and its model has no more pairs of triangles that cross.
+crosses itself is still reduced, and its model has at most as many pairs of triangles that cross.
 
 `source_vertices` and `source_triangles` lead back to the scan, for carrying over colors or normals.
 
 A number that isn't finite, an index that's out of range or a negative limit throws
 `std::invalid_argument`. Flawed parts of a scan are left in place, and the rest is reduced around
-them. NOTES.md has the details. A million triangles took about 7 s and 215 MB on one core of a
-server, and eight million took 85 s and 1.7 GB. Several threads can each run a reduction at once.
+them. NOTES.md has the details.
+
+A million triangles took about 10 s and 280 MB on one core of a server, and eight million took 110 s
+and 2.2 GB. About half of that time goes to looking for crossings. Several threads can each run a
+reduction at once. It's slower where many long triangles lie close together, or where large ones cut
+through fine ones, and seconds can then pass between reports:
+
+| Scan | Triangles | Time |
+|-|-:|-:|
+| A cone whose triangles all meet at its tip. Twice as many take four times as long | 20,000 | 4 s |
+| A turntable's base of slivers, if it's tilted | 216,000 | 10 s |
+| A noisy sheet that crosses a flat one all over | 325,000 | 20 s |
 
 ## What's proved
 Angles and distances are as F64 arithmetic works them out, so they hold to within rounding.
@@ -116,6 +126,9 @@ For every collapse:
 - Each side of a rim or a seam keeps a triangle, and a seam's two sides still differ.
 - The two vertices that are joined have no neighbor in common, apart from in the triangles that
   vanish. That this keeps holes and pieces as they were is only tested.
+- If the triangles that it replaces don't cross each other or any that's found near them, nor do the
+  new ones. That check never refuses a collapse that crosses nothing. Finding the nearby triangles,
+  the formula for crossing, and the count where the scan already crosses are only tested.
 
 The proofs stop at the links between triangles. So "no triangle" and "no neighbor" in that list mean
 those that a walk around the vertex finds, and that it finds them all is only tested. Nothing proves
@@ -132,14 +145,17 @@ If one failed, C++ would get a `std::runtime_error`, and no model.
 - On generated shapes with random holes and flaws, slow and independent checks confirm the deviation,
   that rims and seams stay in place with their texture, that flaws and junctions stay put, and that
   pieces, holes and islands stay as they were.
+- On generated thin walls, some of which already cross, a slow and independent count confirms that no
+  collapse adds a crossing, and that none is refused needlessly. One that was refused is made in its
+  turn once it's safe, and the reason for stopping is true.
 - Each limit on angles, thinness, outlines and texture is tried from just inside and just outside.
 - Other tests cover the costs and the order of collapses, flat areas going before carving even if
   they're made of slivers, seams with duplicated vertices staying closed, the choice between
   `error_limit` and `no_safe_collapse`, progress reports and the C++ header.
-- At real size, every rim and seam is followed into the model, and the deviation and flips are
-  checked. That's on a bust of a million triangles, a canceled reduction, and a bust with ragged
-  holes and 390 jagged islands, among others. On two busts, points between those that the library
-  measures are checked too, in both directions.
+- At real size, every rim and seam is followed into the model, and the deviation, flips and
+  crossings are checked. That's on a bust of a million triangles, a hollow ball, canceled reductions,
+  and a bust with ragged holes and 390 jagged islands, among others. On two busts, points between
+  those that the library measures are checked too, in both directions.
 
 No real scan has been tried.
 
