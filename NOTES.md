@@ -1,7 +1,10 @@
 # Notes
 
 ## Open questions
-None.
+- How much should "a uv within 1/2048 will do" forgive? I took the reading that errs high. It's only
+  for a uv that lies beyond an edge of a rim or a seam, and that's measured to the point of the edge
+  whose uv is nearest. So paint that slides along a seam counts in full, even by less than 1/2048.
+  Forgiving that too would let a tight paint limit remove a few more triangles there.
 
 ## Rules that must always hold
 1. The deviation that's reported is never over my error limit. No corner or middle of one of the
@@ -15,15 +18,29 @@ None.
 7. When I cancel, it stops, and what I get back is still a sound model.
 8. No collapse adds to the number of pairs of triangles that cross. If nothing in my scan passes
    through anything else, nothing in my model does.
+9. The paint shift that's reported is never over my paint limit, and the paint at no corner or middle
+   of one of the scan's triangles has moved farther than that.
+10. Without a paint limit, measuring the paint changes nothing in the model, the deviation or the
+    reason for stopping. With one, every other rule still applies.
 
 ## Other rules
 - A collapse moves a vertex onto a neighbor, so the model only has the scan's own positions and uvs.
   Most remove two triangles, so it can end one below the target.
-- A collapse that would pass the error limit is skipped, and dearer ones are still tried. It only
-  stops early when none is left.
+- A collapse that would pass the error limit or the paint limit is skipped, and dearer ones are still
+  tried. It only stops early when none is left. The reason is then `error_limit` if that alone holds
+  back some safe collapse, or else `paint_limit` if any safe collapse is left.
 - The error limit applies to the estimate, and isn't a bound on every point. It's a distance between
-  surfaces, so it doesn't cover the texture inside an island.
-- A limit of 0 leaves no room for rounding, so a flat area that's tilted is then hardly reduced.
+  surfaces, so only the paint limit covers the texture inside an island.
+- A limit of 0 leaves no room for the rounding of the scan's own numbers. So a flat area is then
+  hardly reduced if it's tilted, or for a paint limit, if its uvs are only even to within rounding.
+- A point's paint shift is its distance to the nearest point of the model that has its uv, anywhere in
+  its own island, and is infinite if there's none. So where a texture is mirrored or repeated within
+  an island, another copy can stand in. The line that it's mirrored along isn't a seam, and can't slip.
+- A flawed edge counts as a rim for the paint, so it doesn't join two islands.
+- The shift that's reported is the most that there has been after any collapse, so the last model's
+  may be less. It's 0 without a texture.
+- A collapse that was skipped for its paint is tried again as soon as another has made it allowed.
+- If both limits are bad, the message names the error limit.
 - Among collapses with no error, the shortest edge goes first.
 - A vertex on a rim or a seam only moves along it. One where they meet or end never moves.
 - Pieces that meet without matching vertices have separate rims, so a crack can open between them.
