@@ -26,7 +26,7 @@ fn uv_corners(mesh: Mesh, triangle: Triangle) -> List<Vec3<F64>> {
 
 fn normal(points: [Vec3<F64>]) -> Vec3<F64> { (points[1] - points[0]).cross(points[2] - points[0]) }
 
-fn share_along(point: Vec3<F64>, a: Vec3<F64>, b: Vec3<F64>) -> F64 {
+pub fn share_along(point: Vec3<F64>, a: Vec3<F64>, b: Vec3<F64>) -> F64 {
   if a == b {
     0.0
   } else {
@@ -34,11 +34,11 @@ fn share_along(point: Vec3<F64>, a: Vec3<F64>, b: Vec3<F64>) -> F64 {
   }
 }
 
-fn to_segment(point: Vec3<F64>, a: Vec3<F64>, b: Vec3<F64>) -> F64 {
+pub fn to_segment(point: Vec3<F64>, a: Vec3<F64>, b: Vec3<F64>) -> F64 {
   (point - a.mix(b, share_along(point, a, b))).length()
 }
 
-fn to_triangle(point: Vec3<F64>, points: [Vec3<F64>; 3]) -> F64 {
+pub fn to_triangle(point: Vec3<F64>, points: [Vec3<F64>; 3]) -> F64 {
   up = normal(points)
   var is_above = up.length() > 0.0, nearest = F64.infinity()
   for i in 0..3 {

@@ -53,21 +53,26 @@ pub fn kind_of(sides: [EdgeUse]) -> EdgeKind {
 pub fn of(mesh: Mesh) -> Connections {
   all = edges(mesh)
   used = Set.of(mesh.triangles.flat_map(triangle => copy triangle.vertices[..]))
-  var within_islands = List.filled_by(mesh.triangles.size, triangle => (triangle, triangle))
-  for _, sides in all {
-    if kind_of(sides) is :plain { within_islands.push((sides[0].triangle, sides[1].triangle)) }
-  }
-
   distinct = Set.of(mesh.triangles.map(triangle => triangle.vertices[..].sorted()))
   Connections {
     euler_number: used.size - all.size + mesh.triangles.size,
     pieces: group_count(links(all, _ => true)),
     rims: group_count(links(all, kind => kind is :rim)),
-    islands: group_count(within_islands),
+    islands: Set.of(islands(mesh)).size,
     seam_networks: group_count(links(all, kind => kind is :seam)),
     flawed_edges: links(all, kind => kind is :flawed).size,
     repeated_triangles: mesh.triangles.size - distinct.size,
   }
+}
+
+// For each triangle, the first one in its island.
+pub fn islands(mesh: Mesh) -> List<Int> {
+  var parents = Map<Int, Int>()
+  for _, sides in edges(mesh) {
+    if kind_of(sides) is :plain { join(edit parents, sides[0].triangle, sides[1].triangle) }
+  }
+
+  List.filled_by(mesh.triangles.size, triangle => root(edit parents, triangle))
 }
 
 fn links(all: Map<(u32, u32), List<EdgeUse>>, wanted: fn(EdgeKind) -> Bool) -> List<(Int, Int)> {
@@ -82,12 +87,13 @@ fn links(all: Map<(u32, u32), List<EdgeUse>>, wanted: fn(EdgeKind) -> Bool) -> L
 // The number of groups that some links join their ends into.
 fn group_count(pairs: [(Int, Int)]) -> Int {
   var parents = Map<Int, Int>()
-  for (a, b) in pairs {
-    (root_a, root_b) = (root(edit parents, a), root(edit parents, b))
-    parents[max(root_a, root_b)] = min(root_a, root_b)
-  }
-
+  for (a, b) in pairs { join(edit parents, a, b) }
   parents.count((item, parent) => item == parent)
+}
+
+fn join(edit parents: Map<Int, Int>, a: Int, b: Int) {
+  (root_a, root_b) = (root(edit parents, a), root(edit parents, b))
+  parents[max(root_a, root_b)] = min(root_a, root_b)
 }
 
 fn root(edit parents: Map<Int, Int>, item: Int) -> Int {

@@ -87,6 +87,10 @@ pub fn with_island(mesh: Mesh, is_inside: fn(Point) -> Bool) -> Mesh {
   cut
 }
 
+pub fn painted(mesh: Mesh, new_uv: fn(Uv) -> Uv) -> Mesh {
+  Mesh { ..mesh, uvs: mesh.uvs.map(new_uv) }
+}
+
 // A closed ring with two seams, which cross at vertex 0.
 pub fn torus(n: Int) -> Mesh {
   Mesh {
