@@ -13,9 +13,10 @@ import ./surface { Surface }
 const outline_share = 0.001
 
 // How far the texture may slip at a border. It's one texel of a 2,048 by 2,048 image.
-const max_slip = 1.0 / 2048.0
+pub const max_slip = 1.0 / 2048.0
 
-data Mark { position: Vec3<F64>, uv: Vec2<F64> }
+// A point of the scan, with its place in the texture.
+pub data Mark { position: Vec3<F64>, uv: Vec2<F64> }
 
 pub type Borders {
   tolerance: F64,

@@ -106,7 +106,12 @@ fn Piece.distance_over_border(self, dab: Dab) -> F64 {
     inward = edge.cross(inside.uv - from.uv)
     if edge.cross(dab.uv - from.uv) * inward > 0.0 { continue }
 
-    share = audit.share_along(Vec3.of(dab.uv, 0.0), Vec3.of(from.uv, 0.0), Vec3.of(to.uv, 0.0))
+    share = if from.uv == to.uv {
+      audit.share_along(dab.position, from.position, to.position)
+    } else {
+      audit.share_along(Vec3.of(dab.uv, 0.0), Vec3.of(from.uv, 0.0), Vec3.of(to.uv, 0.0))
+    }
+
     beside = from.mix(to, share)
     if (beside.uv - dab.uv).length() <= 1.0 / 2048.0 + uv_rounding {
       nearest = min(nearest, (beside.position - dab.position).length())
