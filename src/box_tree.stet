@@ -5,12 +5,25 @@ import extra/space { Bounds }
 
 pub type Box3 = Bounds<F32>
 
+// A box in any number of dimensions.
+pub trait Extent {
+  empty() -> Self
+  union(self, other: Self) -> Self
+  overlaps(self, other: Self) -> Bool
+}
+
+pub Bounds<T: Float + Ordered> is Extent {
+  fn empty() -> Bounds<T> { Bounds.empty() }
+  fn union(self, other: Bounds<T>) -> Bounds<T> { @union(other) }
+  fn overlaps(self, other: Bounds<T>) -> Bool { overlap(self, other) }
+}
+
 // An item keeps the place that it's given at the start, and the boxes above it are kept tight. So
 // searches stay quick as long as each item stays near its home, for its size.
-pub type BoxTree {
+pub type BoxTree<B: Extent + Plain + Equal> {
   // The first level has the items' boxes. In each one above, box i is around the boxes from
   // `i * child_count` on in the level below. The last has no more than `child_count`.
-  levels: List<List<Box3>>,
+  levels: List<List<B>>,
   items: List<u32>,   // The item at each place in the first level.
   places: List<u32>,  // Each item's place there.
 }
@@ -20,7 +33,7 @@ const child_count = 4
 data Placed { item: u32, home: Vec3<F32> }
 
 // The items are numbered from 0. Each has a home, which is a point that its box will stay near.
-pub fn BoxTree.new(count: Size, home_of: fn(u32) -> Vec3<F32>, box_of: fn(u32) -> Box3) -> BoxTree {
+pub fn BoxTree.new(count: Size, home_of: fn(u32) -> Vec3<F32>, box_of: fn(u32) -> B) -> BoxTree<B> {
   var placed = List.filled_by(count, i => Placed { item: u32(i), home: home_of(u32(i)) })
   arrange(edit placed)
 
@@ -28,7 +41,7 @@ pub fn BoxTree.new(count: Size, home_of: fn(u32) -> Vec3<F32>, box_of: fn(u32) -
   var places = List.filled(count, u32(0))
   for place, item in items { places[item] = u32(place) }
 
-  var levels = List<List<Box3>>(), level = items.map(item => box_of(item))
+  var levels = List<List<B>>(), level = items.map(item => box_of(item))
   while level.size > child_count {
     above = List.filled_by(level.size.ceil_div(child_count), parent => around(level, parent))
     levels.push(replace(edit level, above))
@@ -56,14 +69,14 @@ fn arrange(edit placed: [Placed]) {
 }
 
 // The box around a parent's children.
-fn around(level: [Box3], parent: Int) -> Box3 {
-  var all = Box3.empty()
+fn around<B: Extent + Plain>(level: [B], parent: Int) -> B {
+  var all = B.empty()
   for box in level[parent * child_count..].first_items(child_count) { all = all.union(box) }
   all
 }
 
 // Gives an item a new box. With an empty one, it's never found.
-pub fn BoxTree.set(edit self, item: u32, box: Box3) {
+pub fn BoxTree.set(edit self, item: u32, box: B) {
   var place = Int(@places[item]), changed = box
   for edit level in @levels {
     if level[place] == changed { return }
@@ -74,7 +87,7 @@ pub fn BoxTree.set(edit self, item: u32, box: Box3) {
 }
 
 // Boxes that only touch don't overlap, but a flat one overlaps any that reaches both its sides.
-pub fn overlap(a: Box3, b: Box3) -> Bool {
+pub fn overlap<T: Float + Ordered>(a: Bounds<T>, b: Bounds<T>) -> Bool {
   (a.low.x < b.high.x)
     & (b.low.x < a.high.x)
     & (a.low.y < b.high.y)
@@ -83,7 +96,7 @@ pub fn overlap(a: Box3, b: Box3) -> Bool {
     & (b.low.z < a.high.z)
 }
 
-pub fn BoxTree.overlapping(self, box: Box3) -> List<u32> {
+pub fn BoxTree.overlapping(self, box: B) -> List<u32> {
   // Each level is searched as a whole, so that its cache misses overlap.
   var found: List<u32> = [0], parents = List<u32>()
   for level in reverse @levels {
@@ -92,7 +105,7 @@ pub fn BoxTree.overlapping(self, box: Box3) -> List<u32> {
     for parent in parents {
       first = Int(parent) * child_count
       for place in first..min(first + child_count, level.size) {
-        if overlap(level[place], box) { found.push(u32(place)) }
+        if level[place].overlaps(box) { found.push(u32(place)) }
       }
     }
   }

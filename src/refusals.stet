@@ -12,7 +12,7 @@ data Refusal { target: Target, excess: Crossings }
 
 pub type Refusals {
   by_vertex: Map<u32, List<Refusal>> = Map(),
-  boxes: BoxTree,        // Around the fan of each of those vertices, and empty for the others.
+  boxes: BoxTree<Box3>,  // Around the fan of each of those vertices, and empty for the others.
   fan: Fan = Fan.new(),  // It's only here so that its lists are reused.
 }
 
