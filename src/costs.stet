@@ -17,7 +17,7 @@ pub fn Costs.new(surface: Surface) -> Costs {
     for corner in triangle * 3..triangle * 3 + 3 {
       vertex = surface.corners[corner].vertex
       quadrics[vertex] = quadrics[vertex] + plane
-      if not surface.corners[corner].is_open() and not surface.is_seam(corner) { continue }
+      if not surface.is_border(corner) { continue }
 
       edge = surface.position_at(next(corner)) - surface.position_at(corner)
       outward = edge.cross(normal).normalize_or_zero()

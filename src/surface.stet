@@ -217,6 +217,8 @@ pub fn Surface.is_seam(self, edge: u32) -> Bool {
   @corners[edge].uv != @corners[next(twin)].uv or @corners[next(edge)].uv != @corners[twin].uv
 }
 
+pub fn Surface.is_border(self, edge: u32) -> Bool { @corners[edge].is_open() or @is_seam(edge) }
+
 pub type Walk { corners: [Corner], start: u32, current: u32 }
 
 // The corners at a vertex, counterclockwise. The vertex can't be set aside or unused.
