@@ -10,8 +10,9 @@ pub data Goal {
 }
 
 pub data Progress {
-  triangles: Int,  // How many are left.
-  deviation: F64,  // How far the model strays so far.
+  triangles: Int,    // How many are left.
+  deviation: F64,    // How far the model strays so far.
+  paint_shift: F64,  // How far its paint has moved so far.
 }
 
 pub type Answer = proceed | cancel
@@ -34,6 +35,9 @@ pub data Reduction {
   // An estimate of how far the model strays. No corner or middle of one of the scan's triangles is
   // farther from it than this. Other points can be a few times as far.
   deviation: F64,
+  // The paint at none of those points has moved farther than this. It's infinite if an island has
+  // lost part of its texture, and 0 if the scan has none.
+  paint_shift: F64,
 }
 
 // Refused collapses count too, so reports keep coming when little can be removed.
@@ -59,7 +63,12 @@ export fn reduce(scan: Mesh, goal: Goal, on_progress: fn(Progress) -> Answer) ->
 
   var job = Job.new(scan, goal.max_error)
   stop = run(edit job, goal.target_triangles, on_progress)
-  Reduction { model: Model.of(job.surface, scan), stop, deviation: job.deviation }
+  Reduction {
+    model: Model.of(job.surface, scan),
+    stop,
+    deviation: job.deviation,
+    paint_shift: job.paint_shift,
+  }
 }
 
 fn run(edit job: Job, target_triangles: u64, on_progress: fn(Progress) -> Answer) -> Stop {
@@ -85,7 +94,11 @@ fn run(edit job: Job, target_triangles: u64, on_progress: fn(Progress) -> Answer
 }
 
 fn report(job: Job, on_progress: fn(Progress) -> Answer) -> Answer {
-  on_progress(Progress { triangles: job.surface.triangles.count, deviation: job.deviation })
+  on_progress(Progress {
+    triangles: job.surface.triangles.count,
+    deviation: job.deviation,
+    paint_shift: job.paint_shift,
+  })
 }
 
 // Says in English why a call was rejected.

@@ -6,6 +6,8 @@ import ./tests/audit
 import ./tests/connections
 import ./tests/crossings
 import ./tests/shapes { Shape }
+import ./tests/shifts
+import ./tests/textures { Layout }
 
 fn reduce_to(scan: Mesh, target_triangles: u64) -> Reduction {
   reduce(scan, Goal { target_triangles, max_error: F64.infinity() }, _ => :proceed)
@@ -130,10 +132,11 @@ test "every rule holds, even for a damaged scan" (
 ) {
   scan = shapes.damaged(shape.mesh(8), seed)
   goal = Goal { target_triangles: target % 128, max_error: limit.max_error }
-  Reduction { model, stop, deviation } = reduce(scan, goal, _ => :proceed)
+  Reduction { model, stop, deviation, paint_shift } = reduce(scan, goal, _ => :proceed)
   expect (stop == :reached_target) == (model.mesh.triangles.size <= goal.target_triangles)
   expect stop != :canceled and (stop != :error_limit or limit != :unlimited)
   expect deviation <= goal.max_error
+  expect shifts.worst(scan, model) <= paint_shift + shifts.rounding
   expect connections.of(model.mesh) == connections.of(scan)
   audit.expect_near(scan, model.mesh, deviation)
   audit.expect_borders_kept(scan, model.mesh, deviation)
@@ -319,10 +322,12 @@ test "progress starts at the whole scan, and only moves forward" {
     :proceed
   })
 
-  expect reports.size >= 3 and reports[0] == Progress { triangles: 2 * 48 * 48, deviation: 0.0 }
+  expect reports.size >= 3
+    and reports[0] == Progress { triangles: 2 * 48 * 48, deviation: 0.0, paint_shift: 0.0 }
   for i in 1..reports.size {
     expect reports[i].triangles <= reports[i - 1].triangles
     expect reports[i - 1].deviation <= reports[i].deviation <= reduction.deviation
+    expect reports[i - 1].paint_shift <= reports[i].paint_shift <= reduction.paint_shift
   }
 }
 
@@ -347,13 +352,13 @@ test "a report comes about once in a thousand tries, and none if there's nothing
 test "a cancel stops at once, with the sound model that was last reported" {
   (scan, cancel_at) = (shapes.torus(48), each(1, 2))
   var reports = List<Progress>()
-  Reduction { model, stop, deviation } = reduce(scan, no_limits, progress => {
+  Reduction { model, stop, deviation, paint_shift } = reduce(scan, no_limits, progress => {
     reports.push(progress)
     if reports.size == cancel_at { :cancel } else { :proceed }
   })
 
   expect stop == :canceled and reports.size == cancel_at
-  expect reports.last() == Progress { triangles: model.mesh.triangles.size, deviation }
+  expect reports.last() == Progress { triangles: model.mesh.triangles.size, deviation, paint_shift }
   expect connections.of(model.mesh) == connections.of(scan)
   audit.expect_no_flips(scan, model)
 }
@@ -431,6 +436,7 @@ test "the scan's units make no difference, however large or small" {
   (plain, other) = (reduce_within(scan, 0.01), reduce_within(scaled, 0.01 * F64(scale)))
   expect other.model.mesh.triangles == plain.model.mesh.triangles
   expect other.deviation == plain.deviation * F64(scale)
+  expect other.paint_shift == plain.paint_shift * F64(scale)
 }
 
 test "vertices can be anywhere" (shape: Shape, moves: List<(u8, Point)>, limit: Limit) {
@@ -442,4 +448,15 @@ test "vertices can be anywhere" (shape: Shape, moves: List<(u8, Point)>, limit: 
   reduction = reduce_within(scan, limit.max_error)
   expect reduction.deviation.is_finite()
   expect connections.of(reduction.model.mesh) == connections.of(scan)
+}
+
+test "paint that slides over a flat plate is reported, though the surface never strays" {
+  reduction = reduce_within(Layout.bulging.on(shapes.flat_plate(10)), 0.0)
+  expect reduction.model.mesh.triangles.size == 2 and reduction.deviation == 0.0
+  expect reduction.paint_shift.is_near(0.05, 1e-6)
+}
+
+test "the shift is infinite if part of the texture is lost, and 0 if there's none" {
+  expect reduce_to(Layout.mirrored.on(shapes.flat_plate(20)), 0).paint_shift == F64.infinity()
+  expect reduce_to(Mesh { ..shapes.torus(8), uvs: [] }, 0).paint_shift == 0.0
 }

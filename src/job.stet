@@ -6,6 +6,7 @@ import ./facing { Facing }
 import ./fan { Fan, Target }
 import ./mesh { Mesh }
 import ./obstacles { Obstacles }
+import ./paint { Paint }
 import ./queue { Entry, Queue }
 import ./refusals { Refusals }
 import ./surface { Surface, next, previous }
@@ -14,7 +15,9 @@ pub type Job {
   pub readonly surface: Surface,
   pub readonly max_error: F64,
   pub readonly deviation: F64 = 0.0,
+  pub readonly paint_shift: F64 = 0.0,
   drift: Drift,
+  paint: Paint?,  // It's none if there's no texture, or once the shift is infinite.
   costs: Costs,
   facing: Facing,
   borders: Borders,
@@ -36,6 +39,9 @@ const max_fan_size = 128
 
 data Choice { cost: F64, target: Target }
 
+// How far the surface and its paint would have moved after a collapse.
+data Movement { deviation: F64, paint_shift: F64 }
+
 // `scan` has to have been validated.
 pub fn Job.new(scan: Mesh, max_error: F64) -> Job {
   claim identical(result.max_error, max_error) and result.deviation == 0.0
@@ -45,6 +51,7 @@ pub fn Job.new(scan: Mesh, max_error: F64) -> Job {
   var job = Job {
     max_error,
     drift: Drift.new(surface),
+    paint: if scan.uvs.is_empty() { none } else { Paint.new(surface) },
     costs: Costs.new(surface),
     facing: Facing.new(surface),
     borders: Borders.new(surface),
@@ -106,8 +113,9 @@ pub fn Job.step(edit self) {
       return
     }
 
-    if @deviation_if_allowed(target) is some(deviation) {
-      @deviation = deviation
+    if @movement_if_allowed(target) is some(movement) {
+      @deviation = movement.deviation
+      @paint_shift = movement.paint_shift
       @collapse(target)
       return
     }
@@ -141,6 +149,7 @@ fn Job.prefetch_fan(self) {
     @queue.prefetch(wedge.start.vertex)
     @facing.prefetch(wedge.triangle())
     @drift.prefetch(wedge.triangle())
+    if @paint is some(paint) { paint.prefetch(wedge.triangle()) }
     @surface.corners.prefetch(@surface.corners[next(wedge.corner)].twin)
     @surface.corners.prefetch(@surface.vertices[wedge.start.vertex].corner)
   }
@@ -160,23 +169,29 @@ fn Job.prefetch_beyond_fan(self) {
   }
 }
 
-// What the deviation would be after a collapse, or none if that's unsafe or passes the limit.
-fn Job.deviation_if_allowed(edit self, target: Target) -> F64? {
+// It's none if the collapse is unsafe or passes the limit.
+fn Job.movement_if_allowed(edit self, target: Target) -> Movement? {
   // It counts how far a border would move, and never forgets an earlier collapse.
-  claim if result is some(deviation) {
+  claim if result is some(movement) {
     @borders.gap_without(@fan) is some(gap)
-      and not (deviation < gap)
-      and not (deviation < @deviation)
+      and not (movement.deviation < gap)
+      and not (movement.deviation < @deviation)
   }
 
   @prefetch_beyond_fan()
   border_gap = try @border_gap_if_sound(@fan, target)
   deviation = try @drift.measure(@fan, target, max(@deviation, border_gap), @max_error)
+  movement = Movement { deviation, paint_shift: @paint_shift_after(target) }
 
   // This comes last, so that a refusal is only kept up to date if nothing else holds it back.
-  excess = @obstacles.excess(@surface, @fan, target) else return deviation
+  excess = @obstacles.excess(@surface, @fan, target) else return movement
   @refusals.add(@fan, target, excess)
   none
+}
+
+fn Job.paint_shift_after(edit self, target: Target) -> F64 {
+  edit paint = @paint else return @paint_shift
+  paint.measure(@surface, @fan, target, @paint_shift)
 }
 
 // Applies every rule but the error limit and crossing, and returns how far a border would move.
@@ -194,6 +209,8 @@ fn Job.collapse(edit self, target: Target) {
   @costs.merge(@surface, @fan.center, target.vertex)
   @surface.collapse(@fan, target)
   @obstacles.update(@surface, @fan)
+  if @paint_shift == F64.infinity() { @paint = none }
+  if edit @paint is some(paint) { paint.accept(@surface, @fan) }
 
   // The target's other neighbors can wait, since their costs have only risen.
   for index in 0..@fan.wedges.size { @enqueue(@fan.wedges[index].start.vertex) }

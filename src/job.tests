@@ -2,6 +2,8 @@ import random
 import ./model { Model }
 import /tests/crossings
 import /tests/shapes { Shape }
+import /tests/shifts
+import /tests/textures { Layout }
 import /tests/walls { Wall }
 
 // The cost of the cheapest allowed collapse, found by trying all of them.
@@ -11,7 +13,7 @@ fn cheapest_allowed(take job: Job) -> F64? {
     if not job.surface.vertices[vertex].role.can_move { continue }
     job.fan.load(job.surface, vertex)
     for target in copy job.fan.targets {
-      if job.deviation_if_allowed(target) is not none {
+      if job.movement_if_allowed(target) is not none {
         costs.push(job.costs.of(job.surface, vertex, target.vertex))
       }
     }
@@ -110,4 +112,30 @@ test "no collapse adds to the pairs that cross" (seed: u32) {
     before = replace(edit count, crossings.count(Model.of(job.surface, scan).mesh))
     expect count <= before
   }
+}
+
+fn Job.plain_shift(self, scan: Mesh) -> F64 { shifts.worst(scan, Model.of(@surface, scan)) }
+
+fn painted_scan(shape: Shape, layout: Layout, seed: u32) -> Mesh {
+  shapes.damaged(layout.on(shape.mesh(5), seed), seed)
+}
+
+fn expect_plain_shifts(scan: Mesh) {
+  var job = Job.new(scan, F64.infinity()), most = 0.0
+  while next_collapse(edit job) is not none {
+    most = max(most, job.plain_shift(scan))
+    expect job.paint_shift == most or job.paint_shift.is_near(most, shifts.rounding)
+  }
+}
+
+test "the paint shift is the most that a plain measure has found after any collapse" (
+  shape: Shape,
+  layout: Layout,
+  seed: u32,
+) {
+  expect_plain_shifts(painted_scan(shape, layout, seed))
+}
+
+test "so it is where two columns' uvs only differ by rounding" {
+  expect_plain_shifts(painted_scan(:vase, :mirrored, 0))
 }

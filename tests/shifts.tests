@@ -9,8 +9,9 @@ import ./shapes
 // Distances that are worked out in another way differ from these by up to this.
 pub const rounding = 1e-7
 
-// Uvs that are this close are the same.
-const uv_rounding = 1e-14
+// Coordinates in the texture are the same if they're this close, for their size. A triangle whose
+// uvs are one rounding of an F32 apart magnifies that 10^7 times.
+const uv_rounding = 1e-15
 
 data Dab { position: Vec3<F64>, uv: Vec2<F64> }
 
@@ -73,7 +74,8 @@ fn Piece.distance(self, dab: Dab) -> F64 {
 
   var left = copy @corners, nearest = F64.infinity()
   for outward in [vec2(1.0, 0.0), vec2(-1.0, 0.0), vec2(0.0, 1.0), vec2(0.0, -1.0)] {
-    left = clipped(left, corner => (corner.uv - dab.uv).dot(outward) - uv_rounding)
+    margin = uv_rounding * @corners.sum(corner => corner.uv.dot(outward).abs()) / 3.0
+    left = clipped(left, corner => (corner.uv - dab.uv).dot(outward) - margin)
     if left.is_empty() { return @distance_over_border(dab) }
   }
 

@@ -41,6 +41,7 @@ struct Reduction {
   std::vector<uint32_t> source_triangles;
   Stop stop;
   double deviation;
+  double paint_shift;
 };
 
 // Returns true to go on, or false to cancel.
@@ -118,7 +119,8 @@ inline Reduction reduce(const Mesh &scan, uint64_t target_triangles, double max_
           to_vector(model.source_vertices),
           to_vector(model.source_triangles),
           static_cast<Stop>(result.ok.stop),
-          result.ok.deviation};
+          result.ok.deviation,
+          result.ok.paint_shift};
 }
 
 }  // namespace reducer

@@ -1,0 +1,129 @@
+// Measures how far the paint has moved from where the scan had it.
+//
+// Each corner and middle of the scan's triangles is a sample, which belongs to a triangle of its
+// island that shows its uv. A collapse shares out its fan's samples, and measures each one again.
+import ./borders { Mark }
+import ./canvas { Canvas, Landing, corners_of, stretched_swatch }
+import ./fan { Fan, Target }
+import ./surface { Surface }
+import ./swatch { Swatch }
+
+// Each triangle's samples are a linked list.
+data Sample { mark: Mark, next: u32 }
+
+const no_sample = u32.max_value()
+
+// A triangle as it would be after a collapse.
+data Patch { triangle: u32, island: u32, swatch: Swatch }
+
+data Move { sample: u32, island: u32, triangle: u32 }
+
+pub type Paint {
+  canvas: Canvas,
+  first_samples: List<u32>,
+  samples: List<Sample> = [],
+  // These describe the collapse that was measured last.
+  patches: List<Patch> = [],
+  moves: List<Move> = [],
+}
+
+pub fn Paint.new(surface: Surface) -> Paint {
+  count = surface.corners.size / 3
+  var paint = Paint { canvas: Canvas.new(surface), first_samples: List.filled(count, no_sample) }
+  for triangle in 0..u32(count) {
+    marks = corners_of(surface, triangle)
+    uv = (marks[0].uv + marks[1].uv + marks[2].uv) / 3.0
+    paint.add(Mark { position: surface.middle(triangle), uv }, triangle)
+    for i, mark in marks {
+      if needs_sample(surface, triangle * 3 + u32(i)) { paint.add(mark, triangle) }
+    }
+  }
+
+  paint
+}
+
+// One corner stands for all of a vertex's on its side of a seam. A vertex that stays keeps its
+// paint.
+fn needs_sample(surface: Surface, corner: u32) -> Bool {
+  vertex = surface.vertices[surface.corners[corner].vertex]
+  if vertex.role is :seam { return surface.is_seam(corner) }
+  vertex.role.can_move and vertex.corner == corner
+}
+
+fn Paint.add(edit self, mark: Mark, triangle: u32) {
+  next = replace(edit @first_samples[triangle], u32(@samples.size))
+  @samples.push(Sample { mark, next })
+}
+
+pub fn Paint.prefetch(self, triangle: u32) {
+  @first_samples.prefetch(triangle)
+  @canvas.islands.prefetch(triangle)
+}
+
+// Returns a shift that no sample would have passed after a collapse, given one that none has now.
+pub fn Paint.measure(edit self, surface: Surface, fan: Fan, target: Target, shift: F64) -> F64 {
+  @patches.clear()
+  @moves.clear()
+  for wedge in fan.wedges {
+    (triangle, island) = (wedge.triangle(), @canvas.islands[wedge.triangle()])
+    @line_up(@first_samples[triangle], island)
+    if wedge.touches(target.vertex) { continue }
+    @patches.push(Patch { triangle, island, swatch: stretched_swatch(surface, fan, wedge, target) })
+  }
+
+  // The lists are walked side by side, so that their cache misses overlap.
+  var worst = shift, index = 0
+  while index < @moves.size {
+    Move { sample, island, .. } = @moves[index]
+    Sample { mark, next } = @samples[sample]
+    @line_up(next, island)
+
+    var landing = land(@patches, mark, island, worst)
+    if landing.shift > worst {
+      landing = @canvas.nearest(surface, fan, mark, island, landing.shift) else landing
+      worst = max(worst, landing.shift)
+    }
+
+    @moves[index].triangle = landing.triangle
+    index += 1
+  }
+
+  worst
+}
+
+// Adds a sample to the moves, whose triangle is filled in when its turn comes.
+fn Paint.line_up(edit self, sample: u32, island: u32) {
+  if sample == no_sample { return }
+  @samples.prefetch(sample)
+  @moves.push(Move { sample, island, triangle: 0 })
+}
+
+// Returns the patch on which a mark has shifted least. To save time, it settles for `enough`.
+fn land(patches: [Patch], mark: Mark, island: u32, enough: F64) -> Landing {
+  for patch in patches {
+    if patch.island == island
+        and patch.swatch.shift_within(mark) is some(shift)
+        and shift <= enough {
+      return Landing { triangle: patch.triangle, shift }
+    }
+  }
+
+  var best = Landing { triangle: patches[0].triangle, shift: F64.infinity() }
+  for patch in patches {
+    if patch.island != island { continue }
+    shift = patch.swatch.shift_of(mark)
+    if shift < best.shift { best = Landing { triangle: patch.triangle, shift } }
+  }
+
+  best
+}
+
+// Follows the collapse that was measured last, which the surface has just made.
+pub fn Paint.accept(edit self, surface: Surface, fan: Fan) {
+  for wedge in fan.wedges { @first_samples[wedge.triangle()] = no_sample }
+  for move in @moves {
+    @samples[move.sample].next = replace(edit @first_samples[move.triangle], move.sample)
+  }
+
+  @canvas.update(surface, fan)
+}
