@@ -7,6 +7,9 @@ pub data Goal {
   target_triangles: u64,
   // The most that the reported deviation may be, in the scan's own units. It can be 0 or infinity.
   max_error: F64,
+  // The same for the reported paint shift. It's optional, so that a goal in C that leaves it out
+  // has no limit, and not one of 0.
+  max_paint_shift: F64? = none,
 }
 
 pub data Progress {
@@ -21,13 +24,16 @@ pub type Answer = proceed | cancel
 pub type Stop =
   // The model has the target number of triangles, or fewer.
   | reached_target
-  // A further collapse would be safe, but would pass the error limit.
+  // A further collapse would be safe, and only the error limit holds it back.
   | error_limit
   // Any further collapse would damage a rim or a seam, flip a face, make a sliver, add a crossing,
   // change what's connected or move a flaw.
   | no_safe_collapse
   // The callback said to cancel. The model is as far as it got, and keeps every rule.
   | canceled
+  // Further collapses would be safe, but each would pass the paint limit, and perhaps the error
+  // limit.
+  | paint_limit
 
 pub data Reduction {
   model: Model,
@@ -47,7 +53,9 @@ const steps_per_report = 1024
 // collapse, and then about once for each thousand that it tries.
 export fn reduce(scan: Mesh, goal: Goal, on_progress: fn(Progress) -> Answer) -> Reduction
     fails BadInput {
-  claim succeeds == (goal.max_error >= 0.0 and scan.has_meaning())
+  spec paint_limit = goal.max_paint_shift else F64.infinity()
+
+  claim succeeds == (goal.max_error >= 0.0 and paint_limit >= 0.0 and scan.has_meaning())
   claim if succeeds { result.deviation <= goal.max_error }
   claim if succeeds {
     (result.stop is :reached_target) == (result.model.mesh.triangles.size <= goal.target_triangles)
@@ -58,10 +66,12 @@ export fn reduce(scan: Mesh, goal: Goal, on_progress: fn(Progress) -> Answer) ->
   claim if succeeds { result.model.mesh.has_indexes_in_range() }
   claim if succeeds { result.model.has_no_flips(scan) }
 
+  max_paint_shift = goal.max_paint_shift else F64.infinity()
   if goal.max_error.is_nan() or goal.max_error < 0.0 { fail :bad_error_limit }
+  if max_paint_shift.is_nan() or max_paint_shift < 0.0 { fail :bad_paint_limit }
   scan.validate()
 
-  var job = Job.new(scan, goal.max_error)
+  var job = Job.new(scan, goal.max_error, max_paint_shift)
   stop = run(edit job, goal.target_triangles, on_progress)
   Reduction {
     model: Model.of(job.surface, scan),
@@ -78,7 +88,11 @@ fn run(edit job: Job, target_triangles: u64, on_progress: fn(Progress) -> Answer
   var steps_until_report = 0
   while job.surface.triangles.count > target_triangles {
     if job.is_exhausted() {
-      return if job.has_safe_collapse() { :error_limit } else { :no_safe_collapse }
+      return match job.limit_in_the_way() {
+        some(:error) => :error_limit
+        some(:paint) => :paint_limit
+        none => :no_safe_collapse
+      }
     }
 
     if steps_until_report == 0 {

@@ -130,12 +130,33 @@ test "every rule holds, even for a damaged scan" (
   target: u8,
   limit: Limit,
 ) {
-  scan = shapes.damaged(shape.mesh(8), seed)
   goal = Goal { target_triangles: target % 128, max_error: limit.max_error }
+  expect_every_rule(shapes.damaged(shape.mesh(8), seed), goal)
+}
+
+test "and with any texture and paint limit" (
+  shape: Shape,
+  layout: Layout,
+  seed: u32,
+  limit: Limit,
+  paint_limit: Limit,
+) {
+  goal = Goal {
+    target_triangles: 0,
+    max_error: limit.max_error,
+    max_paint_shift: paint_limit.max_error,
+  }
+
+  expect_every_rule(shapes.damaged(layout.on(shape.mesh(8), seed), seed), goal)
+}
+
+fn expect_every_rule(scan: Mesh, goal: Goal) {
+  max_paint_shift = goal.max_paint_shift else F64.infinity()
   Reduction { model, stop, deviation, paint_shift } = reduce(scan, goal, _ => :proceed)
   expect (stop == :reached_target) == (model.mesh.triangles.size <= goal.target_triangles)
-  expect stop != :canceled and (stop != :error_limit or limit != :unlimited)
-  expect deviation <= goal.max_error
+  expect stop != :canceled and (stop != :error_limit or goal.max_error.is_finite())
+  expect stop != :paint_limit or max_paint_shift.is_finite()
+  expect deviation <= goal.max_error and paint_shift <= max_paint_shift
   expect shifts.worst(scan, model) <= paint_shift + shifts.rounding
   expect connections.of(model.mesh) == connections.of(scan)
   audit.expect_near(scan, model.mesh, deviation)
@@ -459,4 +480,68 @@ test "paint that slides over a flat plate is reported, though the surface never 
 test "the shift is infinite if part of the texture is lost, and 0 if there's none" {
   expect reduce_to(Layout.mirrored.on(shapes.flat_plate(20)), 0).paint_shift == F64.infinity()
   expect reduce_to(Mesh { ..shapes.torus(8), uvs: [] }, 0).paint_shift == 0.0
+}
+
+fn reduce_paint_within(scan: Mesh, max_paint_shift: F64, max_error: F64 = 0.0) -> Reduction {
+  reduce(scan, Goal { target_triangles: 0, max_error, max_paint_shift }, _ => :proceed)
+}
+
+test "a paint limit that has no meaning is rejected, even without a texture" {
+  (scan, bad) = (each(shapes.torus(4), shapes.cube(1)), each(-1.0, F64.nan()))
+  expect reduce_paint_within(scan, bad) fails :bad_paint_limit
+  expect reduce_paint_within(scan, bad, max_error: bad) fails :bad_error_limit
+}
+
+expect describe(:bad_paint_limit) == "the paint limit has to be 0 or more"
+
+test "a flat area keeps the triangles that its paint needs, and more for a tighter limit" {
+  scan = Layout.bulging.on(shapes.flat_plate(20))
+  (tight, loose) = (reduce_paint_within(scan, 0.001), reduce_paint_within(scan, 0.005))
+  expect tight.stop == :paint_limit and loose.stop == :paint_limit
+  expect 0.0009 < tight.paint_shift <= 0.001 and 0.004 < loose.paint_shift <= 0.005
+  expect loose.model.mesh.triangles.size < tight.model.mesh.triangles.size < 300
+}
+
+test "it gives up the rest before carving does" {
+  carved = shapes.shifted(shapes.plate(4, (x, y) => 0.01 * (x * x + y * y)), 2.0, 0.0, 0.0)
+  scan = shapes.together(carved, Layout.bulging.on(shapes.flat_plate(20)))
+  goal = Goal { target_triangles: 100, max_error: 1.0, max_paint_shift: 0.005 }
+  Reduction { model, stop, .. } = reduce(scan, goal, _ => :proceed)
+  expect stop == :reached_target and model.source_triangles.count(source => source < 32) == 32
+
+  // Once the flat area can give no more, the dearer collapses are still made.
+  lightest = reduce_paint_within(scan, 0.005, max_error: 1.0).model
+  expect lightest.source_triangles.count(source => source < 32) < 32
+}
+
+test "a paint limit of 0 allows what moves no paint" {
+  reduction = reduce_paint_within(each(Layout.even, Layout.plain).on(shapes.flat_plate(16)), 0.0)
+  expect reduction.model.mesh.triangles.size == 2
+  expect reduction.stop == :no_safe_collapse and reduction.paint_shift == 0.0
+}
+
+test "a paint limit doesn't affect a scan without a texture" {
+  scan = Mesh { ..Shape.hills.mesh(8), uvs: [] }
+  expect reduce_paint_within(scan, 0.0, max_error: 0.05) == reduce_within(scan, 0.05)
+}
+
+test "nor does one that's never passed" (shape: Shape, layout: Layout, seed: u32, limit: Limit) {
+  scan = shapes.damaged(layout.on(shape.mesh(8), seed), seed)
+  free = reduce_within(scan, limit.max_error)
+  expect reduce_paint_within(scan, F64.infinity(), limit.max_error) == free
+
+  // The reason can differ, if all that the error limit holds back would pass this one too.
+  held = reduce_paint_within(scan, free.paint_shift, limit.max_error)
+  expect Reduction { ..held, stop: free.stop } == free
+  expect held.stop == free.stop or (held.stop == :paint_limit and free.stop == :error_limit)
+}
+
+test "uvs can be anywhere" (shape: Shape, moves: List<(u8, Uv)>, limit: Limit) {
+  var scan = shape.mesh(5)
+  for (index, uv) in moves {
+    if uv.vector().is_finite() { scan.uvs[index % scan.uvs.size] = uv }
+  }
+
+  reduction = reduce_paint_within(scan, limit.max_error, max_error: F64.infinity())
+  expect 0.0 <= reduction.paint_shift <= limit.max_error
 }

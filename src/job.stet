@@ -14,6 +14,7 @@ import ./surface { Surface, next, previous }
 pub type Job {
   pub readonly surface: Surface,
   pub readonly max_error: F64,
+  pub readonly max_paint_shift: F64,
   pub readonly deviation: F64 = 0.0,
   pub readonly paint_shift: F64 = 0.0,
   drift: Drift,
@@ -43,13 +44,14 @@ data Choice { cost: F64, target: Target }
 data Movement { deviation: F64, paint_shift: F64 }
 
 // `scan` has to have been validated.
-pub fn Job.new(scan: Mesh, max_error: F64) -> Job {
+pub fn Job.new(scan: Mesh, max_error: F64, max_paint_shift: F64 = F64.infinity()) -> Job {
   claim identical(result.max_error, max_error) and result.deviation == 0.0
   claim identical(result.surface.scan, scan)
 
   surface = Surface.new(scan)
   var job = Job {
     max_error,
+    max_paint_shift,
     drift: Drift.new(surface),
     paint: if scan.uvs.is_empty() { none } else { Paint.new(surface) },
     costs: Costs.new(surface),
@@ -169,7 +171,7 @@ fn Job.prefetch_beyond_fan(self) {
   }
 }
 
-// It's none if the collapse is unsafe or passes the limit.
+// It's none if the collapse is unsafe or passes a limit.
 fn Job.movement_if_allowed(edit self, target: Target) -> Movement? {
   // It counts how far a border would move, and never forgets an earlier collapse.
   claim if result is some(movement) {
@@ -181,7 +183,7 @@ fn Job.movement_if_allowed(edit self, target: Target) -> Movement? {
   @prefetch_beyond_fan()
   border_gap = try @border_gap_if_sound(@fan, target)
   deviation = try @drift.measure(@fan, target, max(@deviation, border_gap), @max_error)
-  movement = Movement { deviation, paint_shift: @paint_shift_after(target) }
+  movement = Movement { deviation, paint_shift: try @paint_shift_after(target) }
 
   // This comes last, so that a refusal is only kept up to date if nothing else holds it back.
   excess = @obstacles.excess(@surface, @fan, target) else return movement
@@ -189,12 +191,13 @@ fn Job.movement_if_allowed(edit self, target: Target) -> Movement? {
   none
 }
 
-fn Job.paint_shift_after(edit self, target: Target) -> F64 {
+// It's none if that would pass the paint limit.
+fn Job.paint_shift_after(edit self, target: Target) -> F64? {
   edit paint = @paint else return @paint_shift
-  paint.measure(@surface, @fan, target, @paint_shift)
+  paint.measure(@surface, @fan, target, @paint_shift, @max_paint_shift)
 }
 
-// Applies every rule but the error limit and crossing, and returns how far a border would move.
+// Applies every rule but the two limits and crossing, and returns how far a border would move.
 fn Job.border_gap_if_sound(self, fan: Fan, target: Target) -> F64? {
   if not @facing.is_kept(fan, target) or not fan.keeps_connections(@surface, target) { return none }
   @borders.gap_without(fan)
@@ -218,16 +221,25 @@ fn Job.collapse(edit self, target: Target) {
   for vertex in @refusals.update(@surface, @fan, target) { @enqueue(vertex) }
 }
 
-// Whether some collapse is safe. Once the job is exhausted, only the error limit can be in its way.
-pub fn Job.has_safe_collapse(self) -> Bool {
-  var fan = Fan.new()
+pub type Limit = error | paint
+
+// The limit to blame once the job is exhausted, or none if no collapse is safe. It's the error
+// limit if a safe collapse keeps to the paint limit, since nothing else can be in that one's way.
+pub fn Job.limit_in_the_way(edit self) -> Limit? {
+  var found: Limit? = none
   for vertex in 0..u32(@surface.vertices.size) {
     if not @can_move(vertex) { continue }
-    fan.load(@surface, vertex)
-    if fan.targets.any(target => @is_safe(fan, target)) { return true }
+
+    @fan.load(@surface, vertex)
+    for index in 0..@fan.targets.size {
+      target = @fan.targets[index]
+      if not @is_safe(@fan, target) { continue }
+      if @paint_shift_after(target) is not none { return :error }
+      found = :paint
+    }
   }
 
-  false
+  found
 }
 
 fn Job.is_safe(self, fan: Fan, target: Target) -> Bool {

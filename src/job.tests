@@ -65,8 +65,11 @@ test "so is each one on a thin wall, where a collapse can free one on the other 
 fn expect_limit_blamed_rightly(take job: Job) {
   while not job.is_exhausted() { job.step() }
 
-  unlimited = Job { ..job, max_error: F64.infinity() }
-  expect job.has_safe_collapse() == (cheapest_allowed(unlimited) is not none)
+  lifted = Job { ..job, max_error: F64.infinity() }
+  unlimited = Job { ..lifted, max_paint_shift: F64.infinity() }
+  blamed = job.limit_in_the_way()
+  expect (blamed == :error) == (cheapest_allowed(lifted) is not none)
+  expect (blamed is not none) == (cheapest_allowed(unlimited) is not none)
 }
 
 test "the error limit is blamed exactly when lifting it would allow a collapse" (
@@ -138,4 +141,42 @@ test "the paint shift is the most that a plain measure has found after any colla
 
 test "so it is where two columns' uvs only differ by rounding" {
   expect_plain_shifts(painted_scan(:vase, :mirrored, 0))
+}
+
+const paint_limits = [0.003, 0.03, 0.2, 0.6]
+
+test "the paint limit is blamed exactly when a collapse is safe, and none passes just the other" (
+  shape: Shape,
+  layout: Layout,
+  seed: u32,
+) {
+  scan = painted_scan(shape, layout, seed)
+  expect_limit_blamed_rightly(Job.new(scan, each(0.02, 0.2), each(paint_limits)))
+}
+
+test "a collapse is refused for its paint exactly when a plain measure would pass the limit" (
+  shape: Shape,
+  layout: Layout,
+  seed: u32,
+) {
+  (scan, limit) = (painted_scan(shape, layout, seed), each(paint_limits))
+  var job = Job.new(scan, F64.infinity(), limit), rng = random.new(seed)
+  while not job.is_exhausted() {
+    job.step()
+    vertex = u32(rng.below(scan.vertices.size))
+    if not job.can_move(vertex) { continue }
+
+    job.fan.load(job.surface, vertex)
+    target = job.fan.targets[rng.below(job.fan.targets.size)]
+    if not job.is_safe(job.fan, target) { continue }
+
+    var after = copy job.surface
+    after.collapse(job.fan, target)
+    shift = shifts.worst(scan, Model.of(after, scan))
+    if job.paint_shift_after(target) is none {
+      expect shift > limit - shifts.rounding
+    } else {
+      expect shift <= limit + shifts.rounding
+    }
+  }
 }

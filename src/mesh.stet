@@ -22,11 +22,13 @@ pub type BadInput =
   | uv_not_finite(Int)
   | vertex_missing(Int)
   | uv_missing(Int)
+  | bad_paint_limit
 
 BadInput is Shown {
   fn text(self) -> Text {
     match self {
       :bad_error_limit => "the error limit has to be 0 or more"
+      :bad_paint_limit => "the paint limit has to be 0 or more"
       :too_large => "the mesh has more than {max_count} vertices or triangles"
       :vertex_not_finite(vertex) => "vertex {vertex} isn't finite"
       :uv_not_finite(uv) => "texture coordinate {uv} isn't finite"

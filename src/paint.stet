@@ -61,7 +61,15 @@ pub fn Paint.prefetch(self, triangle: u32) {
 }
 
 // Returns a shift that no sample would have passed after a collapse, given one that none has now.
-pub fn Paint.measure(edit self, surface: Surface, fan: Fan, target: Target, shift: F64) -> F64 {
+// It gives up, and returns none, as soon as one is beyond `limit`.
+pub fn Paint.measure(
+  edit self,
+  surface: Surface,
+  fan: Fan,
+  target: Target,
+  shift: F64,
+  limit: F64,
+) -> F64? {
   @patches.clear()
   @moves.clear()
   for wedge in fan.wedges {
@@ -80,7 +88,8 @@ pub fn Paint.measure(edit self, surface: Surface, fan: Fan, target: Target, shif
 
     var landing = land(@patches, mark, island, worst)
     if landing.shift > worst {
-      landing = @canvas.nearest(surface, fan, mark, island, landing.shift) else landing
+      landing = @canvas.nearest(surface, fan, mark, island, min(landing.shift, limit)) else landing
+      if landing.shift > limit { return none }
       worst = max(worst, landing.shift)
     }
 

@@ -2,6 +2,7 @@
 // The generated reducer.h describes each field.
 #pragma once
 
+#include <cmath>
 #include <exception>
 #include <functional>
 #include <new>
@@ -33,6 +34,7 @@ enum class Stop {
   error_limit = reducer_Stop_error_limit,
   no_safe_collapse = reducer_Stop_no_safe_collapse,
   canceled = reducer_Stop_canceled,
+  paint_limit = reducer_Stop_paint_limit,
 };
 
 struct Reduction {
@@ -93,11 +95,12 @@ template <class List> auto to_vector(const List &list) {
 // Throws std::invalid_argument if the input has no meaning, std::bad_alloc if the library runs out
 // of memory or passes `max_bytes` (unless that's 0), and whatever `on_progress` throws.
 inline Reduction reduce(const Mesh &scan, uint64_t target_triangles, double max_error,
-                        const OnProgress &on_progress = {}, size_t max_bytes = 0) {
+                        const OnProgress &on_progress = {}, size_t max_bytes = 0,
+                        double max_paint_shift = INFINITY) {
   using namespace detail;
   const reducer_Mesh lent{lend<reducer_PointList>(scan.vertices), lend<reducer_UvList>(scan.uvs),
                           lend<reducer_TriangleList>(scan.triangles)};
-  const reducer_Goal goal{target_triangles, max_error};
+  const reducer_Goal goal{target_triangles, max_error, {true, max_paint_shift}};
   Callback callback{on_progress, nullptr};
   Heap memory;
   memory.heap.limit = max_bytes;

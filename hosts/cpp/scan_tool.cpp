@@ -68,6 +68,7 @@ static const char *explain(Stop stop) {
   switch (stop) {
     case Stop::reached_target: return "Reached the target.";
     case Stop::error_limit: return "Stopped early: going on would pass the error limit.";
+    case Stop::paint_limit: return "Stopped early: going on would pass the paint limit.";
     case Stop::no_safe_collapse: return "Stopped early: going on would damage a rim, a seam or the surface.";
     case Stop::canceled: return "Stopped early: canceled.";
   }

@@ -31,6 +31,7 @@ static void each_stop_comes_through() {
   const Mesh scan = shapes::bust(60);
   EXPECT(reduce(scan, 1000, INFINITY).stop == Stop::reached_target);
   EXPECT(reduce(scan, 1000, 0.1).stop == Stop::error_limit);
+  EXPECT(reduce(scan, 1000, INFINITY, {}, 0, 0.1).stop == Stop::paint_limit);
   EXPECT(reduce(scan, 0, INFINITY).stop == Stop::no_safe_collapse);
   EXPECT(reduce(scan, 0, INFINITY, [](const Progress &) { return false; }).stop == Stop::canceled);
   EXPECT(reduce(scan, UINT64_MAX, 0).mesh.triangles.size() == scan.triangles.size());
@@ -42,6 +43,10 @@ static void errors_become_exceptions() {
   Mesh scan = shapes::plaque(40);
   EXPECT(thrown_by<std::invalid_argument>([&] { reduce(scan, 10, NAN); }) ==
          "the error limit has to be 0 or more");
+  for (const double bad : {-1.0, double(NAN)}) {
+    EXPECT(thrown_by<std::invalid_argument>([&] { reduce(scan, 10, 1, {}, 0, bad); }) ==
+           "the paint limit has to be 0 or more");
+  }
   EXPECT(thrown_by<std::bad_alloc>([&] { reduce(scan, 10, 1, {}, 100'000); }) != "");
 
   const auto throws = [](const Progress &) -> bool { throw std::logic_error("window closed"); };
