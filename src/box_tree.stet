@@ -75,6 +75,8 @@ fn around<B: Extent + Plain>(level: [B], parent: Int) -> B {
   all
 }
 
+pub fn BoxTree.get(self, item: u32) -> B { @levels[0][@places[item]] }
+
 // Gives an item a new box. With an empty one, it's never found.
 pub fn BoxTree.set(edit self, item: u32, box: B) {
   var place = Int(@places[item]), changed = box

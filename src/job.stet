@@ -212,13 +212,19 @@ fn Job.collapse(edit self, target: Target) {
   @costs.merge(@surface, @fan.center, target.vertex)
   @surface.collapse(@fan, target)
   @obstacles.update(@surface, @fan)
-  if @paint_shift == F64.infinity() { @paint = none }
-  if edit @paint is some(paint) { paint.accept(@surface, @fan) }
 
   // The target's other neighbors can wait, since their costs have only risen.
   for index in 0..@fan.wedges.size { @enqueue(@fan.wedges[index].start.vertex) }
   if @fan.role is :rim { @enqueue(@fan.wedges[@fan.wedges.size - 1].end.vertex) }
   for vertex in @refusals.update(@surface, @fan, target) { @enqueue(vertex) }
+  for vertex in @move_paint() { @enqueue(vertex) }
+}
+
+// Returns the vertices that the paint limit may no longer hold back.
+fn Job.move_paint(edit self) -> List<u32> {
+  if @paint_shift == F64.infinity() { @paint = none }
+  edit paint = @paint else return []
+  paint.accept(@surface, @fan, @max_paint_shift)
 }
 
 pub type Limit = error | paint

@@ -180,3 +180,16 @@ test "a collapse is refused for its paint exactly when a plain measure would pas
     }
   }
 }
+
+test "each collapse is the cheapest that keeps to the paint limit, until none does" (
+  shape: Shape,
+  layout: Layout,
+  seed: u32,
+) {
+  scan = painted_scan(shape, layout, seed)
+  expect_cheapest_first(Job.new(scan, F64.infinity(), paint_limits[seed % 4]))
+}
+
+test "so is each one where a collapse brings a mirrored copy of a uv within another's limit" {
+  expect_cheapest_first(Job.new(Layout.zigzag.on(Shape.hills.mesh(10)), F64.infinity(), 0.4))
+}

@@ -3,8 +3,9 @@
 // Each corner and middle of the scan's triangles is a sample, which belongs to a triangle of its
 // island that shows its uv. A collapse shares out its fan's samples, and measures each one again.
 import ./borders { Mark }
-import ./canvas { Canvas, Landing, corners_of, stretched_swatch }
+import ./canvas { Canvas, Landing, Region, corners_of, region_around, region_of, stretched_swatch }
 import ./fan { Fan, Target }
+import ./snags { Snag, Snags }
 import ./surface { Surface }
 import ./swatch { Swatch }
 
@@ -22,6 +23,7 @@ pub type Paint {
   canvas: Canvas,
   first_samples: List<u32>,
   samples: List<Sample> = [],
+  snags: Snags? = none,  // It's only made once a collapse has been refused.
   // These describe the collapse that was measured last.
   patches: List<Patch> = [],
   moves: List<Move> = [],
@@ -89,7 +91,11 @@ pub fn Paint.measure(
     var landing = land(@patches, mark, island, worst)
     if landing.shift > worst {
       landing = @canvas.nearest(surface, fan, mark, island, min(landing.shift, limit)) else landing
-      if landing.shift > limit { return none }
+      if landing.shift > limit {
+        @add_snag(surface, fan.center, Snag { sample, island }, region_around(mark, limit))
+        return none
+      }
+
       worst = max(worst, landing.shift)
     }
 
@@ -98,6 +104,12 @@ pub fn Paint.measure(
   }
 
   worst
+}
+
+fn Paint.add_snag(edit self, surface: Surface, vertex: u32, snag: Snag, region: Region) {
+  var all = @snags.take() else Snags.new(surface)
+  all.add(vertex, snag, region)
+  @snags = all
 }
 
 // Adds a sample to the moves, whose triangle is filled in when its turn comes.
@@ -127,12 +139,20 @@ fn land(patches: [Patch], mark: Mark, island: u32, enough: F64) -> Landing {
   best
 }
 
-// Follows the collapse that was measured last, which the surface has just made.
-pub fn Paint.accept(edit self, surface: Surface, fan: Fan) {
+// Follows the collapse that was measured last, which the surface has just made. It returns the
+// vertices outside the fan that should be tried again.
+pub fn Paint.accept(edit self, surface: Surface, fan: Fan, limit: F64) -> List<u32> {
   for wedge in fan.wedges { @first_samples[wedge.triangle()] = no_sample }
   for move in @moves {
     @samples[move.sample].next = replace(edit @first_samples[move.triangle], move.sample)
   }
 
   @canvas.update(surface, fan)
+
+  edit all = @snags else return []
+  var changed = Region.empty()
+  for patch in @patches { changed = changed.union(region_of(patch.swatch.corners)) }
+  all.update(fan, changed, snag => {
+    land(@patches, @samples[snag.sample].mark, snag.island, limit).shift <= limit
+  })
 }
