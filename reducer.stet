@@ -73,12 +73,8 @@ export fn reduce(scan: Mesh, goal: Goal, on_progress: fn(Progress) -> Answer) ->
 
   var job = Job.new(scan, goal.max_error, max_paint_shift)
   stop = run(edit job, goal.target_triangles, on_progress)
-  Reduction {
-    model: Model.of(job.surface, scan),
-    stop,
-    deviation: job.deviation,
-    paint_shift: job.paint_shift,
-  }
+  (deviation, paint_shift) = (job.deviation, job.paint_shift)
+  Reduction { model: Model.of(job.into_surface(), scan), stop, deviation, paint_shift }
 }
 
 fn run(edit job: Job, target_triangles: u64, on_progress: fn(Progress) -> Answer) -> Stop {

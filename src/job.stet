@@ -182,8 +182,13 @@ fn Job.movement_if_allowed(edit self, target: Target) -> Movement? {
 
   @prefetch_beyond_fan()
   border_gap = try @border_gap_if_sound(@fan, target)
-  deviation = try @drift.measure(@fan, target, max(@deviation, border_gap), @max_error)
-  movement = Movement { deviation, paint_shift: try @paint_shift_after(target) }
+
+  // The tighter limit is tried first, since it's the likelier to refuse.
+  is_paint_first = @max_paint_shift < @max_error
+  var movement = Movement { deviation: max(@deviation, border_gap), paint_shift: @paint_shift }
+  if is_paint_first { movement.paint_shift = try @paint_shift_after(target) }
+  movement.deviation = try @drift.measure(@fan, target, movement.deviation, @max_error)
+  if not is_paint_first { movement.paint_shift = try @paint_shift_after(target) }
 
   // This comes last, so that a refusal is only kept up to date if nothing else holds it back.
   excess = @obstacles.excess(@surface, @fan, target) else return movement
@@ -239,15 +244,18 @@ pub fn Job.limit_in_the_way(edit self) -> Limit? {
     @fan.load(@surface, vertex)
     for index in 0..@fan.targets.size {
       target = @fan.targets[index]
-      if not @is_safe(@fan, target) { continue }
-      if @paint_shift_after(target) is not none { return :error }
-      found = :paint
+      if @border_gap_if_sound(@fan, target) is none { continue }
+
+      // Looking for crossings is slow, so that's left out where it couldn't change the answer.
+      limit: Limit = if @paint_shift_after(target) is none { :paint } else { :error }
+      if limit == found or @obstacles.excess(@surface, @fan, target) is not none { continue }
+      if limit is :error { return limit }
+      found = limit
     }
   }
 
   found
 }
 
-fn Job.is_safe(self, fan: Fan, target: Target) -> Bool {
-  @border_gap_if_sound(fan, target) is not none and @obstacles.excess(@surface, fan, target) is none
-}
+// Frees all but the surface, which makes room for its model.
+pub fn Job.into_surface(take self) -> Surface { take @surface }

@@ -154,6 +154,10 @@ test "the paint limit is blamed exactly when a collapse is safe, and none passes
   expect_limit_blamed_rightly(Job.new(scan, each(0.02, 0.2), each(paint_limits)))
 }
 
+fn Job.is_safe(self, fan: Fan, target: Target) -> Bool {
+  @border_gap_if_sound(fan, target) is not none and @obstacles.excess(@surface, fan, target) is none
+}
+
 test "a collapse is refused for its paint exactly when a plain measure would pass the limit" (
   shape: Shape,
   layout: Layout,

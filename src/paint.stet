@@ -81,6 +81,12 @@ pub fn Paint.measure(
     @patches.push(Patch { triangle, island, swatch: stretched_swatch(surface, fan, wedge, target) })
   }
 
+  // What held back one of a vertex's collapses usually holds back the others, and needs no search.
+  if @snags is some(all)
+      and all.of(fan.center).any(snag => not can_land(snag, @samples, @patches, limit)) {
+    return none
+  }
+
   // The lists are walked side by side, so that their cache misses overlap.
   var worst = shift, index = 0
   while index < @moves.size {
@@ -139,6 +145,10 @@ fn land(patches: [Patch], mark: Mark, island: u32, enough: F64) -> Landing {
   best
 }
 
+fn can_land(snag: Snag, samples: [Sample], patches: [Patch], limit: F64) -> Bool {
+  land(patches, samples[snag.sample].mark, snag.island, limit).shift <= limit
+}
+
 // Follows the collapse that was measured last, which the surface has just made. It returns the
 // vertices outside the fan that should be tried again.
 pub fn Paint.accept(edit self, surface: Surface, fan: Fan, limit: F64) -> List<u32> {
@@ -152,7 +162,5 @@ pub fn Paint.accept(edit self, surface: Surface, fan: Fan, limit: F64) -> List<u
   edit all = @snags else return []
   var changed = Region.empty()
   for patch in @patches { changed = changed.union(region_of(patch.swatch.corners)) }
-  all.update(fan, changed, snag => {
-    land(@patches, @samples[snag.sample].mark, snag.island, limit).shift <= limit
-  })
+  all.update(fan, changed, snag => can_land(snag, @samples, @patches, limit))
 }

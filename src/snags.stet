@@ -26,8 +26,11 @@ pub fn Snags.new(surface: Surface) -> Snags {
   }
 }
 
+// Samples of a vertex's fan that can't land anywhere outside it.
+pub fn Snags.of(self, vertex: u32) -> [Snag] { @by_vertex.get(vertex) else [] }
+
 pub fn Snags.add(edit self, vertex: u32, snag: Snag, region: Region) {
-  @by_vertex.get_or_insert(vertex, []).push_unique(snag)
+  @by_vertex.get_or_insert(vertex, []).push(snag)
   @regions.set(vertex, @regions.get(vertex).union(region))
 }
 
@@ -41,11 +44,7 @@ pub fn Snags.update(edit self, fan: Fan, changed: Region, can_land: fn(Snag) -> 
     @forget(wedge.end.vertex)
   }
 
-  freed = @regions.overlapping(changed).filter(vertex => {
-    snags = @by_vertex.get(vertex) else panic("only a vertex with snags has a region")
-    snags.any(can_land)
-  })
-
+  freed = @regions.overlapping(changed).filter(vertex => @of(vertex).any(can_land))
   for vertex in freed { @forget(vertex) }
   freed
 }
