@@ -115,3 +115,55 @@ pub fn BoxTree.overlapping(self, box: B) -> List<u32> {
   for edit place in found { place = @items[place] }
   found
 }
+
+pub data Found { item: u32, distance: F64 }
+
+type Search { reach: F64, enough: F64, found: Found? = none }
+
+// The nearest item that's within `reach`, or the first that it finds within `enough`. No item may
+// be nearer than a box around it, and one that's infinitely far is never found.
+pub fn BoxTree.nearest(
+  self,
+  reach: F64,
+  enough: F64,
+  to_box: fn(B) -> F64,
+  to_item: fn(u32) -> F64,
+) -> Found? {
+  var search = Search { reach, enough }
+  @search_below(@levels.size, 0, edit search, to_box, to_item)
+  search.found
+}
+
+fn BoxTree.search_below(
+  self,
+  level: Size,
+  place: Int,
+  edit search: Search,
+  to_box: fn(B) -> F64,
+  to_item: fn(u32) -> F64,
+) {
+  claim terminates
+
+  if level == 0 {
+    distance = to_item(@items[place])
+    if search.wants(distance) { search.found = Found { item: @items[place], distance } }
+    return
+  }
+
+  var distances = [F64.infinity(); child_count]
+  first = place * child_count
+  for child, box in @levels[level - 1][first..].first_items(child_count) {
+    distances[child] = to_box(box)
+  }
+
+  while distances[..].find_min_by(distance => distance) is some(child)
+      and search.wants(distances[child]) {
+    distances[child] = F64.infinity()
+    @search_below(level - 1, first + child, edit search, to_box, to_item)
+  }
+}
+
+fn Search.wants(self, distance: F64) -> Bool {
+  found = @found else return distance <= @reach and distance.is_finite()
+  distance < found.distance and found.distance > @enough
+}

@@ -35,47 +35,53 @@ pub Region is Extent {
   }
 }
 
-pub fn region_of(marks: [Mark]) -> Region {
-  var all = Region.empty()
-  for mark in marks {
-    (position, uv) = (mark.position.to_f32(), mark.uv.to_f32())
-    all = all.union(Region { box: Box3 { low: position, high: position }, low_uv: uv, high_uv: uv })
+// It has each uv that the triangle would do for, so it's wider if that's on a border.
+pub fn region_of(swatch: Swatch) -> Region {
+  [a, b, c] = swatch.corners
+  slip = if swatch.is_border[..].has(true) { vec2(max_slip, max_slip) } else { Vec2.zero() }
+  Region {
+    box: Box3.from_points([a.position.to_f32(), b.position.to_f32(), c.position.to_f32()]),
+    low_uv: (a.uv.min(b.uv).min(c.uv) - slip).to_f32(),
+    high_uv: (a.uv.max(b.uv).max(c.uv) + slip).to_f32(),
   }
-
-  all
 }
 
-// It overlaps each triangle on which a mark would have shifted by `reach` or less.
+// It overlaps the region of each triangle on which a mark would have shifted by `reach` or less.
 pub fn region_around(mark: Mark, reach: F64) -> Region {
-  (away, slip) = (vec3(reach, reach, reach), vec2(max_slip, max_slip))
+  away = vec3(reach, reach, reach)
   Region {
     box: Box3 { low: (mark.position - away).to_f32(), high: (mark.position + away).to_f32() },
-    low_uv: (mark.uv - slip).to_f32(),
-    high_uv: (mark.uv + slip).to_f32(),
+    low_uv: mark.uv.to_f32(),
+    high_uv: mark.uv.to_f32(),
   }
+}
+
+// The least that a mark could have shifted on a triangle in the region.
+fn Region.least_shift_of(self, mark: Mark) -> F64 {
+  uv = mark.uv.to_f32()
+  if not (@low_uv.x <= uv.x <= @high_uv.x and @low_uv.y <= uv.y <= @high_uv.y) {
+    return F64.infinity()
+  }
+
+  (mark.position.max(@box.low.to_f64()).min(@box.high.to_f64()) - mark.position).length()
 }
 
 pub type Canvas {
   pub readonly islands: List<u32>,  // Each triangle's, which no collapse changes.
   regions: BoxTree<Region>,         // Around each triangle that's left.
-  span: F64,                        // No two points of the scan are this far apart.
 }
 
 // A triangle that shows a mark's uv, and how far from the mark that is.
 pub data Landing { triangle: u32, shift: F64 }
 
 pub fn Canvas.new(surface: Surface) -> Canvas {
-  var box = Box3.empty()
-  for vertex in surface.vertices { box = box.expand_to_point(vertex.position.to_f32()) }
-
   Canvas {
     islands: find_islands(surface),
     regions: BoxTree.new(
       surface.corners.size / 3,
       triangle => surface.middle(triangle).to_f32(),
-      triangle => region_of(corners_of(surface, triangle)),
+      triangle => region_of(swatch_of(surface, triangle)),
     ),
-    span: 2.0 * (box.high.to_f64() - box.low.to_f64()).length(),
   }
 }
 
@@ -95,12 +101,13 @@ pub fn Canvas.update(edit self, surface: Surface, fan: Fan) {
   for wedge in fan.wedges {
     triangle = wedge.triangle()
     is_alive = surface.triangles.is_alive[triangle]
-    region = if is_alive { region_of(corners_of(surface, triangle)) } else { Region.empty() }
+    region = if is_alive { region_of(swatch_of(surface, triangle)) } else { Region.empty() }
     @regions.set(triangle, region)
   }
 }
 
-// The nearest landing in an island that's outside a fan, if there's one within `reach`.
+// The nearest landing in an island that's outside a fan, if there's one within `reach`. It settles
+// for `enough`, since a noisy texture may show each uv all over the scan.
 pub fn Canvas.nearest(
   self,
   surface: Surface,
@@ -108,23 +115,20 @@ pub fn Canvas.nearest(
   mark: Mark,
   island: u32,
   reach: F64,
+  enough: F64,
 ) -> Landing? {
-  // It looks nearby first, since a noisy texture may show each uv all over the scan.
-  var radius = (fan.wedges[0].start.position - fan.position).length()
-  loop {
-    radius = min(4.0 * radius, reach)
-    var best = Landing { triangle: 0, shift: F64.infinity() }
-    for triangle in @regions.overlapping(region_around(mark, radius)) {
-      if @islands[triangle] != island { continue }
-      if fan.wedges.any(wedge => wedge.triangle() == triangle) { continue }
+  found = try @regions.nearest(
+    reach,
+    enough,
+    region => region.least_shift_of(mark),
+    triangle => {
+      is_in_fan = fan.wedges.any(wedge => wedge.triangle() == triangle)
+      if is_in_fan or @islands[triangle] != island { return F64.infinity() }
+      swatch_of(surface, triangle).shift_of(mark)
+    },
+  )
 
-      shift = swatch_of(surface, triangle).shift_of(mark)
-      if shift < best.shift { best = Landing { triangle, shift } }
-    }
-
-    if best.shift <= radius { return best }
-    if radius >= min(reach, @span) { return none }
-  }
+  Landing { triangle: found.item, shift: found.distance }
 }
 
 pub fn corners_of(surface: Surface, triangle: u32) -> [Mark; 3] {

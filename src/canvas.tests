@@ -56,7 +56,7 @@ test "it finds the same shift as trying each triangle, while they change" (
       shifts.push(swatch_of(surface, u32(triangle)).shift_of(mark))
     }
 
-    expect canvas.nearest(surface, fan, mark, island, reach)?.shift
+    expect canvas.nearest(surface, fan, mark, island, reach, 0.0)?.shift
       == shifts.filter(shift => shift <= reach and shift.is_finite()).min_by(shift => shift)
 
     surface.collapse(fan, target)

@@ -96,7 +96,8 @@ pub fn Paint.measure(
 
     var landing = land(@patches, mark, island, worst)
     if landing.shift > worst {
-      landing = @canvas.nearest(surface, fan, mark, island, min(landing.shift, limit)) else landing
+      landing =
+        @canvas.nearest(surface, fan, mark, island, min(landing.shift, limit), worst) else landing
       if landing.shift > limit {
         @add_snag(surface, fan.center, Snag { sample, island }, region_around(mark, limit))
         return none
@@ -161,6 +162,6 @@ pub fn Paint.accept(edit self, surface: Surface, fan: Fan, limit: F64) -> List<u
 
   edit all = @snags else return []
   var changed = Region.empty()
-  for patch in @patches { changed = changed.union(region_of(patch.swatch.corners)) }
+  for patch in @patches { changed = changed.union(region_of(patch.swatch)) }
   all.update(fan, changed, snag => can_land(snag, @samples, @patches, limit))
 }
