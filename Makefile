@@ -1,16 +1,17 @@
 # Builds the C++ programs into dist/, from the library that's in dist/c.
+DIST = dist
 CFLAGS = -O2
-CXXFLAGS = -std=c++17 -O2 -Wall -Wextra -Werror -Idist/c
-LIBRARY = dist/reducer_rt.o dist/reducer_try.o dist/c/libreducer.a
+CXXFLAGS = -std=c++17 -O2 -Wall -Wextra -Werror -I$(DIST)/c
+LIBRARY = $(DIST)/reducer_rt.o $(DIST)/reducer_try.o $(DIST)/c/libreducer.a
 
-PROGRAMS = dist/scan_tool dist/tests dist/real_size
+PROGRAMS = $(DIST)/scan_tool $(DIST)/tests $(DIST)/real_size $(DIST)/real_paint
 
 all: $(PROGRAMS)
 
-dist/%.o: dist/c/%.c dist/c/reducer.h
+$(DIST)/%.o: $(DIST)/c/%.c $(DIST)/c/reducer.h
 	$(CC) $(CFLAGS) -c $< -o $@
 
-$(PROGRAMS): dist/%: hosts/cpp/%.cpp $(wildcard hosts/cpp/*.hpp) $(LIBRARY)
+$(PROGRAMS): $(DIST)/%: hosts/cpp/%.cpp $(wildcard hosts/cpp/*.hpp) $(LIBRARY)
 	$(CXX) $(CXXFLAGS) $< $(LIBRARY) -pthread -o $@
 
 .PHONY: all

@@ -3,7 +3,7 @@
 set -eu
 
 stet build --lib c reducer.stet -o dist/c
-make --silent --jobs=2
+make --silent --jobs=2 dist/scan_tool dist/tests dist/real_size
 dist/tests
 dist/real_size
 

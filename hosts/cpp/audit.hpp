@@ -87,10 +87,15 @@ class Neighborhood {
   }
 
   bool has(Vector point) {
-    if (last && distance(point, corners(mesh, *last)) <= reach) return true;
+    return any_near(point, [&](const auto &triangle) { return distance(point, corners(mesh, triangle)) <= reach; });
+  }
+
+  // Whether a triangle passes a test. It tries each that's within reach, and perhaps others.
+  template <class Test> bool any_near(Vector point, Test passes) {
+    if (last && passes(*last)) return true;
     for (const auto *triangle : cubes[key(cell(point.x), cell(point.y), cell(point.z))]) {
       last = triangle;
-      if (distance(point, corners(mesh, *triangle)) <= reach) return true;
+      if (passes(*triangle)) return true;
     }
     return false;
   }

@@ -18,6 +18,7 @@ struct Side {
 struct Borders {
   std::multimap<uint32_t, Side> sides;  // Of each rim and seam, by the vertex that they go from.
   size_t island_count = 0;
+  std::vector<uint32_t> islands;  // Each triangle's.
 };
 
 inline Borders borders(const Mesh &mesh) {
@@ -33,7 +34,7 @@ inline Borders borders(const Mesh &mesh) {
   std::sort(sides.begin(), sides.end(), [&](auto &a, auto &b) { return edge(a) < edge(b); });
 
   // Each triangle starts as an island of its own, and plain edges join them.
-  Borders found{{}, mesh.triangles.size()};
+  Borders found{{}, mesh.triangles.size(), {}};
   std::vector<uint32_t> parents(mesh.triangles.size());
   std::iota(parents.begin(), parents.end(), 0);
   const auto root = [&](uint32_t at) {
@@ -56,6 +57,7 @@ inline Borders borders(const Mesh &mesh) {
     }
     found.sides.emplace(side.from, side);
   }
+  for (uint32_t index = 0; index < mesh.triangles.size(); index++) found.islands.push_back(root(index));
   return found;
 }
 

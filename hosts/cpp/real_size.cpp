@@ -1,56 +1,16 @@
 // Tests of the built library on scans as large as a museum's.
-#include <chrono>
 #include <ctime>
 #include <thread>
 
 #include "audit.hpp"
 #include "borders.hpp"
+#include "checked.hpp"
 #include "crossings.hpp"
 #include "expect.hpp"
 #include "shapes.hpp"
 #include "walls.hpp"
 
 using namespace reducer;
-
-// Each triangle is within 80 degrees of its source, and its texture isn't mirrored or squashed flat.
-static void expect_no_flips(const Mesh &scan, const Reduction &result) {
-  using namespace audit;
-  for (size_t i = 0; i < result.mesh.triangles.size(); i++) {
-    const Triangle &source = scan.triangles.at(result.source_triangles.at(i));
-    const Triangle &triangle = result.mesh.triangles[i];
-    const Vector before = normal(corners(scan, source)), after = normal(corners(result.mesh, triangle));
-    EXPECT(before.dot(after) > std::cos(shapes::pi * 80 / 180) * before.length() * after.length());
-
-    const double uv_before = normal(uv_corners(scan, source)).z;
-    const double uv_after = normal(uv_corners(result.mesh, triangle)).z;
-    EXPECT((uv_before > 0) == (uv_after > 0) && (uv_before < 0) == (uv_after < 0));
-  }
-}
-
-// Reduces a scan, and checks what's true of any result.
-static Reduction checked(const char *name, const Mesh &scan, uint64_t target, double max_error,
-                         const OnProgress &on_progress = {}) {
-  const auto start = std::chrono::steady_clock::now();
-  const Reduction result = reduce(scan, target, max_error, on_progress);
-  const std::chrono::duration<double> time = std::chrono::steady_clock::now() - start;
-  std::printf("%s: %zu triangles to %zu, straying %.3f mm, in %.1f s\n", name, scan.triangles.size(),
-              result.mesh.triangles.size(), result.deviation, time.count());
-
-  EXPECT((result.stop == Stop::reached_target) == (result.mesh.triangles.size() <= target));
-  EXPECT(result.deviation <= max_error);
-  EXPECT(audit::used_vertex_count(result.mesh) == result.mesh.vertices.size());
-  EXPECT(audit::euler_number(result.mesh) == audit::euler_number(scan));
-  EXPECT(audit::crossing_count(result.mesh) <= audit::crossing_count(scan));
-  expect_no_flips(scan, result);
-  const double border_gap = audit::expect_borders_kept(scan, result);
-
-  // The estimate covers the whole scan, and isn't far too high. It counts a seam that has moved
-  // within the surface, which leaves each point as near as it was.
-  EXPECT(audit::is_within(scan, result.mesh, result.deviation));
-  EXPECT(std::abs(border_gap - result.deviation) <= audit::rounding ||
-         !audit::is_within(scan, result.mesh, result.deviation / 2));
-  return result;
-}
 
 static void a_bust_keeps_its_nose_and_chisel_marks() {
   const Mesh scan = shapes::bust(708);

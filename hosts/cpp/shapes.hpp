@@ -124,6 +124,25 @@ inline Mesh plaque(uint32_t n) {
   return mesh;
 }
 
+// A flat square from 0 to 200 in x and y, in 100 by 100 cells. Its v is y / 200, and `u` gives the
+// other coordinate from x and y.
+template <class U> Mesh panel(U u, float z = 0) {
+  Mesh mesh;
+  add_island(mesh, 100, 0, 100, 0, 1, [](uint32_t column, uint32_t row) { return row * 101 + column; });
+  mesh.uvs.clear();
+  for (double y = 0; y <= 200; y += 2) {
+    for (double x = 0; x <= 200; x += 2) {
+      mesh.vertices.push_back({float(x), float(y), z});
+      mesh.uvs.push_back({float(u(x, y)), float(y / 200)});
+    }
+  }
+  return mesh;
+}
+
+inline double bulging(double x, double y) {
+  return x / 200 + 0.05 * std::sin(pi * x / 200) * std::sin(pi * y / 200);
+}
+
 // A flat, round base as a turntable scans it, in 3,600 steps around each of its rings. Its triangles
 // get thinner toward the hole in its middle.
 inline Mesh turntable_base(uint32_t rings) {

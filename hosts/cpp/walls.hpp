@@ -18,9 +18,11 @@ inline reducer::Point rounded(Vector v) { return {float(v.x), float(v.y), float(
 inline Mesh together(Mesh first, const Mesh &second) {
   for (auto triangle : second.triangles) {
     for (uint32_t &vertex : triangle.vertices.data) vertex += first.vertices.size();
+    for (uint32_t &uv : triangle.uvs.data) uv += first.uvs.size();
     first.triangles.push_back(triangle);
   }
   first.vertices.insert(first.vertices.end(), second.vertices.begin(), second.vertices.end());
+  first.uvs.insert(first.uvs.end(), second.uvs.begin(), second.uvs.end());
   return first;
 }
 

@@ -1,0 +1,58 @@
+// Reduces a scan of a real size, and checks the rules that always hold.
+#pragma once
+
+#include <chrono>
+
+#include "audit.hpp"
+#include "borders.hpp"
+#include "crossings.hpp"
+#include "expect.hpp"
+#include "paint.hpp"
+#include "shapes.hpp"
+
+using namespace reducer;
+
+// Each triangle is within 80 degrees of its source, and its texture isn't mirrored or squashed flat.
+inline void expect_no_flips(const Mesh &scan, const Reduction &result) {
+  using namespace audit;
+  for (size_t i = 0; i < result.mesh.triangles.size(); i++) {
+    const Triangle &source = scan.triangles.at(result.source_triangles.at(i));
+    const Triangle &triangle = result.mesh.triangles[i];
+    const Vector before = normal(corners(scan, source)), after = normal(corners(result.mesh, triangle));
+    EXPECT(before.dot(after) > std::cos(shapes::pi * 80 / 180) * before.length() * after.length());
+
+    const double uv_before = normal(uv_corners(scan, source)).z;
+    const double uv_after = normal(uv_corners(result.mesh, triangle)).z;
+    EXPECT((uv_before > 0) == (uv_after > 0) && (uv_before < 0) == (uv_after < 0));
+  }
+}
+
+// Reduces a scan, and checks what's true of any result.
+inline Reduction checked(const char *name, const Mesh &scan, uint64_t target, double max_error,
+                         const OnProgress &on_progress = {}, double max_paint_shift = INFINITY) {
+  const auto start = std::chrono::steady_clock::now();
+  const Reduction result = reduce(scan, target, max_error, on_progress, 0, max_paint_shift);
+  const std::chrono::duration<double> time = std::chrono::steady_clock::now() - start;
+  std::printf("%s: %zu triangles to %zu, straying %.3f mm and its paint %.3f, in %.1f s\n", name,
+              scan.triangles.size(), result.mesh.triangles.size(), result.deviation, result.paint_shift,
+              time.count());
+
+  EXPECT((result.stop == Stop::reached_target) == (result.mesh.triangles.size() <= target));
+  EXPECT(result.deviation <= max_error);
+  EXPECT(audit::used_vertex_count(result.mesh) == result.mesh.vertices.size());
+  EXPECT(audit::euler_number(result.mesh) == audit::euler_number(scan));
+  EXPECT(audit::crossing_count(result.mesh) <= audit::crossing_count(scan));
+  expect_no_flips(scan, result);
+  const double border_gap = audit::expect_borders_kept(scan, result);
+
+  // The estimate covers the whole scan, and isn't far too high. It counts a seam that has moved
+  // within the surface, which leaves each point as near as it was.
+  EXPECT(audit::is_within(scan, result.mesh, result.deviation));
+  EXPECT(std::abs(border_gap - result.deviation) <= audit::rounding ||
+         !audit::is_within(scan, result.mesh, result.deviation / 2));
+
+  EXPECT(result.paint_shift <= max_paint_shift);
+  EXPECT(std::isfinite(result.paint_shift));
+  EXPECT(audit::paint_shift(scan, result, result.paint_shift) <= result.paint_shift + audit::rounding);
+  return result;
+}

@@ -1,0 +1,159 @@
+// Tests of the paint shift and its limit, on scans as large as a museum's.
+#include <ctime>
+#include <thread>
+
+#include "checked.hpp"
+#include "walls.hpp"
+
+static Reduction limited(const char *name, const Mesh &scan, uint64_t target, double max_error,
+                         double max_paint_shift) {
+  return checked(name, scan, target, max_error, {}, max_paint_shift);
+}
+
+static bool stops_for_paint(const Reduction &result, size_t most_triangles) {
+  return result.stop == Stop::paint_limit && result.mesh.triangles.size() <= most_triangles;
+}
+
+static bool is_two_triangles(const Reduction &result) {
+  return result.mesh.triangles.size() == 2 && result.deviation == 0 && result.stop == Stop::no_safe_collapse;
+}
+
+// The numbers that this is compared with come from the library as it was before it measured paint.
+static uint64_t fingerprint(const Reduction &result) {
+  uint64_t hash = 0;
+  const auto add = [&](uint32_t number) { hash = (hash ^ number) * 0x100000001B3; };
+  for (const uint32_t source : result.source_triangles) add(source);
+  for (const auto &triangle : result.mesh.triangles) {
+    for (const uint32_t vertex : triangle.vertices.data) add(result.source_vertices[vertex]);
+    for (const uint32_t uv : triangle.uvs.data) add(uv);
+  }
+  return hash;
+}
+
+// Only some points count. README.md says how far the paint was found to move between them.
+static bool is_all_within(double reach, const Mesh &scan, const Reduction &result) {
+  return audit::paint_shift(scan, result, reach, audit::all_over()) <= reach;
+}
+
+static void a_bulging_panel_keeps_the_triangles_that_its_paint_needs() {
+  const Mesh scan = shapes::panel(shapes::bulging);
+  for (const auto &result : {reduce(scan, 0, 0), limited("bulging panel", scan, 0, 0, 11)}) {
+    EXPECT(is_two_triangles(result) && 9.99 < result.paint_shift && result.paint_shift < 10.1);
+  }
+
+  std::vector<Progress> reports;
+  const auto record = [&](const Progress &progress) {
+    EXPECT(reports.empty() ? progress.paint_shift == 0 : progress.paint_shift >= reports.back().paint_shift);
+    reports.push_back(progress);
+    return true;
+  };
+  const Reduction loose = limited("bulging panel", scan, 0, 0, 0.5);
+  const Reduction tight = checked("bulging panel", scan, 0, 0, record, 0.1);
+  EXPECT(stops_for_paint(loose, 150) && loose.deviation == 0);
+  EXPECT(stops_for_paint(tight, 800) && tight.mesh.triangles.size() > loose.mesh.triangles.size());
+
+  size_t reports_left = reports.size();
+  const auto until_last = [&](const Progress &) { return --reports_left > 0; };
+  const Reduction canceled = checked("canceled panel", scan, 0, 0, until_last, 0.1);
+  EXPECT(canceled.stop == Stop::canceled && canceled.paint_shift == reports.back().paint_shift);
+  EXPECT(canceled.mesh.triangles.size() == size_t(reports.back().triangles));
+}
+
+static void paint_that_never_moves_holds_nothing_back() {
+  Mesh scan = shapes::panel([](double x, double) { return x / 200; });
+  EXPECT(is_two_triangles(limited("even panel", scan, 0, 0, 0.001)));
+  for (Uv &uv : scan.uvs) uv = {0.25, 0.25};
+  EXPECT(is_two_triangles(limited("plain panel", scan, 0, 0, 0.001)));
+  scan.uvs.clear();
+  const Reduction bare = limited("bare panel", scan, 0, 0, 0.001);
+  EXPECT(is_two_triangles(bare) && bare.paint_shift == 0);
+}
+
+static void each_island_keeps_its_own_paint() {
+  const Mesh panel = shapes::panel(shapes::bulging);
+  Mesh seamed = panel;
+  for (const Uv uv : panel.uvs) seamed.uvs.push_back({3 - uv.u, uv.v});
+  for (Triangle &triangle : seamed.triangles) {
+    if (audit::middle(audit::corners(panel, triangle)).x < 100) continue;
+    for (uint32_t &uv : triangle.uvs.data) uv += panel.uvs.size();
+  }
+  EXPECT(stops_for_paint(limited("seamed panel", seamed, 0, 0, 0.5), 200));
+
+  const Mesh stacked = walls::together(panel, shapes::panel(shapes::bulging, 0.05f));
+  EXPECT(stops_for_paint(limited("stacked panels", stacked, 0, 0, 0.5), 300));
+}
+
+static void a_mirrored_panel_loses_none_of_its_texture() {
+  const Mesh scan = shapes::panel([](double x, double) { return std::abs(x / 200 - 0.3); });
+  const Reduction free = reduce(scan, 0, 0);
+  EXPECT(free.paint_shift == INFINITY && audit::paint_shift(scan, free, 100) == INFINITY);
+  EXPECT(limited("mirrored panel", scan, 0, 0, 0.5).mesh.triangles.size() <= 40);
+}
+
+static void a_plaque_says_which_limit_stopped_it() {
+  const Mesh scan = shapes::plaque(300);
+  const Reduction free = checked("plaque", scan, 3000, 0.5);
+  EXPECT(fingerprint(free) == 0x45f47013797b132b && 5 < free.paint_shift && free.paint_shift < 6);
+  EXPECT(limited("plaque", scan, 3000, 0.5, 0.5).stop == Stop::reached_target);
+  EXPECT(limited("plaque", scan, 3000, 0.01, 0.5).stop == Stop::error_limit);
+
+  const Reduction fine = limited("plaque", scan, 3000, 1, 0.01);
+  EXPECT(fine.stop == Stop::paint_limit && is_all_within(0.022, scan, fine));
+  const Reduction light = limited("plaque", scan, 0, INFINITY, 0.5);
+  EXPECT(stops_for_paint(light, 1000) && is_all_within(0.51, scan, light));
+}
+
+static void a_bust_reaches_its_target_with_its_paint_in_place() {
+  const Mesh scan = shapes::bust(500);
+  const Reduction free = checked("bust", scan, 10'000, 1);
+  EXPECT(fingerprint(free) == 0xd8413552f6e37019 && 3.9 < free.paint_shift && free.paint_shift < 5);
+  const Reduction held = limited("bust", scan, 10'000, 1, 0.5);
+  EXPECT(held.stop == Stop::reached_target && is_all_within(0.55, scan, held));
+}
+
+static void a_tight_limit_stops_a_bust_early() {
+  const Mesh scan = shapes::bust(500);
+  EXPECT(audit::crossing_count(scan) == 0);  // So nothing may cross in any of its models.
+  const Reduction result = limited("bust", scan, 10'000, 1, 0.1);
+  EXPECT(stops_for_paint(result, 45'000) && is_all_within(0.24, scan, result));
+}
+
+static void jagged_seams_slip_without_losing_paint() {
+  const Mesh scan = shapes::photographed_bust(500);
+  const Reduction free = checked("photographed bust", scan, 50'000, 1);
+  EXPECT(fingerprint(free) == 0x50925d46bf602136 && free.paint_shift <= 2);
+  const Reduction held = limited("photographed bust", scan, 50'000, 1, 0.3);
+  EXPECT(held.stop == Stop::reached_target && is_all_within(0.48, scan, held));
+}
+
+// Each uv is shown all over it. Trying every copy would take quadratic time.
+static void a_texture_of_noise_is_searched_quickly() {
+  const auto cpu_time = [](const Mesh &scan) {
+    const std::clock_t start = std::clock();
+    EXPECT(std::isfinite(reduce(scan, 0, 1).paint_shift));
+    return std::clock() - start;
+  };
+
+  Mesh scan = shapes::bust(200);
+  const auto usual = cpu_time(scan);
+  for (uint32_t i = 0; i < scan.uvs.size(); i++) {
+    scan.uvs[i] = {float(0.5 + 1e-4 * shapes::noise(i, 1)), float(0.5 + 1e-4 * shapes::noise(i, 2))};
+  }
+  EXPECT(cpu_time(scan) < 10 * usual);
+}
+
+int main() {
+  std::thread tests[] = {
+      std::thread(a_bulging_panel_keeps_the_triangles_that_its_paint_needs),
+      std::thread(paint_that_never_moves_holds_nothing_back),
+      std::thread(each_island_keeps_its_own_paint),
+      std::thread(a_mirrored_panel_loses_none_of_its_texture),
+      std::thread(a_plaque_says_which_limit_stopped_it),
+      std::thread(a_bust_reaches_its_target_with_its_paint_in_place),
+      std::thread(a_tight_limit_stops_a_bust_early),
+      std::thread(jagged_seams_slip_without_losing_paint),
+  };
+  for (auto &test : tests) test.join();
+
+  a_texture_of_noise_is_searched_quickly();  // It's timed, so it runs alone.
+}
