@@ -21,3 +21,14 @@ dist/scan_tool bust 20000 100 0.5 "$models" 2>/dev/null | grep -q 'would pass th
 
 if dist/scan_tool bust 20000 100 -1 "$models" 2>"$models/said"; then exit 1; fi
 grep -q 'the error limit has to be 0 or more' "$models/said"
+
+# It prints the paint shift, with a paint limit or without.
+dist/scan_tool plaque 180000 3000 0.5 "$models" 2>/dev/null | grep -q '^The paint shift is 5.02 mm'
+dist/scan_tool plaque 180000 3000 0.5 "$models" 0.5 >"$models/said" 2>/dev/null
+grep -q '^The paint shift is 0.5 mm' "$models/said"
+grep -q '^Reached the target' "$models/said"
+
+dist/scan_tool bust 20000 100 inf "$models" 0.5 2>/dev/null | grep -q 'would pass the paint limit'
+
+if dist/scan_tool bust 20000 100 1 "$models" -1 2>"$models/said"; then exit 1; fi
+grep -q 'the paint limit has to be 0 or more' "$models/said"

@@ -14,9 +14,10 @@ using reducer::Mesh;
 using reducer::Stop;
 
 static const char usage[] =
-    "usage: scan_tool bust|plaque TRIANGLES TARGET MAX_ERROR FOLDER\n"
+    "usage: scan_tool bust|plaque TRIANGLES TARGET MAX_ERROR FOLDER [MAX_PAINT_SHIFT]\n"
     "Generates a shape of about TRIANGLES triangles, and reduces it to TARGET without straying more\n"
-    "than MAX_ERROR millimeters. Saves before.obj and after.obj in FOLDER. Ctrl-C stops early.\n";
+    "than MAX_ERROR millimeters, or moving its paint more than MAX_PAINT_SHIFT.\n"
+    "Saves before.obj and after.obj in FOLDER. Ctrl-C stops early.\n";
 
 template <class Number> static Number parse(const std::string &text) {
   Number number{};
@@ -77,10 +78,11 @@ static const char *explain(Stop stop) {
 
 static volatile std::sig_atomic_t is_interrupted = 0;
 
-static reducer::Reduction reduce_with_progress(const Mesh &scan, uint64_t target, double max_error) {
+static reducer::Reduction reduce_with_progress(const Mesh &scan, uint64_t target, double max_error,
+                                               double max_paint_shift) {
   const auto previous_handler = std::signal(SIGINT, [](int) { is_interrupted = 1; });
   uint64_t tenths_shown = 0;
-  auto reduction = reducer::reduce(scan, target, max_error, [&](const reducer::Progress &progress) {
+  const auto on_progress = [&](const reducer::Progress &progress) {
     // There's only a report when the scan is over the target.
     const uint64_t tenths = 10 * (scan.triangles.size() - progress.triangles) / (scan.triangles.size() - target);
     if (tenths > tenths_shown) {
@@ -88,21 +90,23 @@ static reducer::Reduction reduce_with_progress(const Mesh &scan, uint64_t target
       std::cerr << tenths * 10 << "%: " << progress.triangles << " triangles left\n";
     }
     return !is_interrupted;
-  });
+  };
+  auto reduction = reducer::reduce(scan, target, max_error, on_progress, 0, max_paint_shift);
   std::signal(SIGINT, previous_handler);
   return reduction;
 }
 
 int main(int argc, char **argv) try {
-  if (argc != 6) {
+  if (argc != 6 && argc != 7) {
     std::cerr << usage;
     return 2;
   }
 
   const auto target = parse<uint64_t>(argv[3]);
   const auto max_error = parse<double>(argv[4]);
+  const double max_paint_shift = argc == 7 ? parse<double>(argv[6]) : INFINITY;
   const Mesh scan = generate(argv[1], parse<uint32_t>(argv[2]));
-  const auto reduction = reduce_with_progress(scan, target, max_error);
+  const auto reduction = reduce_with_progress(scan, target, max_error, max_paint_shift);
 
   const fs::path folder = argv[5];
   fs::create_directories(folder);
@@ -113,6 +117,7 @@ int main(int argc, char **argv) try {
 
   std::cout << scan.triangles.size() << " triangles became " << reduction.mesh.triangles.size()
             << ", which stray about " << std::setprecision(3) << reduction.deviation << " mm.\n"
+            << "The paint shift is " << reduction.paint_shift << " mm.\n"
             << explain(reduction.stop) << '\n';
 } catch (const std::exception &error) {
   std::cerr << "scan_tool: " << error.what() << '\n';
