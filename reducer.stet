@@ -57,6 +57,12 @@ export fn reduce(scan: Mesh, goal: Goal, on_progress: fn(Progress) -> Answer) ->
 
   claim succeeds == (goal.max_error >= 0.0 and paint_limit >= 0.0 and scan.has_meaning())
   claim if succeeds { result.deviation <= goal.max_error }
+  claim if succeeds { 0.0 <= result.paint_shift <= paint_limit }
+  claim if succeeds and scan.uvs.size == 0 { result.paint_shift == 0.0 }
+  claim if succeeds and result.stop is :paint_limit {
+    paint_limit < F64.infinity() and scan.uvs.size > 0
+  }
+
   claim if succeeds {
     (result.stop is :reached_target) == (result.model.mesh.triangles.size <= goal.target_triangles)
   }

@@ -127,7 +127,7 @@ pub fn BoxTree.nearest(
   reach: F64,
   enough: F64,
   to_box: fn(B) -> F64,
-  to_item: fn(u32) -> F64,
+  to_item: pure fn(u32) -> F64,
 ) -> Found? {
   var search = Search { reach, enough }
   @search_below(@levels.size, 0, edit search, to_box, to_item)
@@ -140,9 +140,11 @@ fn BoxTree.search_below(
   place: Int,
   edit search: Search,
   to_box: fn(B) -> F64,
-  to_item: fn(u32) -> F64,
+  to_item: pure fn(u32) -> F64,
 ) {
   claim terminates
+  claim identical(search.found, old search.found)
+    or (search.found is some(found) and found.distance == to_item(found.item))
 
   if level == 0 {
     distance = to_item(@items[place])
@@ -156,9 +158,13 @@ fn BoxTree.search_below(
     distances[child] = to_box(box)
   }
 
-  while distances[..].find_min_by(distance => distance) is some(child)
-      and search.wants(distances[child]) {
+  for _ in 0..child_count {
+    child = distances[..].find_min_by(distance => distance) else return
+    if not search.wants(distances[child]) { return }
+
     distances[child] = F64.infinity()
+
+    // allow(deep-input): 2^30 items only make 15 levels.
     @search_below(level - 1, first + child, edit search, to_box, to_item)
   }
 }

@@ -42,23 +42,22 @@ test "a branch has items that are near each other, whatever their order and howe
 
 test "it finds the nearest item, or settles for one that's near enough, and tries few others" {
   tree = BoxTree.new(1000, item => vec3(F32(0), 0.0, F32(item)), item => slab(F32(item), F32(item)))
-  (reach, enough, expected, most_tries) = each(
-    (F64.infinity(), 0.0, some(u32(502)), 21),
-    (F64.infinity(), 30.0, some(u32(500)), 1),
-    (10.0, 0.0, some(u32(502)), 21),
-    (9.0, 0.0, none, 19),
+  (reach, enough, expected, farthest_try) = each(
+    (F64.infinity(), 0.0, some(u32(502)), 10),
+    (F64.infinity(), 30.0, some(u32(500)), 0),
+    (10.0, 0.0, some(u32(502)), 10),
+    (9.0, 0.0, none, 9),
   )
 
-  var tries = 0
   found = tree.nearest(
     reach,
     enough,
     box => F64(max(max(box.low.z - 500.0, 500.0 - box.high.z), 0.0)),
     item => {
-      tries += 1
+      if (Int(item) - 500).abs() > farthest_try { panic("this item needn't be tried") }
       if item == 502 { 10.0 } else { 30.0 + (F64(item) - 500.0).abs() }
     },
   )
 
-  expect found?.item == expected and tries <= most_tries
+  expect found?.item == expected
 }

@@ -117,18 +117,31 @@ pub fn Canvas.nearest(
   reach: F64,
   enough: F64,
 ) -> Landing? {
+  claim if result is some(landing) {
+    landing.shift == @shift_on(surface, fan, mark, island, landing.triangle)
+  }
+
   found = try @regions.nearest(
     reach,
     enough,
     region => region.least_shift_of(mark),
-    triangle => {
-      is_in_fan = fan.wedges.any(wedge => wedge.triangle() == triangle)
-      if is_in_fan or @islands[triangle] != island { return F64.infinity() }
-      swatch_of(surface, triangle).shift_of(mark)
-    },
+    triangle => @shift_on(surface, fan, mark, island, triangle),
   )
-
   Landing { triangle: found.item, shift: found.distance }
+}
+
+// It's infinite for a triangle that's in the fan, or in another island.
+pub fn Canvas.shift_on(
+  self,
+  surface: Surface,
+  fan: Fan,
+  mark: Mark,
+  island: u32,
+  triangle: u32,
+) -> F64 {
+  is_in_fan = fan.wedges.any(wedge => wedge.triangle() == triangle)
+  if is_in_fan or @islands[triangle] != island { return F64.infinity() }
+  swatch_of(surface, triangle).shift_of(mark)
 }
 
 pub fn corners_of(surface: Surface, triangle: u32) -> [Mark; 3] {

@@ -33,6 +33,12 @@ pub type Job {
 }
   claim @surface.has_no_flips()
   claim @facing.is_of(@surface.scan)
+  claim 0.0 <= @paint_shift <= @max_paint_shift
+  claim if @surface.scan.uvs.size == 0 {
+    @paint is none and @paint_shift == 0.0
+  } else {
+    @paint is not none or @paint_shift == F64.infinity()
+  }
 
 // A vertex with more triangles than this, such as the middle of a cap over a hole, waits until its
 // neighbors have thinned out. Trying it again after each of them would take cubic time.
@@ -45,6 +51,8 @@ data Movement { deviation: F64, paint_shift: F64 }
 
 // `scan` has to have been validated.
 pub fn Job.new(scan: Mesh, max_error: F64, max_paint_shift: F64 = F64.infinity()) -> Job {
+  require max_paint_shift >= 0.0
+  claim identical(result.max_paint_shift, max_paint_shift) and result.paint_shift == 0.0
   claim identical(result.max_error, max_error) and result.deviation == 0.0
   claim identical(result.surface.scan, scan)
 
@@ -83,17 +91,20 @@ pub fn Job.is_exhausted(self) -> Bool { @queue.least_cost() is none }
 pub fn Job.step(edit self) {
   claim identical(@max_error, old @max_error) and identical(@surface.scan, old @surface.scan)
   claim if old @deviation <= @max_error { @deviation <= @max_error }
+  claim identical(@max_paint_shift, old @max_paint_shift) and @paint_shift >= old @paint_shift
   claim before Surface.collapse(_, fan, target) {
     Facing.is_kept(_, fan, target) returned true
       and Fan.keeps_connections(fan, _, target) returned true
       and Borders.gap_without(_, fan) returned some(_)
       and Drift.measure(_, fan, target) returned some(_)
+      and Job.paint_shift_after(_, target) returned some(_)
       and Obstacles.excess(_, _, fan, target) returned none
       and Borders.remove_center(_, fan) returned _
   }
 
   // The next collapse is checked against the triangles as this one left them.
   claim after Surface.collapse(_, fan, _) returned _ { Obstacles.update(_, _, fan) returned _ }
+  claim after Surface.collapse(_, _, _) returned _ { Job.move_paint(_) returned _ }
 
   // A junction or a flaw never moves, and a border only moves along itself.
   claim before Surface.collapse(surface, fan, target) {
@@ -180,6 +191,11 @@ fn Job.movement_if_allowed(edit self, target: Target) -> Movement? {
       and not (movement.deviation < @deviation)
   }
 
+  claim if result is some(movement) {
+    @paint_shift <= movement.paint_shift <= @max_paint_shift
+      and (@paint is not none or movement.paint_shift == @paint_shift)
+  }
+
   @prefetch_beyond_fan()
   border_gap = try @border_gap_if_sound(@fan, target)
 
@@ -237,6 +253,10 @@ pub type Limit = error | paint
 // The limit to blame once the job is exhausted, or none if no collapse is safe. It's the error
 // limit if a safe collapse keeps to the paint limit, since nothing else can be in that one's way.
 pub fn Job.limit_in_the_way(edit self) -> Limit? {
+  claim if result == :paint {
+    @max_paint_shift < F64.infinity() and @surface.scan.uvs.size > 0
+  }
+
   var found: Limit? = none
   for vertex in 0..u32(@surface.vertices.size) {
     if not @can_move(vertex) { continue }

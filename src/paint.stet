@@ -62,6 +62,25 @@ pub fn Paint.prefetch(self, triangle: u32) {
   @canvas.islands.prefetch(triangle)
 }
 
+// The move's triangle is a patch or outside the fan, and shows its sample's uv within `reach`.
+spec fn lands(
+  move: Move,
+  samples: [Sample],
+  patches: [Patch],
+  rest: Canvas,
+  surface: Surface,
+  fan: Fan,
+  reach: F64,
+) -> Bool {
+  sample = samples.get(move.sample) else return false
+  rest.shift_on(surface, fan, sample.mark, move.island, move.triangle) <= reach
+    or any patch in patches {
+      patch.triangle == move.triangle
+        and patch.island == move.island
+        and patch.swatch.shift_of(sample.mark) <= reach
+    }
+}
+
 // Returns a shift that no sample would have passed after a collapse, given one that none has now.
 // It gives up, and returns none, as soon as one is beyond `limit`.
 pub fn Paint.measure(
@@ -72,6 +91,16 @@ pub fn Paint.measure(
   shift: F64,
   limit: F64,
 ) -> F64? {
+  claim if shift <= limit and result is some(worst) { shift <= worst <= limit }
+  claim if limit == F64.infinity() { result is not none }
+
+  // Each sample that it hands on is really that near, on a triangle of the island that it was in.
+  claim if result is some(worst) and 0.0 <= shift and worst < F64.infinity() {
+    every move in @moves {
+      lands(move, @samples, @patches, @canvas, surface, fan, worst)
+    }
+  }
+
   @patches.clear()
   @moves.clear()
   for wedge in fan.wedges {
@@ -128,6 +157,12 @@ fn Paint.line_up(edit self, sample: u32, island: u32) {
 
 // Returns the patch on which a mark has shifted least. To save time, it settles for `enough`.
 fn land(patches: [Patch], mark: Mark, island: u32, enough: F64) -> Landing {
+  claim result.shift == F64.infinity() or any patch in patches {
+    patch.triangle == result.triangle
+      and patch.island == island
+      and patch.swatch.shift_of(mark) == result.shift
+  }
+
   for patch in patches {
     if patch.island == island
         and patch.swatch.shift_within(mark) is some(shift)
