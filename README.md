@@ -3,7 +3,7 @@
 A library that a C++ scanning tool calls to make a lighter model of a sculpture. It collapses edges,
 least quadric error first, until it reaches a target number of triangles. Flat areas go first, and
 carving, open rims and texture seams stay. Thin walls never pass through each other. It returns the
-model, an estimate of how far that strays from the scan, and why it stopped.
+model, an estimate of how far that strays from the scan, how far its paint moved, and why it stopped.
 
 ## Try it
 
@@ -13,7 +13,8 @@ model, an estimate of how far that strays from the scan, and why it stopped.
 
 That generates a bust of half a million triangles, and reduces it to 10,000 without straying over
 1 mm. It saves before.obj and after.obj in dist/bust, with a checkered texture that shows the seams.
-Try `plaque` in place of `bust`, or a limit of `0.1` to see it stop early.
+Try `plaque` in place of `bust`, or a limit of `0.1` to see it stop early. A last argument of `0.5`
+is a paint limit, which holds the paint to 0.5 mm where it would have moved 4.
 
 ## Call it
 
@@ -26,13 +27,18 @@ Try `plaque` in place of `bust`, or a limit of `0.1` to see it stop early.
 int main() {
   reducer::Mesh scan = shapes::bust(200);  // Or fill in your own vertices, uvs and triangles.
 
-  auto result = reducer::reduce(scan, 5000, 0.5, [](const reducer::Progress &progress) {
+  auto on_progress = [](const reducer::Progress &progress) {
     std::printf("%lld triangles left\n", (long long)progress.triangles);
     return true;  // false cancels.
-  });
+  };
+
+  const double max_error = 0.5, max_paint_shift = 1;
+  const size_t max_bytes = 0;  // No limit on memory. The last three arguments are optional.
+  auto result = reducer::reduce(scan, 5000, max_error, on_progress, max_bytes, max_paint_shift);
 
   if (result.stop == reducer::Stop::error_limit) std::puts("Fewer triangles would stray too far.");
   std::printf("%zu triangles, within about %.2f mm\n", result.mesh.triangles.size(), result.deviation);
+  std::printf("The paint moved up to %.2f mm\n", result.paint_shift);
 }
 ```
 
@@ -50,7 +56,8 @@ that's out of reach will cost it its carving.
 | `result.stop` | Meaning |
 |-|-|
 | `reached_target` | The model has the target number of triangles, or fewer. |
-| `error_limit` | Going on would pass your error limit. A looser one goes further. |
+| `error_limit` | Your error limit alone holds back some collapse. A looser one goes further. |
+| `paint_limit` | Each safe collapse that's left would pass your paint limit, and perhaps your error limit too. |
 | `no_safe_collapse` | Going on would damage a rim or a seam, flip a face, make a sliver, add a crossing, change what's connected or move a flaw. |
 | `canceled` | Your callback returned false. The model is sound, and as light as it had got. |
 
@@ -65,10 +72,29 @@ points 0.12 from the bust. About twice the estimate is usual with a tight limit.
 just over 4 times, on a model that had been reduced once already, and no factor is guaranteed. If you
 have a tolerance to meet, ask for a fifth of it, and measure the result.
 
-**The limit doesn't cover the texture inside an island,** since it's a distance between surfaces. A
+**The error limit doesn't cover the texture inside an island,** since it's a distance between surfaces. A
 texture can shift where it was laid out unevenly. That matters most for paint on a flat area, which
 is reduced even with a limit of 0. A flat panel of 200 mm whose uvs bulge by 5% becomes two
-triangles, with a deviation of 0, and its paint moves 10 mm.
+triangles, with a deviation of 0, and its paint moves 10 mm. With a paint limit of 0.5, it keeps 60.
+
+A point's *paint shift* is its distance to the nearest point of the model that has the same uv, in the
+same island. That includes the surface's own movement. Where a rim or a seam has slipped off the uv,
+one within 1/2048 will do. No corner or middle of one of the scan's triangles has shifted farther than
+`result.paint_shift`, or `progress.paint_shift` so far. You get those with or without a paint limit.
+They're 0 if there's no texture, and infinite if an island has lost a uv, as a mirrored or folded
+texture can. Any finite paint limit prevents that.
+
+**Paint between those points can move past your limit,** most of all if that's tight. No factor is
+guaranteed. This is the most that was found at 28 points in each of the scan's triangles:
+
+| Scan | Triangles | Paint limit | Between the points |
+|-|-:|-:|-:|
+| Plaque | 180,000 | 0.5 | 0.51 |
+| Plaque | 180,000 | 0.01 | 0.022 |
+| Bust | 500,000 | 0.5 | 0.55 |
+| Bust | 500,000 | 0.1 | 0.24 |
+| Bust with holes and jagged islands | 500,000 | 0.3 | 0.48 |
+| Bust with holes and jagged islands | 80,000 | 0.01 | 0.036 |
 
 **A crack can open between pieces that meet without matching vertices.** They have separate rims, and
 each may move by your error limit, or by a thousandth of the square root of the scan's area if that's
@@ -86,27 +112,33 @@ A number that isn't finite, an index that's out of range or a negative limit thr
 `std::invalid_argument`. Flawed parts of a scan are left in place, and the rest is reduced around
 them. NOTES.md has the details.
 
-A million triangles took about 10 s and 280 MB on one core of a server, and eight million took 110 s
-and 2.2 GB. About half of that time goes to looking for crossings. Several threads can each run a
-reduction at once. It's slower where many long triangles lie close together, or where large ones cut
-through fine ones, and seconds can then pass between reports:
+A bust of a million triangles took about 14 s and 415 MB on one core of a server, and up to 18 s and
+500 MB with a tight paint limit. Without a texture it took 10 s and 280 MB, and about half of that time
+goes to looking for crossings. Eight million took 110 s and 3.5 GB with a paint limit of 0.5. Several
+threads can each run a reduction at once. It's slower where many long triangles lie close together,
+where large ones cut through fine ones, or where the uvs are noise, and seconds can then pass between
+reports:
 
 | Scan | Triangles | Time |
 |-|-:|-:|
 | A cone whose triangles all meet at its tip. Twice as many take four times as long | 20,000 | 4 s |
 | A turntable's base of slivers, if it's tilted | 216,000 | 10 s |
 | A noisy sheet that crosses a flat one all over | 325,000 | 20 s |
+| A bust whose uvs are all the same but for noise | 1,000,000 | 54 s |
 
 ## What's proved
 Angles and distances are as F64 arithmetic works them out, so they hold to within rounding.
 
 For every call that returns:
-- It's rejected exactly when the limit is negative or NaN, a coordinate isn't finite, an index is out
+- It's rejected exactly when a limit is negative or NaN, a coordinate isn't finite, an index is out
   of range, or there are over 2^30 vertices or triangles.
 - It says that it reached the target exactly when the model has that many triangles or fewer.
 - It says that it was canceled exactly when the callback canceled, and makes no collapse after that.
 - The deviation that it reports is never over the error limit. That the measured points really are
   that close is only tested.
+- The paint shift that it returns is from 0 to the paint limit, and is 0 without a texture. That no
+  corner or middle has shifted farther in the finished model is only tested.
+- It only blames the paint limit if that's finite and there's a texture.
 - Every index in the model is in range.
 - Each vertex of the model is exactly where one of the scan's was, and each corner has a uv that the
   scan gave to that vertex. That it's the uv for the right side of a seam is only tested.
@@ -129,6 +161,11 @@ For every collapse:
 - If the triangles that it replaces don't cross each other or any that's found near them, nor do the
   new ones. That check never refuses a collapse that crosses nothing. Finding the nearby triangles,
   the formula for crossing, and the count where the scan already crosses are only tested.
+- The paint shift never falls, and the collapse has passed the check on paint, which refuses nothing
+  if there's no paint limit. Unless that check finds an infinite shift, it gives each point that it
+  measures a triangle of the same island, on which the point is within the shift that it finds.
+  Finding the islands and the points to measure, the formula for a shift on one triangle, and that
+  what's found is what's reported are only tested.
 
 The proofs stop at the links between triangles. So "no triangle" and "no neighbor" in that list mean
 those that a walk around the vertex finds, and that it finds them all is only tested. Nothing proves
@@ -148,14 +185,19 @@ If one failed, C++ would get a `std::runtime_error`, and no model.
 - On generated thin walls, some of which already cross, a slow and independent count confirms that no
   collapse adds a crossing, and that none is refused needlessly. One that was refused is made in its
   turn once it's safe, and the reason for stopping is true.
+- On generated shapes whose textures bulge, are mirrored, repeat, have one uv or are noise, a slow and
+  independent measure confirms the paint shift after each collapse, and that a collapse is refused
+  exactly when it would pass the paint limit. Trying every collapse confirms their order, and which
+  limit is blamed.
 - Each limit on angles, thinness, outlines and texture is tried from just inside and just outside.
 - Other tests cover the costs and the order of collapses, flat areas going before carving even if
   they're made of slivers, seams with duplicated vertices staying closed, the choice between
   `error_limit` and `no_safe_collapse`, progress reports and the C++ header.
-- At real size, every rim and seam is followed into the model, and the deviation, flips and
-  crossings are checked. That's on a bust of a million triangles, a hollow ball, canceled reductions,
+- At real size, every rim and seam is followed into the model, and the deviation, paint shift, flips
+  and crossings are checked. That's on a bust of a million triangles, a hollow ball, canceled reductions,
   and a bust with ragged holes and 390 jagged islands, among others. On two busts, points between
   those that the library measures are checked too, in both directions.
+- With no paint limit, a plaque and two busts give the models that they did before paint was measured.
 
 No real scan has been tried.
 
@@ -168,4 +210,4 @@ No real scan has been tried.
 | proofs/found/ | Proofs that took a long search, which `stet prove` keeps |
 | tests/ | Shapes and independent checks for the tests |
 | hosts/cpp/ | reducer.hpp, which is the header to include, the scanning tool and the C++ tests |
-| test/hosts.sh | Builds and runs those |
+| test/ | Scripts that build and run those |

@@ -124,6 +124,9 @@ static void jagged_seams_slip_without_losing_paint() {
   EXPECT(fingerprint(free) == 0x50925d46bf602136 && free.paint_shift <= 2);
   const Reduction held = limited("photographed bust", scan, 50'000, 1, 0.3);
   EXPECT(held.stop == Stop::reached_target && is_all_within(0.48, scan, held));
+
+  const Mesh coarse = shapes::photographed_bust(200);
+  EXPECT(is_all_within(0.036, coarse, limited("photographed bust", coarse, 0, 1, 0.01)));
 }
 
 // Each uv is shown all over it. Trying every copy would take quadratic time.
