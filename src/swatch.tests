@@ -1,14 +1,15 @@
-import arrays
 import vectors { vec2, vec3 }
 
 // Its corners are at (0, 0), (4, 0) and (0, 4), with any of them first. If it has a border, that's
 // the edge along x.
 fn triangle(uvs: [(F64, F64); 3], has_border: Bool = false) -> Swatch {
   (places, first) = ([vec3(0.0, 0.0, 0.0), vec3(4.0, 0.0, 0.0), vec3(0.0, 4.0, 0.0)], each(0..3))
-  order = [first, (first + 1) % 3, (first + 2) % 3]
+  marks = List.filled_by(3, i => Mark { position: places[i], uv: vec2(uvs[i].0, uvs[i].1) })
+  borders = [has_border, false, false]
+  (second, third) = ((first + 1) % 3, (first + 2) % 3)
   Swatch {
-    corners: arrays.map(order, i => Mark { position: places[i], uv: vec2(uvs[i].0, uvs[i].1) }),
-    is_border: arrays.map(order, i => has_border and i == 0),
+    corners: [marks[first], marks[second], marks[third]],
+    is_border: [borders[first], borders[second], borders[third]],
   }
 }
 
