@@ -1,10 +1,10 @@
 # Notes
 
 ## Open questions
-- How much should "a uv within 1/2048 will do" forgive? I took the reading that errs high. It's only
-  for a uv that lies beyond an edge of a rim or a seam, and that's measured to the point of the edge
-  whose uv is nearest. So paint that slides along a seam counts in full, even by less than 1/2048.
-  Forgiving that too would let a tight paint limit remove a few more triangles there.
+- With `merge_copies`, are two surfaces that touch at exactly the same position still separate? I took
+  it that they aren't, since an STL file doesn't say which surface a copy is from. So they share that
+  vertex in the model, as they would if I'd merged by hand. Where that pinches them together, or gives
+  an edge over two triangles, it's a flaw and stays put. Two rims that match exactly become one surface.
 
 ## Rules that must always hold
 1. The deviation that's reported is never over my error limit. No corner or middle of one of the
@@ -22,6 +22,9 @@
    of one of the scan's triangles has moved farther than that.
 10. Without a paint limit, measuring the paint changes nothing in the model, the deviation or the
     reason for stopping. With one, every other rule still applies.
+11. With `merge_copies`, a surface that its file format took apart gets as light as if it had come
+    whole, and no crack opens along its seams. The other rules then apply to the scan with its copies
+    merged. Without it, no copies are merged.
 
 ## Other rules
 - A collapse moves a vertex onto a neighbor, so the model only has the scan's own positions and uvs.
@@ -36,6 +39,8 @@
 - A point's paint shift is its distance to the nearest point of the model that has its uv, anywhere in
   its own island, and is infinite if there's none. So where a texture is mirrored or repeated within
   an island, another copy can stand in. The line that it's mirrored along isn't a seam, and can't slip.
+- "A uv within 1/2048 will do" is only for a uv that lies beyond an edge of a rim or a seam, and that's
+  measured to the point of the edge whose uv is nearest. Paint that slides along a seam counts in full.
 - A flawed edge counts as a rim for the paint, so it doesn't join two islands.
 - The shift that's reported is the most that there has been after any collapse, so the last model's
   may be less. It's 0 without a texture.
@@ -43,6 +48,12 @@
 - If both limits are bad, the message names the error limit.
 - Among collapses with no error, the shortest edge goes first.
 - A vertex on a rim or a seam only moves along it. One where they meet or end never moves.
+- Copies of a vertex have exactly the same position, with no tolerance, and 0 is the same as -0. Each
+  corner keeps its own uv, so copies with different uvs make an ordinary seam.
+- With `merge_copies`, the model has its copies merged even if I cancel or the scan already meets its
+  target. A merged vertex's source is the lowest index among its copies that a triangle uses.
+- Merging removes no triangle. One with two copies of a vertex has no area, so it's a flaw.
+- Every index in a result or a message refers to the scan as I handed it in.
 - Pieces that meet without matching vertices have separate rims, so a crack can open between them.
 - However loose the error limit is, a rim or a seam stays within a thousandth of the square root of
   the scan's area, and its texture slips by at most 1/2048 in uv. So a target that's very low is spent
@@ -68,7 +79,7 @@
   onto it, if it's on a triangle with no area, on an edge with over two triangles or with two that face
   opposite ways, where sheets are pinched together, or on a rim at the same place as another rim
   vertex, to within a hundredth of their edges. So a mesh whose triangles share no vertices, as in
-  an STL file, isn't reduced.
+  an STL file, is only reduced with `merge_copies`.
 - A vertex with over 128 triangles isn't moved until it has 128 or fewer. Until then it counts as
   having no safe collapse.
 - Vertices and uvs that no triangle uses are left out of the model.
