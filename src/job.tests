@@ -8,12 +8,16 @@ import /tests/walls { Wall }
 
 // The cost of the cheapest allowed collapse, found by trying all of them.
 fn cheapest_allowed(take job: Job) -> F64? {
+  // With its paint limit, the job would answer from the refusals that it remembers, stale or not.
+  // Without one, it has to measure each collapse afresh.
+  paint_limit = replace(edit job.max_paint_shift, F64.infinity())
+
   var costs = List<F64>()
   for vertex in 0..u32(job.surface.vertices.size) {
     if not job.surface.vertices[vertex].role.can_move { continue }
     job.fan.load(job.surface, vertex)
     for target in copy job.fan.targets {
-      if job.movement_if_allowed(target) is not none {
+      if job.movement_if_allowed(target) is some(movement) and movement.paint_shift <= paint_limit {
         costs.push(job.costs.of(job.surface, vertex, target.vertex))
       }
     }
@@ -195,5 +199,6 @@ test "each collapse is the cheapest that keeps to the paint limit, until none do
 }
 
 test "so is each one where a collapse brings a mirrored copy of a uv within another's limit" {
-  expect_cheapest_first(Job.new(Layout.zigzag.on(Shape.hills.mesh(10)), F64.infinity(), 0.4))
+  (mesh, paint_limit) = each((Shape.hills.mesh(10), 0.4), (Shape.vase.mesh(8), 0.6))
+  expect_cheapest_first(Job.new(Layout.zigzag.on(mesh), F64.infinity(), paint_limit))
 }
