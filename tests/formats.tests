@@ -1,0 +1,67 @@
+// Takes meshes apart as file formats do, and merges them again in a slow, plain way.
+import random
+import /src/mesh { Mesh, Point, Uv }
+import ./connections
+
+pub type Format =
+  // Each triangle has three vertices of its own, as in STL.
+  | loose
+  // Each vertex has a copy for each of its uvs, as in glTF.
+  | split
+  // Each corner has any of three copies, which are in any order. Some go unused, and some have -0.
+  | scattered
+
+pub fn Format.of(self, mesh: Mesh, seed: u32 = 0) -> Mesh {
+  var rng = random.new(seed), names = List<Name>()
+  for triangle in mesh.triangles {
+    for i, vertex in triangle.vertices {
+      names.push(match self {
+        :loose => (vertex, names.size)
+        :split => (vertex, first_index_of(connections.uv_of(mesh, triangle.uvs[i]), mesh))
+        :scattered => (vertex, rng.below(3))
+      })
+    }
+  }
+
+  var copies = Set.of(names).keys()
+  if self is :scattered {
+    for vertex in 0..u32(mesh.vertices.size) { copies.push((vertex, -1)) }
+    rng.shuffle(edit copies)
+  }
+
+  var apart = Mesh { ..mesh, vertices: copies.map(((vertex, _)) => mesh.vertices[vertex]) }
+  for corner, name in names {
+    apart.triangles[corner / 3].vertices[corner % 3] = u32(copies.find(name) else panic("listed"))
+  }
+
+  for edit point in apart.vertices {
+    if self is :scattered and rng.below(2) == 0 {
+      point = Point { x: other_zero(point.x), y: other_zero(point.y), z: other_zero(point.z) }
+    }
+  }
+
+  apart
+}
+
+// A vertex, and a number that tells its copies apart.
+type Name = (u32, Int)
+
+fn first_index_of(uv: Uv, mesh: Mesh) -> Int { mesh.uvs.find(uv) else 0 }
+
+fn other_zero(x: F32) -> F32 {
+  if x == 0.0 { -x } else { x }
+}
+
+// Changes each corner to name the first copy of its vertex that a triangle uses.
+pub fn merged_by_hand(scan: Mesh) -> Mesh {
+  used = scan.triangles.flat_map(triangle => copy triangle.vertices[..]).sorted()
+  var whole = copy scan
+  for edit triangle in whole.triangles {
+    for edit vertex in triangle.vertices {
+      point = scan.vertices[vertex]
+      vertex = used.first_where(other => scan.vertices[other] == point) else panic("it's used")
+    }
+  }
+
+  whole
+}
