@@ -1,4 +1,5 @@
 // Makes a lighter copy of a scanned mesh, by collapsing its edges, least quadric error first.
+import ./src/copies
 import ./src/job { Job }
 import ./src/mesh { BadInput, Mesh }
 import ./src/model { Model }
@@ -10,6 +11,9 @@ pub data Goal {
   // The same for the reported paint shift. It's optional, so that a goal in C that leaves it out
   // has no limit, and not one of 0.
   max_paint_shift: F64? = none,
+  // Whether vertices at exactly the same position count as one, as STL and glTF scans need. The
+  // model then has them merged, and each one's source is its first copy that a triangle uses.
+  merge_copies: Bool = false,
 }
 
 pub data Progress {
@@ -77,6 +81,23 @@ export fn reduce(scan: Mesh, goal: Goal, on_progress: fn(Progress) -> Answer) ->
   if max_paint_shift.is_nan() or max_paint_shift < 0.0 { fail :bad_paint_limit }
   scan.validate()
 
+  if not goal.merge_copies {
+    return reduce_whole(scan, goal, max_paint_shift, on_progress)
+  }
+
+  merged = copies.merge(scan)
+  var reduction = reduce_whole(merged.mesh, goal, max_paint_shift, on_progress)
+  for edit source in reduction.model.source_vertices { source = merged.sources[source] }
+  reduction
+}
+
+// `scan` and the limits have to have been validated. Only a shared vertex joins two triangles.
+fn reduce_whole(
+  scan: Mesh,
+  goal: Goal,
+  max_paint_shift: F64,
+  on_progress: fn(Progress) -> Answer,
+) -> Reduction {
   var job = Job.new(scan, goal.max_error, max_paint_shift)
   stop = run(edit job, goal.target_triangles, on_progress)
   (deviation, paint_shift) = (job.deviation, job.paint_shift)

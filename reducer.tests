@@ -1,10 +1,11 @@
 import math { tau }
 import random
 import vectors { vec3 }
-import ./src/mesh { Point, Uv }
+import ./src/mesh { Point, Triangle, Uv }
 import ./tests/audit
 import ./tests/connections
 import ./tests/crossings
+import ./tests/formats { Format }
 import ./tests/shapes { Shape }
 import ./tests/shifts
 import ./tests/textures { Layout }
@@ -150,14 +151,20 @@ test "and with any texture and paint limit" (
   expect_every_rule(shapes.damaged(layout.on(shape.mesh(8), seed), seed), goal)
 }
 
-fn expect_every_rule(scan: Mesh, goal: Goal) {
+fn expect_every_rule(given: Mesh, goal: Goal) {
   max_paint_shift = goal.max_paint_shift else F64.infinity()
-  Reduction { model, stop, deviation, paint_shift } = reduce(scan, goal, _ => :proceed)
+  Reduction { model, stop, deviation, paint_shift } = reduce(given, goal, _ => :proceed)
+  scan = if goal.merge_copies { formats.merged_by_hand(given) } else { given }
   expect (stop == :reached_target) == (model.mesh.triangles.size <= goal.target_triangles)
   expect stop != :canceled and (stop != :error_limit or goal.max_error.is_finite())
   expect stop != :paint_limit or max_paint_shift.is_finite()
   expect deviation <= goal.max_error and paint_shift <= max_paint_shift
-  expect shifts.worst(scan, model) <= paint_shift + shifts.rounding
+  if scan.uvs.is_empty() {
+    expect paint_shift == 0.0
+  } else {
+    expect shifts.worst(scan, model) <= paint_shift + shifts.rounding
+  }
+
   expect connections.of(model.mesh) == connections.of(scan)
   audit.expect_near(scan, model.mesh, deviation)
   audit.expect_borders_kept(scan, model.mesh, deviation)
@@ -544,4 +551,112 @@ test "uvs can be anywhere" (shape: Shape, moves: List<(u8, Uv)>, limit: Limit) {
 
   reduction = reduce_paint_within(scan, limit.max_error, max_error: F64.infinity())
   expect 0.0 <= reduction.paint_shift <= limit.max_error
+}
+
+fn reduce_merged(scan: Mesh, target_triangles: u64 = 0) -> Reduction {
+  reduce(scan, Goal { ..no_limits, target_triangles, merge_copies: true }, _ => :proceed)
+}
+
+// Vertex 0 is a copy that no triangle uses.
+fn square_in_halves() -> Mesh {
+  first = [(0.0, 0.0, 0.0), (0.0, 0.0, 0.0), (1.0, 0.0, 0.0), (1.0, 1.0, 0.0)]
+  second = [(-0.0, 0.0, 0.0), (1.0, 1.0, 0.0), (0.0, 1.0, 0.0)]
+  shapes.bare(first[..] + second[..], [[1, 2, 3], [4, 5, 6]])
+}
+
+test "copies are only merged if that's asked for, and then even in a scan that's light enough" {
+  Reduction { model, stop, .. } = reduce_merged(square_in_halves(), 2)
+  expect stop == :reached_target and model.source_triangles == [0, 1]
+  expect model.source_vertices == [1, 2, 3, 6]
+  expect model.mesh.triangles.map(triangle => triangle.vertices) == [[0, 1, 2], [0, 2, 3]]
+  expect reduce_to(square_in_halves(), 2).model.mesh.vertices.size == 6
+}
+
+test "vertices that are only near each other aren't merged" {
+  var scan = square_in_halves()
+  for edit vertex in scan.vertices[4..] { vertex.z = 0.000001 }
+  expect each(reduce_merged(scan, 2), reduce_to(scan, 2)).model.mesh.vertices.size == 6
+}
+
+test "a scan that's to be merged is rejected by its own indexes, even for an unused vertex" {
+  vertex = each(0, 5)
+  var scan = square_in_halves()
+  scan.triangles[1].vertices[2] = 7
+  expect reduce_merged(scan, 2) fails :vertex_missing(1)
+  scan.vertices[vertex].x = F32.nan()
+  expect reduce_merged(scan, 2) fails :vertex_not_finite(vertex)
+}
+
+test "a cancel at the first report still gives a model whose copies are merged" {
+  whole = shapes.torus(6)
+  goal = Goal { ..no_limits, merge_copies: true }
+  reduction = reduce(each(Format.all).of(whole), goal, _ => :cancel)
+  expect reduction.stop == :canceled
+  expect reduction.model.mesh == reduce(whole, no_limits, _ => :cancel).model.mesh
+}
+
+test "every rule holds for a damaged scan whose copies are merged" (
+  shape: Shape,
+  layout: Layout,
+  format: Format,
+  seed: u32,
+  limit: Limit,
+  paint_limit: Limit,
+) {
+  goal = Goal {
+    target_triangles: 0,
+    max_error: limit.max_error,
+    max_paint_shift: paint_limit.max_error,
+    merge_copies: true,
+  }
+
+  expect_every_rule(format.of(shapes.damaged(layout.on(shape.mesh(6), seed), seed), seed), goal)
+}
+
+test "a scan that was taken apart is reduced exactly as if it had come whole" (
+  shape: Shape,
+  layout: Layout,
+  format: Format,
+  seed: u32,
+  limit: Limit,
+) {
+  // The order of vertices settles ties, so the whole scan has them in that of their first copies.
+  scan = format.of(layout.on(shape.mesh(6), seed), seed)
+  whole = formats.without_unused(formats.merged_by_hand(scan))
+  goal = Goal { target_triangles: seed % 32, max_error: 0.05, max_paint_shift: limit.max_error }
+  expected = reduce(whole, goal, _ => :proceed)
+  found = reduce(scan, Goal { ..goal, merge_copies: true }, _ => :proceed)
+  source_vertices = found.model.source_vertices
+  expect found == Reduction { ..expected, model: Model { ..expected.model, source_vertices } }
+  expect connections.of(found.model.mesh) == connections.of(layout.on(shape.mesh(6), seed))
+}
+
+test "copies with different uvs make a seam, which is simplified like any other" {
+  scan = each(Format.all).of(shapes.with_island(shapes.flat_plate(8), p => p.x >= 0.5))
+  lighter = reduce_merged(scan).model.mesh
+  expect lighter.triangles.size == 4 and lighter.vertices.size == 6 and lighter.uvs.size == 8
+  for triangle in lighter.triangles {
+    expect triangle.uvs[..].count(uv => lighter.uvs[uv].u >= 2.0) is 0 | 3
+  }
+}
+
+test "blocks that touch share the vertices where they do, and keep each of those" {
+  // They touch at a corner, along an edge or all over a side.
+  (y, z) = each((F32(4.0), F32(4.0)), (4.0, 0.0), (0.0, 0.0))
+  (block, other) = (shapes.cube(4), shapes.shifted(shapes.cube(4), 4.0, y, z))
+  scan = Format.loose.of(shapes.together(block, other))
+  lighter = reduce_merged(scan).model.mesh
+  expect lighter.triangles.size < scan.triangles.size * 2 / 3
+  for point in block.vertices {
+    if other.vertices.has(point) { expect lighter.vertices.count(p => p == point) == 1 }
+  }
+
+  expect_every_rule(scan, Goal { ..no_limits, merge_copies: true })
+}
+
+test "a triangle with two copies of one vertex is kept as a flaw, and the rest is reduced" {
+  var whole = shapes.flat_plate(8)
+  whole.triangles.push(Triangle { vertices: each([40, 40, 41], [40, 40, 40]), uvs: [40, 40, 40] })
+  model = reduce_merged(Format.loose.of(whole)).model
+  expect model.source_triangles.has(128) and model.mesh.triangles.size < 64
 }

@@ -65,3 +65,14 @@ pub fn merged_by_hand(scan: Mesh) -> Mesh {
 
   whole
 }
+
+// Leaves out the vertices that no triangle uses, and keeps the others in their order.
+pub fn without_unused(mesh: Mesh) -> Mesh {
+  used = Set.of(mesh.triangles.flat_map(triangle => copy triangle.vertices[..])).keys().sorted()
+  var smaller = Mesh { ..mesh, vertices: used.map(vertex => mesh.vertices[vertex]) }
+  for edit triangle in smaller.triangles {
+    for edit vertex in triangle.vertices { vertex = u32(used.find(vertex) else panic("it's used")) }
+  }
+
+  smaller
+}

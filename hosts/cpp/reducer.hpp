@@ -92,15 +92,17 @@ template <class List> auto to_vector(const List &list) {
 
 }  // namespace detail
 
+// With `merge_copies`, vertices at exactly the same position count as one, as STL and glTF scans need.
+//
 // Throws std::invalid_argument if the input has no meaning, std::bad_alloc if the library runs out
 // of memory or passes `max_bytes` (unless that's 0), and whatever `on_progress` throws.
 inline Reduction reduce(const Mesh &scan, uint64_t target_triangles, double max_error,
                         const OnProgress &on_progress = {}, size_t max_bytes = 0,
-                        double max_paint_shift = INFINITY) {
+                        double max_paint_shift = INFINITY, bool merge_copies = false) {
   using namespace detail;
   const reducer_Mesh lent{lend<reducer_PointList>(scan.vertices), lend<reducer_UvList>(scan.uvs),
                           lend<reducer_TriangleList>(scan.triangles)};
-  const reducer_Goal goal{target_triangles, max_error, {true, max_paint_shift}};
+  const reducer_Goal goal{target_triangles, max_error, {true, max_paint_shift}, merge_copies};
   Callback callback{on_progress, nullptr};
   Heap memory;
   memory.heap.limit = max_bytes;

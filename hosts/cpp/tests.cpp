@@ -19,7 +19,7 @@ template <class Error, class Call> std::string thrown_by(Call call) {
 }
 
 template <class Item> bool same_bytes(const std::vector<Item> &a, const std::vector<Item> &b) {
-  return a.size() == b.size() && std::memcmp(a.data(), b.data(), a.size() * sizeof(Item)) == 0;
+  return a.size() == b.size() && (a.empty() || std::memcmp(a.data(), b.data(), a.size() * sizeof(Item)) == 0);
 }
 
 static bool same(const Mesh &a, const Mesh &b) {
@@ -57,6 +57,23 @@ static void errors_become_exceptions() {
          "triangle 5 names a vertex that doesn't exist");
 }
 
+static void copies_are_merged_on_request() {
+  Mesh scan{{{0, 0, 0}, {0, 0, 0}, {1, 0, 0}, {1, 1, 0}, {-0.0f, 0, 0}, {1, 1, 0}, {0, 1, 0}},
+            {},
+            {{{{1, 2, 3}}, {}}, {{{4, 5, 6}}, {}}}};
+  const Mesh given = scan;
+  const auto merged = [&] { return reduce(scan, 2, 0, {}, 0, INFINITY, true); };
+  EXPECT(merged().source_vertices == std::vector<uint32_t>({1, 2, 3, 6}));
+  EXPECT(reduce(scan, 2, 0).mesh.vertices.size() == 6);
+  EXPECT(same(scan, given));
+
+  scan.vertices[5].x = NAN;
+  EXPECT(thrown_by<std::invalid_argument>(merged) == "vertex 5 isn't finite");
+  scan = given;
+  scan.triangles[1].vertices.data[2] = 7;
+  EXPECT(thrown_by<std::invalid_argument>(merged) == "triangle 1 names a vertex that doesn't exist");
+}
+
 static void threads_share_a_scan_and_agree() {
   const Mesh scan = shapes::bust(100);
   std::vector<Reduction> results(4);
@@ -69,6 +86,7 @@ static void threads_share_a_scan_and_agree() {
 int main() {
   each_stop_comes_through();
   errors_become_exceptions();
+  copies_are_merged_on_request();
   threads_share_a_scan_and_agree();
   std::puts("The C++ tests passed.");
 }
