@@ -4,7 +4,7 @@ CFLAGS = -O2
 CXXFLAGS = -std=c++17 -O2 -Wall -Wextra -Werror -I$(DIST)/c
 LIBRARY = $(DIST)/reducer_rt.o $(DIST)/reducer_try.o $(DIST)/c/libreducer.a
 
-PROGRAMS = $(DIST)/scan_tool $(DIST)/tests $(DIST)/real_size $(DIST)/real_paint
+PROGRAMS = $(DIST)/scan_tool $(DIST)/tests $(DIST)/real_size $(DIST)/real_paint $(DIST)/real_copies
 
 all: $(PROGRAMS)
 

@@ -7,6 +7,7 @@
 #include "borders.hpp"
 #include "crossings.hpp"
 #include "expect.hpp"
+#include "formats.hpp"
 #include "paint.hpp"
 #include "shapes.hpp"
 
@@ -28,10 +29,12 @@ inline void expect_no_flips(const Mesh &scan, const Reduction &result) {
 }
 
 // Reduces a scan, and checks what's true of any result.
-inline Reduction checked(const char *name, const Mesh &scan, uint64_t target, double max_error,
-                         const OnProgress &on_progress = {}, double max_paint_shift = INFINITY) {
+inline Reduction checked(const char *name, const Mesh &given, uint64_t target, double max_error,
+                         const OnProgress &on_progress = {}, double max_paint_shift = INFINITY,
+                         bool merge_copies = false) {
+  const Mesh scan = merge_copies ? formats::merged_by_hand(given) : given;
   const auto start = std::chrono::steady_clock::now();
-  const Reduction result = reduce(scan, target, max_error, on_progress, 0, max_paint_shift);
+  const Reduction result = reduce(given, target, max_error, on_progress, 0, max_paint_shift, merge_copies);
   const std::chrono::duration<double> time = std::chrono::steady_clock::now() - start;
   std::printf("%s: %zu triangles to %zu, straying %.3f mm and its paint %.3f, in %.1f s\n", name,
               scan.triangles.size(), result.mesh.triangles.size(), result.deviation, result.paint_shift,

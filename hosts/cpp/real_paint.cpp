@@ -3,6 +3,7 @@
 #include <thread>
 
 #include "checked.hpp"
+#include "compare.hpp"
 #include "walls.hpp"
 
 static Reduction limited(const char *name, const Mesh &scan, uint64_t target, double max_error,
@@ -16,18 +17,6 @@ static bool stops_for_paint(const Reduction &result, size_t most_triangles) {
 
 static bool is_two_triangles(const Reduction &result) {
   return result.mesh.triangles.size() == 2 && result.deviation == 0 && result.stop == Stop::no_safe_collapse;
-}
-
-// The numbers that this is compared with come from the library as it was before it measured paint.
-static uint64_t fingerprint(const Reduction &result) {
-  uint64_t hash = 0;
-  const auto add = [&](uint32_t number) { hash = (hash ^ number) * 0x100000001B3; };
-  for (const uint32_t source : result.source_triangles) add(source);
-  for (const auto &triangle : result.mesh.triangles) {
-    for (const uint32_t vertex : triangle.vertices.data) add(result.source_vertices[vertex]);
-    for (const uint32_t uv : triangle.uvs.data) add(uv);
-  }
-  return hash;
 }
 
 // Only some points count. README.md says how far the paint was found to move between them.
@@ -70,15 +59,9 @@ static void paint_that_never_moves_holds_nothing_back() {
 }
 
 static void each_island_keeps_its_own_paint() {
-  const Mesh panel = shapes::panel(shapes::bulging);
-  Mesh seamed = panel;
-  for (const Uv uv : panel.uvs) seamed.uvs.push_back({3 - uv.u, uv.v});
-  for (Triangle &triangle : seamed.triangles) {
-    if (audit::middle(audit::corners(panel, triangle)).x < 100) continue;
-    for (uint32_t &uv : triangle.uvs.data) uv += panel.uvs.size();
-  }
-  EXPECT(stops_for_paint(limited("seamed panel", seamed, 0, 0, 0.5), 200));
+  EXPECT(stops_for_paint(limited("seamed panel", shapes::seamed_panel(), 0, 0, 0.5), 200));
 
+  const Mesh panel = shapes::panel(shapes::bulging);
   const Mesh stacked = walls::together(panel, shapes::panel(shapes::bulging, 0.05f));
   EXPECT(stops_for_paint(limited("stacked panels", stacked, 0, 0, 0.5), 300));
 }

@@ -143,6 +143,18 @@ inline double bulging(double x, double y) {
   return x / 200 + 0.05 * std::sin(pi * x / 200) * std::sin(pi * y / 200);
 }
 
+// The bulging panel with a seam along x = 100. The uvs beyond it are mirrored, and from 2 to 2.5 in u.
+inline Mesh seamed_panel() {
+  const Mesh plain = panel(bulging);
+  Mesh mesh = plain;
+  for (const reducer::Uv uv : plain.uvs) mesh.uvs.push_back({3 - uv.u, uv.v});
+  for (auto &triangle : mesh.triangles) {
+    if (mesh.vertices[triangle.vertices.data[0]].x < 100) continue;
+    for (uint32_t &uv : triangle.uvs.data) uv += plain.uvs.size();
+  }
+  return mesh;
+}
+
 // A flat, round base as a turntable scans it, in 3,600 steps around each of its rings. Its triangles
 // get thinner toward the hole in its middle.
 inline Mesh turntable_base(uint32_t rings) {

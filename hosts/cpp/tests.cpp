@@ -1,7 +1,7 @@
 // Tests of the built library, as C++ sees it.
-#include <cstring>
 #include <thread>
 
+#include "compare.hpp"
 #include "expect.hpp"
 #include "reducer.hpp"
 #include "shapes.hpp"
@@ -16,15 +16,6 @@ template <class Error, class Call> std::string thrown_by(Call call) {
     return error.what();
   }
   return "";
-}
-
-template <class Item> bool same_bytes(const std::vector<Item> &a, const std::vector<Item> &b) {
-  return a.size() == b.size() && (a.empty() || std::memcmp(a.data(), b.data(), a.size() * sizeof(Item)) == 0);
-}
-
-static bool same(const Mesh &a, const Mesh &b) {
-  return same_bytes(a.vertices, b.vertices) && same_bytes(a.uvs, b.uvs) &&
-         same_bytes(a.triangles, b.triangles);
 }
 
 static void each_stop_comes_through() {

@@ -1,0 +1,137 @@
+// Tests of merging copies, on scans as large as a museum's.
+#include <sys/resource.h>
+#include <sys/wait.h>
+#include <unistd.h>
+
+#include <thread>
+
+#include "checked.hpp"
+#include "compare.hpp"
+#include "formats.hpp"
+#include "walls.hpp"
+
+static Reduction merged(const char *name, const Mesh &scan, uint64_t target, double max_error,
+                        double max_paint_shift = INFINITY, const OnProgress &on_progress = {}) {
+  return checked(name, scan, target, max_error, on_progress, max_paint_shift, true);
+}
+
+// The edges that have just one triangle, going by the indexes of their vertices.
+static std::vector<audit::Side> open_edges(const Mesh &mesh) {
+  std::vector<audit::Side> found;
+  for (const auto &[from, side] : audit::borders(mesh).sides) {
+    if (side.is_rim) found.push_back(side);
+  }
+  return found;
+}
+
+static void a_loose_panel_becomes_two_triangles() {
+  const Mesh scan = formats::loose(shapes::panel([](double x, double) { return x / 200; }));
+  const Reduction result = merged("loose panel", scan, 0, 0);
+  EXPECT(result.mesh.triangles.size() == 2 && result.mesh.vertices.size() == 4);
+  EXPECT(result.deviation == 0 && result.stop == Stop::no_safe_collapse);
+
+  const Mesh unmerged = reduce(scan, 0, 0).mesh;
+  EXPECT(unmerged.triangles.size() == 20'000 && unmerged.vertices.size() == 60'000);
+}
+
+static void a_split_seam_is_thinned_out_and_stays_closed() {
+  const Mesh scan = formats::split(shapes::seamed_panel());
+  EXPECT(scan.vertices.size() == 10'302);
+  EXPECT(reduce(scan, 0, 0, {}, 0, 0.5).mesh.triangles.size() == 260);
+
+  const Reduction result = merged("split panel", scan, 0, 0, 0.5);
+  const Mesh &mesh = result.mesh;
+  EXPECT(result.stop == Stop::paint_limit && mesh.triangles.size() <= 150);
+  for (const audit::Side &side : open_edges(mesh)) {
+    const audit::Vector middle = (audit::position(mesh, side.from) + audit::position(mesh, side.to)) * 0.5;
+    EXPECT(middle.x == 0 || middle.x == 200 || middle.y == 0 || middle.y == 200);
+  }
+  for (const Triangle &triangle : mesh.triangles) {
+    const bool is_beyond_seam = audit::middle(audit::corners(mesh, triangle)).x > 100;
+    for (const uint32_t uv : triangle.uvs.data) EXPECT((mesh.uvs[uv].u >= 2) == is_beyond_seam);
+  }
+}
+
+static void a_loose_bust_gives_what_merging_by_hand_does() {
+  const Mesh scan = formats::loose(shapes::bust(500));
+  EXPECT(scan.vertices.size() == 1'498'500);
+
+  const Reduction result = merged("loose bust", scan, 10'000, 1);
+  const Reduction by_hand = reduce(formats::merged_by_hand(scan), 10'000, 1);
+  EXPECT(result.stop == Stop::reached_target && same(result.mesh, by_hand.mesh));
+  EXPECT(result.source_vertices == by_hand.source_vertices);
+  EXPECT(result.source_triangles == by_hand.source_triangles);
+  EXPECT(result.deviation == by_hand.deviation && result.paint_shift == by_hand.paint_shift);
+  EXPECT(fingerprint(result) == 0x1c029405a44b6095);
+}
+
+static void a_canceled_bust_is_still_merged() {
+  const auto cancel = [](const Progress &) { return false; };
+  const Reduction result = reduce(formats::loose(shapes::bust(500)), 10'000, 1, cancel, 0, INFINITY, true);
+  EXPECT(result.stop == Stop::canceled && result.deviation == 0);
+  EXPECT(result.mesh.triangles.size() == 499'500 && result.mesh.vertices.size() == 250'001);
+  EXPECT(open_edges(result.mesh).size() == 500);
+}
+
+static void hundreds_of_split_islands_are_joined() {
+  const Mesh whole = shapes::photographed_bust(500), scan = formats::split(whole);
+  EXPECT(scan.vertices.size() == 270'285 && open_edges(whole).size() == 1248);
+
+  const Reduction result = merged("split photographed bust", scan, 30'000, 1);
+  EXPECT(result.stop == Stop::reached_target && open_edges(result.mesh).size() <= 1248);
+
+  const Reduction unmerged = reduce(scan, 30'000, 1);
+  EXPECT(unmerged.mesh.triangles.size() == 46'561 && fingerprint(unmerged) == 0x438e5efde46d2261);
+}
+
+static void a_loose_hollow_ball_is_closed_and_never_crosses() {
+  const Reduction result = merged("loose hollow ball", formats::loose(walls::hollow_ball()), 0, 0.5);
+  EXPECT(result.stop == Stop::error_limit && result.mesh.triangles.size() <= 2500);
+  EXPECT(open_edges(result.mesh).empty() && audit::crossing_count(result.mesh) == 0);
+}
+
+// Reduces a bust of a million triangles in a process of its own, so that its memory can be measured.
+static pid_t start_large_bust(bool is_loose) {
+  const pid_t child = fork();
+  EXPECT(child >= 0);
+  if (child > 0) return child;
+
+  const Mesh scan = is_loose ? formats::loose(shapes::bust(708)) : shapes::bust(708);
+  EXPECT(reduce(scan, 20'000, 1, {}, 0, INFINITY, is_loose).stop == Stop::reached_target);
+  std::exit(0);
+}
+
+struct Cost {
+  double seconds, memory;
+};
+
+static Cost cost_of(pid_t child) {
+  int status;
+  rusage usage;
+  EXPECT(wait4(child, &status, 0, &usage) == child && status == 0);
+  const auto seconds = [](timeval time) { return time.tv_sec + time.tv_usec / 1e6; };
+  return {seconds(usage.ru_utime) + seconds(usage.ru_stime), double(usage.ru_maxrss)};
+}
+
+// The two run side by side, so that a busy machine slows them alike.
+static void a_million_loose_triangles_cost_at_most_twice_as_much() {
+  const pid_t first = start_large_bust(false), second = start_large_bust(true);
+  const Cost whole = cost_of(first), loose = cost_of(second);
+  std::printf("A million loose triangles took %.2f times the time, and %.2f times the memory\n",
+              loose.seconds / whole.seconds, loose.memory / whole.memory);
+  EXPECT(loose.seconds <= 2 * whole.seconds && loose.memory <= 2 * whole.memory);
+}
+
+int main() {
+  a_million_loose_triangles_cost_at_most_twice_as_much();  // It forks, so it comes before any thread.
+
+  std::thread tests[] = {
+      std::thread(a_loose_panel_becomes_two_triangles),
+      std::thread(a_split_seam_is_thinned_out_and_stays_closed),
+      std::thread(a_loose_bust_gives_what_merging_by_hand_does),
+      std::thread(a_canceled_bust_is_still_merged),
+      std::thread(hundreds_of_split_islands_are_joined),
+      std::thread(a_loose_hollow_ball_is_closed_and_never_crosses),
+  };
+  for (auto &test : tests) test.join();
+}
