@@ -3,6 +3,7 @@ import ./src/copies
 import ./src/job { Job }
 import ./src/mesh { BadInput, Mesh }
 import ./src/model { Model }
+import ./src/rules
 
 pub data Goal {
   target_triangles: u64,
@@ -58,6 +59,7 @@ const steps_per_report = 1024
 export fn reduce(scan: Mesh, goal: Goal, on_progress: fn(Progress) -> Answer) -> Reduction
     fails BadInput {
   spec paint_limit = goal.max_paint_shift else F64.infinity()
+  spec whole = if goal.merge_copies { rules.merged_by_hand(scan) } else { scan }
 
   claim succeeds == (goal.max_error >= 0.0 and paint_limit >= 0.0 and scan.has_meaning())
   claim if succeeds { result.deviation <= goal.max_error }
@@ -72,9 +74,10 @@ export fn reduce(scan: Mesh, goal: Goal, on_progress: fn(Progress) -> Answer) ->
   }
 
   claim if succeeds { result.model.has_vertices_of(scan) }
-  claim if succeeds { result.model.has_uvs_of(scan) }
+  claim if succeeds { result.model.has_uvs_of(whole) }
   claim if succeeds { result.model.mesh.has_indexes_in_range() }
-  claim if succeeds { result.model.has_no_flips(scan) }
+  claim if succeeds { result.model.has_no_flips(whole) }
+  claim if succeeds and goal.merge_copies { result.model.has_copies_merged(scan) }
 
   max_paint_shift = goal.max_paint_shift else F64.infinity()
   if goal.max_error.is_nan() or goal.max_error < 0.0 { fail :bad_error_limit }
@@ -87,7 +90,7 @@ export fn reduce(scan: Mesh, goal: Goal, on_progress: fn(Progress) -> Answer) ->
 
   merged = copies.merge(scan)
   var reduction = reduce_whole(merged.mesh, goal, max_paint_shift, on_progress)
-  for edit source in reduction.model.source_vertices { source = merged.sources[source] }
+  merged.lead_back(edit reduction.model, proof_only(scan))
   reduction
 }
 
@@ -98,6 +101,9 @@ fn reduce_whole(
   max_paint_shift: F64,
   on_progress: fn(Progress) -> Answer,
 ) -> Reduction {
+  claim result.model.has_vertices_of(scan) and result.model.has_each_vertex_once()
+  claim result.model.has_uvs_of(scan) and result.model.has_no_flips(scan)
+
   var job = Job.new(scan, goal.max_error, max_paint_shift)
   stop = run(edit job, goal.target_triangles, on_progress)
   (deviation, paint_shift) = (job.deviation, job.paint_shift)

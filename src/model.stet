@@ -19,6 +19,20 @@ pub spec fn Model.has_vertices_of(self, scan: Mesh) -> Bool {
   }
 }
 
+pub spec fn Model.has_each_vertex_once(self) -> Bool {
+  every index, source in @source_vertices {
+    every earlier in 0..index { @source_vertices[earlier] != source }
+  }
+}
+
+// No two vertices are at the same position, and each one's source is its first copy in the scan.
+pub spec fn Model.has_copies_merged(self, scan: Mesh) -> Bool {
+  every index, source in @source_vertices {
+    rules.is_first_copy(scan, source)
+      and every earlier in 0..index { not rules.are_copies(@mesh, earlier, index) }
+  }
+}
+
 // Each corner has a uv that the scan gave to its vertex, so none shows another part of the texture.
 pub spec fn Model.has_uvs_of(self, scan: Mesh) -> Bool {
   if scan.uvs.size == 0 { return @mesh.uvs.size == 0 }
@@ -57,7 +71,7 @@ pub spec fn Model.is_copy_of(self, surface: Surface, is_textured: Bool) -> Bool 
 // Leaves out the vertices and uvs that no triangle uses.
 pub fn Model.of(surface: Surface, scan: Mesh) -> Model {
   claim result.mesh.triangles.size == surface.triangles.count
-  claim result.has_vertices_of(scan)
+  claim result.has_vertices_of(scan) and result.has_each_vertex_once()
   claim result.is_copy_of(surface, scan.uvs.size > 0)
   claim if scan.uvs.size == 0 { result.mesh.uvs.size == 0 }
 
@@ -93,6 +107,7 @@ pub fn Model.of(surface: Surface, scan: Mesh) -> Model {
 // The scan's vertices that the model uses, each of them once.
 type VertexList { sources: List<u32> = [], indexes: Map<u32, u32> = Map() }
   claim every source, index in @indexes { @sources.get(index) == source }
+  claim every index, source in @sources { @indexes.get(source) is some(found) and found == index }
 
 // Adds the vertex if it's new.
 fn VertexList.index_of(edit self, source: u32) -> u32 {

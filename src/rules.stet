@@ -3,7 +3,7 @@
 // The formulas and numbers are written out again on purpose, so that a slip in the code can't
 // change the rule too. They're worked out in F64s, so they're true to within rounding.
 import vectors { Vec3, vec3 }
-import ./mesh { Mesh, Uv }
+import ./mesh { Mesh, Triangle, Uv }
 
 // A triangle's corners, counterclockwise, on the surface or in the texture.
 pub data Corners { a: Vec3<F64>, b: Vec3<F64>, c: Vec3<F64> }
@@ -134,4 +134,55 @@ pub spec fn is_unflipped(scan: Mesh, source: Int, a: u32, b: u32, c: u32) -> Boo
     or faces_like(scan, source, a, b, c)
     or faces_like(scan, source, b, c, a)
     or faces_like(scan, source, c, a, b)
+}
+
+pub spec fn is_used(scan: Mesh, vertex: Int) -> Bool {
+  any triangle in scan.triangles {
+    any i in 0..3 { triangle.vertices[i] == vertex }
+  }
+}
+
+// They have exactly the same position, in which 0 and -0 are the same.
+pub spec fn are_copies(scan: Mesh, vertex: Int, other: Int) -> Bool {
+  scan.vertices.get(vertex) is some(a)
+    and scan.vertices.get(other) is some(b)
+    and a.x == b.x
+    and a.y == b.y
+    and a.z == b.z
+}
+
+// A triangle uses it, and none uses a copy of it that has a lower index.
+pub spec fn is_first_copy(scan: Mesh, vertex: Int) -> Bool {
+  is_used(scan, vertex) and every other in 0..vertex {
+    not (is_used(scan, other) and are_copies(scan, other, vertex))
+  }
+}
+
+pub spec fn first_copy(scan: Mesh, vertex: u32) -> u32 {
+  opaque
+
+  found = range_list(0, vertex)
+    .find_where(other => { is_used(scan, other) and are_copies(scan, other, vertex) })
+
+  u32(found else vertex)
+}
+
+pub proof fn has_one_first_copy(scan: Mesh, vertex: u32, first: u32) {
+  require is_used(scan, vertex), is_first_copy(scan, first), are_copies(scan, first, vertex)
+  claim first_copy(scan, vertex) == first
+}
+
+// The scan once each corner has been changed to name the first copy of its vertex.
+pub spec fn merged_by_hand(scan: Mesh) -> Mesh {
+  Mesh {
+    ..scan,
+    triangles: scan.triangles.map(triangle => Triangle {
+      ..triangle,
+      vertices: [
+        first_copy(scan, triangle.vertices[0]),
+        first_copy(scan, triangle.vertices[1]),
+        first_copy(scan, triangle.vertices[2]),
+      ],
+    }),
+  }
 }
