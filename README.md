@@ -33,8 +33,10 @@ int main() {
   };
 
   const double max_error = 0.5, max_paint_shift = 1;
-  const size_t max_bytes = 0;  // No limit on memory. The last three arguments are optional.
-  auto result = reducer::reduce(scan, 5000, max_error, on_progress, max_bytes, max_paint_shift);
+  const size_t max_bytes = 0;      // No limit on memory. The last four arguments are optional.
+  const bool merge_copies = true;  // For a scan from an STL or glTF file.
+  auto result =
+      reducer::reduce(scan, 5000, max_error, on_progress, max_bytes, max_paint_shift, merge_copies);
 
   if (result.stop == reducer::Stop::error_limit) std::puts("Fewer triangles would stray too far.");
   std::printf("%zu triangles, within about %.2f mm\n", result.mesh.triangles.size(), result.deviation);
@@ -45,9 +47,19 @@ int main() {
     c++ -std=c++17 -Ihosts/cpp -Idist/c example.cpp dist/reducer_rt.o dist/reducer_try.o dist/c/libreducer.a -pthread
 
 Each corner of a triangle has an index in `vertices` and one in `uvs`, as in an OBJ file. A seam is
-an edge whose two triangles share its vertices but give them different uvs. **If your format
-duplicates vertices along seams, as glTF does, merge them first,** or those seams are left at full
-detail. Leave `uvs` empty if there's no texture.
+an edge whose two triangles share its vertices but give them different uvs. Leave `uvs` empty if
+there's no texture.
+
+**For an STL or glTF scan, turn `merge_copies` on.** STL gives each triangle its own vertices, and glTF
+repeats them along seams. Without the option, the first isn't reduced, and the second keeps its seams
+at full detail. With it, vertices at exactly the same position count as one, and the scan is reduced
+as if it had come whole. There's no tolerance, though 0 and -0 are the same. Each corner keeps its own
+uv, so copies with different uvs make an ordinary seam.
+
+The model then has the copies merged, even if you cancel or the scan already meets its target. Sources
+and messages still use the indexes that you handed in, and a merged vertex's source is the lowest among
+its copies that a triangle uses. Two objects that touch at exactly the same position share that vertex
+too, so leave the option off if they have to stay apart.
 
 Jagged seams limit how light a model can get. A bust of half a million triangles in 390 islands, as
 photogrammetry makes, goes no lower than about 24,000. Give such a scan an error limit, or a target
@@ -100,6 +112,7 @@ guaranteed. This is the most that was found at 28 points in each of the scan's t
 each may move by your error limit, or by a thousandth of the square root of the scan's area if that's
 less. So the gap can widen by twice that. On a scan with the bust's area of 157,000 mm², that's
 0.8 mm with no limit, and 0.2 mm with a limit of 0.1. To keep such pieces closed, stitch them first.
+`merge_copies` only joins them where their vertices match exactly.
 
 A thin wall's two sides never pass through each other, whatever the target and the limit, and also
 if you cancel. A hollow ball with a wall of 0.3 mm goes from 65,536 triangles to 1,920 with a limit of
@@ -114,10 +127,11 @@ them. NOTES.md has the details.
 
 A bust of a million triangles took about 14 s and 415 MB on one core of a server, and up to 18 s and
 500 MB with a tight paint limit. Without a texture it took 10 s and 280 MB, and about half of that time
-goes to looking for crossings. Eight million took 110 s and 3.5 GB with a paint limit of 0.5. Several
-threads can each run a reduction at once. It's slower where many long triangles lie close together,
-where large ones cut through fine ones, or where the uvs are noise, and seconds can then pass between
-reports:
+goes to looking for crossings. Eight million took 110 s and 3.5 GB with a paint limit of 0.5. With
+`merge_copies`, a million loose triangles took about as long as the whole bust, and a quarter more
+memory. Several threads can each run a reduction at once. It's slower where many long triangles lie
+close together, where large ones cut through fine ones, or where the uvs are noise, and seconds can
+then pass between reports:
 
 | Scan | Triangles | Time |
 |-|-:|-:|
@@ -141,8 +155,15 @@ For every call that returns:
 - It only blames the paint limit if that's finite and there's a texture.
 - Every index in the model is in range.
 - Each vertex of the model is exactly where one of the scan's was, and each corner has a uv that the
-  scan gave to that vertex. That it's the uv for the right side of a seam is only tested.
-- Each triangle is the scan's own, or faces within 80 degrees of the one that it was made from.
+  scan gave to that vertex, or with `merge_copies` to a copy of it. That it's the uv for the right side
+  of a seam is only tested.
+- Each triangle is the scan's own, or faces within 80 degrees of the one that it was made from. With
+  `merge_copies`, that's the scan's triangle once each corner names the first copy of its vertex.
+- With `merge_copies`, no two of the model's vertices are at the same position, and each one's source
+  is the lowest index among its copies that a triangle uses.
+
+Merging gives the scan's own triangles and uvs, with each corner on the first copy of its vertex, so
+it joins nothing but copies. That the result is then the same as for a whole scan is only tested.
 
 For every collapse:
 - No triangle turns 60 degrees or more, or has its texture mirrored or squashed flat. None becomes
@@ -188,7 +209,11 @@ If one failed, C++ would get a `std::runtime_error`, and no model.
 - On generated shapes whose textures bulge, are mirrored, repeat, have one uv or are noise, a slow and
   independent measure confirms the paint shift after each collapse, and that a collapse is refused
   exactly when it would pass the paint limit. Trying every collapse confirms their order, and which
-  limit is blamed.
+  limit is blamed. That search measures the paint afresh, so it also confirms that a collapse is tried
+  again once a mirrored copy of its uv comes within the limit.
+- Generated shapes that are taken apart as in STL, as in glTF or at random give exactly the result of
+  the whole shape, if that has its vertices in the order of their first copies. With holes and flaws
+  too, their models pass the slow checks of deviation, rims, seams, flaws, paint and crossings.
 - Each limit on angles, thinness, outlines and texture is tried from just inside and just outside.
 - Other tests cover the costs and the order of collapses, flat areas going before carving even if
   they're made of slivers, seams with duplicated vertices staying closed, the choice between
@@ -198,6 +223,9 @@ If one failed, C++ would get a `std::runtime_error`, and no model.
   and a bust with ragged holes and 390 jagged islands, among others. On two busts, points between
   those that the library measures are checked too, in both directions.
 - With no paint limit, a plaque and two busts give the models that they did before paint was measured.
+- A loose bust gives exactly what merging it by hand does, and a million loose triangles take at most
+  twice the time and memory of the whole bust. Without the option, a split bust gives the model that it
+  did before.
 
 No real scan has been tried.
 
@@ -206,6 +234,7 @@ No real scan has been tried.
 |-|-|
 | reducer.stet | The interface, and the main loop |
 | src/job.stet | One step of a reduction, which uses the other modules in src/ |
+| src/copies.stet | Merging the copies of a vertex, before the reduction starts |
 | src/rules.stet | The geometry that the claims are stated in |
 | proofs/found/ | Proofs that took a long search, which `stet prove` keeps |
 | tests/ | Shapes and independent checks for the tests |
