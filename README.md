@@ -157,40 +157,45 @@ For every call that returns:
 - Each vertex of the model is exactly where one of the scan's was, and each corner has a uv that the
   scan gave to that vertex, or with `merge_copies` to a copy of it. That it's the uv for the right side
   of a seam is only tested.
-- Each triangle is the scan's own, or faces within 80 degrees of the one that it was made from. With
-  `merge_copies`, that's the scan's triangle once each corner names the first copy of its vertex.
+- Each triangle is the scan's own, or faces within 80 degrees of the one that it was made from.
 - With `merge_copies`, no two of the model's vertices are at the same position, and each one's source
   is the lowest index among its copies that a triangle uses.
 
-Merging gives the scan's own triangles and uvs, with each corner on the first copy of its vertex, so
-it joins nothing but copies. That the result is then the same as for a whole scan is only tested.
+Merging joins only vertices that are at exactly the same position, and keeps every triangle and uv.
+With `merge_copies`, the rules on triangles are about that merged scan. That the result is then the
+same as for a whole scan is only tested.
 
-For every collapse:
+A collapse moves one vertex onto a neighbor. For every collapse:
 - No triangle turns 60 degrees or more, or has its texture mirrored or squashed flat. None becomes
-  thinner than 1 in 50 unless it already was, or leans over 45 degrees unless it already leaned as
-  far. The direction that leaning is measured from is only tested.
-- A vertex that was found to be a junction or a flaw never moves, and nothing moves onto a flaw. One
-  on a rim or a seam only moves onto a neighbor along it. Finding the rims, seams, junctions and
-  flaws, and which neighbors are along them, is only tested.
-- A new edge on a rim or a seam passes within the tolerance of the vertex that's removed, and of each
-  that its two old edges remembered, and its texture is within 1/2048 of theirs. Each side's new edge
-  then takes them all over. The scan's area, the formula for distance, and that these steps keep a
-  whole rim or seam in place are only tested.
+  thinner than 1 in 50 unless it already was, or leans over 45 degrees from the surface around it
+  unless it already leaned as far.
+- A flaw never moves, and nothing moves onto one. Nor does a junction move, which is where rims or
+  seams meet or end. Any other vertex on a rim or a seam only moves along it.
+- A new edge on a rim or a seam passes close to each vertex that it replaces: within a thousandth of
+  the square root of the scan's area, and within 1/2048 in uv. That these steps keep a whole rim or
+  seam in place is only tested.
 - Each side of a rim or a seam keeps a triangle, and a seam's two sides still differ.
 - The two vertices that are joined have no neighbor in common, apart from in the triangles that
-  vanish. That this keeps holes and pieces as they were is only tested.
-- If the triangles that it replaces don't cross each other or any that's found near them, nor do the
-  new ones. That check never refuses a collapse that crosses nothing. Finding the nearby triangles,
-  the formula for crossing, and the count where the scan already crosses are only tested.
-- The paint shift never falls, and the collapse has passed the check on paint, which refuses nothing
-  if there's no paint limit. Unless that check finds an infinite shift, it gives each point that it
-  measures a triangle of the same island, on which the point is within the shift that it finds.
-  Finding the islands and the points to measure, the formula for a shift on one triangle, and that
-  what's found is what's reported are only tested.
+  vanish. That this opens no hole and welds nothing together is only tested.
+- If the old triangles crossed nothing nearby, nor do the new ones. A collapse that crosses nothing is
+  never refused for crossing. The count where the scan already crosses itself is only tested.
+- The paint shift never falls, and the check on paint refuses nothing if there's no paint limit. If
+  that check finds a finite shift, each point that it measured has its paint that near, in its own
+  island. That this is the shift that's reported is only tested.
 
-The proofs stop at the links between triangles. So "no triangle" and "no neighbor" in that list mean
-those that a walk around the vertex finds, and that it finds them all is only tested. Nothing proves
-that a reduction ends, or makes any collapse at all.
+Those proofs take some things as given, which are only tested:
+- Finding the rims, seams, junctions, flaws and islands, all of a vertex's triangles and neighbors,
+  the triangles nearby, and the points to measure.
+- The formulas for area, distance, crossing, paint shift and the way that a surface faces.
+
+**It isn't proved that a thin wall's two sides stay on their own sides.** The proofs cover how far each
+triangle turns, and whether it ends up crossing another. They don't cover what it passes on the way.
+Today a thin, closed piece can come back inside out, and a small cavity can end up outside its wall.
+REVIEWS.md has both cases.
+
+Nothing proves that a reduction ends, or makes any collapse at all. Nor is it proved that the cheapest
+collapse goes first, or that `error_limit`, `paint_limit` or `no_safe_collapse` is the right one of the
+three.
 
 ## What's checked at run time
 - Each walk around a vertex that's to move finds only triangles with one corner there, and a seam's
