@@ -67,3 +67,79 @@ All of it went through reducer.hpp and a release build.
   overlapping scans, and uvs that are coarse or on a line. The slowest was the same bust twice, at 18 s.
 - Empty meshes, limits of -0, the largest target, scales from 2^-100 to 2^100, 300 values of `max_bytes`,
   a reduction inside a callback, and eight threads, some of which threw or ran out of memory.
+
+## 2027-01-07, a second look, of 00e0f60
+Two more bugs were found. The code hasn't changed since the review above, so its two still stand.
+Lengths are in mm, Ball(n) is as above, and there's no texture or paint limit in either.
+
+### 3. A hole or a notch in a thin piece is covered over, at up to 100 times the deviation
+**Input.** Disc(A, B) is a closed disc that's 100 across, with a hole that's 20 across. It's up to 0.3
+thick, and tapers to its edges, as beaten metal does. For j < B and i < A, vertex jA + i is
+(r cos a, r sin a, 0.15 sin b), where a = 2πi / A, b = 2πj / B and r = 30 + 20 cos b. Each (i, j) has the
+triangles (i, j), (i + 1, j), (i + 1, j + 1) and (i, j), (i + 1, j + 1), (i, j + 1), wrapping around.
+Take Disc(12, 6), which has 144 triangles, with a target of 0 and an error limit of 0.1.
+
+**Right answer.** The hole keeps about its size, and the reduction stops early to keep it. SPEC.md says
+that fine features are kept, that it stops before passing the limit, and that the estimate is of how
+far the model strays. README.md does say that the distance back to the scan isn't measured, and that no
+factor is guaranteed. But it gives 4 times as the worst seen, and says to ask for a fifth of a
+tolerance. This is 88 times the limit, and nobody would take it for the same object.
+
+**What it did.** It returned 46 triangles, `error_limit` and a deviation of 0.087. Seen along z, over
+three quarters of the hole is covered, including its middle. The model has points 8.8 from the scan.
+
+It also happens to dense pieces, and at ordinary settings:
+- Disc(256, 64), with a target of 0 and a limit of 0.5, reports 0.42 and strays 10.0. Two thirds of its
+  hole is covered. That result passes every check in hosts/cpp/checked.hpp.
+- Move that disc by (0, 260, 130), and add it to `shapes::bust(200)` without its uvs. With a target of
+  5,000 and a limit of 1, it's `reached_target` with 0.97. It strays 7.7, and half of the hole is covered.
+- A leaf with five lobes is Ball(6) with each vertex moved to (30sx, 30sy, 0.15z), where
+  s = 1 + 0.4 cos(5 atan2(y, x)). With a target of 0, webs grow between its lobes. It strays 2.4 with a
+  limit of 0.05, and 8.5 with 0.5.
+
+A disc that's 1 thick did it too, straying 7.1 with a limit of 0.5. Thin plates with square or rounded
+edges stayed within about twice the limit.
+
+### 4. A scan with dropouts takes ten minutes, in place of 15 seconds
+**Input.** A depth scanner's grid, in which one reading in a hundred failed and was written as (0, 0, 0).
+It's `walls::sheet(n, n, …)`, with (a, b) at (200a - 100, 200b - 100, 500 + 10 sin 20a sin 15b). Each
+vertex whose row and column both end in 5 is then moved to (0, 0, 0). The target is 50,000, and the
+error limit is 1.
+
+**Right answer.** A time near that of the clean scan, since 94% of the triangles are unchanged, and
+flawed parts are meant to be left in place while the rest is reduced. README.md warns that it's slower
+where many long triangles lie close together, but its longest such time is 54 s.
+
+**What it did.** Twice as many triangles take four times as long. Reports kept coming.
+
+| n | Triangles | Clean | With dropouts |
+|-:|-:|-:|-:|
+| 707 | 999,698 | 7 s | 157 s |
+| 1,000 | 2,000,000 | 15 s | 609 s |
+
+Random dropouts were slow too, with or without `merge_copies`. So was `shapes::bust(600)` with 1% of its
+vertices thrown up to 100 each way, at 63 s. With a tenth as many, each took 11 to 13 s.
+
+### For the owner to decide
+README.md or NOTES.md allows each of these, and I saw each one.
+- **Rounded uvs can make the paint shift infinite.** `shapes::photographed_bust(500)` with its uvs rounded
+  to 4 decimals, as in many OBJ files, reports infinity at a target of 40,000 and a limit of 1. Unrounded,
+  it reports 1.07. The first uv to be lost is only 0.00005 from its island, where the rounding folded
+  it. A paint limit of 1e30 reaches the same target, and reports 1.1.
+- **Coarse uvs keep triangles on flat areas, at the carving's cost.** `shapes::plaque(400)` at a target
+  of 10,000 keeps 306 on its flat surround, and reports 0.073. With its uvs turned by 0.5 radians,
+  scaled by 0.7 and rounded to 10 bits, it keeps 1,880 there, and reports 0.135. With 12 bits it's fine.
+- **A seam's slip of 1/2048 is four texels of an 8,192 texture,** and there's no setting for it. On that
+  bust, unrounded, an island's outline moved by up to 3.4 of them, which would pass a gutter of 2.
+
+### What else was tried, with no bug found
+All of it went through a release build, and all the shapes were generated.
+- 33,000 random reliefs, with holes and textures. None blamed an error limit that was infinite, or lost
+  a uv of an unfolded texture. One turned a slope of up to 60 degrees into an overhang of 5, as the
+  rules on turning allow. No face of the bust's or the plaque's models pointed against the scan.
+- A shape from marching tetrahedra, with 670,000 triangles. Positions that were rounded, or a million
+  from the origin. Uvs that were tiled, in pixels, or all on a line.
+- Two million unused vertices at one place, half a million triangles with no area, and a million loose
+  triangles with whole coordinates. Limits of 0 on a million triangles left at most 2 s with no report.
+- 3,000 calls that were rejected, threw, were canceled or had little memory, with no leak. README.md's
+  example, and the scanning tool with bad arguments and with Ctrl-C.
