@@ -4,7 +4,7 @@ CFLAGS = -O2
 CXXFLAGS = -std=c++17 -O2 -Wall -Wextra -Werror -I$(DIST)/c
 LIBRARY = $(DIST)/reducer_rt.o $(DIST)/reducer_try.o $(DIST)/c/libreducer.a
 
-PROGRAMS = $(DIST)/scan_tool $(DIST)/tests $(DIST)/real_size $(DIST)/real_paint $(DIST)/real_copies
+PROGRAMS = $(addprefix $(DIST)/,scan_tool tests real_size real_paint real_copies real_thin)
 
 all: $(PROGRAMS)
 

@@ -119,9 +119,8 @@ inline bool is_within(const Mesh &from, const Mesh &to, double reach) {
   });
 }
 
-// The same for 28 points that are spread over each triangle and its edges.
-inline bool is_all_within(const Mesh &from, const Mesh &to, double reach) {
-  constexpr int steps = 6;
+// The same for points that are spread over each triangle and its edges. With 6 steps, there are 28.
+inline bool is_all_within(const Mesh &from, const Mesh &to, double reach, int steps = 6) {
   Neighborhood near(to, reach + rounding);
   for (const auto &triangle : from.triangles) {
     const auto [a, b, c] = corners(from, triangle);

@@ -31,9 +31,9 @@ inline Mesh inside_out(Mesh mesh) {
   return mesh;
 }
 
-// An octahedron whose triangles are split in four six times, which makes 32,768. It's turned about z,
-// and then moved along x.
-inline Mesh ball(double radius, double degrees = 0, double x = 0) {
+// An octahedron whose triangles are split in four so many times. `place` is given each vertex on a
+// sphere of radius 1.
+template <class Place> Mesh shaped_ball(int splits, Place place) {
   std::vector<Vector> points{{1, 0, 0}, {0, 1, 0}, {-1, 0, 0}, {0, -1, 0}, {0, 0, 1}, {0, 0, -1}};
   std::vector<std::array<uint32_t, 3>> faces{{0, 1, 4}, {1, 2, 4}, {2, 3, 4}, {3, 0, 4},
                                              {1, 0, 5}, {2, 1, 5}, {3, 2, 5}, {0, 3, 5}};
@@ -44,7 +44,7 @@ inline Mesh ball(double radius, double degrees = 0, double x = 0) {
     if (is_new) points.push_back(sum * (1 / sum.length()));
     return entry->second;
   };
-  for (int split = 0; split < 6; split++) {
+  for (int split = 0; split < splits; split++) {
     for (const auto &[a, b, c] : std::exchange(faces, {})) {
       const uint32_t ab = middle(a, b), bc = middle(b, c), ca = middle(c, a);
       faces.insert(faces.end(), {{a, ab, ca}, {ab, b, bc}, {ca, bc, c}, {ab, bc, ca}});
@@ -52,13 +52,17 @@ inline Mesh ball(double radius, double degrees = 0, double x = 0) {
   }
 
   Mesh mesh;
-  const double cosine = std::cos(degrees * pi / 180), sine = std::sin(degrees * pi / 180);
-  for (const Vector p : points) {
-    const Vector turned{p.x * cosine - p.y * sine, p.x * sine + p.y * cosine, p.z};
-    mesh.vertices.push_back(rounded(turned * radius + Vector{x, 0, 0}));
-  }
+  for (const Vector p : points) mesh.vertices.push_back(rounded(place(p)));
   for (const auto &[a, b, c] : faces) mesh.triangles.push_back({{{a, b, c}}, {}});
   return mesh;
+}
+
+// It has 32,768 triangles. It's turned about z, and then moved along x.
+inline Mesh ball(double radius, double degrees = 0, double x = 0) {
+  const double cosine = std::cos(degrees * pi / 180), sine = std::sin(degrees * pi / 180);
+  return shaped_ball(6, [&](Vector p) {
+    return Vector{p.x * cosine - p.y * sine, p.x * sine + p.y * cosine, p.z} * radius + Vector{x, 0, 0};
+  });
 }
 
 inline Mesh hollow_ball() { return together(ball(50), inside_out(ball(49.7, 30))); }
@@ -96,6 +100,29 @@ inline Mesh scroll() {
 
 inline Mesh level_sheet(double height) {
   return sheet(20, 20, [&](double across, double along) { return Vector{20 * across, 20 * along, height}; });
+}
+
+// A closed disc that's 100 across and up to 0.3 thick, with a hole that's 20 across.
+inline Mesh disc(uint32_t around, uint32_t through) {
+  Mesh mesh;
+  const auto vertex = [&](uint32_t i, uint32_t j) { return j % through * around + i % around; };
+  for (uint32_t j = 0; j < through; j++) {
+    for (uint32_t i = 0; i < around; i++) {
+      const double a = 2 * pi * i / around, b = 2 * pi * j / through, r = 30 + 20 * std::cos(b);
+      mesh.vertices.push_back(rounded({r * std::cos(a), r * std::sin(a), 0.15 * std::sin(b)}));
+      mesh.triangles.push_back({{{vertex(i, j), vertex(i + 1, j), vertex(i + 1, j + 1)}}, {}});
+      mesh.triangles.push_back({{{vertex(i, j), vertex(i + 1, j + 1), vertex(i, j + 1)}}, {}});
+    }
+  }
+  return mesh;
+}
+
+// It's closed, and as thick as the disc.
+inline Mesh lobed_leaf() {
+  return shaped_ball(6, [](Vector p) {
+    const double s = 1 + 0.4 * std::cos(5 * std::atan2(p.y, p.x));
+    return Vector{30 * s * p.x, 30 * s * p.y, 0.15 * p.z};
+  });
 }
 
 // Drops the texture, and moves each coordinate by up to `reach` either way.
