@@ -5,6 +5,7 @@ import ./src/mesh { Point, Triangle, Uv }
 import ./tests/audit
 import ./tests/connections
 import ./tests/crossings
+import ./tests/flakes { Flake }
 import ./tests/formats { Format }
 import ./tests/shapes { Shape }
 import ./tests/shifts
@@ -167,6 +168,7 @@ fn expect_every_rule(given: Mesh, goal: Goal) {
 
   expect connections.of(model.mesh) == connections.of(scan)
   audit.expect_near(scan, model.mesh, deviation)
+  audit.expect_near_scan(scan, model.mesh, deviation)
   audit.expect_borders_kept(scan, model.mesh, deviation)
   audit.expect_no_flips(scan, model)
   audit.expect_scanned_corners(scan, model)
@@ -174,6 +176,17 @@ fn expect_every_rule(given: Mesh, goal: Goal) {
 
   // Damage can leave triangles in one plane to within rounding, and those don't cross.
   expect crossings.count(model.mesh, crossings.real_depth) <= crossings.count(scan)
+}
+
+test "a thin piece never grows far past the deviation, as it would over a hole or a notch" (
+  flake: Flake,
+  seed: u32,
+  limit: Limit,
+) {
+  scan = flake.mesh(seed)
+  Reduction { model, deviation, .. } = reduce_within(scan, limit.max_error)
+  audit.expect_near_scan(scan, model.mesh, deviation)
+  expect audit.stray(scan, model.mesh) <= 3.0 * deviation + 1e-9
 }
 
 test "a thin wall that's blocked by its other side has no safe collapse, whatever the limit" {

@@ -66,6 +66,41 @@ pub fn expect_near(scan: Mesh, lighter: Mesh, deviation: F64) {
   }
 }
 
+// The farthest from the scan that the model is at each of some points, which are given by the
+// weights of a triangle's corners.
+fn farthest(scan: Mesh, lighter: Mesh, weights: [(Int, Int, Int)]) -> F64 {
+  triangles = scan.triangles.map(triangle => corners(scan, triangle))
+  var most = 0.0
+  for triangle in lighter.triangles {
+    [a, b, c] = corners(lighter, triangle)
+    for (i, j, k) in weights {
+      point = (a * F64(i) + b * F64(j) + c * F64(k)) / F64(i + j + k)
+      if triangles.any(other => to_triangle(point, other) <= most) { continue }
+
+      most = F64.infinity()
+      for other in triangles { most = min(most, to_triangle(point, other)) }
+    }
+  }
+
+  most
+}
+
+// The middle of each of the model's triangles and edges is within `deviation` of the scan.
+pub fn expect_near_scan(scan: Mesh, lighter: Mesh, deviation: F64) {
+  middles = [(1, 1, 1), (1, 1, 0), (1, 0, 1), (0, 1, 1)]
+  expect farthest(scan, lighter, middles) <= deviation + rounding
+}
+
+// The most that the model strays from the scan, at 36 points in each of its triangles.
+pub fn stray(scan: Mesh, lighter: Mesh) -> F64 {
+  var weights = List<(Int, Int, Int)>()
+  for i in 0..=7 {
+    for j in 0..=7 - i { weights.push((i, j, 7 - i - j)) }
+  }
+
+  farthest(scan, lighter, weights)
+}
+
 // A triangle's height, as a share of its longest edge.
 fn plumpness(points: [Vec3<F64>]) -> F64 {
   var longest = 0.0

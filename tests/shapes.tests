@@ -1,7 +1,7 @@
 // Small meshes for the tests.
 import math { pi, tau }
 import random
-import vectors { vec3 }
+import vectors { Vec3, vec3 }
 import /src/mesh { Mesh, Point, Triangle, Uv }
 
 pub fn point(x: F64, y: F64, z: F64) -> Point { Point { x: F32(x), y: F32(y), z: F32(z) } }
@@ -136,6 +136,15 @@ pub fn shifted(mesh: Mesh, x: F32, y: F32, z: F32) -> Mesh {
   Mesh { ..mesh, vertices: mesh.vertices.map(p => Point { x: p.x + x, y: p.y + y, z: p.z + z }) }
 }
 
+pub fn moved(mesh: Mesh, new_place: fn(Vec3<F64>) -> Vec3<F64>) -> Mesh {
+  vertices = mesh.vertices.map(vertex => {
+    place = new_place(vertex.vector())
+    point(place.x, place.y, place.z)
+  })
+
+  Mesh { ..mesh, vertices }
+}
+
 // Gives the triangles whose first corner passes a test vertices of their own. Each is a copy of the
 // one that's `mesh.vertices.size` before it, to within a few roundings of an F32.
 pub fn cut_apart(mesh: Mesh, seed: u32, is_inside: fn(Point) -> Bool) -> Mesh {
@@ -213,4 +222,9 @@ pub fn cube(n: Int) -> Mesh {
 
   vertices = indexes.keys().map(((x, y, z)) => point(F64(x), F64(y), F64(z)))
   Mesh { vertices, uvs: [], triangles }
+}
+
+// That cube, blown up into a ball of radius 1 around the origin.
+pub fn ball(n: Int) -> Mesh {
+  moved(cube(n), p => (p - vec3(0.5, 0.5, 0.5) * F64(n)).normalize_or_zero())
 }

@@ -110,6 +110,16 @@ class Neighborhood {
   const reducer::Triangle *last = nullptr;  // The next point is usually near the same one.
 };
 
+// Whether the middle of each of a model's triangles and edges is within `reach` of its scan.
+inline bool is_back_within(const Mesh &model, const Mesh &scan, double reach) {
+  Neighborhood near(scan, reach + rounding);
+  return std::all_of(model.triangles.begin(), model.triangles.end(), [&](const auto &triangle) {
+    const auto [a, b, c] = corners(model, triangle);
+    return near.has(middle({a, b, c})) && near.has((a + b) * 0.5) && near.has((b + c) * 0.5) &&
+           near.has((c + a) * 0.5);
+  });
+}
+
 // Whether each corner and middle of one mesh's triangles is within `reach` of another mesh.
 inline bool is_within(const Mesh &from, const Mesh &to, double reach) {
   Neighborhood near(to, reach + rounding);

@@ -48,9 +48,10 @@ inline Reduction checked(const char *name, const Mesh &given, uint64_t target, d
   expect_no_flips(scan, result);
   const double border_gap = audit::expect_borders_kept(scan, result);
 
-  // The estimate covers the whole scan, and isn't far too high. It counts a seam that has moved
-  // within the surface, which leaves each point as near as it was.
+  // The estimate covers the whole scan and the whole model, and isn't far too high. It counts a seam
+  // that has moved within the surface, which leaves each point as near as it was.
   EXPECT(audit::is_within(scan, result.mesh, result.deviation));
+  EXPECT(audit::is_back_within(result.mesh, scan, result.deviation));
   EXPECT(std::abs(border_gap - result.deviation) <= audit::rounding ||
          !audit::is_within(scan, result.mesh, result.deviation / 2));
 
