@@ -8,8 +8,10 @@
 
 ## Rules that must always hold
 1. The deviation that's reported is never over my error limit. No corner or middle of one of the
-   scan's triangles is farther than that from the model, and no rim or seam has moved farther. Other
-   points aren't measured, and can be past the limit. The library tells me truthfully why it stopped.
+   scan's triangles is farther than that from the model, and no rim or seam has moved farther. It's
+   measured both ways, so the model doesn't grow over a hole or a notch unreported: no middle of one of
+   its triangles or edges is farther than that from the scan. Other points can be past the limit. The
+   library tells me truthfully why it stopped.
 2. Flat areas give up their triangles before carved detail does.
 3. Open rims keep their outline.
 4. Texture seams never split or smear.
@@ -34,6 +36,8 @@
   back some safe collapse, or else `paint_limit` if any safe collapse is left.
 - The error limit applies to the estimate, and isn't a bound on every point. It's a distance between
   surfaces, so only the paint limit covers the texture inside an island.
+- Where the surface folds by over 60 degrees, up to 63 points along each new edge count toward the
+  deviation too. The deviation is the most that there has been after any collapse.
 - A limit of 0 leaves no room for the rounding of the scan's own numbers. So a flat area is then
   hardly reduced if it's tilted, or for a paint limit, if its uvs are only even to within rounding.
 - A point's paint shift is its distance to the nearest point of the model that has its uv, anywhere in

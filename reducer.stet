@@ -44,7 +44,8 @@ pub data Reduction {
   model: Model,
   stop: Stop,
   // An estimate of how far the model strays. No corner or middle of one of the scan's triangles is
-  // farther from it than this. Other points can be a few times as far.
+  // farther from it than this, and no middle of one of its own triangles or edges is farther from
+  // the scan. Other points can be a few times as far.
   deviation: F64,
   // The paint at none of those points has moved farther than this. It's infinite if an island has
   // lost part of its texture, and 0 if the scan has none.

@@ -119,6 +119,7 @@ pub fn BoxTree.overlapping(self, box: B) -> List<u32> {
 pub data Found { item: u32, distance: F64 }
 
 type Search { reach: F64, enough: F64, found: Found? = none }
+  claim if @found is some(found) { found.distance <= @reach }
 
 // The nearest item that's within `reach`, or the first that it finds within `enough`. No item may
 // be nearer than a box around it, and one that's infinitely far is never found.
@@ -129,6 +130,8 @@ pub fn BoxTree.nearest(
   to_box: fn(B) -> F64,
   to_item: pure fn(u32) -> F64,
 ) -> Found? {
+  claim if result is some(found) { found.distance <= reach }
+
   var search = Search { reach, enough }
   @search_below(@levels.size, 0, edit search, to_box, to_item)
   search.found
@@ -143,6 +146,7 @@ fn BoxTree.search_below(
   to_item: pure fn(u32) -> F64,
 ) {
   claim terminates
+  claim identical(search.reach, old search.reach)
   claim identical(search.found, old search.found)
     or (search.found is some(found) and found.distance == to_item(found.item))
 

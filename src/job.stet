@@ -6,6 +6,7 @@ import ./facing { Facing }
 import ./fan { Fan, Target }
 import ./mesh { Mesh }
 import ./obstacles { Obstacles }
+import ./original { Original }
 import ./paint { Paint }
 import ./queue { Entry, Queue }
 import ./refusals { Refusals }
@@ -18,6 +19,7 @@ pub type Job {
   pub readonly deviation: F64 = 0.0,
   pub readonly paint_shift: F64 = 0.0,
   drift: Drift,
+  original: Original,
   paint: Paint?,  // It's none if there's no texture, or once the shift is infinite.
   costs: Costs,
   facing: Facing,
@@ -57,15 +59,17 @@ pub fn Job.new(scan: Mesh, max_error: F64, max_paint_shift: F64 = F64.infinity()
   claim identical(result.surface.scan, scan)
 
   surface = Surface.new(scan)
+  obstacles = Obstacles.new(surface)
   var job = Job {
     max_error,
     max_paint_shift,
     drift: Drift.new(surface),
+    original: Original.new(surface, obstacles.boxes),
     paint: if scan.uvs.is_empty() { none } else { Paint.new(surface) },
     costs: Costs.new(surface),
     facing: Facing.new(surface),
     borders: Borders.new(surface),
-    obstacles: Obstacles.new(surface),
+    obstacles,
     refusals: Refusals.new(surface),
     queue: Queue.new(scan.vertices.size),
     surface,
@@ -97,6 +101,7 @@ pub fn Job.step(edit self) {
       and Fan.keeps_connections(fan, _, target) returned true
       and Borders.gap_without(_, fan) returned some(_)
       and Drift.measure(_, fan, target) returned some(_)
+      and Original.measure(_, _, fan, target) returned some(_)
       and Job.paint_shift_after(_, target) returned some(_)
       and Obstacles.excess(_, _, fan, target) returned none
       and Borders.remove_center(_, fan) returned _
@@ -162,6 +167,7 @@ fn Job.prefetch_fan(self) {
     @queue.prefetch(wedge.start.vertex)
     @facing.prefetch(wedge.triangle())
     @drift.prefetch(wedge.triangle())
+    @original.prefetch(wedge.triangle())
     if @paint is some(paint) { paint.prefetch(wedge.triangle()) }
     @surface.corners.prefetch(@surface.corners[next(wedge.corner)].twin)
     @surface.corners.prefetch(@surface.vertices[wedge.start.vertex].corner)
@@ -204,6 +210,7 @@ fn Job.movement_if_allowed(edit self, target: Target) -> Movement? {
   var movement = Movement { deviation: max(@deviation, border_gap), paint_shift: @paint_shift }
   if is_paint_first { movement.paint_shift = try @paint_shift_after(target) }
   movement.deviation = try @drift.measure(@fan, target, movement.deviation, @max_error)
+  movement.deviation = try @original.measure(@surface, @fan, target, movement.deviation, @max_error)
   if not is_paint_first { movement.paint_shift = try @paint_shift_after(target) }
 
   // This comes last, so that a refusal is only kept up to date if nothing else holds it back.

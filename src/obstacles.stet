@@ -5,7 +5,7 @@ import ./fan { Fan, Target }
 import ./surface { Surface }
 
 // It has a box around each triangle that's left, flawed or not.
-pub type Obstacles { boxes: BoxTree<Box3> }
+pub type Obstacles { pub readonly boxes: BoxTree<Box3> }
 
 // A number of pairs that cross, or a change in one. Deep ones are also counted alone, or a scan
 // that only touches itself, to within rounding, could have that traded for a real crossing.

@@ -23,7 +23,7 @@ pub data Vertex { position: Vec3<F64>, corner: u32, role: Role }
 // one, and `twin` is the same edge in the triangle on its other side, or `no_corner`.
 pub data Corner { vertex: u32, twin: u32, uv: Uv }
 
-const no_corner = u32.max_value()
+pub const no_corner = u32.max_value()
 
 // Two rim vertices are at the same place if they're this close, as a share of the shorter of the
 // edges that leave them. Copies of a vertex often differ by rounding.

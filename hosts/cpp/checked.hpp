@@ -53,7 +53,8 @@ inline Reduction checked(const char *name, const Mesh &given, uint64_t target, d
   EXPECT(audit::is_within(scan, result.mesh, result.deviation));
   EXPECT(audit::is_back_within(result.mesh, scan, result.deviation));
   EXPECT(std::abs(border_gap - result.deviation) <= audit::rounding ||
-         !audit::is_within(scan, result.mesh, result.deviation / 2));
+         !audit::is_within(scan, result.mesh, result.deviation / 2) ||
+         !audit::is_all_within(result.mesh, scan, result.deviation / 2));
 
   EXPECT(result.paint_shift <= max_paint_shift);
   EXPECT(std::isfinite(result.paint_shift));

@@ -14,7 +14,7 @@ inline bool same(const reducer::Mesh &a, const reducer::Mesh &b) {
          same_bytes(a.triangles, b.triangles);
 }
 
-// The numbers that this is compared with come from the library as it was before the feature in question.
+// It changes with the model, so a test that compares it notices any change in the order of collapses.
 inline uint64_t fingerprint(const reducer::Reduction &result) {
   uint64_t hash = 0;
   const auto add = [&](uint32_t number) { hash = (hash ^ number) * 0x100000001B3; };

@@ -81,7 +81,7 @@ static void hundreds_of_split_islands_are_joined() {
   EXPECT(result.stop == Stop::reached_target && open_edges(result.mesh).size() <= 1248);
 
   const Reduction unmerged = reduce(scan, 30'000, 1);
-  EXPECT(unmerged.mesh.triangles.size() == 46'561 && fingerprint(unmerged) == 0x438e5efde46d2261);
+  EXPECT(unmerged.mesh.triangles.size() == 46'569 && fingerprint(unmerged) == 0x4efb7f0182bdf2dc);
 }
 
 static void a_loose_hollow_ball_is_closed_and_never_crosses() {

@@ -22,10 +22,29 @@ static void a_leaf_grows_no_webs_between_its_lobes() {
   EXPECT(count_within_three_limits("lobed leaf", walls::lobed_leaf(), 0.5) <= 3000);
 }
 
+// The middle of an edge is often over a lobe, or beside a narrow notch that the rest of it covers.
+static void nor_does_one_with_narrow_notches() {
+  std::mt19937 random;
+  const auto drawn = [&](double low, double high) { return low + (high - low) * (random() / 4294967296.0); };
+  for (int round = 0; round < 40; round++) {
+    const double depth = drawn(0.2, 0.9), width = drawn(0.03, 0.3), phase = drawn(0, 6), thickness = drawn(0.05, 0.5);
+    const Mesh scan = walls::shaped_ball(4, [&](audit::Vector p) {
+      const double aside = std::sin((1 + round % 5) * std::atan2(p.y, p.x) / 2 + phase);
+      const double radius = 30 * (1 - depth * shapes::bump(aside, 0, width, 1));
+      return audit::Vector{radius * p.x, radius * p.y, thickness * p.z};
+    });
+
+    const Reduction result = reduce(scan, 0, drawn(0.02, 0.2));
+    EXPECT(result.mesh.triangles.size() < scan.triangles.size() * 3 / 4);
+    EXPECT(audit::is_all_within(result.mesh, scan, 2 * result.deviation, 24));
+  }
+}
+
 int main() {
   std::thread tests[] = {
       std::thread(a_disc_keeps_its_hole),
       std::thread(a_leaf_grows_no_webs_between_its_lobes),
+      std::thread(nor_does_one_with_narrow_notches),
   };
   for (auto &test : tests) test.join();
 }

@@ -1,0 +1,47 @@
+import random
+import ./obstacles { Obstacles }
+import /tests/audit
+import /tests/flakes { Flake }
+import /tests/shapes { Shape }
+
+// The farthest from the scan that a collapse's new triangles have their middles, or one of the
+// points that cut their first edges into so many parts.
+fn plain_distance(scan: [Face], faces: [Face], parts: Int) -> F64 {
+  var most = 0.0
+  for [a, b, c] in faces {
+    along = List.filled_by(parts - 1, i => a.mix(b, F64(i + 1) / F64(parts)))
+    for point in along + [(a + b + c) / 3.0] {
+      if scan.any(face => audit.to_triangle(point, face) <= most) { continue }
+      most = scan.map(face => audit.to_triangle(point, face)).min_by(each => each) else most
+    }
+  }
+
+  most
+}
+
+test "it finds what a plain search does, and no more than a denser one" (
+  shape: Shape,
+  flake: Flake,
+  seed: u32,
+) {
+  scan = each(shapes.damaged(shape.mesh(5), seed), flake.mesh(seed))
+  var surface = Surface.new(scan), fan = Fan.new(), rng = random.new(seed)
+  original = Original.new(surface, Obstacles.new(surface).boxes)
+  scanned = List.filled_by(scan.triangles.size, triangle => original.face(surface, u32(triangle)))
+  for _ in 0..8 {
+    vertex = u32(rng.below(scan.vertices.size))
+    if not surface.vertices[vertex].role.can_move { continue }
+
+    fan.load(surface, vertex)
+    target = fan.targets[rng.below(fan.targets.size)]
+    if not fan.keeps_connections(surface, target) { continue }
+
+    faces = obstacles.stretched_faces(fan, target)
+    found = original.measure(surface, fan, target, 0.0, F64.infinity()) else panic("no limit")
+    expect plain_distance(scanned, faces, 2) - 1e-9 <= found
+    expect found <= plain_distance(scanned, faces, 64) + 1e-9
+    expect original.measure(surface, fan, target, 0.0, found * 1.01) is not none
+    expect found == 0.0 or original.measure(surface, fan, target, 0.0, found * 0.49) is none
+    surface.collapse(fan, target)
+  }
+}
