@@ -143,6 +143,26 @@ inline bool is_all_within(const Mesh &from, const Mesh &to, double reach, int st
   return true;
 }
 
+// The part of a model that was made from some of its scan's triangles.
+inline Mesh piece(const reducer::Reduction &result, size_t first, size_t count) {
+  Mesh found{result.mesh.vertices, {}, {}};
+  for (size_t i = 0; i < result.mesh.triangles.size(); i++) {
+    const size_t source = result.source_triangles[i];
+    if (first <= source && source < first + count) found.triangles.push_back(result.mesh.triangles[i]);
+  }
+  return found;
+}
+
+// It's positive for a closed piece that faces outward.
+inline double volume(const Mesh &mesh) {
+  double sum = 0;
+  for (const auto &triangle : mesh.triangles) {
+    const auto [a, b, c] = corners(mesh, triangle);
+    sum += a.dot(b.cross(c)) / 6;
+  }
+  return sum;
+}
+
 inline size_t used_vertex_count(const Mesh &mesh) {
   std::vector<bool> is_used(mesh.vertices.size());
   for (const auto &triangle : mesh.triangles) {

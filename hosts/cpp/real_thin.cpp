@@ -4,6 +4,8 @@
 #include "checked.hpp"
 #include "walls.hpp"
 
+using audit::Vector;
+
 // Reduces a scan as far as a limit allows, and returns how many triangles are left.
 static size_t count_within_three_limits(const char *name, const Mesh &scan, double max_error) {
   const Reduction result = checked(name, scan, 0, max_error);
@@ -28,10 +30,10 @@ static void nor_does_one_with_narrow_notches() {
   const auto drawn = [&](double low, double high) { return low + (high - low) * (random() / 4294967296.0); };
   for (int round = 0; round < 40; round++) {
     const double depth = drawn(0.2, 0.9), width = drawn(0.03, 0.3), phase = drawn(0, 6), thickness = drawn(0.05, 0.5);
-    const Mesh scan = walls::shaped_ball(4, [&](audit::Vector p) {
+    const Mesh scan = walls::shaped_ball(4, [&](Vector p) {
       const double aside = std::sin((1 + round % 5) * std::atan2(p.y, p.x) / 2 + phase);
       const double radius = 30 * (1 - depth * shapes::bump(aside, 0, width, 1));
-      return audit::Vector{radius * p.x, radius * p.y, thickness * p.z};
+      return Vector{radius * p.x, radius * p.y, thickness * p.z};
     });
 
     const Reduction result = reduce(scan, 0, drawn(0.02, 0.2));
@@ -40,11 +42,42 @@ static void nor_does_one_with_narrow_notches() {
   }
 }
 
+static void a_flake_still_faces_outward() {
+  Mesh flake = walls::shaped_ball(0, [](Vector p) { return p; });
+  flake.vertices = {{10, 0, 0}, {0, 10, 2}, {-10, 0, -1}, {0, -10, -2}, {-2, 0, 1}, {-1, 0, 0}};
+  EXPECT(audit::volume(checked("flake", flake, 4, 2).mesh) > 0);
+
+  const Mesh curled = walls::shaped_ball(5, [](Vector p) { return Vector{10 * p.x, 10 * p.y, p.z + 2 * p.x * p.x}; });
+  EXPECT(audit::volume(checked("curled leaf", curled, 0, 5).mesh) > 0);
+}
+
+static void so_do_a_hundred_beside_a_bust() {
+  Mesh scan = shapes::bust(200);
+  scan.uvs.clear();
+  const size_t bust_size = scan.triangles.size(), flake_size = 128;
+  for (int j = 0; j < 10; j++) {
+    for (int i = 0; i < 10; i++) {
+      scan = walls::together(scan, walls::shaped_ball(2, [&](Vector p) {
+        const double z = 0.1 * p.z + 0.04 * i * p.x * p.x + 0.03 * j * p.x * p.y;
+        return Vector{1.5 * p.x + 20 * i - 100, p.y + 20 * j + 100, z + 130};
+      }));
+    }
+  }
+
+  const Reduction result = checked("bust with flakes", scan, 8000, 1);
+  EXPECT(result.stop == Stop::reached_target);
+  for (size_t first = bust_size; first < scan.triangles.size(); first += flake_size) {
+    EXPECT(audit::volume(audit::piece(result, first, flake_size)) > 0);
+  }
+}
+
 int main() {
   std::thread tests[] = {
       std::thread(a_disc_keeps_its_hole),
       std::thread(a_leaf_grows_no_webs_between_its_lobes),
       std::thread(nor_does_one_with_narrow_notches),
+      std::thread(a_flake_still_faces_outward),
+      std::thread(so_do_a_hundred_beside_a_bust),
   };
   for (auto &test : tests) test.join();
 }
