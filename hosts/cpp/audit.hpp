@@ -163,6 +163,20 @@ inline double volume(const Mesh &mesh) {
   return sum;
 }
 
+// How many more of a mesh's triangles that are straight above a point face up than down. It's 1 inside
+// a closed piece, or under a sheet.
+inline int cover(const Mesh &mesh, Vector point) {
+  int count = 0;
+  for (const auto &triangle : mesh.triangles) {
+    const Corners c = corners(mesh, triangle);
+    const Vector up = normal(c);
+    bool is_above = (c[0] - point).dot(up) * up.z > 0;
+    for (int i = 0; i < 3; i++) is_above &= (c[(i + 1) % 3] - c[i]).cross(point - c[i]).z * up.z > 0;
+    if (is_above) count += up.z > 0 ? 1 : -1;
+  }
+  return count;
+}
+
 inline size_t used_vertex_count(const Mesh &mesh) {
   std::vector<bool> is_used(mesh.vertices.size());
   for (const auto &triangle : mesh.triangles) {

@@ -71,6 +71,47 @@ static void so_do_a_hundred_beside_a_bust() {
   }
 }
 
+// It has 32 triangles.
+static Mesh chip(Vector middle) {
+  return walls::shaped_ball(1, [&](Vector p) { return middle + p * 0.1; });
+}
+
+// Each triangle of the model that isn't the wall's has so much of the wall above it.
+static void expect_cover(int cover, const Reduction &result, size_t wall_size) {
+  const Mesh wall = audit::piece(result, 0, wall_size), rest = audit::piece(result, wall_size, UINT32_MAX);
+  for (const auto &triangle : rest.triangles) {
+    // A point that's off the middle is under no edge of a symmetric wall.
+    const auto [a, b, c] = audit::corners(rest, triangle);
+    EXPECT(audit::cover(wall, a * 0.21 + b * 0.32 + c * 0.47) == cover);
+  }
+}
+
+static void a_bubble_stays_under_its_skin() {
+  const Mesh skin = walls::ball(50), scan = walls::together(skin, walls::inside_out(chip({30, 10, 38.3})));
+  const Reduction result = checked("ball with a bubble", scan, 1000, 1);
+  EXPECT(result.stop == Stop::reached_target);
+  expect_cover(1, result, skin.triangles.size());
+  expect_cover(1, checked("ball with a bubble", scan, 0, INFINITY), skin.triangles.size());
+}
+
+static void chips_stay_above_an_open_dish() {
+  const auto on_dish = [](double x, double y) { return Vector{x, y, (x * x + y * y) / 100}; };
+  Mesh scan = walls::sheet(100, 100, [&](double a, double b) { return on_dish(100 * a - 50, 100 * b - 50); });
+  const size_t dish_size = scan.triangles.size();
+  for (int y = -40; y <= 40; y += 10) {
+    for (int x = -40; x <= 40; x += 10) scan = walls::together(scan, chip(on_dish(x, y) + Vector{0, 0, 0.3}));
+  }
+
+  const Reduction result = checked("dish with chips", scan, 0, 1);
+  EXPECT(result.stop == Stop::error_limit && result.mesh.triangles.size() <= 1500);
+  expect_cover(0, result, dish_size);
+
+  const auto until_light = [](const Progress &progress) { return progress.triangles > 1500; };
+  const Reduction canceled = checked("canceled dish", scan, 0, INFINITY, until_light);
+  EXPECT(canceled.stop == Stop::canceled);
+  expect_cover(0, canceled, dish_size);
+}
+
 int main() {
   std::thread tests[] = {
       std::thread(a_disc_keeps_its_hole),
@@ -78,6 +119,8 @@ int main() {
       std::thread(nor_does_one_with_narrow_notches),
       std::thread(a_flake_still_faces_outward),
       std::thread(so_do_a_hundred_beside_a_bust),
+      std::thread(a_bubble_stays_under_its_skin),
+      std::thread(chips_stay_above_an_open_dish),
   };
   for (auto &test : tests) test.join();
 }
