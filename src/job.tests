@@ -1,8 +1,10 @@
 import random
 import ./model { Model }
 import /tests/crossings
+import /tests/flakes { Flake }
 import /tests/shapes { Shape }
 import /tests/shifts
+import /tests/sides
 import /tests/textures { Layout }
 import /tests/walls { Wall }
 
@@ -119,6 +121,21 @@ test "no collapse adds to the pairs that cross" (seed: u32) {
     before = replace(edit count, crossings.count(Model.of(job.surface, scan).mesh))
     expect count <= before
   }
+}
+
+// The job can be canceled after any collapse, so each has to leave a model that keeps the rule.
+fn expect_sides_kept(scan: Mesh) {
+  expect crossings.count(scan) == 0
+  var job = Job.new(scan, F64.infinity())
+  while next_collapse(edit job) is not none { sides.expect_kept(scan, Model.of(job.surface, scan)) }
+}
+
+test "no collapse turns a closed piece inside out" (flake: Flake, seed: u32) {
+  expect_sides_kept(flake.mesh(seed))
+}
+
+test "no collapse leaves a piece on the other side of a surface, open or closed" (seed: u32) {
+  expect_sides_kept(each(Wall.chipped, Wall.bubbly).mesh(6, seed))
 }
 
 fn Job.plain_shift(self, scan: Mesh) -> F64 { shifts.worst(scan, Model.of(@surface, scan)) }

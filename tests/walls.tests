@@ -4,6 +4,7 @@ import math { pi, tau }
 import random
 import vectors { Vec3 }
 import /src/mesh { Mesh }
+import ./flakes { Flake }
 import ./shapes
 
 pub type Wall =
@@ -12,6 +13,9 @@ pub type Wall =
   | scroll       // One sheet that's rolled up.
   | flawed       // A sheet, and a second one of loose triangles, which are all set aside.
   | ramp         // A sheet that winds over itself around its middle, so triangles share a vertex.
+  | chipped      // A wavy sheet, with small pieces just above it and just below.
+  | bubbly       // A ball, with those just inside it and just outside.
+  | flake        // A thin, closed piece that's curled.
   | overlapping  // Two sheets that already cross.
   | crumpled     // One sheet whose noise is larger than its triangles.
 
@@ -25,6 +29,9 @@ pub fn Wall.mesh(self, n: Int, seed: u32) -> Mesh {
     :scroll => scroll(n, gap)
     :flawed => shapes.together(waves(n, phase, 0.0), loosened(waves(n - 1, phase, gap)))
     :ramp => ramp(3 * n, seed)
+    :chipped => with_chips(waves(n, phase, 0.0), gap, seed)
+    :bubbly => with_chips(shapes.ball(n / 2), gap, seed)
+    :flake => Flake.curled.mesh(seed)
     :overlapping => shapes.together(waves(n, phase, 0.0), waves(n - 1, phase + 20.0 * gap, 0.0))
     :crumpled => shaken(shapes.flat_plate(n + 2), 0.9 / F64(n), seed)
   }
@@ -32,6 +39,24 @@ pub fn Wall.mesh(self, n: Int, seed: u32) -> Mesh {
 
 fn waves(n: Int, phase: F64, height: F64) -> Mesh {
   shapes.plate(n, (x, y) => height + 0.1 * (4.0 * x + phase + (3.0 * y).sin()).sin())
+}
+
+// Each chip is a tetrahedron or a lone triangle, up to `gap` from one of the wall's triangles.
+fn with_chips(wall: Mesh, gap: F64, seed: u32) -> Mesh {
+  var rng = random.new(seed), scan = Mesh { ..wall, uvs: [] }
+  for index in 0..wall.triangles.size by 9 {
+    triangle = wall.triangles[index]
+    [a, b, c] =
+      triangle.vertices[..].map(vertex => wall.vertices[vertex].vector()) else panic("3 corners")
+    height = gap * (0.2 + 0.8 * rng.float()) * F64(2 * rng.below(2) - 1)
+    place = (a + b + c) / 3.0 + (b - a).cross(c - a).normalize_or_zero() * height
+    points = [(0.0, 0.0, 0.0), (1.0, 0.0, 0.0), (0.0, 1.0, 0.0), (0.0, 0.0, 1.0)]
+    faces: List<[u32; 3]> = [[1, 2, 3], [0, 2, 1], [0, 1, 3], [0, 3, 2]]
+    chip = shapes.bare(points, faces[..1 + 3 * rng.below(2)])
+    scan = shapes.together(scan, shapes.moved(chip, p => place + p * (gap / 10.0)))
+  }
+
+  scan
 }
 
 // It's `gap` inside the torus of the same n.
