@@ -27,6 +27,8 @@
 11. With `merge_copies`, a surface that its file format took apart gets as light as if it had come
     whole, and no crack opens along its seams. The other rules then apply to the scan with its copies
     merged. Without it, no copies are merged.
+12. No collapse takes a surface through itself or another, wherever my scan doesn't already cross
+    itself. Nothing turns inside out, and no piece changes sides of any surface, open or closed.
 
 ## Other rules
 - A collapse moves a vertex onto a neighbor, so the model only has the scan's own positions and uvs.
@@ -72,10 +74,16 @@
 - Two triangles cross if their insides meet and they don't lie in one plane, to within the rounding of
   their F32 coordinates. It makes no difference whether they're in the same piece, share a vertex or
   belong to a flaw. Being close isn't crossing, and nor is touching at a corner or along an edge.
-- A collapse that would add a crossing is unsafe. It's skipped, dearer ones are still tried, and it's
-  tried again as soon as another collapse has made it safe.
-- A scan that already crosses itself is neither rejected nor repaired. It's reduced there too, and a
-  collapse may trade one crossing for another.
+- A collapse is unsafe if it would add a crossing, or if its triangles would pass through another as its
+  vertex slides straight to the neighbor. It's skipped, dearer ones are still tried, and it's tried
+  again as soon as another collapse has made it safe.
+- No collapse lays a piece's two sides flat on each other. Where the scan has them so, only a flat area
+  is reduced.
+- Two pieces that lie face to face count as in front of each other, so each may only back away. Of two
+  that lie on each other and face the same way, the one whose first vertex comes later is in front.
+- A scan that already crosses itself is neither rejected nor repaired. It's reduced there too. Where a
+  vertex's triangles already cut through a piece, they may pass that piece's triangles, and trade one
+  crossing with it for another. A piece is all that triangles connect by shared vertices.
 - A crossing that's no deeper than rounding counts, but is never traded for a deeper one. So where
   one piece stands on a slope of another, a few more triangles may stay.
 - Uvs are compared by value, so repeating one under another index makes no seam.

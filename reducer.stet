@@ -32,7 +32,7 @@ pub type Stop =
   // A further collapse would be safe, and only the error limit holds it back.
   | error_limit
   // Any further collapse would damage a rim or a seam, flip a face, make a sliver, add a crossing,
-  // change what's connected or move a flaw.
+  // pass through a surface, change what's connected or move a flaw.
   | no_safe_collapse
   // The callback said to cancel. The model is as far as it got, and keeps every rule.
   | canceled

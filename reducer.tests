@@ -200,6 +200,23 @@ test "a thin wall that's blocked by its other side has no safe collapse, whateve
   expect reduction.stop == :no_safe_collapse and reduction.model.source_vertices.has(4)
 }
 
+test "nor has one that would jump over a small piece" {
+  var tent = Mesh { ..shapes.flat_plate(2), uvs: [] }
+  tent.vertices[4].z = 0.1
+  chip = shapes.bare([(0.39, 0.25, 0.01), (0.41, 0.25, 0.01), (0.4, 0.25, 0.02)], [[0, 1, 2]])
+  reduction = reduce_within(shapes.together(tent, chip), each(0.09, F64.infinity()))
+  expect reduction.stop == :no_safe_collapse and reduction.model.source_vertices.has(4)
+}
+
+test "a surface that's in the scan twice still gets light, whichever way its double faces" {
+  var double = shapes.ball(8)
+  if each(false, true) {
+    for edit triangle in double.triangles { triangle.vertices.swap(0, 1) }
+  }
+
+  expect reduce_to(shapes.together(shapes.ball(8), double), 200).stop == :reached_target
+}
+
 test "two sheets that overlap on one slope are reduced as if each were alone" {
   scan = shapes.together(slope(8, 0.0), slope(7, 0.3))
   expect crossings.count(scan) > 0  // Only rounding has taken them out of one plane.

@@ -77,6 +77,19 @@ fn around<B: Extent + Plain>(level: [B], parent: Int) -> B {
 
 pub fn BoxTree.get(self, item: u32) -> B { @levels[0][@places[item]] }
 
+// Starts to load what a search near an item will read, which it would otherwise wait for at each
+// level.
+pub fn BoxTree.prefetch_near(self, item: u32) {
+  var place = Int(@places[item])
+  @items.prefetch(place)
+  for level in @levels.first_items(4) {
+    level.prefetch(place)
+    place /= child_count
+  }
+}
+
+pub fn BoxTree.prefetch(self, item: u32) { @places.prefetch(item) }
+
 // Gives an item a new box. With an empty one, it's never found.
 pub fn BoxTree.set(edit self, item: u32, box: B) {
   var place = Int(@places[item]), changed = box
@@ -103,13 +116,19 @@ pub fn BoxTree.overlapping(self, box: B) -> List<u32> {
   var found: List<u32> = [0], parents = List<u32>()
   for level in reverse @levels {
     swap(edit found, edit parents)
-    found.clear()
+    found.grow_to(parents.size * child_count, 0)
+
+    // Each place is written and then kept or not, since a branch here can't be predicted.
+    var count = 0
     for parent in parents {
       first = Int(parent) * child_count
       for place in first..min(first + child_count, level.size) {
-        if level[place].overlaps(box) { found.push(u32(place)) }
+        found[count] = u32(place)
+        count += Int(level[place].overlaps(box))
       }
     }
+
+    found.truncate(count)
   }
 
   for edit place in found { place = @items[place] }

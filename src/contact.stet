@@ -1,5 +1,6 @@
 // Whether two triangles cross, which they do if their insides meet and they don't lie in one plane.
 import vectors { Vec3, vec3 }
+import ./box_tree { Box3 }
 
 pub type Face = [Vec3<F64>; 3]
 
@@ -28,6 +29,26 @@ pub fn between(one: Face, other: Face) -> Contact {
   if insides_meet(first, second, side_despite_rounding) { :deep } else { :shallow }
 }
 
+// Whether they lie in one plane to within rounding, and their insides overlap there.
+pub fn lie_flat(one: Face, other: Face) -> Bool {
+  not is_beside(one, other)
+    and not is_beside(other, one)
+    and one.all(corner => clear_side(other, corner) == 0)
+    and other.all(corner => clear_side(one, corner) == 0)
+}
+
+// Seen from above the other, it's all outside one of that one's edges.
+fn is_beside(face: Face, other: Face) -> Bool {
+  up = normal(other[0], other[1], other[2])
+  for i in 0..3 {
+    if face.all(corner => normal(other[i], other[(i + 1) % 3], corner).dot(up) <= 0.0) {
+      return true
+    }
+  }
+
+  false
+}
+
 fn least_corner_first(face: Face) -> Face {
   [a, b, c] = face
   if key(a) < key(b) and key(a) < key(c) { return face }
@@ -37,7 +58,7 @@ fn least_corner_first(face: Face) -> Face {
 fn key(corner: Vec3<F64>) -> (F64, F64, F64) { (corner.x, corner.y, corner.z) }
 
 // 1 or -1 for the two sides of a face's plane, and 0 for the plane itself.
-type Side = Int where -1 <= it <= 1
+pub type Side = Int where -1 <= it <= 1
 
 // Each triangle has to cut the other's plane, on the line where the planes meet. One edge goes down
 // through that line and one comes up, so the two cuts overlap if the downward edges are in one
@@ -95,8 +116,27 @@ fn side_despite_rounding(plane: Face, point: Vec3<F64>) -> Side {
   side_as_stored(plane, point)
 }
 
-fn normal(a: Vec3<F64>, b: Vec3<F64>, c: Vec3<F64>) -> Vec3<F64> { (b - a).cross(c - a) }
+// It's also 0 if the point is as near for the face's size. Coordinates that are almost 0, such as
+// the sine of half a turn, have hardly any rounding.
+pub fn clear_side(plane: Face, point: Vec3<F64>) -> Side {
+  (b, c, offset) = (plane[1] - plane[0], plane[2] - plane[0], point - plane[0])
+  size = (b.length_squared() * c.length_squared() * offset.length_squared()).sqrt()
+  if b.cross(c).dot(offset).abs() <= storage_error * size { return 0 }
+  side_despite_rounding(plane, point)
+}
+
+pub fn normal(a: Vec3<F64>, b: Vec3<F64>, c: Vec3<F64>) -> Vec3<F64> { (b - a).cross(c - a) }
 
 fn cross_without_signs(a: Vec3<F64>, b: Vec3<F64>) -> Vec3<F64> {
   vec3(a.y * b.z + a.z * b.y, a.z * b.x + a.x * b.z, a.x * b.y + a.y * b.x)
+}
+
+// Every position came from an F32, so nothing is rounded.
+pub fn box_of(face: Face) -> Box3 {
+  Box3.from_points([face[0].to_f32(), face[1].to_f32(), face[2].to_f32()])
+}
+
+// A wider box, which overlaps whatever touches this one to within rounding.
+pub fn with_rounding(box: Box3) -> Box3 {
+  box.expand(4.0 * F32.epsilon() * box.low.abs().max(box.high.abs()).max_abs_component())
 }

@@ -250,6 +250,10 @@ spec fn Fan.welds_nothing_at(self, surface: Surface, corner: u32, target: u32) -
   }
 }
 
+pub fn Fan.has_triangle(self, triangle: u32) -> Bool {
+  @wedges.any(wedge => wedge.triangle() == triangle)
+}
+
 fn Fan.has_neighbor(self, vertex: u32) -> Bool { @wedges.any(wedge => wedge.touches(vertex)) }
 
 fn Fan.has_wedge(self, first: u32, second: u32) -> Bool {

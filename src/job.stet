@@ -103,7 +103,7 @@ pub fn Job.step(edit self) {
       and Drift.measure(_, fan, target) returned some(_)
       and Original.measure(_, _, fan, target) returned some(_)
       and Job.paint_shift_after(_, target) returned some(_)
-      and Obstacles.excess(_, _, fan, target) returned none
+      and Obstacles.obstruction(_, _, fan, target) returned none
       and Borders.remove_center(_, fan) returned _
   }
 
@@ -168,6 +168,8 @@ fn Job.prefetch_fan(self) {
     @facing.prefetch(wedge.triangle())
     @drift.prefetch(wedge.triangle())
     @original.prefetch(wedge.triangle())
+    @obstacles.boxes.prefetch(wedge.triangle())
+    @surface.pieces.prefetch(wedge.start.vertex)
     if @paint is some(paint) { paint.prefetch(wedge.triangle()) }
     @surface.corners.prefetch(@surface.corners[next(wedge.corner)].twin)
     @surface.corners.prefetch(@surface.vertices[wedge.start.vertex].corner)
@@ -177,6 +179,7 @@ fn Job.prefetch_fan(self) {
 // The same for the next ring of triangles, which the neighbors' new costs depend on.
 fn Job.prefetch_beyond_fan(self) {
   for wedge in @fan.wedges {
+    @obstacles.boxes.prefetch_near(wedge.triangle())
     edge = @surface.corners[next(wedge.corner)]
     if edge.is_open() { continue }
 
@@ -214,8 +217,8 @@ fn Job.movement_if_allowed(edit self, target: Target) -> Movement? {
   if not is_paint_first { movement.paint_shift = try @paint_shift_after(target) }
 
   // This comes last, so that a refusal is only kept up to date if nothing else holds it back.
-  excess = @obstacles.excess(@surface, @fan, target) else return movement
-  @refusals.add(@fan, target, excess)
+  obstruction = @obstacles.obstruction(@surface, @fan, target) else return movement
+  @refusals.add(@fan, target, obstruction)
   none
 }
 
@@ -225,7 +228,7 @@ fn Job.paint_shift_after(edit self, target: Target) -> F64? {
   paint.measure(@surface, @fan, target, @paint_shift, @max_paint_shift)
 }
 
-// Applies every rule but the two limits and crossing, and returns how far a border would move.
+// Applies every rule but the two limits and obstacles, and returns how far a border would move.
 fn Job.border_gap_if_sound(self, fan: Fan, target: Target) -> F64? {
   if not @facing.is_kept(fan, target) or not fan.keeps_connections(@surface, target) { return none }
   @borders.gap_without(fan)
@@ -273,9 +276,9 @@ pub fn Job.limit_in_the_way(edit self) -> Limit? {
       target = @fan.targets[index]
       if @border_gap_if_sound(@fan, target) is none { continue }
 
-      // Looking for crossings is slow, so that's left out where it couldn't change the answer.
+      // Looking for obstacles is slow, so that's left out where it couldn't change the answer.
       limit: Limit = if @paint_shift_after(target) is none { :paint } else { :error }
-      if limit == found or @obstacles.excess(@surface, @fan, target) is not none { continue }
+      if limit == found or @obstacles.obstruction(@surface, @fan, target) is not none { continue }
       if limit is :error { return limit }
       found = limit
     }

@@ -1,8 +1,10 @@
-// Keeps a collapse from pushing triangles through others, however the two are connected.
+// Keeps a collapse from pushing triangles through others or past them, however the two are
+// connected.
 import ./box_tree { Box3, BoxTree }
-import ./contact { Face }
+import ./contact { Face, box_of }
 import ./fan { Fan, Target }
 import ./surface { Surface }
+import ./sweep { Sweep }
 
 // It has a box around each triangle that's left, flawed or not.
 pub type Obstacles { pub readonly boxes: BoxTree<Box3> }
@@ -25,7 +27,7 @@ pub fn Obstacles.new(surface: Surface) -> Obstacles {
   boxes = BoxTree.new(
     surface.corners.size / 3,
     triangle => surface.middle(triangle).to_f32(),
-    triangle => box_of(face_of(surface, triangle)),
+    triangle => box_of(surface.face(triangle)),
   )
 
   Obstacles { boxes }
@@ -36,19 +38,14 @@ pub fn Obstacles.update(edit self, surface: Surface, fan: Fan) {
   for wedge in fan.wedges {
     triangle = wedge.triangle()
     is_alive = surface.triangles.is_alive[triangle]
-    @boxes.set(triangle, if is_alive { box_of(face_of(surface, triangle)) } else { Box3.empty() })
+    @boxes.set(triangle, if is_alive { box_of(surface.face(triangle)) } else { Box3.empty() })
   }
 }
 
 // If some faces took a fan's place, none would cross another, or a triangle that's found near them.
-spec fn Obstacles.has_room(self, faces: [Face], surface: Surface, fan: Fan) -> Bool {
+spec fn has_room(faces: [Face], near: [u32], surface: Surface) -> Bool {
   (every index in 0..faces.size { misses_all(faces[index], faces[..index]) })
-    and every triangle in @near(faces) { is_out_of_the_way(triangle, faces, surface, fan) }
-}
-
-spec fn is_out_of_the_way(triangle: u32, faces: [Face], surface: Surface, fan: Fan) -> Bool {
-  (any wedge in fan.wedges { wedge.corner / 3 == triangle })
-    or misses_all(face_of(surface, triangle), faces)
+    and every triangle in near { misses_all(surface.face(triangle), faces) }
 }
 
 spec fn misses_all(face: Face, others: [Face]) -> Bool {
@@ -59,24 +56,64 @@ spec fn misses_all(face: Face, others: [Face]) -> Bool {
   }
 }
 
-// How many more pairs would cross after a collapse than now, or none if it would add no crossing.
-pub fn Obstacles.excess(self, surface: Surface, fan: Fan, target: Target) -> Crossings? {
-  // A collapse that crosses nothing is safe, and where nothing crosses yet, no other is.
-  spec crosses_nothing = @has_room(stretched_faces(fan, target), surface, fan)
+pub type Obstruction =
+  | excess(Crossings)  // How many more pairs would cross after a collapse than now.
+  | blocker(u32)       // A triangle that it would pass, or fold flat onto.
 
-  claim if crosses_nothing { result is none }
-  claim if result is none and @has_room(faces_of(fan), surface, fan) { crosses_nothing }
+// What makes a collapse unsafe, or none if nothing is in its way.
+pub fn Obstacles.obstruction(self, surface: Surface, fan: Fan, target: Target) -> Obstruction? {
+  // A collapse that crosses nothing has no excess, and where nothing crosses yet, every other does.
+  spec nearby = @near(fan, Sweep.new(surface, fan, target))
+  spec crosses_nothing = has_room(stretched_faces(fan, target), nearby, surface)
 
-  after = @crossings_of(stretched_faces(fan, target), surface, fan)
-  if after.count == 0 { return none }
+  claim if crosses_nothing { result is not some(:excess(_)) }
+  claim if result is none and has_room(faces_of(fan), nearby, surface) { crosses_nothing }
 
-  excess = after.minus(@crossings_of(faces_of(fan), surface, fan))
-  if excess.is_any() { excess } else { none }
+  sweep = Sweep.new(surface, fan, target)
+  near = @near(fan, sweep)
+  after = crossings_of(stretched_faces(fan, target), near, surface)
+  if after.count > 0 {
+    excess = after.minus(crossings_of(faces_of(fan), near, surface))
+    if excess.is_any() { return :excess(excess) }
+  }
+
+  if sweep.is_flat() { return none }
+  if sweep.folds_shut() { return :blocker(fan.wedges[0].triangle()) }
+  :blocker(try find_passed(sweep, near, surface, fan))
 }
 
-// How some faces would cross each other and the rest of the surface, if they took a fan's place.
-fn Obstacles.crossings_of(self, faces: [Face], surface: Surface, fan: Fan) -> Crossings {
-  claim result.count >= 0 and (result.count == 0) == @has_room(faces, surface, fan)
+// The triangles that a collapse could cross or pass. One that it only touches can't be crossed.
+fn Obstacles.near(self, fan: Fan, sweep: Sweep) -> List<u32> {
+  box = box_around(faces_of(fan))
+  var found = @boxes.overlapping(if sweep.is_flat() { box } else { contact.with_rounding(box) })
+  found.retain(triangle => not fan.has_triangle(triangle))
+  found
+}
+
+// A piece that the fan already cuts through is on neither side of it, so only its crossings count.
+fn find_passed(sweep: Sweep, near: [u32], surface: Surface, fan: Fan) -> u32? {
+  var cut_pieces = List<u32>()
+  for triangle in near {
+    piece = surface.piece_of(triangle)
+    if cut_pieces.has(piece) or not sweep.passes(surface.face(triangle), piece) { continue }
+
+    faces = faces_of(fan)
+    of_piece = near.filter(other => surface.piece_of(other) == piece)
+    if not of_piece.any(other => cuts(faces, [surface.face(other)])) { return triangle }
+    cut_pieces.push(piece)
+  }
+
+  none
+}
+
+// Whether some pair crosses by more than rounding.
+pub fn cuts(faces: [Face], others: [Face]) -> Bool {
+  crossings_between(others, faces).deep_count > 0
+}
+
+// How some faces would cross each other and the triangles near them, if they took a fan's place.
+fn crossings_of(faces: [Face], near: [u32], surface: Surface) -> Crossings {
+  claim result.count >= 0 and (result.count == 0) == has_room(faces, near, surface)
 
   var found = Crossings {}
   boxes = faces.map(face => box_of(face))
@@ -89,20 +126,16 @@ fn Obstacles.crossings_of(self, faces: [Face], surface: Surface, fan: Fan) -> Cr
   }
 
   spec own_count = found.count
-  near = @near(faces)
   for index, triangle in near {
     invariant found.count >= own_count
     invariant (found.count == own_count)
-      == every done in near[..index] { is_out_of_the_way(done, faces, surface, fan) }
+      == every done in near[..index] { misses_all(surface.face(done), faces) }
 
-    if fan.wedges.any(wedge => wedge.triangle() == triangle) { continue }
-    found.add(face_of(surface, triangle), faces, boxes)
+    found.add(surface.face(triangle), faces, boxes)
   }
 
   found
 }
-
-fn Obstacles.near(self, faces: [Face]) -> List<u32> { @boxes.overlapping(box_around(faces)) }
 
 pub fn crossings_between(faces: [Face], others: [Face]) -> Crossings {
   var found = Crossings {}
@@ -129,11 +162,6 @@ fn Crossings.add(edit self, face: Face, others: [Face], boxes: [Box3]) {
   }
 }
 
-fn face_of(surface: Surface, triangle: u32) -> Face {
-  first = triangle * 3
-  [surface.position_at(first), surface.position_at(first + 1), surface.position_at(first + 2)]
-}
-
 pub fn faces_of(fan: Fan) -> List<Face> {
   fan.wedges.map(wedge => [fan.position, wedge.start.position, wedge.end.position])
 }
@@ -144,11 +172,6 @@ pub fn stretched_faces(fan: Fan, target: Target) -> List<Face> {
     if wedge.touches(target.vertex) { return none }
     [target.position, wedge.start.position, wedge.end.position]
   })
-}
-
-// Every position came from an F32, so nothing is rounded.
-fn box_of(face: Face) -> Box3 {
-  Box3.from_points([face[0].to_f32(), face[1].to_f32(), face[2].to_f32()])
 }
 
 pub fn box_around(faces: [Face]) -> Box3 {

@@ -1,14 +1,16 @@
-// The collapses that were refused for adding a crossing, which another collapse can make safe.
+// The collapses that were refused for what's in their way, which another collapse can make safe.
 //
-// Each keeps its excess up to date, from the few triangles that a collapse near it changes. Trying
-// it again each time would be quadratic where a large, flat fan cuts through fine carving.
+// Each keeps its obstruction up to date, from the few triangles that a collapse near it changes.
+// Trying it again each time would be quadratic where a large, flat fan cuts through fine carving.
 import ./box_tree { Box3, BoxTree }
 import ./contact { Face }
 import ./fan { Fan, Target }
-import ./obstacles { Crossings, box_around, crossings_between, faces_of, stretched_faces }
+import ./obstacles {
+  Crossings, Obstruction, box_around, crossings_between, faces_of, stretched_faces,
+}
 import ./surface { Surface }
 
-data Refusal { target: Target, excess: Crossings }
+data Refusal { target: Target, obstruction: Obstruction }
 
 pub type Refusals {
   by_vertex: Map<u32, List<Refusal>> = Map(),
@@ -27,13 +29,14 @@ pub fn Refusals.new(surface: Surface) -> Refusals {
   }
 }
 
-pub fn Refusals.add(edit self, fan: Fan, target: Target, excess: Crossings) {
-  @by_vertex.get_or_insert(fan.center, []).push(Refusal { target, excess })
-  @boxes.set(fan.center, box_around(faces_of(fan)))
+pub fn Refusals.add(edit self, fan: Fan, target: Target, obstruction: Obstruction) {
+  @by_vertex.get_or_insert(fan.center, []).push(Refusal { target, obstruction })
+  @boxes.set(fan.center, contact.with_rounding(box_around(faces_of(fan))))
 }
 
-// Follows a collapse that the surface has just made, and returns the vertices that it has given a
-// safe one. The caller has to try those again, and the fan's own vertices, which are forgotten too.
+// Follows a collapse that the surface has just made, and returns the vertices that it may have
+// given a safe one. The caller has to try those again, and the fan's own vertices, which are
+// forgotten too.
 pub fn Refusals.update(edit self, surface: Surface, fan: Fan, target: Target) -> List<u32> {
   @forget(fan.center)
   for wedge in fan.wedges {
@@ -44,7 +47,7 @@ pub fn Refusals.update(edit self, surface: Surface, fan: Fan, target: Target) ->
   change = Change { removed: faces_of(fan), added: stretched_faces(fan, target) }
   var freed = List<u32>()
   for vertex in @boxes.overlapping(box_around(change.removed)) {
-    if @is_freed_by(change, surface, vertex) { freed.push(vertex) }
+    if @is_freed_by(change, fan, surface, vertex) { freed.push(vertex) }
   }
 
   for vertex in freed { @forget(vertex) }
@@ -58,17 +61,34 @@ fn Change.effect_on(self, faces: [Face]) -> Crossings {
   crossings_between(@added, faces).minus(crossings_between(@removed, faces))
 }
 
-// Brings a vertex's refusals up to date, and says whether one has no excess left.
-fn Refusals.is_freed_by(edit self, change: Change, surface: Surface, vertex: u32) -> Bool {
+// Brings a vertex's refusals up to date, and says whether one may have no obstruction left.
+fn Refusals.is_freed_by(
+  edit self,
+  change: Change,
+  changed: Fan,
+  surface: Surface,
+  vertex: u32,
+) -> Bool {
   @fan.load(surface, vertex)
   on_fan = change.effect_on(faces_of(@fan))
   edit refusals = @by_vertex.get(vertex) else panic("only a vertex with refusals has a box")
   for edit refusal in refusals {
-    on_collapse = change.effect_on(stretched_faces(@fan, refusal.target))
-    refusal.excess = refusal.excess.plus(on_collapse).minus(on_fan)
+    match refusal.obstruction {
+      :excess(was) => {
+        excess = was.plus(change.effect_on(stretched_faces(@fan, refusal.target))).minus(on_fan)
+        if not excess.is_any() { return true }
+        refusal.obstruction = :excess(excess)
+      }
+      :blocker(triangle) => {
+        // It has moved, or its piece now cuts through the vertex's fan.
+        if changed.has_triangle(triangle) { return true }
+        is_its_piece = surface.piece_of(triangle) == surface.pieces[changed.center]
+        if is_its_piece and obstacles.cuts(change.added, faces_of(@fan)) { return true }
+      }
+    }
   }
 
-  refusals.any(refusal => not refusal.excess.is_any())
+  false
 }
 
 fn Refusals.forget(edit self, vertex: u32) {

@@ -2,7 +2,7 @@ import random
 import ./obstacles { Obstacles }
 import /tests/walls { Wall }
 
-test "each excess stays what a recount would give, and a vertex is freed when one is gone" (
+test "each refusal stays what a new try would give, and a vertex is freed when one is gone" (
   wall: Wall,
   seed: u32,
 ) {
@@ -15,8 +15,8 @@ test "each excess stays what a recount would give, and a vertex is freed when on
     fan.load(surface, vertex)
     target = fan.targets[rng.below(fan.targets.size)]
     if not fan.keeps_connections(surface, target) { continue }
-    if others.excess(surface, fan, target) is some(excess) {
-      refusals.add(fan, target, excess)
+    if others.obstruction(surface, fan, target) is some(obstruction) {
+      refusals.add(fan, target, obstruction)
       continue
     }
 
@@ -32,10 +32,20 @@ test "each excess stays what a recount would give, and a vertex is freed when on
 
       var own_fan = Fan.new()
       own_fan.load(surface, center)
-      recounts = refused.map(refusal => others.excess(surface, own_fan, refusal.target))
-      expect freed.has(center) == recounts.has(none)
+      tries = refused.map(refusal => others.obstruction(surface, own_fan, refusal.target))
+
+      // Another triangle may take a blocker's place, which only a new try can tell.
+      if refused.all(refusal => refusal.obstruction is :excess(_)) {
+        expect freed.has(center) == tries.any(found => found is not some(:excess(_)))
+      }
+
       if freed.has(center) { continue }
-      expect refusals.by_vertex.get(center)?.map(refusal => some(refusal.excess)) == recounts
+      for index, refusal in refusals.by_vertex.get(center) else panic("it wasn't freed") {
+        match refusal.obstruction {
+          :excess(_) => expect tries[index] == refusal.obstruction
+          :blocker(_) => expect tries[index] is not none
+        }
+      }
     }
   }
 }

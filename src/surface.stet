@@ -1,5 +1,7 @@
 // The mesh while it's being reduced, as a table of corners that can be walked around a vertex.
+import graph { UnionFind }
 import vectors { Vec3 }
+import ./contact { Face }
 import ./fan { Fan, Target }
 import ./mesh { Mesh, Uv }
 import ./rules
@@ -33,6 +35,8 @@ pub type Surface {
   pub readonly vertices: List<Vertex>,
   pub readonly corners: List<Corner>,
   pub readonly triangles: Survivors,
+  // For each vertex, a number that it shares with all that triangles connect it to.
+  pub readonly pieces: List<u32>,
   pub readonly scan: ProofOnly<Mesh>,
 }
   claim every corner in @corners { @scan.has_corner(corner.vertex, corner.uv) }
@@ -84,6 +88,7 @@ pub fn Surface.new(scan: Mesh) -> Surface {
       Corner { vertex: triangle.vertices[i], twin: no_corner, uv: scan.uv_at(triangle, i) }
     }),
     triangles: Survivors.all(scan.triangles.size),
+    pieces: find_pieces(scan),
     scan: proof_only(scan),
   }
 
@@ -92,6 +97,15 @@ pub fn Surface.new(scan: Mesh) -> Surface {
   surface.set_aside_touching_rims()
   surface.assign_roles()
   surface
+}
+
+fn find_pieces(scan: Mesh) -> List<u32> {
+  var joined = UnionFind.new()
+  for triangle in scan.triangles {
+    for vertex in triangle.vertices[1..] { _ = joined.union(triangle.vertices[0], vertex) }
+  }
+
+  List.filled_by(scan.vertices.size, vertex => u32(joined.find(vertex)))
 }
 
 // Finds each edge's twin. An edge that has over two triangles, or two that face opposite ways, is
@@ -196,6 +210,13 @@ table sound_role(is_on_rim: Bool, seam_count: Int) -> Role {
 pub fn Surface.position_at(self, corner: u32) -> Vec3<F64> {
   @vertices[@corners[corner].vertex].position
 }
+
+pub fn Surface.face(self, triangle: u32) -> Face {
+  first = triangle * 3
+  [@position_at(first), @position_at(first + 1), @position_at(first + 2)]
+}
+
+pub fn Surface.piece_of(self, triangle: u32) -> u32 { @pieces[@corners[triangle * 3].vertex] }
 
 // It's as long as twice the triangle's area.
 pub fn Surface.normal(self, triangle: u32) -> Vec3<F64> {

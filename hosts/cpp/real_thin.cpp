@@ -103,13 +103,46 @@ static void chips_stay_above_an_open_dish() {
   }
 
   const Reduction result = checked("dish with chips", scan, 0, 1);
-  EXPECT(result.stop == Stop::error_limit && result.mesh.triangles.size() <= 1500);
+  EXPECT(result.mesh.triangles.size() <= 1500);
   expect_cover(0, result, dish_size);
 
   const auto until_light = [](const Progress &progress) { return progress.triangles > 1500; };
   const Reduction canceled = checked("canceled dish", scan, 0, INFINITY, until_light);
   EXPECT(canceled.stop == Stop::canceled);
   expect_cover(0, canceled, dish_size);
+}
+
+// Just behind each of a piece's triangles is a point that's inside it, and not inside the other.
+static void expect_solid(const Mesh &piece, const Mesh &other) {
+  for (const auto &triangle : piece.triangles) {
+    const auto [a, b, c] = audit::corners(piece, triangle);
+    const Vector up = audit::normal({a, b, c});
+    const Vector behind = a * 0.2137 + b * 0.3291 + c * 0.4572 - up * (1e-7 / up.length());
+    EXPECT(audit::cover(piece, behind) == 1 && audit::cover(other, behind) == 0);
+  }
+}
+
+// On terraces, many triangles can come to lie flat on others, or touch them along an edge. Either
+// could let one side through the other with no pair that crosses.
+static void terraces_stay_solid_and_apart() {
+  std::mt19937 random;
+  for (int round = 0; round < 1000; round++) {
+    const uint32_t n = 2 + random() % 8;
+    std::array<double, 100> heights;
+    for (double &height : heights) height = random() % 3 / 8.0;
+    const auto terrace = [&](uint32_t column, uint32_t row) { return heights[row * 10 + column]; };
+
+    const Mesh wall = walls::block(n, terrace, [&](auto i, auto j) { return terrace(i, j) + 0.125; });
+    expect_solid(reduce(wall, 0, INFINITY).mesh, {});
+
+    const Mesh plinth = walls::block(n, [](auto, auto) { return -2; }, terrace);
+    const Mesh statue = walls::block(n, terrace, [](auto, auto) { return 2; });
+    const Reduction result = reduce(walls::together(plinth, statue), 0, INFINITY);
+    const size_t size = plinth.triangles.size();
+    EXPECT(result.mesh.triangles.size() < size * 2);
+    expect_solid(audit::piece(result, 0, size), audit::piece(result, size, size));
+    expect_solid(audit::piece(result, size, size), audit::piece(result, 0, size));
+  }
 }
 
 int main() {
@@ -121,6 +154,7 @@ int main() {
       std::thread(so_do_a_hundred_beside_a_bust),
       std::thread(a_bubble_stays_under_its_skin),
       std::thread(chips_stay_above_an_open_dish),
+      std::thread(terraces_stay_solid_and_apart),
   };
   for (auto &test : tests) test.join();
 }

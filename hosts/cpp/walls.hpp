@@ -125,6 +125,34 @@ inline Mesh lobed_leaf() {
   });
 }
 
+// A closed block of n by n cells, between two heights that are given for each column and row.
+template <class Bottom, class Top> Mesh block(uint32_t n, Bottom bottom, Top top) {
+  Mesh mesh;
+  for (uint32_t row = 0; row <= n; row++) {
+    for (uint32_t column = 0; column <= n; column++) {
+      mesh.vertices.push_back({float(column), float(row), float(bottom(column, row))});
+      mesh.vertices.push_back({float(column), float(row), float(top(column, row))});
+    }
+  }
+
+  const auto low = [&](uint32_t column, uint32_t row) { return 2 * (row * (n + 1) + column); };
+  const auto add = [&](uint32_t a, uint32_t b, uint32_t c, uint32_t d) {
+    mesh.triangles.insert(mesh.triangles.end(), {{{{a, b, c}}, {}}, {{{a, c, d}}, {}}});
+  };
+  const auto add_side = [&](uint32_t from, uint32_t to) { add(from, to, to + 1, from + 1); };
+  for (uint32_t j = 0; j < n; j++) {
+    for (uint32_t i = 0; i < n; i++) {
+      add(low(i, j) + 1, low(i + 1, j) + 1, low(i + 1, j + 1) + 1, low(i, j + 1) + 1);
+      add(low(i, j), low(i, j + 1), low(i + 1, j + 1), low(i + 1, j));
+    }
+    add_side(low(j, 0), low(j + 1, 0));
+    add_side(low(n, j), low(n, j + 1));
+    add_side(low(j + 1, n), low(j, n));
+    add_side(low(0, j + 1), low(0, j));
+  }
+  return mesh;
+}
+
 // Drops the texture, and moves each coordinate by up to `reach` either way.
 inline Mesh shaken(Mesh mesh, double reach) {
   std::mt19937 random;
