@@ -602,6 +602,20 @@ test "copies are only merged if that's asked for, and then even in a scan that's
   expect reduce_to(square_in_halves(), 2).model.mesh.vertices.size == 6
 }
 
+// Each letter is a corner, and each three are a loose triangle.
+fn merged_sources(corners: Str) -> List<u32> {
+  places = [(0.0, 0.0, 0.0), (1.0, 0.0, 0.0), (0.0, 1.0, 0.0), (0.0, -1.0, 0.0), (0.0, 0.0, 1.0)]
+  triangles = List.filled_by(corners.size / 3, i => [u32(3 * i), u32(3 * i + 1), u32(3 * i + 2)])
+  scan = shapes.bare(corners.bytes.map(letter => places[letter - 'A']), triangles)
+  reduce_merged(scan, 3).model.source_vertices
+}
+
+test "open edges are only joined if they run opposite ways, and as many run each way" {
+  expect merged_sources("ABCBAD") == [0, 1, 2, 5]
+  expect merged_sources("ABCABD").size == 6
+  expect merged_sources("ABCBADABE").size == 9
+}
+
 test "vertices that are only near each other aren't merged" {
   var scan = square_in_halves()
   for edit vertex in scan.vertices[4..] { vertex.z = 0.000001 }

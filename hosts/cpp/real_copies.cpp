@@ -90,6 +90,17 @@ static void a_loose_hollow_ball_is_closed_and_never_crosses() {
   EXPECT(open_edges(result.mesh).empty() && audit::crossing_count(result.mesh) == 0);
 }
 
+static void cubes_that_touch_stay_separate_and_closed() {
+  for (const audit::Vector corner : {audit::Vector{100, 100, 100}, {100, 100, 0}, {0, 0, 100}}) {
+    const Mesh whole = walls::together(walls::cube({0, 0, 0}), walls::cube(corner));
+    for (const Mesh &scan : {whole, formats::loose(whole)}) {
+      const Mesh model = reduce(scan, 0, 0.1, {}, 0, INFINITY, true).mesh;
+      EXPECT(model.triangles.size() == 24 && model.vertices.size() == 16);
+      EXPECT(audit::borders(model).island_count == 2 && open_edges(model).empty());
+    }
+  }
+}
+
 // Reduces a bust of a million triangles in a process of its own, so that its memory can be measured.
 static pid_t start_large_bust(bool is_loose) {
   const pid_t child = fork();
@@ -132,6 +143,7 @@ int main() {
       std::thread(a_canceled_bust_is_still_merged),
       std::thread(hundreds_of_split_islands_are_joined),
       std::thread(a_loose_hollow_ball_is_closed_and_never_crosses),
+      std::thread(cubes_that_touch_stay_separate_and_closed),
   };
   for (auto &test : tests) test.join();
 }

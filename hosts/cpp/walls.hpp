@@ -153,6 +153,26 @@ template <class Bottom, class Top> Mesh block(uint32_t n, Bottom bottom, Top top
   return mesh;
 }
 
+// A closed cube with sides of 100, and 20 by 20 cells on each face.
+inline Mesh cube(Vector corner) {
+  Mesh mesh;
+  for (int side = 0; side < 6; side++) {
+    mesh = together(mesh, sheet(20, 20, [&](double across, double along) {
+      const std::array place = side < 3 ? std::array{across, along, 1.0} : std::array{along, across, 0.0};
+      return corner + Vector{place[side % 3], place[(side + 1) % 3], place[(side + 2) % 3]} * 100;
+    }));
+  }
+
+  std::map<std::tuple<float, float, float>, uint32_t> firsts;
+  for (auto &triangle : mesh.triangles) {
+    for (uint32_t &vertex : triangle.vertices.data) {
+      const auto [x, y, z] = mesh.vertices[vertex];
+      vertex = firsts.emplace(std::tuple(x, y, z), vertex).first->second;
+    }
+  }
+  return mesh;
+}
+
 // Drops the texture, and moves each coordinate by up to `reach` either way.
 inline Mesh shaken(Mesh mesh, double reach) {
   std::mt19937 random;
