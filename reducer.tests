@@ -698,6 +698,20 @@ test "blocks that touch share the vertices where they do, and keep each of those
   expect_every_rule(scan, Goal { ..no_limits, merge_copies: true })
 }
 
+test "closed objects that are listed one after another stay separate and closed" (seed: u32) {
+  // They're on a coarse grid, so most touch, and some overlap or are in the same place.
+  var rng = random.new(seed), whole = shapes.bare([], []), scan = shapes.bare([], [])
+  for _ in 0..2 + rng.below(4) {
+    shape = if rng.below(4) == 0 { shapes.ball(2) } else { shapes.cube(1 + rng.below(2)) }
+    object = shapes.shifted(shape, F32(rng.below(3)), F32(rng.below(3)), F32(rng.below(3)))
+    whole = shapes.together(whole, object)
+    scan = shapes.together(scan, Format.all[rng.below(3)].of(object, seed))
+  }
+
+  expect connections.of(reduce_merged(scan).model.mesh) == connections.of(whole)
+  expect connections.of(reduce_to(whole, 0).model.mesh) == connections.of(whole)
+}
+
 test "a triangle with two copies of one vertex is kept as a flaw, and the rest is reduced" {
   var whole = shapes.flat_plate(8)
   whole.triangles.push(Triangle { vertices: each([40, 40, 41], [40, 40, 40]), uvs: [40, 40, 40] })
