@@ -1,10 +1,8 @@
 # Notes
 
 ## Open questions
-- With `merge_copies`, are two surfaces that touch at exactly the same position still separate? I took
-  it that they aren't, since an STL file doesn't say which surface a copy is from. So they share that
-  vertex in the model, as they would if I'd merged by hand. Where that pinches them together, or gives
-  an edge over two triangles, it's a flaw and stays put. Two rims that match exactly become one surface.
+- With `merge_copies`, does an edge whose two ends are at one position run either way? I took it that it
+  doesn't, so it's never joined. Otherwise all of a scanner's dropouts at (0, 0, 0) could be welded.
 
 ## Rules that must always hold
 1. The deviation that's reported is never over my error limit. No corner or middle of one of the
@@ -16,7 +14,8 @@
 3. Open rims keep their outline.
 4. Texture seams never split or smear.
 5. No face is flipped.
-6. No hole is opened or closed, and separate surfaces stay separate.
+6. No hole is opened or closed, and separate surfaces stay separate. Closed objects that my scan lists
+   one after another stay separate and closed, with or without merging copies.
 7. When I cancel, it stops, and what I get back is still a sound model.
 8. No collapse adds to the number of pairs of triangles that cross. If nothing in my scan passes
    through anything else, nothing in my model does.
@@ -56,8 +55,14 @@
 - A vertex on a rim or a seam only moves along it. One where they meet or end never moves.
 - Copies of a vertex have exactly the same position, with no tolerance, and 0 is the same as -0. Each
   corner keeps its own uv, so copies with different uvs make an ordinary seam.
+- Copies are merged only by joining two open edges that have the same two positions and run opposite
+  ways. An open edge has just one triangle, going by indexes. If several match, they're paired in the
+  order of their triangles: the first each way, then the second each way, and so on.
+- If more match one way than the other, none of them is joined. Their ends are flaws, and stay put, even
+  where other edges merge them.
 - With `merge_copies`, the model has its copies merged even if I cancel or the scan already meets its
-  target. A merged vertex's source is the lowest index among its copies that a triangle uses.
+  target. A merged vertex's source is the lowest index among the copies merged into it. Two of the
+  model's vertices may share a position.
 - Merging removes no triangle. One with two copies of a vertex has no area, so it's a flaw.
 - Every index in a result or a message refers to the scan as I handed it in.
 - Pieces that meet without matching vertices have separate rims, so a crack can open between them.

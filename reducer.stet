@@ -1,6 +1,7 @@
 // Makes a lighter copy of a scanned mesh, by collapsing its edges, least quadric error first.
 import ./src/copies
 import ./src/job { Job }
+import ./src/joins
 import ./src/mesh { BadInput, Mesh }
 import ./src/model { Model }
 import ./src/rules
@@ -12,8 +13,8 @@ pub data Goal {
   // The same for the reported paint shift. It's optional, so that a goal in C that leaves it out
   // has no limit, and not one of 0.
   max_paint_shift: F64? = none,
-  // Whether vertices at exactly the same position count as one, as STL and glTF scans need. The
-  // model then has them merged, and each one's source is its first copy that a triangle uses.
+  // Whether open edges with exactly the same positions are joined, as STL and glTF scans need. The
+  // model then has the copies at their ends merged, and each vertex's source is the first of those.
   merge_copies: Bool = false,
 }
 
@@ -60,7 +61,7 @@ const steps_per_report = 1024
 export fn reduce(scan: Mesh, goal: Goal, on_progress: fn(Progress) -> Answer) -> Reduction
     fails BadInput {
   spec paint_limit = goal.max_paint_shift else F64.infinity()
-  spec whole = if goal.merge_copies { rules.merged_by_hand(scan) } else { scan }
+  spec whole = if goal.merge_copies { rules.merged(scan, joins.find(scan).firsts) } else { scan }
 
   claim succeeds == (goal.max_error >= 0.0 and paint_limit >= 0.0 and scan.has_meaning())
   claim if succeeds { result.deviation <= goal.max_error }
@@ -78,7 +79,10 @@ export fn reduce(scan: Mesh, goal: Goal, on_progress: fn(Progress) -> Answer) ->
   claim if succeeds { result.model.has_uvs_of(whole) }
   claim if succeeds { result.model.mesh.has_indexes_in_range() }
   claim if succeeds { result.model.has_no_flips(whole) }
-  claim if succeeds and goal.merge_copies { result.model.has_copies_merged(scan) }
+  claim if succeeds and goal.merge_copies {
+    firsts = joins.find(scan).firsts
+    rules.are_first_copies(firsts, scan) and result.model.has_copies_merged(firsts)
+  }
 
   max_paint_shift = goal.max_paint_shift else F64.infinity()
   if goal.max_error.is_nan() or goal.max_error < 0.0 { fail :bad_error_limit }
@@ -86,11 +90,11 @@ export fn reduce(scan: Mesh, goal: Goal, on_progress: fn(Progress) -> Answer) ->
   scan.validate()
 
   if not goal.merge_copies {
-    return reduce_whole(scan, goal, max_paint_shift, on_progress)
+    return reduce_whole(scan, [], goal, max_paint_shift, on_progress)
   }
 
   merged = copies.merge(scan)
-  var reduction = reduce_whole(merged.mesh, goal, max_paint_shift, on_progress)
+  var reduction = reduce_whole(merged.mesh, merged.unjoined, goal, max_paint_shift, on_progress)
   merged.lead_back(edit reduction.model, proof_only(scan))
   reduction
 }
@@ -98,6 +102,7 @@ export fn reduce(scan: Mesh, goal: Goal, on_progress: fn(Progress) -> Answer) ->
 // `scan` and the limits have to have been validated. Only a shared vertex joins two triangles.
 fn reduce_whole(
   scan: Mesh,
+  flaws: [u32],
   goal: Goal,
   max_paint_shift: F64,
   on_progress: fn(Progress) -> Answer,
@@ -105,7 +110,7 @@ fn reduce_whole(
   claim result.model.has_vertices_of(scan) and result.model.has_each_vertex_once()
   claim result.model.has_uvs_of(scan) and result.model.has_no_flips(scan)
 
-  var job = Job.new(scan, goal.max_error, max_paint_shift)
+  var job = Job.new(scan, goal.max_error, max_paint_shift, flaws)
   stop = run(edit job, goal.target_triangles, on_progress)
   (deviation, paint_shift) = (job.deviation, job.paint_shift)
   Reduction { model: Model.of(job.into_surface(), scan), stop, deviation, paint_shift }

@@ -684,18 +684,25 @@ test "copies with different uvs make a seam, which is simplified like any other"
   }
 }
 
-test "blocks that touch share the vertices where they do, and keep each of those" {
+test "blocks that touch each end as their own eight corners" {
   // They touch at a corner, along an edge or all over a side.
   (y, z) = each((F32(4.0), F32(4.0)), (4.0, 0.0), (0.0, 0.0))
-  (block, other) = (shapes.cube(4), shapes.shifted(shapes.cube(4), 4.0, y, z))
-  scan = Format.loose.of(shapes.together(block, other))
-  lighter = reduce_merged(scan).model.mesh
-  expect lighter.triangles.size < scan.triangles.size * 2 / 3
-  for point in block.vertices {
-    if other.vertices.has(point) { expect lighter.vertices.count(p => p == point) == 1 }
-  }
-
+  scan = Format.loose.of(shapes.together(shapes.cube(4), shapes.shifted(shapes.cube(4), 4.0, y, z)))
+  goal = Goal { target_triangles: 0, max_error: 0.01, merge_copies: true }
+  lighter = reduce(scan, goal, _ => :proceed).model.mesh
+  expect lighter.triangles.size == 24 and lighter.vertices.size == 16
   expect_every_rule(scan, Goal { ..no_limits, merge_copies: true })
+}
+
+test "an edge that a fin keeps from being joined stays put, though its ends are merged around it" {
+  var whole = shapes.flat_plate(8)
+  whole.vertices.push(shapes.point(0.5, 0.5, 1.0))
+  whole.triangles.push(Triangle { vertices: [40, 41, 81], uvs: [40, 41, 40] })
+  lighter = reduce_merged(Format.loose.of(whole)).model.mesh
+  expect lighter.triangles.size < 64
+  for end in [40, 41] {
+    expect lighter.vertices.count(p => p == whole.vertices[end]) == 2
+  }
 }
 
 test "closed objects that are listed one after another stay separate and closed" (seed: u32) {

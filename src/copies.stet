@@ -1,14 +1,17 @@
 // Puts a scan back together, where its file format gave a vertex several copies.
-import ./mesh { Mesh, Point, Triangle }
+import ./joins { Joins }
+import ./mesh { Mesh, Triangle }
 import ./model { Model }
 import ./rules
 
-// A scan with one vertex for each position that its triangles use, in the order of their sources.
+// A scan with one vertex for each set of copies that are merged, in the order of their sources.
 // The other copies are left out, since even an unused vertex costs a reduction memory.
 pub data Merged {
   mesh: Mesh,
-  // For each vertex, the lowest index among its copies that a triangle of the scan uses.
+  // For each vertex, the lowest index among the copies that were merged into it.
   sources: List<u32>,
+  // The vertices that have to stay put, since they're on an edge that couldn't be joined.
+  unjoined: List<u32>,
 }
 
 // It's another mesh, but for the indexes of its vertices.
@@ -29,96 +32,88 @@ pub spec fn Merged.stands_for(self, whole: Mesh) -> Bool {
 
 // The triangles keep their order, and each corner keeps its uv.
 pub fn merge(scan: Mesh) -> Merged {
-  proved require scan.has_meaning()
-  claim result.stands_for(rules.merged_by_hand(scan))
-  claim are_first_copies(result.sources, scan)
+  spec first_copies = joins.find(scan).firsts
 
-  (sources, new_indexes) = number_positions(scan)
+  proved require scan.has_meaning()
+  claim rules.are_first_copies(first_copies, scan)
+  claim result.stands_for(rules.merged(scan, first_copies))
+  claim are_sources(result.sources, first_copies)
+
+  Joins { firsts, unjoined } = joins.find(scan)
+  (sources, new_indexes) = number_firsts(scan, firsts)
   triangles = scan.triangles.map(triangle => {
     [a, b, c] = triangle.vertices
     Triangle { ..triangle, vertices: [new_indexes[a], new_indexes[b], new_indexes[c]] }
   })
 
   vertices = sources.map(source => scan.vertices[source])
-  Merged { mesh: Mesh { vertices, uvs: scan.uvs, triangles }, sources }
+  Merged {
+    mesh: Mesh { vertices, uvs: scan.uvs, triangles },
+    sources,
+    unjoined: unjoined.map(vertex => new_indexes[vertex]),
+  }
 }
 
 // Each is the first copy of a different vertex.
-pub spec fn are_first_copies(sources: [u32], scan: Mesh) -> Bool {
+pub spec fn are_sources(sources: [u32], firsts: [u32]) -> Bool {
   every index, source in sources {
-    source < scan.vertices.size
-      and rules.is_first_copy(scan, source)
-      and every earlier in 0..index { sources[earlier] < source }
+    firsts.get(source) == source and every earlier in 0..index { sources[earlier] < source }
   }
 }
 
-// Returns the first copy at each position, and for each vertex that's used, its place in that list.
-fn number_positions(scan: Mesh) -> (List<u32>, List<u32>) {
-  proved require scan.has_meaning()
-  claim are_first_copies(result.0, scan) and result.1.size == scan.vertices.size
+// Returns the first copies of the vertices that are used, and for each of those vertices, its first
+// copy's place in that list.
+fn number_firsts(scan: Mesh, firsts: [u32]) -> (List<u32>, List<u32>) {
+  proved require rules.are_first_copies(firsts, scan)
+  claim are_sources(result.0, firsts) and result.1.size == scan.vertices.size
   claim every vertex, index in result.1 {
-    if rules.is_used(scan, vertex) { result.0.get(index) == rules.first_copy(scan, u32(vertex)) }
+    if rules.is_used(scan, vertex) { result.0.get(index) == firsts[vertex] }
   }
 
-  var sources = List<u32>(), by_position = Map<(u32, u32, u32), u32>()
-  var new_indexes = List.filled(scan.vertices.size, u32(0))
-  for vertex, is_used in find_used(scan) {
-    invariant are_first_copies(sources, scan) and every source in sources { source < vertex }
-    invariant every key, index in by_position {
-      sources.get(index) is some(source) and key == key_of(scan.vertices[source])
-    }
-
+  is_needed = find_needed(scan, firsts)
+  var sources = List<u32>(), new_indexes = List.filled(scan.vertices.size, u32(0))
+  for vertex, first in firsts {
+    invariant are_sources(sources, firsts) and every source in sources { source < vertex }
     invariant every done in 0..vertex {
-      if rules.is_used(scan, done) {
-        by_position.get(key_of(scan.vertices[done])) == new_indexes[done]
-          and sources.get(new_indexes[done]) == rules.first_copy(scan, u32(done))
-      }
+      if is_needed[firsts[done]] { sources.get(new_indexes[done]) == firsts[done] }
     }
 
-    if not is_used { continue }
-
-    index = by_position.get_or_insert(key_of(scan.vertices[vertex]), u32(sources.size))
-    if index == sources.size { sources.push(u32(vertex)) }
-    new_indexes[vertex] = index
-    prove rules.is_first_copy(scan, sources[index])
-    proof rules.has_one_first_copy(scan, u32(vertex), sources[index])
+    if first != vertex {
+      new_indexes[vertex] = new_indexes[first]
+    } else if is_needed[vertex] {
+      new_indexes[vertex] = u32(sources.size)
+      sources.push(first)
+    }
   }
 
   (sources, new_indexes)
 }
 
-// For each vertex, whether a triangle has it.
-fn find_used(scan: Mesh) -> List<Bool> {
+// For each vertex, whether it's the first copy of one that a triangle has.
+fn find_needed(scan: Mesh, firsts: [u32]) -> List<Bool> {
   claim result.size == scan.vertices.size
-  claim every vertex, is_used in result { is_used == rules.is_used(scan, vertex) }
-
-  var is_used = List.filled(scan.vertices.size, false)
-  for triangle in scan.triangles {
-    for vertex in triangle.vertices { is_used[vertex] = true }
+  claim every vertex, first in firsts {
+    if rules.is_used(scan, vertex) { result.get(first) == true }
   }
 
-  is_used
-}
+  var is_needed = List.filled(scan.vertices.size, false)
+  for triangle in scan.triangles {
+    for vertex in triangle.vertices { is_needed[firsts[vertex]] = true }
+  }
 
-// Two finite points have the same key exactly when they're equal.
-fn key_of(point: Point) -> (u32, u32, u32) {
-  (bits_of(point.x), bits_of(point.y), bits_of(point.z))
-}
-
-// 0 and -0 are the only equal numbers whose bits differ.
-fn bits_of(coordinate: F32) -> u32 {
-  if coordinate == 0.0 { 0 } else { coordinate.bits() }
+  is_needed
 }
 
 // Has a model of the merged mesh name the scan's own vertices as its sources.
 pub fn Merged.lead_back(self, edit model: Model, scan: ProofOnly<Mesh>) {
-  spec whole = rules.merged_by_hand(scan)
+  spec firsts = joins.find(scan).firsts
+  spec whole = rules.merged(scan, firsts)
 
-  proved require @stands_for(whole) and are_first_copies(@sources, scan)
+  proved require @stands_for(whole) and are_sources(@sources, firsts)
   proved require model.has_vertices_of(@mesh) and model.has_each_vertex_once()
   proved require model.has_uvs_of(@mesh) and model.has_no_flips(@mesh)
   claim identical(model.mesh, old model.mesh)
-  claim model.has_vertices_of(scan) and model.has_copies_merged(scan)
+  claim model.has_vertices_of(scan) and model.has_copies_merged(firsts)
   claim model.has_uvs_of(whole) and model.has_no_flips(whole)
 
   model.source_vertices = model.source_vertices.map(source => @sources[source])

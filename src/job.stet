@@ -51,14 +51,20 @@ data Choice { cost: F64, target: Target }
 // How far the surface and its paint would have moved after a collapse.
 data Movement { deviation: F64, paint_shift: F64 }
 
-// `scan` has to have been validated.
-pub fn Job.new(scan: Mesh, max_error: F64, max_paint_shift: F64 = F64.infinity()) -> Job {
+// `scan` has to have been validated. `flaws` are vertices to set aside, besides those that it
+// finds.
+pub fn Job.new(
+  scan: Mesh,
+  max_error: F64,
+  max_paint_shift: F64 = F64.infinity(),
+  flaws: [u32] = [],
+) -> Job {
   require max_paint_shift >= 0.0
   claim identical(result.max_paint_shift, max_paint_shift) and result.paint_shift == 0.0
   claim identical(result.max_error, max_error) and result.deviation == 0.0
   claim identical(result.surface.scan, scan)
 
-  surface = Surface.new(scan)
+  surface = Surface.new(scan, flaws)
   obstacles = Obstacles.new(surface)
   var job = Job {
     max_error,

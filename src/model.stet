@@ -25,12 +25,9 @@ pub spec fn Model.has_each_vertex_once(self) -> Bool {
   }
 }
 
-// No two vertices are at the same position, and each one's source is its first copy in the scan.
-pub spec fn Model.has_copies_merged(self, scan: Mesh) -> Bool {
-  every index, source in @source_vertices {
-    rules.is_first_copy(scan, source)
-      and every earlier in 0..index { not rules.are_copies(@mesh, earlier, index) }
-  }
+// Each vertex's source is the first of the copies that were merged, and no two have the same one.
+pub spec fn Model.has_copies_merged(self, firsts: [u32]) -> Bool {
+  @has_each_vertex_once() and every source in @source_vertices { firsts.get(source) == source }
 }
 
 // Each corner has a uv that the scan gave to its vertex, so none shows another part of the texture.

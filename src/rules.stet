@@ -151,37 +151,23 @@ pub spec fn are_copies(scan: Mesh, vertex: Int, other: Int) -> Bool {
     and a.z == b.z
 }
 
-// A triangle uses it, and none uses a copy of it that has a lower index.
-pub spec fn is_first_copy(scan: Mesh, vertex: Int) -> Bool {
-  is_used(scan, vertex) and every other in 0..vertex {
-    not (is_used(scan, other) and are_copies(scan, other, vertex))
+// Each vertex is given a copy of itself whose index is no higher, and that's its own first.
+pub spec fn are_first_copies(firsts: [u32], scan: Mesh) -> Bool {
+  firsts.size == scan.vertices.size and every vertex, first in firsts {
+    first <= vertex and firsts[first] == first and are_copies(scan, first, vertex)
   }
 }
 
-pub spec fn first_copy(scan: Mesh, vertex: u32) -> u32 {
-  opaque
-
-  found = range_list(0, vertex)
-    .find_where(other => { is_used(scan, other) and are_copies(scan, other, vertex) })
-
-  u32(found else vertex)
-}
-
-pub proof fn has_one_first_copy(scan: Mesh, vertex: u32, first: u32) {
-  require is_used(scan, vertex), is_first_copy(scan, first), are_copies(scan, first, vertex)
-  claim first_copy(scan, vertex) == first
-}
-
 // The scan once each corner has been changed to name the first copy of its vertex.
-pub spec fn merged_by_hand(scan: Mesh) -> Mesh {
+pub spec fn merged(scan: Mesh, firsts: [u32]) -> Mesh {
   Mesh {
     ..scan,
     triangles: scan.triangles.map(triangle => Triangle {
       ..triangle,
       vertices: [
-        first_copy(scan, triangle.vertices[0]),
-        first_copy(scan, triangle.vertices[1]),
-        first_copy(scan, triangle.vertices[2]),
+        firsts.get(triangle.vertices[0]) else 0,
+        firsts.get(triangle.vertices[1]) else 0,
+        firsts.get(triangle.vertices[2]) else 0,
       ],
     }),
   }

@@ -73,8 +73,9 @@ pub fn previous(corner: u32) -> u32 {
   if corner % 3 == 0 { corner + 2 } else { corner - 1 }
 }
 
-// `scan` has to have been validated.
-pub fn Surface.new(scan: Mesh) -> Surface {
+// `scan` has to have been validated. `flaws` are vertices to set aside, besides those that it
+// finds.
+pub fn Surface.new(scan: Mesh, flaws: [u32] = []) -> Surface {
   claim identical(result.scan, scan) and result.is_as_scanned()
 
   var surface = Surface {
@@ -92,6 +93,7 @@ pub fn Surface.new(scan: Mesh) -> Surface {
     scan: proof_only(scan),
   }
 
+  for vertex in flaws { surface.vertices[vertex].role = :set_aside }
   surface.pair_edges()
   surface.set_aside_triangles_without_area()
   surface.set_aside_touching_rims()

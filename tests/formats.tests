@@ -1,7 +1,7 @@
 // Takes meshes apart as file formats do, and merges them again in a slow, plain way.
 import random
 import /src/mesh { Mesh, Point, Uv }
-import ./connections
+import ./connections { EdgeUse }
 
 pub type Format =
   // Each triangle has three vertices of its own, as in STL.
@@ -52,15 +52,33 @@ fn other_zero(x: F32) -> F32 {
   if x == 0.0 { -x } else { x }
 }
 
-// Changes each corner to name the first copy of its vertex that a triangle uses.
+// Joins the open edges that match, and has each corner name the first copy that it was merged with.
 pub fn merged_by_hand(scan: Mesh) -> Mesh {
-  used = scan.triangles.flat_map(triangle => copy triangle.vertices[..]).sorted()
+  var open = List<EdgeUse>()
+  for _, sides in connections.edges(scan) {
+    if sides.size == 1 { open.push(sides[0]) }
+  }
+
+  open.sort_by(edge => edge.triangle)
+  var firsts = List.filled_by(scan.vertices.size, vertex => u32(vertex))
+  for edge in open {
+    (from, to) = (scan.vertices[edge.from], scan.vertices[edge.to])
+    along =
+      open.filter(other => scan.vertices[other.from] == from and scan.vertices[other.to] == to)
+    against =
+      open.filter(other => scan.vertices[other.from] == to and scan.vertices[other.to] == from)
+    if from == to or along.size != against.size { continue }
+
+    partner = against[along.find(edge) else panic("it runs its own way")]
+    for (one, other) in [(edge.from, partner.to), (edge.to, partner.from)] {
+      (low, high) = (min(firsts[one], firsts[other]), max(firsts[one], firsts[other]))
+      firsts = firsts.map(first => if first == high { low } else { first })
+    }
+  }
+
   var whole = copy scan
   for edit triangle in whole.triangles {
-    for edit vertex in triangle.vertices {
-      point = scan.vertices[vertex]
-      vertex = used.first_where(other => scan.vertices[other] == point) else panic("it's used")
-    }
+    for edit vertex in triangle.vertices { vertex = firsts[vertex] }
   }
 
   whole

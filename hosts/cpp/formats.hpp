@@ -1,7 +1,9 @@
 // Takes meshes apart as file formats do, and merges them again as a technician would by hand.
 #pragma once
 
+#include <algorithm>
 #include <map>
+#include <numeric>
 #include <tuple>
 
 #include "reducer.hpp"
@@ -41,15 +43,48 @@ inline Mesh split(const Mesh &whole) {
   return mesh;
 }
 
-// Changes each corner to name the first copy of its vertex. Every vertex has to be in a triangle.
+// Joins the open edges that match, and has each corner name the first copy that it was merged with.
 inline Mesh merged_by_hand(Mesh mesh) {
-  std::map<std::tuple<float, float, float>, uint32_t> firsts;
-  std::vector<uint32_t> first_copies;
-  for (const auto [x, y, z] : mesh.vertices) {
-    first_copies.push_back(firsts.emplace(std::tuple(x, y, z), first_copies.size()).first->second);
+  using Edge = std::pair<uint32_t, uint32_t>;
+  std::vector<Edge> edges, undirected;
+  for (const auto &triangle : mesh.triangles) {
+    for (int i = 0; i < 3; i++) {
+      edges.emplace_back(triangle.vertices.data[i], triangle.vertices.data[(i + 1) % 3]);
+      undirected.push_back(std::minmax(edges.back().first, edges.back().second));
+    }
   }
+  std::sort(undirected.begin(), undirected.end());
+
+  using Position = std::tuple<float, float, float>;
+  const auto position = [&](uint32_t vertex) {
+    const auto [x, y, z] = mesh.vertices[vertex];
+    return Position(x, y, z);
+  };
+  std::map<std::pair<Position, Position>, std::vector<Edge>> open;
+  for (const auto &[from, to] : edges) {
+    const auto [first, last] = std::equal_range(undirected.begin(), undirected.end(), Edge(std::minmax(from, to)));
+    if (last - first == 1) open[{position(from), position(to)}].emplace_back(from, to);
+  }
+
+  std::vector<uint32_t> parents(mesh.vertices.size());
+  std::iota(parents.begin(), parents.end(), 0);
+  const auto root = [&](uint32_t at) {
+    while (parents[at] != at) at = parents[at];
+    return at;
+  };
+  for (const auto &[ends, along] : open) {
+    const auto against = open.find({ends.second, ends.first});
+    if (ends.first == ends.second || against == open.end() || against->second.size() != along.size()) continue;
+
+    // The other ends are merged when the loop comes to the edges that run the other way.
+    for (size_t i = 0; i < along.size(); i++) {
+      const uint32_t a = root(along[i].first), b = root(against->second[i].second);
+      parents[std::max(a, b)] = std::min(a, b);
+    }
+  }
+
   for (auto &triangle : mesh.triangles) {
-    for (uint32_t &vertex : triangle.vertices.data) vertex = first_copies[vertex];
+    for (uint32_t &vertex : triangle.vertices.data) vertex = root(vertex);
   }
   return mesh;
 }

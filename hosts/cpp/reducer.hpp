@@ -92,7 +92,7 @@ template <class List> auto to_vector(const List &list) {
 
 }  // namespace detail
 
-// With `merge_copies`, vertices at exactly the same position count as one, as STL and glTF scans need.
+// With `merge_copies`, open edges with exactly the same positions are joined, as STL and glTF scans need.
 //
 // Throws std::invalid_argument if the input has no meaning, std::bad_alloc if the library runs out
 // of memory or passes `max_bytes` (unless that's 0), and whatever `on_progress` throws.

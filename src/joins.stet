@@ -1,0 +1,125 @@
+// Decides which copies of a vertex are merged, by joining the open edges that match.
+//
+// Going by positions alone would weld objects that touch. An edge that has both of its triangles
+// needs no other, and one that's open takes just one partner.
+import graph { UnionFind }
+import ./mesh { Mesh, Point }
+import ./rules
+
+pub data Joins {
+  // For each vertex, the lowest index among the copies that it's merged with.
+  firsts: List<u32>,
+  // The ends of the edges that match, but are too many one way to be joined.
+  unjoined: List<u32>,
+}
+
+// Its ends are in the order of their places. An upward one runs from `low` to `high`.
+data Edge { low: u32, high: u32, is_upward: Bool, order: Int }
+
+// `scan` has to have been validated.
+pub fn find(scan: Mesh) -> Joins {
+  claim if scan.has_meaning() { rules.are_first_copies(result.firsts, scan) }
+
+  edges = open_edges(scan)
+  var joined = UnionFind.new(), unjoined = List<u32>(), start = 0
+  while start < edges.size {
+    invariant start >= 0 and if scan.has_meaning() { joins_only_copies(joined, scan) }
+
+    var end = start + 1
+    while end < edges.size and edges[end].matches(edges[start], scan) {
+      invariant start < end <= edges.size
+      invariant every edge in edges[start + 1..end] { edge.matches(edges[start], scan) }
+
+      end += 1
+    }
+
+    matching = edges[start..end]
+    if 2 * matching.count(edge => edge.is_upward) == matching.size {
+      for index in 0..matching.size / 2 {
+        invariant if scan.has_meaning() { joins_only_copies(joined, scan) }
+
+        (down, up) = (matching[index], matching[matching.size / 2 + index])
+        _ = joined.union(down.low, up.low)
+        _ = joined.union(down.high, up.high)
+      }
+    } else if matching.size > 1 {
+      for edge in matching { unjoined.extend([edge.low, edge.high]) }
+    }
+
+    start = end
+  }
+
+  Joins { firsts: joined.labels(scan.vertices.size).map(first => u32(first)), unjoined }
+}
+
+spec fn joins_only_copies(joined: UnionFind, scan: Mesh) -> Bool {
+  every vertex in 0..scan.vertices.size {
+    first = joined.smallest_in_set(vertex)
+    0 <= first <= vertex
+      and joined.smallest_in_set(first) == first
+      and rules.are_copies(scan, first, vertex)
+  }
+}
+
+fn Edge.matches(self, other: Edge, scan: Mesh) -> Bool {
+  scan.vertices[@low] == scan.vertices[other.low]
+    and scan.vertices[@high] == scan.vertices[other.high]
+}
+
+// Those that match are together, the downward ones first, and then in the order of their triangles.
+// An edge with no length runs neither way, and is left out.
+fn open_edges(scan: Mesh) -> List<Edge> {
+  places = number_positions(scan)
+  var edges = List<Edge>()
+  for corner, is_open in find_open(scan) {
+    (from, to) = ends_of(scan, corner)
+    if not is_open or places[from] == places[to] { continue }
+
+    is_upward = places[from] < places[to]
+    (low, high) = if is_upward { (from, to) } else { (to, from) }
+    order = 2 * (Int(places[low]) * places.size + places[high]) + Int(is_upward)
+    edges.push(Edge { low, high, is_upward, order })
+  }
+
+  edges.sort_by_int(edge => edge.order)
+  edges
+}
+
+// For each corner, whether no other triangle has the edge from it to the next, going by indexes.
+fn find_open(scan: Mesh) -> List<Bool> {
+  var keys = List.filled_by(3 * scan.triangles.size, corner => {
+    (from, to) = ends_of(scan, corner)
+    (Int(min(from, to)) * scan.vertices.size + max(from, to), corner)
+  })
+
+  keys.sort_by_int(((key, _)) => key)
+  var is_open = List.filled(keys.size, true)
+  for index in 1..keys.size {
+    if keys[index].0 != keys[index - 1].0 { continue }
+    is_open[keys[index].1] = false
+    is_open[keys[index - 1].1] = false
+  }
+
+  is_open
+}
+
+fn ends_of(scan: Mesh, corner: Int) -> (u32, u32) {
+  vertices = scan.triangles[corner / 3].vertices
+  (vertices[corner % 3], vertices[(corner + 1) % 3])
+}
+
+// Gives each vertex a number, its place, which only its copies share.
+fn number_positions(scan: Mesh) -> List<u32> {
+  var places = Map<(u32, u32, u32), u32>()
+  scan.vertices.map(point => places.get_or_insert(key_of(point), u32(places.size)))
+}
+
+// Two finite points have the same key exactly when they're equal.
+fn key_of(point: Point) -> (u32, u32, u32) {
+  (bits_of(point.x), bits_of(point.y), bits_of(point.z))
+}
+
+// 0 and -0 are the only equal numbers whose bits differ.
+fn bits_of(coordinate: F32) -> u32 {
+  if coordinate == 0.0 { 0 } else { coordinate.bits() }
+}
