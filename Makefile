@@ -4,7 +4,7 @@ CFLAGS = -O2
 CXXFLAGS = -std=c++17 -O2 -Wall -Wextra -Werror -I$(DIST)/c
 LIBRARY = $(DIST)/reducer_rt.o $(DIST)/reducer_try.o $(DIST)/c/libreducer.a
 
-PROGRAMS = $(addprefix $(DIST)/,scan_tool tests real_size real_paint real_copies real_thin)
+PROGRAMS = $(addprefix $(DIST)/,scan_tool tests real_size real_paint real_copies real_thin real_spikes)
 
 all: $(PROGRAMS)
 

@@ -1,0 +1,48 @@
+// Tests that a scanner's failed readings, which make long spikes, add little time.
+#include <ctime>
+#include <thread>
+
+#include "checked.hpp"
+#include "walls.hpp"
+
+using audit::Vector;
+
+static double thread_seconds() {
+  timespec now;
+  clock_gettime(CLOCK_THREAD_CPUTIME_ID, &now);
+  return now.tv_sec + now.tv_nsec / 1e9;
+}
+
+// Reduces a scan to a tenth, and returns the time that took. It gives up after `most_seconds`.
+static double time_to_reduce(const char *name, const Mesh &scan, double most_seconds = INFINITY) {
+  const double start = thread_seconds();
+  const auto in_time = [&](const Progress &) { return thread_seconds() - start <= most_seconds; };
+  const Reduction result = reduce(scan, (scan.triangles.size() + 5000) / 10'000 * 1000, 1, in_time);
+  const double seconds = thread_seconds() - start;
+  std::printf("%s: %zu triangles to %zu in %.1f s\n", name, scan.triangles.size(), result.mesh.triangles.size(),
+              seconds);
+  EXPECT(result.stop == Stop::reached_target && seconds <= most_seconds);
+  return seconds;
+}
+
+static Mesh depth_scan(uint32_t cells) {
+  return walls::sheet(cells, cells, [](double a, double b) {
+    return Vector{200 * a - 100, 200 * b - 100, 500 + 10 * std::sin(20 * a) * std::sin(15 * b)};
+  });
+}
+
+static void a_million_triangles_with_dropouts_take_at_most_four_times_as_long() {
+  Mesh scan = depth_scan(707);
+  const double clean = time_to_reduce("clean grid", scan);
+  for (uint32_t row = 5; row <= 707; row += 10) {
+    for (uint32_t column = 5; column <= 707; column += 10) scan.vertices[row * 708 + column] = {0, 0, 0};
+  }
+  time_to_reduce("grid with dropouts", scan, 4 * clean);
+}
+
+int main() {
+  std::thread tests[] = {
+      std::thread(a_million_triangles_with_dropouts_take_at_most_four_times_as_long),
+  };
+  for (auto &test : tests) test.join();
+}
