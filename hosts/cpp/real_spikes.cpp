@@ -40,9 +40,38 @@ static void a_million_triangles_with_dropouts_take_at_most_four_times_as_long() 
   time_to_reduce("grid with dropouts", scan, 4 * clean);
 }
 
+// Moves one vertex in a hundred to one place. They may also be welded, as some tools would.
+static Mesh with_dropouts(Mesh scan, Vector place, bool are_welded, std::mt19937 &random) {
+  std::vector<bool> is_lost(scan.vertices.size());
+  for (size_t vertex = 0; vertex < is_lost.size(); vertex++) is_lost[vertex] = random() % 100 == 0;
+
+  scan.vertices.push_back(walls::rounded(place));
+  for (auto &triangle : scan.triangles) {
+    for (uint32_t &vertex : triangle.vertices.data) {
+      if (!is_lost[vertex]) continue;
+      scan.vertices[vertex] = walls::rounded(place);
+      if (are_welded) vertex = is_lost.size();
+    }
+  }
+  return scan;
+}
+
+// The bust has a texture, and the spikes pass through it to reach its far side.
+static void so_do_any_dropouts_wherever_the_scanner_was(uint32_t seed) {
+  std::mt19937 random(seed);
+  const auto drawn = [&] { return random() / 2147483648.0 - 1; };
+  for (const Mesh &scan : {depth_scan(400), shapes::bust(400)}) {
+    const double clean = time_to_reduce("clean scan", scan);
+    const Vector place{400 * drawn(), 400 * drawn(), -200 + 100 * drawn()};
+    time_to_reduce("drawn dropouts", with_dropouts(scan, place, seed % 2 == 0, random), 4 * clean);
+  }
+}
+
 int main() {
   std::thread tests[] = {
       std::thread(a_million_triangles_with_dropouts_take_at_most_four_times_as_long),
+      std::thread(so_do_any_dropouts_wherever_the_scanner_was, 1),
+      std::thread(so_do_any_dropouts_wherever_the_scanner_was, 2),
   };
   for (auto &test : tests) test.join();
 }
