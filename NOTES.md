@@ -97,6 +97,11 @@
   opposite ways, where sheets are pinched together, or on a rim at the same place as another rim
   vertex, to within a hundredth of their edges. So a mesh whose triangles share no vertices, as in
   an STL file, is only reduced with `merge_copies`.
+- A spike is a flaw too, as a failed reading makes. The angles at its tip add up to under 0.2 radians,
+  and its triangles are over 16 times as long as the scan's shortest quarter of edges. Their corners
+  all stay put, and the rest still may not cross or pass them.
+- The model is measured back to the scan without its spikes, or its triangles that have no area. The
+  latter are in no collapse's way.
 - A vertex with over 128 triangles isn't moved until it has 128 or fewer. Until then it counts as
   having no safe collapse.
 - Vertices and uvs that no triangle uses are left out of the model.

@@ -6,7 +6,8 @@ import ./fan { Fan, Target }
 import ./surface { Surface }
 import ./sweep { Sweep }
 
-// It has a box around each triangle that's left, flawed or not.
+// It has a box around each triangle that's left, flawed or not. Only a spike's is empty, since the
+// surface keeps those, and that of one with no area, which is in nothing's way.
 pub type Obstacles { pub readonly boxes: BoxTree<Box3> }
 
 // A number of pairs that cross, or a change in one. Deep ones are also counted alone, or a scan
@@ -24,12 +25,17 @@ pub fn Crossings.minus(self, other: Crossings) -> Crossings {
 }
 
 pub fn Obstacles.new(surface: Surface) -> Obstacles {
-  boxes = BoxTree.new(
+  var boxes = BoxTree.new(
     surface.corners.size / 3,
     triangle => surface.middle(triangle).to_f32(),
-    triangle => box_of(surface.face(triangle)),
+    triangle => if surface.has_area(triangle) {
+      box_of(surface.face(triangle))
+    } else {
+      Box3.empty()
+    },
   )
 
+  for triangle in surface.spikes.triangles { boxes.set(triangle, Box3.empty()) }
   Obstacles { boxes }
 }
 
@@ -63,14 +69,14 @@ pub type Obstruction =
 // What makes a collapse unsafe, or none if nothing is in its way.
 pub fn Obstacles.obstruction(self, surface: Surface, fan: Fan, target: Target) -> Obstruction? {
   // A collapse that crosses nothing has no excess, and where nothing crosses yet, every other does.
-  spec nearby = @near(fan, Sweep.new(surface, fan, target))
+  spec nearby = @near(surface, fan, Sweep.new(surface, fan, target))
   spec crosses_nothing = has_room(stretched_faces(fan, target), nearby, surface)
 
   claim if crosses_nothing { result is not some(:excess(_)) }
   claim if result is none and has_room(faces_of(fan), nearby, surface) { crosses_nothing }
 
   sweep = Sweep.new(surface, fan, target)
-  near = @near(fan, sweep)
+  near = @near(surface, fan, sweep)
   after = crossings_of(stretched_faces(fan, target), near, surface)
   if after.count > 0 {
     excess = after.minus(crossings_of(faces_of(fan), near, surface))
@@ -83,10 +89,11 @@ pub fn Obstacles.obstruction(self, surface: Surface, fan: Fan, target: Target) -
 }
 
 // The triangles that a collapse could cross or pass. One that it only touches can't be crossed.
-fn Obstacles.near(self, fan: Fan, sweep: Sweep) -> List<u32> {
+fn Obstacles.near(self, surface: Surface, fan: Fan, sweep: Sweep) -> List<u32> {
   box = box_around(faces_of(fan))
   var found = @boxes.overlapping(if sweep.is_flat() { box } else { contact.with_rounding(box) })
   found.retain(triangle => not fan.has_triangle(triangle))
+  found.append(surface.spikes.near(contact.with_rounding(box)))
   found
 }
 

@@ -29,7 +29,8 @@ const max_halvings = 5
 // A walk that's longer than this is slower than a search, or is going in circles.
 const max_steps = 64
 
-// `boxes` are around the triangles of a surface that has had no collapse.
+// `boxes` are around the triangles of a surface that has had no collapse. Leaving out its flaws can
+// only raise a distance.
 pub fn Original.new(surface: Surface, take boxes: BoxTree<Box3>) -> Original {
   corners = surface.corners.map(corner => Link { vertex: corner.vertex, twin: corner.twin })
   Original { corners, boxes }

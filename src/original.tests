@@ -28,6 +28,7 @@ test "it finds what a plain search does, and no more than a denser one" (
   var surface = Surface.new(scan), fan = Fan.new(), rng = random.new(seed)
   original = Original.new(surface, Obstacles.new(surface).boxes)
   scanned = List.filled_by(scan.triangles.size, triangle => original.face(surface, u32(triangle)))
+  with_area = scanned.filter(face => contact.normal(face[0], face[1], face[2]) != Vec3.zero())
   for _ in 0..8 {
     vertex = u32(rng.below(scan.vertices.size))
     if not surface.vertices[vertex].role.can_move { continue }
@@ -39,7 +40,7 @@ test "it finds what a plain search does, and no more than a denser one" (
     faces = obstacles.stretched_faces(fan, target)
     found = original.measure(surface, fan, target, 0.0, F64.infinity()) else panic("no limit")
     expect plain_distance(scanned, faces, 2) - 1e-9 <= found
-    expect found <= plain_distance(scanned, faces, 64) + 1e-9
+    expect found <= plain_distance(with_area, faces, 64) + 1e-9
     expect original.measure(surface, fan, target, 0.0, found * 1.01) is not none
     expect found == 0.0 or original.measure(surface, fan, target, 0.0, found * 0.49) is none
     surface.collapse(fan, target)

@@ -5,6 +5,7 @@ import ./contact { Face }
 import ./fan { Fan, Target }
 import ./mesh { Mesh, Uv }
 import ./rules
+import ./spikes { Spikes }
 import ./survivors { Survivors }
 import ./touching { Spot }
 
@@ -37,6 +38,7 @@ pub type Surface {
   pub readonly triangles: Survivors,
   // For each vertex, a number that it shares with all that triangles connect it to.
   pub readonly pieces: List<u32>,
+  pub readonly spikes: Spikes = Spikes.empty(),
   pub readonly scan: ProofOnly<Mesh>,
 }
   claim every corner in @corners { @scan.has_corner(corner.vertex, corner.uv) }
@@ -97,6 +99,7 @@ pub fn Surface.new(scan: Mesh, flaws: [u32] = []) -> Surface {
   surface.pair_edges()
   surface.set_aside_triangles_without_area()
   surface.set_aside_touching_rims()
+  surface.set_aside_spikes()
   surface.assign_roles()
   surface
 }
@@ -152,7 +155,7 @@ fn Surface.set_aside(edit self, corner: u32) {
 // Such a triangle faces no way, so nothing could tell whether a collapse had flipped it.
 fn Surface.set_aside_triangles_without_area(edit self) {
   for triangle in 0..u32(@corners.size / 3) {
-    if @normal(triangle).length_squared() == 0.0 {
+    if not @has_area(triangle) {
       for i in 0..u32(3) { @set_aside(triangle * 3 + i) }
     }
   }
@@ -171,6 +174,16 @@ fn Surface.set_aside_touching_rims(edit self) {
   }
 
   for corner in touching.find(spots) { @set_aside(corner) }
+}
+
+// A fan that had one of a spike's triangles would be as long, and near every other spike.
+fn Surface.set_aside_spikes(edit self) {
+  found = Spikes.find(self)
+  for triangle in found.triangles {
+    for i in 0..u32(3) { @set_aside(triangle * 3 + i) }
+  }
+
+  @spikes = found
 }
 
 fn Surface.assign_roles(edit self) {
@@ -226,6 +239,8 @@ pub fn Surface.normal(self, triangle: u32) -> Vec3<F64> {
   (@position_at(triangle * 3 + 1) - origin).cross(@position_at(triangle * 3 + 2) - origin)
 }
 
+pub fn Surface.has_area(self, triangle: u32) -> Bool { @normal(triangle).length_squared() != 0.0 }
+
 pub fn Surface.middle(self, triangle: u32) -> Vec3<F64> {
   first = triangle * 3
   (@position_at(first) + @position_at(first + 1) + @position_at(first + 2)) / 3.0
@@ -245,8 +260,10 @@ pub fn Surface.is_border(self, edge: u32) -> Bool { @corners[edge].is_open() or 
 pub type Walk { corners: [Corner], start: u32, current: u32 }
 
 // The corners at a vertex, counterclockwise. The vertex can't be set aside or unused.
-pub fn Surface.around(self, vertex: u32) -> Walk {
-  Walk { corners: @corners, start: @vertices[vertex].corner, current: @vertices[vertex].corner }
+pub fn Surface.around(self, vertex: u32) -> Walk { @walk_from(@vertices[vertex].corner) }
+
+pub fn Surface.walk_from(self, start: u32) -> Walk {
+  Walk { corners: @corners, start, current: start }
 }
 
 // The corner that a walk gives after so many others, or none if it has ended by then.

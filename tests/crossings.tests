@@ -53,7 +53,10 @@ fn facing(face: [Vec3<F64>]) -> Vec3<F64> {
 // Where a triangle starts and ends along the line in which another's plane cuts it in two.
 fn stretch(face: [Vec3<F64>], cutter: [Vec3<F64>], depth: F64) -> (F64, F64)? {
   up = facing(cutter)
-  heights = face.map(point => (point - cutter[0]).dot(up))
+
+  // A spike's far tip would leave more than `on_plane` of rounding in the height of a shared
+  // corner.
+  heights = face.map(point => if cutter.has(point) { 0.0 } else { (point - cutter[0]).dot(up) })
   if heights.all(height => height <= depth) or heights.all(height => height >= -depth) {
     return none
   }

@@ -8,16 +8,17 @@ import ./flakes { Flake }
 import ./shapes
 
 pub type Wall =
-  | sheets       // Two wavy ones.
-  | hollow       // One closed shape inside another.
-  | scroll       // One sheet that's rolled up.
-  | flawed       // A sheet, and a second one of loose triangles, which are all set aside.
-  | ramp         // A sheet that winds over itself around its middle, so triangles share a vertex.
-  | chipped      // A wavy sheet, with small pieces just above it and just below.
-  | bubbly       // A ball, with those just inside it and just outside.
-  | flake        // A thin, closed piece that's curled.
+  | sheets  // Two wavy ones.
+  | hollow  // One closed shape inside another.
+  | scroll  // One sheet that's rolled up.
+  | flawed  // A sheet, and a second one of loose triangles, which are all set aside.
+  | ramp  // A sheet that winds over itself around its middle, so triangles share a vertex.
+  | chipped  // A wavy sheet, with small pieces just above it and just below.
+  | bubbly  // A ball, with those just inside it and just outside.
+  | flake  // A thin, closed piece that's curled.
+  | spiked  // Two wavy sheets, and a failed reading of one, whose spike goes through the other.
   | overlapping  // Two sheets that already cross.
-  | crumpled     // One sheet whose noise is larger than its triangles.
+  | crumpled  // One sheet whose noise is larger than its triangles.
 
 // The seed sets how thick the wall is, among other things.
 pub fn Wall.mesh(self, n: Int, seed: u32) -> Mesh {
@@ -32,6 +33,11 @@ pub fn Wall.mesh(self, n: Int, seed: u32) -> Mesh {
     :chipped => with_chips(waves(n, phase, 0.0), gap, seed)
     :bubbly => with_chips(shapes.ball(n / 2), gap, seed)
     :flake => Flake.curled.mesh(seed)
+    :spiked => {
+      var scan = shapes.together(waves(n, phase, 0.0), waves(n - 1, phase, 8.0 * gap))
+      scan.vertices[rng.below(n * n)] = shapes.point(40.0 * rng.float(), 40.0 * rng.float(), 20.0)
+      scan
+    }
     :overlapping => shapes.together(waves(n, phase, 0.0), waves(n - 1, phase + 20.0 * gap, 0.0))
     :crumpled => shaken(shapes.flat_plate(n + 2), 0.9 / F64(n), seed)
   }
