@@ -137,6 +137,14 @@ pub fn box_of(face: Face) -> Box3 {
 }
 
 // A wider box, which overlaps whatever touches this one to within rounding.
-pub fn with_rounding(box: Box3) -> Box3 {
-  box.expand(4.0 * F32.epsilon() * box.low.abs().max(box.high.abs()).max_abs_component())
+pub fn with_rounding(box: Box3) -> Box3 { box.expand(rounding_of(box)) }
+
+// Whether it faces along an axis, so that a face can lie on it and only touch its box.
+pub fn is_level(face: Face) -> Bool {
+  box = box_of(face)
+  min(box.size().x, min(box.size().y, box.size().z)) <= rounding_of(box)
+}
+
+fn rounding_of(box: Box3) -> F32 {
+  4.0 * F32.epsilon() * box.low.abs().max(box.high.abs()).max_abs_component()
 }

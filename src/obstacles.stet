@@ -3,6 +3,7 @@
 import ./box_tree { Box3, BoxTree }
 import ./contact { Face, box_of }
 import ./fan { Fan, Target }
+import ./fences { Fences }
 import ./surface { Surface }
 import ./sweep { Sweep }
 
@@ -88,12 +89,18 @@ pub fn Obstacles.obstruction(self, surface: Surface, fan: Fan, target: Target) -
   :blocker(try find_passed(sweep, near, surface, fan))
 }
 
-// The triangles that a collapse could cross or pass. One that it only touches can't be crossed.
+// The triangles that a collapse could cross or pass.
 fn Obstacles.near(self, surface: Surface, fan: Fan, sweep: Sweep) -> List<u32> {
   box = box_around(faces_of(fan))
-  var found = @boxes.overlapping(if sweep.is_flat() { box } else { contact.with_rounding(box) })
-  found.retain(triangle => not fan.has_triangle(triangle))
+  var found =
+    @boxes.overlapping(if sweep.needs_margin() { contact.with_rounding(box) } else { box })
   found.append(surface.spikes.near(contact.with_rounding(box)))
+  if found.is_empty() { return found }
+
+  fences = Fences.new(fan)
+  found.retain(
+    triangle => not fences.keep_out(surface.face(triangle)) and not fan.has_triangle(triangle)
+  )
   found
 }
 

@@ -51,6 +51,12 @@ fn Swing.new(before: Face, target: Vec3<F64>) -> Swing {
 // Whether each triangle only slides within its own plane, and so passes nothing.
 pub fn Sweep.is_flat(self) -> Bool { @swings.all(swing => swing.toward == 0) }
 
+// Whether it could pass a triangle that only touches the fan's box.
+pub fn Sweep.needs_margin(self) -> Bool {
+  not @is_flat()
+    and @swings.any(swing => contact.is_level(swing.before) or contact.is_level(swing.after))
+}
+
 // Whether two of the new triangles would lie flat on each other.
 pub fn Sweep.folds_shut(self) -> Bool {
   for index, swing in @swings {

@@ -1,0 +1,39 @@
+import ./obstacles { crossings_between, faces_of, stretched_faces }
+import ./surface { Surface }
+import ./sweep { Sweep }
+import /tests/shapes
+import /tests/walls { Wall }
+
+test "no collapse of a fan could cross or pass a face that's kept out" (wall: Wall, seed: u32) {
+  var surface = Surface.new(wall.mesh(5, seed)), fan = Fan.new()
+  for vertex in seed % 4..u32(surface.vertices.size) by 4 {
+    if not surface.vertices[vertex].role.can_move { continue }
+
+    fan.load(surface, vertex)
+    (fences, target) = (Fences.new(fan), fan.targets[seed % fan.targets.size])
+    sweep = Sweep.new(surface, fan, target)
+    faces = faces_of(fan) + stretched_faces(fan, target)
+    for triangle in 0..u32(surface.triangles.count) {
+      face = surface.face(triangle)
+      if not fences.keep_out(face) { continue }
+
+      expect not crossings_between(faces, [face]).is_any()
+      expect not sweep.passes(face, surface.piece_of(triangle))
+    }
+  }
+}
+
+test "on an even grid, they keep out every triangle but the fan's own, whichever way it faces" {
+  turn = each(0..3)
+  scan = shapes.moved(shapes.flat_plate(4), p => Vec3 {
+    x: p.component(turn),
+    y: p.component([1, 2, 0][turn]),
+    z: p.component([2, 0, 1][turn]),
+  })
+
+  var surface = Surface.new(scan), fan = Fan.new()
+  fan.load(surface, 12)
+  for triangle in 0..u32(32) {
+    expect Fences.new(fan).keep_out(surface.face(triangle)) != fan.has_triangle(triangle)
+  }
+}
