@@ -1,4 +1,5 @@
 # Reviews
+Bugs 1 to 4 below have since been fixed, and so has the welding of cubes that share a face.
 
 ## 2027-01-07, of f32928a
 Two bugs were found. Lengths are in mm, and there's no texture or paint limit in either. A piece's
