@@ -73,7 +73,6 @@ fn number_firsts(scan: Mesh, firsts: [u32]) -> (List<u32>, List<u32>) {
   is_needed = find_needed(scan, firsts)
   var sources = List<u32>(), new_indexes = List.filled(scan.vertices.size, u32(0))
   for vertex, first in firsts {
-    invariant are_sources(sources, firsts) and every source in sources { source < vertex }
     invariant every done in 0..vertex {
       if is_needed[firsts[done]] { sources.get(new_indexes[done]) == firsts[done] }
     }
@@ -119,21 +118,9 @@ pub fn Merged.lead_back(self, edit model: Model, scan: ProofOnly<Mesh>) {
   model.source_vertices = model.source_vertices.map(source => @sources[source])
   prove every source in 0..@mesh.triangles.size {
     identical(rules.direction(@mesh, source), rules.direction(whole, source))
-  } by {
-    keeps_direction(self, whole, source)
   }
 
   prove every index, source in @sources {
     identical(rules.position(@mesh, index), rules.position(whole, source))
   }
-}
-
-proof fn keeps_direction(merged: Merged, whole: Mesh, source: Int) {
-  require merged.stands_for(whole), 0 <= source < whole.triangles.size
-  claim identical(rules.direction(merged.mesh, source), rules.direction(whole, source))
-
-  spec (now, was) = (merged.mesh.triangles[source].vertices, whole.triangles[source].vertices)
-  prove identical(rules.position(merged.mesh, now[0]), rules.position(whole, was[0]))
-  prove identical(rules.position(merged.mesh, now[1]), rules.position(whole, was[1]))
-  prove identical(rules.position(merged.mesh, now[2]), rules.position(whole, was[2]))
 }

@@ -23,11 +23,11 @@ pub fn find(scan: Mesh) -> Joins {
   edges = open_edges(scan)
   var joined = UnionFind.new(), unjoined = List<u32>(), start = 0
   while start < edges.size {
+    // Only the ends of edges that match are joined, so each set stays at one position.
     invariant start >= 0 and if scan.has_meaning() { joins_only_copies(joined, scan) }
 
     var end = start + 1
     while end < edges.size and edges[end].matches(edges[start], scan) {
-      invariant start < end <= edges.size
       invariant every edge in edges[start + 1..end] { edge.matches(edges[start], scan) }
 
       end += 1
