@@ -7,8 +7,8 @@ import ./fences { Fences }
 import ./surface { Surface }
 import ./sweep { Sweep }
 
-// It has a box around each triangle that's left, flawed or not. Only a spike's is empty, since the
-// surface keeps those, and that of one with no area, which is in nothing's way.
+// It has a box around each triangle that's left, flawed or not. It's empty for a spike, which the
+// surface finds itself, and for one with no area, which is in nothing's way.
 pub type Obstacles { pub readonly boxes: BoxTree<Box3> }
 
 // A number of pairs that cross, or a change in one. Deep ones are also counted alone, or a scan

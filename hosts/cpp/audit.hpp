@@ -87,7 +87,14 @@ class Neighborhood {
   }
 
   bool has(Vector point) {
-    return any_near(point, [&](const auto &triangle) { return distance(point, corners(mesh, triangle)) <= reach; });
+    const auto is_clear = [&](double at, double a, double b, double c) {
+      return at < std::min({a, b, c}) - reach || at > std::max({a, b, c}) + reach;
+    };
+    return any_near(point, [&](const auto &triangle) {
+      const auto [a, b, c] = corners(mesh, triangle);
+      return !is_clear(point.x, a.x, b.x, c.x) && !is_clear(point.y, a.y, b.y, c.y) &&
+             !is_clear(point.z, a.z, b.z, c.z) && distance(point, {a, b, c}) <= reach;
+    });
   }
 
   // Whether a triangle passes a test. It tries each that's within reach, and perhaps others.
@@ -101,7 +108,8 @@ class Neighborhood {
   }
 
  private:
-  static int64_t cell(double millimeters) { return int64_t(std::floor(millimeters / 4)); }
+  // Cubes that were much smaller than the reach would each list most of a fine mesh.
+  int64_t cell(double millimeters) const { return int64_t(std::floor(millimeters / std::max(4.0, reach))); }
   static int64_t key(int64_t x, int64_t y, int64_t z) { return (x * 100'003 + y) * 100'003 + z; }
 
   const Mesh &mesh;
