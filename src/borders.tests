@@ -1,15 +1,10 @@
 import ./mesh { Mesh }
+import /tests/collapses { fan_at }
 import /tests/shapes
 
 // The plates here are 4 by 4, so each row has 5 vertices. They have an area of 1.
 const rim_vertex: u32 = 2
 const seam_vertex: u32 = 12
-
-fn fan_at(surface: Surface, center: u32) -> Fan {
-  var fan = Fan.new()
-  fan.load(surface, center)
-  fan
-}
 
 fn gap_at(scan: Mesh, vertex: u32) -> F64? {
   surface = Surface.new(scan)

@@ -1,5 +1,6 @@
 import random
 import ./mesh { Uv }
+import /tests/collapses
 import /tests/connections
 import /tests/shapes { Shape }
 
@@ -10,10 +11,9 @@ test "triangles are in one island if edges that aren't seams join them" (shape: 
 }
 
 test "a stretched swatch is the one that the collapse leaves" (shape: Shape, seed: u32) {
-  var surface = Surface.new(shapes.damaged(shape.mesh(5), seed))
-  var fan = Fan.new(), rng = random.new(seed)
+  var surface = Surface.new(shapes.damaged(shape.mesh(5), seed)), rng = random.new(seed)
   for _ in 0..30 {
-    target = drawn_collapse(surface, edit fan, edit rng) else continue
+    (fan, target) = collapses.draw(surface, edit rng) else continue
     kept = fan.wedges.filter(wedge => not wedge.touches(target.vertex))
     foreseen = kept.map(wedge => stretched_swatch(surface, fan, wedge, target))
     surface.collapse(fan, target)
@@ -27,25 +27,16 @@ test "a stretched swatch is the one that the collapse leaves" (shape: Shape, see
   }
 }
 
-fn drawn_collapse(surface: Surface, edit fan: Fan, edit rng: random.Rng) -> Target? {
-  vertex = u32(rng.below(surface.vertices.size))
-  if not surface.vertices[vertex].role.can_move { return none }
-
-  fan.load(surface, vertex)
-  target = fan.targets[rng.below(fan.targets.size)]
-  if fan.keeps_connections(surface, target) { target } else { none }
-}
-
 test "it finds the same shift as trying each triangle, while they change" (
   shape: Shape,
   seed: u32,
 ) {
   // With so few uvs, each is shown in many places, and many triangles have no area in the texture.
-  var rng = random.new(seed), fan = Fan.new()
+  var rng = random.new(seed)
   scan = shapes.painted(shape.mesh(8), _ => Uv { u: F32(rng.below(6)), v: F32(rng.below(6)) })
   var surface = Surface.new(scan), canvas = Canvas.new(surface)
   for _ in 0..30 {
-    target = drawn_collapse(surface, edit fan, edit rng) else continue
+    (fan, target) = collapses.draw(surface, edit rng) else continue
     mark = Mark { position: fan.position, uv: vec2(F64(rng.below(11)) / 2.0, rng.float() * 5.0) }
     (island, reach) = (canvas.islands[fan.wedges[0].triangle()], 1.0 / F64(rng.below(4)))
 

@@ -1,11 +1,11 @@
 import vectors
 import ./mesh { Mesh }
+import /tests/collapses
 import /tests/shapes
 
 // Whether the middle of a 2 by 2 plate may move onto another of its vertices.
 fn middle_may_move(scan: Mesh, onto: u32, facing: Facing) -> Bool {
-  var fan = Fan.new()
-  fan.load(Surface.new(scan), 4)
+  fan = collapses.fan_at(Surface.new(scan), 4)
   target = fan.targets.first_where(target => target.vertex == onto) else panic("not a neighbor")
   facing.is_kept(fan, target)
 }

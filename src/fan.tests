@@ -1,20 +1,17 @@
 import random
 import ./mesh { Mesh }
 import ./model { Model }
+import /tests/collapses
 import /tests/connections
 import /tests/shapes { Shape }
 
 // Makes every collapse that keeps the connections, in a random order, whatever it does to the
 // shape.
 fn collapse_at_random(scan: Mesh, seed: u32) -> Mesh {
-  var surface = Surface.new(scan), fan = Fan.new(), rng = random.new(seed)
+  var surface = Surface.new(scan), rng = random.new(seed)
   for _ in 0..scan.vertices.size * 20 {
-    vertex = u32(rng.below(scan.vertices.size))
-    if not surface.vertices[vertex].role.can_move { continue }
-
-    fan.load(surface, vertex)
-    target = fan.targets[rng.below(fan.targets.size)]
-    if fan.keeps_connections(surface, target) { surface.collapse(fan, target) }
+    (fan, target) = collapses.draw(surface, edit rng) else continue
+    surface.collapse(fan, target)
   }
 
   lighter = Model.of(surface, scan).mesh

@@ -1,15 +1,16 @@
 import ./obstacles { crossings_between, faces_of, stretched_faces }
 import ./surface { Surface }
 import ./sweep { Sweep }
+import /tests/collapses
 import /tests/shapes
 import /tests/walls { Wall }
 
 test "no collapse of a fan could cross or pass a face that's kept out" (wall: Wall, seed: u32) {
-  var surface = Surface.new(wall.mesh(5, seed)), fan = Fan.new()
+  surface = Surface.new(wall.mesh(5, seed))
   for vertex in seed % 4..u32(surface.vertices.size) by 4 {
     if not surface.vertices[vertex].role.can_move { continue }
 
-    fan.load(surface, vertex)
+    fan = collapses.fan_at(surface, vertex)
     (fences, target) = (Fences.new(fan), fan.targets[seed % fan.targets.size])
     sweep = Sweep.new(surface, fan, target)
     faces = faces_of(fan) + stretched_faces(fan, target)
@@ -31,8 +32,8 @@ test "on an even grid, they keep out every triangle but the fan's own, whichever
     z: p.component([2, 0, 1][turn]),
   })
 
-  var surface = Surface.new(scan), fan = Fan.new()
-  fan.load(surface, 12)
+  surface = Surface.new(scan)
+  fan = collapses.fan_at(surface, 12)
   for triangle in 0..u32(32) {
     expect Fences.new(fan).keep_out(surface.face(triangle)) != fan.has_triangle(triangle)
   }

@@ -1,5 +1,6 @@
 import random
 import ./model { Model }
+import /tests/collapses
 import /tests/crossings
 import /tests/flakes { Flake }
 import /tests/shapes { Shape }
@@ -98,19 +99,13 @@ test "a collapse is refused for crossing exactly when a plain count would rise" 
   scan = each(Wall.all).mesh(5, seed)
   var job = Job.new(scan, F64.infinity()), rng = random.new(seed)
   while next_collapse(edit job) is not none {
-    vertex = u32(rng.below(scan.vertices.size))
-    if not job.can_move(vertex) { continue }
-
-    job.fan.load(job.surface, vertex)
-    target = job.fan.targets[rng.below(job.fan.targets.size)]
-    if not job.fan.keeps_connections(job.surface, target) { continue }
-
+    (fan, target) = collapses.draw(job.surface, edit rng) else continue
     var after = copy job.surface
-    after.collapse(job.fan, target)
+    after.collapse(fan, target)
     (was, now) = (Model.of(job.surface, scan).mesh, Model.of(after, scan).mesh)
     is_no_worse = crossings.count(now) <= crossings.count(was)
       and crossings.count(now, crossings.real_depth) <= crossings.count(was, crossings.real_depth)
-    found = job.obstacles.obstruction(job.surface, job.fan, target)
+    found = job.obstacles.obstruction(job.surface, fan, target)
     expect (found is not some(:excess(_))) == is_no_worse
   }
 }
@@ -191,13 +186,10 @@ test "a collapse is refused for its paint exactly when a plain measure would pas
   var job = Job.new(scan, F64.infinity(), limit), rng = random.new(seed)
   while not job.is_exhausted() {
     job.step()
-    vertex = u32(rng.below(scan.vertices.size))
-    if not job.can_move(vertex) { continue }
+    (fan, target) = collapses.draw(job.surface, edit rng) else continue
+    if not job.is_safe(fan, target) { continue }
 
-    job.fan.load(job.surface, vertex)
-    target = job.fan.targets[rng.below(job.fan.targets.size)]
-    if not job.is_safe(job.fan, target) { continue }
-
+    job.fan = fan
     var after = copy job.surface
     after.collapse(job.fan, target)
     shift = shifts.worst(scan, Model.of(after, scan))

@@ -1,5 +1,6 @@
 import math { pi }
 import ./mesh { Mesh, Triangle }
+import /tests/collapses
 import /tests/crossings
 import /tests/shapes
 
@@ -26,8 +27,8 @@ fn may_flatten(pieces: [Mesh]) -> Bool {
 }
 
 fn may_move(scan: Mesh, vertex: u32) -> Bool {
-  var surface = Surface.new(scan), fan = Fan.new()
-  fan.load(surface, vertex)
+  surface = Surface.new(scan)
+  fan = collapses.fan_at(surface, vertex)
   Obstacles.new(surface).obstruction(surface, fan, fan.targets[0]) is none
 }
 
@@ -121,8 +122,8 @@ test "a closed piece's two sides may not come to lie on each other" {
 
 test "a neighbor isn't in the way of a ridge that's only bent by the sine of half a turn" {
   scan = shapes.plate(6, (x, y) => -(pi * (y + 0.5)).sin().abs() * (1.0 + x * x) / 3.0)
-  var surface = Surface.new(scan), fan = Fan.new()
-  fan.load(surface, u32(21 + each(1..6)))
+  surface = Surface.new(scan)
+  fan = collapses.fan_at(surface, u32(21 + each(1..6)))
   for target in fan.targets {
     if target.position.y != 0.5 { continue }
     expect Obstacles.new(surface).obstruction(surface, fan, target) is none

@@ -1,6 +1,7 @@
 import random
 import ./obstacles { Obstacles }
 import /tests/audit
+import /tests/collapses
 import /tests/flakes { Flake }
 import /tests/shapes { Shape }
 
@@ -25,18 +26,12 @@ test "it finds what a plain search does, and no more than a denser one" (
   seed: u32,
 ) {
   scan = each(shapes.damaged(shape.mesh(5), seed), flake.mesh(seed))
-  var surface = Surface.new(scan), fan = Fan.new(), rng = random.new(seed)
+  var surface = Surface.new(scan), rng = random.new(seed)
   original = Original.new(surface, Obstacles.new(surface).boxes)
   scanned = List.filled_by(scan.triangles.size, triangle => original.face(surface, u32(triangle)))
   with_area = scanned.filter(face => contact.normal(face[0], face[1], face[2]) != Vec3.zero())
   for _ in 0..8 {
-    vertex = u32(rng.below(scan.vertices.size))
-    if not surface.vertices[vertex].role.can_move { continue }
-
-    fan.load(surface, vertex)
-    target = fan.targets[rng.below(fan.targets.size)]
-    if not fan.keeps_connections(surface, target) { continue }
-
+    (fan, target) = collapses.draw(surface, edit rng) else continue
     faces = obstacles.stretched_faces(fan, target)
     found = original.measure(surface, fan, target, 0.0, F64.infinity()) else panic("no limit")
     expect plain_distance(scanned, faces, 2) - 1e-9 <= found

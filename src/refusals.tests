@@ -1,20 +1,16 @@
 import random
 import ./obstacles { Obstacles }
+import /tests/collapses
 import /tests/walls { Wall }
 
 test "each refusal stays what a new try would give, and a vertex is freed when one is gone" (
   wall: Wall,
   seed: u32,
 ) {
-  var surface = Surface.new(wall.mesh(5, seed)), fan = Fan.new(), rng = random.new(seed)
+  var surface = Surface.new(wall.mesh(5, seed)), rng = random.new(seed)
   var others = Obstacles.new(surface), refusals = Refusals.new(surface)
   for _ in 0..200 {
-    vertex = u32(rng.below(surface.vertices.size))
-    if not surface.vertices[vertex].role.can_move { continue }
-
-    fan.load(surface, vertex)
-    target = fan.targets[rng.below(fan.targets.size)]
-    if not fan.keeps_connections(surface, target) { continue }
+    (fan, target) = collapses.draw(surface, edit rng) else continue
     if others.obstruction(surface, fan, target) is some(obstruction) {
       refusals.add(fan, target, obstruction)
       continue
@@ -25,13 +21,12 @@ test "each refusal stays what a new try would give, and a vertex is freed when o
     before = copy refusals.by_vertex
     freed = refusals.update(surface, fan, target)
     for center, refused in before {
-      if center == vertex or fan.wedges.any(wedge => wedge.touches(center)) {
+      if center == fan.center or fan.wedges.any(wedge => wedge.touches(center)) {
         expect not refusals.by_vertex.has(center)
         continue
       }
 
-      var own_fan = Fan.new()
-      own_fan.load(surface, center)
+      own_fan = collapses.fan_at(surface, center)
       tries = refused.map(refusal => others.obstruction(surface, own_fan, refusal.target))
 
       // Another triangle may take a blocker's place, which only a new try can tell.
