@@ -191,9 +191,7 @@ test "a thin piece never grows far past the deviation, as it would over a hole o
 
 test "a thin wall that's blocked by its other side has no safe collapse, whatever the limit" {
   // The tent's top can only go down, where a loose triangle stands.
-  var tent = Mesh { ..shapes.flat_plate(2), uvs: [] }
-  tent.vertices[4].z = 0.1
-  pin = shapes.bare([(0.39, 0.25, -1.0), (0.41, 0.25, -1.0), (0.4, 0.25, 0.01)], [[0, 1, 2]])
+  (tent, pin) = (shapes.tent(0.1), shapes.pin_in_tent(-1.0, 0.01))
   expect reduce_within(tent, 0.09).stop == :error_limit
 
   reduction = reduce_within(shapes.together(tent, pin), each(0.09, F64.infinity()))
@@ -201,19 +199,13 @@ test "a thin wall that's blocked by its other side has no safe collapse, whateve
 }
 
 test "nor has one that would jump over a small piece" {
-  var tent = Mesh { ..shapes.flat_plate(2), uvs: [] }
-  tent.vertices[4].z = 0.1
-  chip = shapes.bare([(0.39, 0.25, 0.01), (0.41, 0.25, 0.01), (0.4, 0.25, 0.02)], [[0, 1, 2]])
+  (tent, chip) = (shapes.tent(0.1), shapes.pin_in_tent(0.01, 0.02))
   reduction = reduce_within(shapes.together(tent, chip), each(0.09, F64.infinity()))
   expect reduction.stop == :no_safe_collapse and reduction.model.source_vertices.has(4)
 }
 
 test "a surface that's in the scan twice still gets light, whichever way its double faces" {
-  var double = shapes.ball(8)
-  if each(false, true) {
-    for edit triangle in double.triangles { triangle.vertices.swap(0, 1) }
-  }
-
+  double = each(shapes.ball(8), shapes.turned_over(shapes.ball(8)))
   expect reduce_to(shapes.together(shapes.ball(8), double), 200).stop == :reached_target
 }
 
@@ -324,12 +316,7 @@ test "a seam whose vertices were duplicated doesn't crack, and isn't welded" {
 
 test "nor does such a seam crack where one half is a mirror image, with -0 for the other's 0" {
   half = Shape.hills.mesh(8)
-  var mirrored = Mesh { ..half, vertices: half.vertices.map(p => Point { ..p, x: -p.x }) }
-  for edit triangle in mirrored.triangles {
-    triangle.vertices.swap(0, 1)
-    triangle.uvs.swap(0, 1)
-  }
-
+  mirrored = shapes.turned_over(shapes.moved(half, p => vec3(-p.x, p.y, p.z)))
   lighter = reduce_to(shapes.together(half, mirrored), 0).model.mesh
   expect lighter.triangles.size < 128
   expect lighter.vertices.count(p => p.x == 0.0) == 2 * 9

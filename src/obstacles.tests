@@ -2,26 +2,11 @@ import math { pi }
 import ./mesh { Mesh, Triangle }
 import /tests/collapses
 import /tests/crossings
-import /tests/shapes
+import /tests/shapes { pin, pin_in_tent, tent, turned_over }
 
-// A plate from (0, 0) to (1, 1), whose middle vertex is raised to 0.2.
-fn tent() -> Mesh {
-  var mesh = Mesh { ..shapes.flat_plate(2), uvs: [] }
-  mesh.vertices[4].z = 0.2
-  mesh
-}
-
-// A small, upright triangle that reaches from one height to another.
-fn pin(x: F64, y: F64, base: F64, tip: F64) -> Mesh {
-  shapes.bare([(x - 0.01, y, base), (x + 0.01, y, base), (x, y, tip)], [[0, 1, 2]])
-}
-
-// The tent is at a height of 0.1 here, and at 0 once it's flattened.
-fn pin_in_tent(base: F64, tip: F64) -> Mesh { pin(0.4, 0.25, base, tip) }
-
-// Whether the tent may be flattened, with some other pieces around it.
+// Whether a tent that's 0.2 high may be flattened, with some other pieces around it.
 fn may_flatten(pieces: [Mesh]) -> Bool {
-  var scan = tent()
+  var scan = tent(0.2)
   for piece in pieces { scan = shapes.together(scan, piece) }
   may_move(scan, 4)
 }
@@ -83,7 +68,7 @@ test "nor one that's on the line between two of the fan's triangles" {
 test "a crossing that's no deeper than rounding isn't traded for a real one" {
   // Its tip is one step of an F32 below the tent.
   resting = pin_in_tent(1.0, F64(F32.from_bits(F32(0.1).bits() - 1)))
-  expect crossings.count(shapes.together(tent(), resting)) == 1
+  expect crossings.count(shapes.together(tent(0.2), resting)) == 1
   expect not may_flatten([tied([resting, pin_in_tent(-1.0, 0.04)])])
 }
 
@@ -95,23 +80,16 @@ test "a rim may not pass the end of a triangle that reaches in under it" {
   expect may_move(shapes.together(awning, wire), 1) == is_clear
 }
 
-fn facing_down(mesh: Mesh) -> Mesh {
-  var turned = copy mesh
-  for edit triangle in turned.triangles { triangle.vertices.swap(0, 1) }
-  turned
-}
-
 test "a surface may leave one that lies on its face, but not go into it" {
   (height, is_away) = each((F32(0.2), true), (F32(-0.2), false))
-  var plinth = tent()
-  plinth.vertices[4].z = height
-  expect may_move(shapes.together(plinth, facing_down(plinth)), 4) == is_away
+  plinth = tent(height)
+  expect may_move(shapes.together(plinth, turned_over(plinth)), 4) == is_away
 }
 
 test "it may come to lie on another's face, but not on its back" {
   floor = shapes.bare([(0.3, 0.2, 0.0), (0.4, 0.2, 0.0), (0.4, 0.3, 0.0)], [[0, 1, 2]])
-  expect not may_flatten([facing_down(floor)])
-  expect may_move(shapes.together(facing_down(tent()), floor), 4)
+  expect not may_flatten([turned_over(floor)])
+  expect may_move(shapes.together(turned_over(tent(0.2)), floor), 4)
 }
 
 test "a closed piece's two sides may not come to lie on each other" {

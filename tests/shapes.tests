@@ -39,41 +39,36 @@ fn grid_uvs(n: Int, rows: Int) -> List<Uv> {
   })
 }
 
-// The unit square, facing up, with its x and y as its uvs.
-pub fn plate(n: Int, height: fn(F64, F64) -> F64) -> Mesh {
-  uvs = grid_uvs(n, n)
-  Mesh {
-    vertices: uvs.map(uv => point(F64(uv.u), F64(uv.v), height(F64(uv.u), F64(uv.v)))),
-    uvs,
-    triangles: grid(n, n, (x, y) => y * (n + 1) + x, (x, y) => y * (n + 1) + x),
-  }
-}
-
-pub fn flat_plate(n: Int) -> Mesh { plate(n, (_, _) => 0.0) }
-
-// The unit square in rectangles of any shape, with its x and y as its uvs.
+// The unit square, facing up, in rectangles of any shape, with its x and y as its uvs.
 pub fn ruled_plate(columns: Int, rows: Int) -> Mesh {
   uvs = grid_uvs(columns, rows)
-  Mesh {
-    vertices: uvs.map(uv => point(F64(uv.u), F64(uv.v), 0.0)),
-    uvs,
-    triangles: grid(
-      columns,
-      rows,
-      (x, y) => y * (columns + 1) + x,
-      (x, y) => y * (columns + 1) + x,
-    ),
-  }
+  triangles = grid(columns, rows, (x, y) => y * (columns + 1) + x, (x, y) => y * (columns + 1) + x)
+  Mesh { vertices: uvs.map(uv => point(F64(uv.u), F64(uv.v), 0.0)), uvs, triangles }
+}
+
+pub fn flat_plate(n: Int) -> Mesh { ruled_plate(n, n) }
+
+pub fn plate(n: Int, height: fn(F64, F64) -> F64) -> Mesh {
+  moved(flat_plate(n), p => vec3(p.x, p.y, height(p.x, p.y)))
 }
 
 // The unit square as a single row of n rectangles, with no texture.
-pub fn band(n: Int) -> Mesh {
-  Mesh {
-    vertices: grid_uvs(n, 1).map(uv => point(F64(uv.u), F64(uv.v), 0.0)),
-    uvs: [],
-    triangles: grid(n, 1, (x, y) => y * (n + 1) + x, (_, _) => 0),
-  }
+pub fn band(n: Int) -> Mesh { Mesh { ..ruled_plate(n, 1), uvs: [] } }
+
+// A plate of 2 by 2 cells with no texture, whose middle vertex, 4, is raised.
+pub fn tent(height: F32) -> Mesh {
+  var mesh = Mesh { ..flat_plate(2), uvs: [] }
+  mesh.vertices[4].z = height
+  mesh
 }
+
+// A small, upright triangle that reaches from one height to another.
+pub fn pin(x: F64, y: F64, base: F64, tip: F64) -> Mesh {
+  bare([(x - 0.01, y, base), (x + 0.01, y, base), (x, y, tip)], [[0, 1, 2]])
+}
+
+// A tent has half of its height here, until it's flattened.
+pub fn pin_in_tent(base: F64, tip: F64) -> Mesh { pin(0.4, 0.25, base, tip) }
 
 // Moves the triangles whose first corner passes a test to another island, at 2 more in u.
 pub fn with_island(mesh: Mesh, is_inside: fn(Point) -> Bool) -> Mesh {
@@ -130,6 +125,17 @@ pub fn together(first: Mesh, second: Mesh) -> Mesh {
     uvs: first.uvs + second.uvs,
     triangles: first.triangles + triangles,
   }
+}
+
+// Each triangle faces the other way.
+pub fn turned_over(mesh: Mesh) -> Mesh {
+  var turned = copy mesh
+  for edit triangle in turned.triangles {
+    triangle.vertices.swap(0, 1)
+    triangle.uvs.swap(0, 1)
+  }
+
+  turned
 }
 
 pub fn shifted(mesh: Mesh, x: F32, y: F32, z: F32) -> Mesh {

@@ -5,6 +5,7 @@ import random
 import vectors { Vec3 }
 import /src/mesh { Mesh }
 import ./flakes { Flake }
+import ./formats { Format }
 import ./shapes
 
 pub type Wall =
@@ -28,7 +29,7 @@ pub fn Wall.mesh(self, n: Int, seed: u32) -> Mesh {
     :sheets => shapes.together(waves(n, phase, 0.0), waves(n - 1, phase, gap))
     :hollow => shapes.together(shapes.torus(n), inner_torus(n, 2.0 * gap))
     :scroll => scroll(n, gap)
-    :flawed => shapes.together(waves(n, phase, 0.0), loosened(waves(n - 1, phase, gap)))
+    :flawed => shapes.together(waves(n, phase, 0.0), Format.loose.of(waves(n - 1, phase, gap)))
     :ramp => ramp(3 * n, seed)
     :chipped => with_chips(waves(n, phase, 0.0), gap, seed)
     :bubbly => with_chips(shapes.ball(n / 2), gap, seed)
@@ -87,18 +88,6 @@ fn scroll(n: Int, gap: F64) -> Mesh {
   }
 
   sheet
-}
-
-fn loosened(mesh: Mesh) -> Mesh {
-  var loose = Mesh { ..mesh, vertices: [] }
-  for edit triangle in loose.triangles {
-    for edit vertex in triangle.vertices {
-      loose.vertices.push(mesh.vertices[vertex])
-      vertex = u32(loose.vertices.size - 1)
-    }
-  }
-
-  loose
 }
 
 // Two rings of n steps, which go one and a half times around vertex 0 as they rise.
