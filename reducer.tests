@@ -15,7 +15,7 @@ fn reduce_to(scan: Mesh, target_triangles: u64) -> Reduction {
   reduce(scan, Goal { target_triangles, max_error: F64.infinity() }, _ => :proceed)
 }
 
-test "it stops at the target, or one below it" {
+test "a reduction stops at the target, or one below it" {
   target = u64(each(150, 151))
   reduction = reduce_to(shapes.torus(16), target)
   expect reduction.stop == :reached_target
@@ -42,7 +42,7 @@ test "vertices and uvs that no triangle uses are left out, however far away they
   expect reduce_to(scan, 0).model.mesh.uvs.size == 4
 }
 
-test "it says when no collapse is safe" {
+test "a reduction says when no collapse is safe" {
   expect reduce_to(shapes.torus(8), 0).stop == :no_safe_collapse
 }
 
@@ -97,7 +97,7 @@ test "an error limit that has no meaning is rejected" {
   expect reduce_within(shapes.torus(4), each(-0.1, F64.nan())) fails :bad_error_limit
 }
 
-test "it stops early at the error limit, and a looser one goes further" {
+test "a reduction stops early at the error limit, and a looser one goes further" {
   scan = Shape.hills.mesh(16)
   (tight, loose) = (reduce_within(scan, 0.004), reduce_within(scan, 0.02))
   expect tight.stop == :error_limit and loose.stop == :error_limit
@@ -136,7 +136,7 @@ test "every rule holds, even for a damaged scan" (
   expect_every_rule(shapes.damaged(shape.mesh(8), seed), goal)
 }
 
-test "and with any texture and paint limit" (
+test "every rule holds with any texture and paint limit" (
   shape: Shape,
   layout: Layout,
   seed: u32,
@@ -198,7 +198,7 @@ test "a thin wall that's blocked by its other side has no safe collapse, whateve
   expect reduction.stop == :no_safe_collapse and reduction.model.source_vertices.has(4)
 }
 
-test "nor has one that would jump over a small piece" {
+test "a wall that would jump over a small piece has no safe collapse, whatever the limit" {
   (tent, chip) = (shapes.tent(0.1), shapes.pin_in_tent(0.01, 0.02))
   reduction = reduce_within(shapes.together(tent, chip), each(0.09, F64.infinity()))
   expect reduction.stop == :no_safe_collapse and reduction.model.source_vertices.has(4)
@@ -231,18 +231,18 @@ test "a flat plate ends as its four corners, and never strays" {
   expect reduction.stop == :no_safe_collapse and reduction.deviation == 0.0
 }
 
-test "so does one that was scanned in slivers" {
+test "a flat plate that was scanned in slivers ends as two triangles" {
   scan = Mesh { ..shapes.ruled_plate(400, 4), uvs: [] }
   expect reduce_to(scan, 0).model.mesh.triangles.size == 2
 }
 
-test "and one whose texture is long and narrow, like a frieze's" {
+test "a flat plate whose texture is long and narrow, like a frieze's, ends as two triangles" {
   var scan = shapes.flat_plate(16)
   for edit uv in scan.uvs { uv.v /= 100.0 }
   expect reduce_to(scan, 0).model.mesh.triangles.size == 2
 }
 
-test "a flat side that the texture's photograph saw edge on is reduced too" {
+test "a flat side that the texture's photograph saw edge on is reduced" {
   // Only the scanner's noise gives its triangles any area in the texture.
   var rng = random.new(1), scan = shapes.flat_plate(32)
   for edit uv in scan.uvs { uv.v = F32(rng.float() / 10_000.0) }
@@ -314,7 +314,7 @@ test "a seam whose vertices were duplicated doesn't crack, and isn't welded" {
   expect connections.of(lighter).pieces == 2
 }
 
-test "nor does such a seam crack where one half is a mirror image, with -0 for the other's 0" {
+test "a duplicated seam doesn't crack where one half is a mirror image, with -0 for the other's 0" {
   half = Shape.hills.mesh(8)
   mirrored = shapes.turned_over(shapes.moved(half, p => vec3(-p.x, p.y, p.z)))
   lighter = reduce_to(shapes.together(half, mirrored), 0).model.mesh
@@ -322,7 +322,7 @@ test "nor does such a seam crack where one half is a mirror image, with -0 for t
   expect lighter.vertices.count(p => p.x == 0.0) == 2 * 9
 }
 
-test "nor where its two sides differ by rounding, as the sines of 0 and of a whole turn do" {
+test "a duplicated seam doesn't crack where its sides differ by rounding, as the sines of turns do" {
   // A wavy pipe, whose first and last columns are separate vertices.
   var pipe = shapes.flat_plate(32)
   for edit vertex in pipe.vertices {
@@ -484,7 +484,11 @@ test "the scan's units make no difference, however large or small" {
   expect other.paint_shift == plain.paint_shift * F64(scale)
 }
 
-test "vertices can be anywhere" (shape: Shape, moves: List<(u8, Point)>, limit: Limit) {
+test "wherever the vertices are, the deviation is finite and the connections are kept" (
+  shape: Shape,
+  moves: List<(u8, Point)>,
+  limit: Limit,
+) {
   var scan = shape.mesh(5)
   for (vertex, point) in moves {
     if point.vector().is_finite() { scan.vertices[vertex % scan.vertices.size] = point }
@@ -501,7 +505,7 @@ test "paint that slides over a flat plate is reported, though the surface never 
   expect reduction.paint_shift.is_near(0.05, 1e-6)
 }
 
-test "the shift is infinite if part of the texture is lost, and 0 if there's none" {
+test "the paint shift is infinite if part of the texture is lost, and 0 if there's none" {
   expect reduce_to(Layout.mirrored.on(shapes.flat_plate(20)), 0).paint_shift == F64.infinity()
   expect reduce_to(Mesh { ..shapes.torus(8), uvs: [] }, 0).paint_shift == 0.0
 }
@@ -526,7 +530,7 @@ test "a flat area keeps the triangles that its paint needs, and more for a tight
   expect loose.model.mesh.triangles.size < tight.model.mesh.triangles.size < 300
 }
 
-test "it gives up the rest before carving does" {
+test "a flat area gives up the triangles that its paint doesn't need before carving does" {
   carved = shapes.shifted(shapes.plate(4, (x, y) => 0.01 * (x * x + y * y)), 2.0, 0.0, 0.0)
   scan = shapes.together(carved, Layout.bulging.on(shapes.flat_plate(20)))
   goal = Goal { target_triangles: 100, max_error: 1.0, max_paint_shift: 0.005 }
@@ -549,7 +553,12 @@ test "a paint limit doesn't affect a scan without a texture" {
   expect reduce_paint_within(scan, 0.0, max_error: 0.05) == reduce_within(scan, 0.05)
 }
 
-test "nor does one that's never passed" (shape: Shape, layout: Layout, seed: u32, limit: Limit) {
+test "a paint limit that's never passed changes nothing in the model" (
+  shape: Shape,
+  layout: Layout,
+  seed: u32,
+  limit: Limit,
+) {
   scan = shapes.damaged(layout.on(shape.mesh(8), seed), seed)
   free = reduce_within(scan, limit.max_error)
   expect reduce_paint_within(scan, F64.infinity(), limit.max_error) == free
@@ -560,7 +569,11 @@ test "nor does one that's never passed" (shape: Shape, layout: Layout, seed: u32
   expect held.stop == free.stop or (held.stop == :paint_limit and free.stop == :error_limit)
 }
 
-test "uvs can be anywhere" (shape: Shape, moves: List<(u8, Uv)>, limit: Limit) {
+test "wherever the uvs are, the paint shift is within its limit" (
+  shape: Shape,
+  moves: List<(u8, Uv)>,
+  limit: Limit,
+) {
   var scan = shape.mesh(5)
   for (index, uv) in moves {
     if uv.vector().is_finite() { scan.uvs[index % scan.uvs.size] = uv }

@@ -27,7 +27,7 @@ test "a stretched swatch is the one that the collapse leaves" (shape: Shape, see
   }
 }
 
-test "it finds the same shift as trying each triangle, while they change" (
+test "a search finds the same shift as trying each triangle, while they change" (
   shape: Shape,
   seed: u32,
 ) {

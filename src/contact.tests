@@ -7,7 +7,7 @@ fn on_grid(edit rng: random.Rng, size: Int) -> Vec3<F64> {
   vec3(F64(rng.below(size)), F64(rng.below(size)), F64(rng.below(size)))
 }
 
-test "it agrees with the plain count, whichever triangle or corner comes first" (seed: u32) {
+test "crossing agrees with the plain count, whichever triangle or corner comes first" (seed: u32) {
   // On a coarse grid, many pairs share a corner, touch, lie in one plane or have no area.
   var rng = random.new(seed)
   for _ in 0..200 {
@@ -25,7 +25,7 @@ fn almost_on_grid(edit rng: random.Rng) -> Vec3<F64> {
   (on_grid(edit rng, 3) + on_grid(edit rng, 3) * 1e-15).to_f32().to_f64()
 }
 
-test "the order makes no difference even where the arithmetic can hardly tell" (seed: u32) {
+test "crossing doesn't depend on order, even where the arithmetic can hardly tell" (seed: u32) {
   var rng = random.new(seed)
   for _ in 0..200 {
     first = drawn_face(() => almost_on_grid(edit rng))
@@ -54,7 +54,7 @@ test "triangles on one slope don't cross, however their corners were rounded" (s
   }
 }
 
-test "they do once one is tilted by ten roundings" {
+test "triangles on one slope cross once one is tilted by ten roundings" {
   tilted = [on_slope(0.0, 0.0, 1e-4), on_slope(1.0, 0.0, -1e-4), on_slope(0.0, 1.0, 0.0)]
   expect between(tilted, slope) == :deep
 }

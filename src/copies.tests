@@ -16,11 +16,11 @@ fn expect_as_by_hand(scan: Mesh) {
   }
 }
 
-test "it merges what a plain search would" (shape: Shape, format: Format, seed: u32) {
+test "merging agrees with a plain search" (shape: Shape, format: Format, seed: u32) {
   expect_as_by_hand(format.of(shapes.damaged(shape.mesh(4), seed), seed))
 }
 
-test "so it does in a jumble of triangles on a few positions" (seed: u32) {
+test "merging agrees with a plain search in a jumble of triangles on a few positions" (seed: u32) {
   var rng = random.new(seed)
   points = List.filled_by(12, _ => (F64(rng.below(4)), 0.0, 0.0))
   corners = List.filled_by(3 * rng.below(12), _ => u32(rng.below(12)))

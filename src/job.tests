@@ -51,8 +51,8 @@ test "each collapse is the cheapest that's allowed, until none is" (shape: Shape
   expect_cheapest_first(Job.new(shapes.damaged(shape.mesh(6), seed), each(0.02, F64.infinity())))
 }
 
-test "so is each one on a band whose vertices are all on its rims" (seed: u32) {
-  // The shapes above have rims that are straight, or too coarse to lose a vertex.
+test "the cheapest collapse goes first on a band whose vertices are all on its rims" (seed: u32) {
+  // The generated shapes have rims that are straight, or too coarse to lose a vertex.
   var rng = random.new(seed), band = shapes.band(24)
   for edit vertex in band.vertices {
     vertex.x += F32(rng.float() / 25.0)
@@ -62,7 +62,7 @@ test "so is each one on a band whose vertices are all on its rims" (seed: u32) {
   expect_cheapest_first(Job.new(band, F64.infinity()))
 }
 
-test "so is each one on a thin wall, where a collapse can free one on the other side" (
+test "the cheapest collapse goes first on a thin wall, where one can free another" (
   wall: Wall,
   seed: u32,
 ) {
@@ -86,7 +86,10 @@ test "the error limit is blamed exactly when lifting it would allow a collapse" 
   expect_limit_blamed_rightly(Job.new(shapes.damaged(shape.mesh(5), seed), each(0.0, 0.02, 0.2)))
 }
 
-test "so it is on a thin wall" (wall: Wall, seed: u32) {
+test "on a thin wall, the error limit is blamed exactly when lifting it would allow a collapse" (
+  wall: Wall,
+  seed: u32,
+) {
   expect_limit_blamed_rightly(Job.new(wall.mesh(6, seed), each(0.02, 0.2)))
 }
 
@@ -157,7 +160,7 @@ test "the paint shift is the most that a plain measure has found after any colla
   expect_plain_shifts(painted_scan(shape, layout, seed))
 }
 
-test "so it is where two columns' uvs only differ by rounding" {
+test "the paint shift agrees with a plain measure where two columns' uvs only differ by rounding" {
   expect_plain_shifts(painted_scan(:vase, :mirrored, 0))
 }
 
@@ -210,7 +213,7 @@ test "each collapse is the cheapest that keeps to the paint limit, until none do
   expect_cheapest_first(Job.new(scan, F64.infinity(), paint_limits[seed % 4]))
 }
 
-test "so is each one where a collapse brings a mirrored copy of a uv within another's limit" {
+test "a collapse is made in its turn once another brings a mirrored copy of its uv within the limit" {
   (mesh, paint_limit) = each((Shape.hills.mesh(10), 0.4), (Shape.vase.mesh(8), 0.6))
   expect_cheapest_first(Job.new(Layout.zigzag.on(mesh), F64.infinity(), paint_limit))
 }

@@ -46,7 +46,7 @@ test "a crossing may stay, or be traded for one other, but not for two" {
   expect not may_flatten([tied([above, below, pin(0.42, 0.25, -1.0, 0.04)])])
 }
 
-test "nor for one with a piece that wasn't crossed, which could then be passed" {
+test "a crossing isn't traded for one with a piece that wasn't crossed, which could then be passed" {
   expect not may_flatten([pin_in_tent(1.0, 0.05), pin_in_tent(-1.0, 0.04)])
 }
 
@@ -57,7 +57,7 @@ test "a collapse may not pass a triangle, unless it already cuts through that on
   expect may_flatten([pin_in_tent(0.12, 0.14), pin_in_tent(-0.04, -0.02)])
 }
 
-test "nor one that's on the line between two of the fan's triangles" {
+test "a collapse may not pass a triangle that's on the line between two of the fan's" {
   upright = [(0.25, 0.25, 0.01), (0.375, 0.375, 0.01), (0.375, 0.375, 0.05)]
   expect not may_flatten([shapes.bare(upright, [[0, 1, 2]])])
   expect not may_flatten([
@@ -86,7 +86,7 @@ test "a surface may leave one that lies on its face, but not go into it" {
   expect may_move(shapes.together(plinth, turned_over(plinth)), 4) == is_away
 }
 
-test "it may come to lie on another's face, but not on its back" {
+test "a surface may come to lie on another's face, but not on its back" {
   floor = shapes.bare([(0.3, 0.2, 0.0), (0.4, 0.2, 0.0), (0.4, 0.3, 0.0)], [[0, 1, 2]])
   expect not may_flatten([turned_over(floor)])
   expect may_move(shapes.together(turned_over(tent(0.2)), floor), 4)

@@ -20,7 +20,7 @@ fn plain_distance(scan: [Face], faces: [Face], parts: Int) -> F64 {
   most
 }
 
-test "it finds what a plain search does, and no more than a denser one" (
+test "the distance back to the scan is what a plain search finds, and no more than a denser one" (
   shape: Shape,
   flake: Flake,
   seed: u32,

@@ -25,7 +25,7 @@ test "a peak is only a spike if it's five times as long as it is around" {
   expect Surface.new(with_dropouts([40], vec3(0.5, 0.5, height))).spikes.triangles.size == count
 }
 
-test "the long triangles of a cap aren't, and nor is a sharp point whose triangles are like the rest" {
+test "a cap's long triangles are no spike, and nor is a sharp point with triangles like the rest" {
   needle = shapes.moved(shapes.cap(8), p => vec3(p.x / 100.0, p.y / 100.0, 1.0 - p.length()))
   fine = shapes.moved(shapes.flat_plate(16), p => p / 100.0)
   scan = each(shapes.together(shapes.cap(100), Mesh { ..fine, uvs: [] }), needle)

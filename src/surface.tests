@@ -62,7 +62,7 @@ test "rims touch where all three coordinates are equal, as 0 and -0 are" {
   expect roles_of_two_corners([0.0; 3], place) == "!rr" + "!rr"
 }
 
-test "and where they're within a hundredth of an edge" {
+test "rims touch where they're within a hundredth of an edge" {
   var place = [0.0; 3]
   (axis, edge) = (each(0..3), 14.0.sqrt())
   place[axis] = 0.0099 * edge

@@ -34,14 +34,14 @@ test "the rounding of a middle isn't a shift" {
   expect swatch.shift_of(at(4.0 / 3.0, 4.0 / 3.0, 0.0, (0.25, 0.625 / 3.0))) == 0.0
 }
 
-test "where the uvs are all the same, it's measured to the nearest point" {
+test "where the uvs are all the same, paint is measured to the nearest point" {
   swatch = triangle([(0.25, 0.25); 3])
   expect swatch.shift_of(at(1.0, 2.0, 3.0, (0.25, 0.25))) == 3.0
   expect swatch.shift_of(at(2.0, -3.0, 4.0, (0.25, 0.25))) == 5.0
   expect swatch.shift_of(at(1.0, 2.0, 0.0, (0.25, 0.250001))) == lost
 }
 
-test "where they're in a line, it's measured to the stripe that has its uv" {
+test "where the uvs are in a line, paint is measured to the stripe that has its uv" {
   swatch = triangle([(0.0, 0.0), (1.0, 0.5), (0.0, 0.0)])
   expect swatch.shift_of(at(3.0, 1.0, 0.0, (0.25, 0.125))) == 2.0
   expect swatch.shift_of(at(1.0, 5.0, 0.0, (0.25, 0.125))) == 2.0  // Past the stripe's end.

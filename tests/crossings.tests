@@ -87,7 +87,7 @@ test "a triangle crosses another if it pierces it, cuts its edge or leaves a cor
   expect count(with_floor((0.0, 0.0, 0.0), (1.0, 1.0, 1.0), (1.0, 1.0, -1.0))) == 1
 }
 
-test "it doesn't if it's close, touches at a corner or along an edge, or lies in the same plane" {
+test "a triangle doesn't cross one that's close, only touches it or lies in the same plane" {
   expect count(with_floor((1.0, 1.0, 1.0), (3.0, 1.0, 1.0), (2.0, 1.0, 1e-6))) == 0
   expect count(with_floor((1.0, 1.0, 1.0), (3.0, 1.0, 1.0), (2.0, 1.0, 0.0))) == 0
   expect count(with_floor((0.0, 0.0, 0.0), (-1.0, -1.0, 1.0), (-1.0, -1.0, -1.0))) == 0
@@ -96,7 +96,7 @@ test "it doesn't if it's close, touches at a corner or along an edge, or lies in
   expect count(with_floor((1.0, 1.0, 0.0), (9.0, 1.0, 0.0), (1.0, 9.0, 0.0))) == 0
 }
 
-test "nor if a corner is just off the other's plane, and just misses its edge" {
+test "a corner that's just off a triangle's plane, and just misses its edge, doesn't cross it" {
   points = [
     (-0.31553733348846436, 0.5465266704559326, 0.0),
     (-1.1844626665115356, 0.0, -0.3194987177848816),
@@ -108,7 +108,7 @@ test "nor if a corner is just off the other's plane, and just misses its edge" {
   expect count(shapes.bare(points, [[0, 1, 2], [3, 4, 5]])) == 0
 }
 
-test "nor if a corner touches an edge that's almost in its own plane" {
+test "a corner that touches an edge that's almost in its own plane doesn't cross it" {
   points = [
     (0.75, 0.75, 0.1125),
     (0.75, 0.5, 0.075),
