@@ -34,3 +34,16 @@ test "a paint limit that has no meaning is rejected, even without a texture" {
 }
 
 expect describe(:bad_paint_limit) == "the paint limit has to be 0 or more"
+
+test "a limit of -0 is taken as 0" {
+  Reduction { model, stop, deviation, paint_shift } =
+    reduce_paint_within(shapes.flat_plate(8), -0.0, max_error: -0.0)
+  expect model.mesh.triangles.size == 2 and stop == :no_safe_collapse
+  expect deviation == 0.0 and paint_shift == 0.0
+}
+
+test "a bad limit is named before a bad vertex" {
+  var scan = shapes.flat_plate(8)
+  scan.vertices[3].x = F32.nan()
+  expect reduce_paint_within(scan, -1.0, max_error: -0.0) fails :bad_paint_limit
+}

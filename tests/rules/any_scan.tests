@@ -1,7 +1,9 @@
 // The rules hold together, however damaged or odd a scan is.
-import /reducer { Goal }
+import vectors { vec3 }
+import /reducer { Goal, Reduction }
 import /src/mesh { Mesh, Point, Uv }
 import /tests/connections
+import /tests/crossings
 import /tests/formats { Format }
 import /tests/reductions { Limit, expect_every_rule, reduce_paint_within, reduce_within }
 import /tests/shapes { Shape }
@@ -91,4 +93,29 @@ test "wherever the uvs are, the paint shift is within its limit" (
 
   reduction = reduce_paint_within(scan, limit.max_error, max_error: F64.infinity())
   expect 0.0 <= reduction.paint_shift <= limit.max_error
+}
+
+test "a scanner's spikes stay as they are, and the rest is reduced without crossing them" {
+  var scan = shapes.moved(Mesh { ..shapes.flat_plate(40), uvs: [] }, p => {
+    height = 500.0 + 10.0 * (20.0 * p.x).sin() * (15.0 * p.y).sin()
+    vec3(200.0 * p.x - 100.0, 200.0 * p.y - 100.0, height)
+  })
+
+  dropout = shapes.point(0.0, 0.0, 0.0)
+  for row in 5..40 by 10 {
+    for column in 5..40 by 10 { scan.vertices[row * 41 + column] = dropout }
+  }
+
+  Reduction { model, stop, .. } = reduce_within(scan, 1.0)
+  expect stop == :error_limit and model.mesh.triangles.size < 1000
+  expect crossings.count(model.mesh) == 0
+  expect triangles_at(dropout, scan).size == 96
+  expect triangles_at(dropout, model.mesh) == triangles_at(dropout, scan)
+}
+
+// The corners of each triangle that has one at a place.
+fn triangles_at(place: Point, mesh: Mesh) -> List<List<Point>> {
+  mesh.triangles
+    .map(triangle => triangle.vertices[..].map(vertex => mesh.vertices[vertex]))
+    .filter(corners => corners.has(place))
 }

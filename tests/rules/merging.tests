@@ -25,17 +25,40 @@ test "copies are only merged if that's asked for, and then even in a scan that's
 }
 
 // Each letter is a corner, and each three are a loose triangle.
-fn merged_sources(corners: Str) -> List<u32> {
-  places = [(0.0, 0.0, 0.0), (1.0, 0.0, 0.0), (0.0, 1.0, 0.0), (0.0, -1.0, 0.0), (0.0, 0.0, 1.0)]
+fn lettered(corners: Str) -> Mesh {
+  places = [
+    (0.0, 0.0, 0.0),
+    (1.0, 0.0, 0.0),
+    (0.0, 1.0, 0.0),
+    (0.0, -1.0, 0.0),
+    (0.0, 0.0, 1.0),
+    (0.0, 0.0, -1.0),
+  ]
+
   triangles = List.filled_by(corners.size / 3, i => [u32(3 * i), u32(3 * i + 1), u32(3 * i + 2)])
-  scan = shapes.bare(corners.bytes.map(letter => places[letter - 'A']), triangles)
-  reduce_merged(scan, 3).model.source_vertices
+  shapes.bare(corners.bytes.map(letter => places[letter - 'A']), triangles)
+}
+
+fn merged_sources(corners: Str) -> List<u32> {
+  reduce_merged(lettered(corners), 4).model.source_vertices
 }
 
 test "open edges are only joined if they run opposite ways, and as many run each way" {
   expect merged_sources("ABCBAD") == [0, 1, 2, 5]
   expect merged_sources("ABCABD").size == 6
   expect merged_sources("ABCBADABE").size == 9
+}
+
+test "an edge whose two ends are at one position is never joined" {
+  expect merged_sources("AABAAC") == [0, 2, 3, 5]
+}
+
+test "edges that match are paired in the order of their triangles" {
+  model = reduce_merged(lettered("ABCABDBAEBAF"), 4).model
+  corners = model.mesh.triangles.flat_map(triangle => copy triangle.vertices[..])
+  expect model.mesh.vertices.size == 8
+  expect corners.map(vertex => model.source_vertices[vertex])
+    == [0, 1, 2, 3, 4, 5, 1, 0, 8, 4, 3, 11]
 }
 
 test "vertices that are only near each other aren't merged" {

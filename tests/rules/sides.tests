@@ -42,6 +42,29 @@ test "a wall that would jump over a small piece has no safe collapse, whatever t
   expect reduction.stop == :no_safe_collapse and reduction.model.source_vertices.has(4)
 }
 
+test "a triangle with no area is in no collapse's way" {
+  line = shapes.bare([(0.4, 0.25, -1.0), (0.4, 0.25, -0.5), (0.4, 0.25, 0.01)], [[0, 1, 2]])
+  model = reduce_to(shapes.together(shapes.tent(0.1), line), 0).model
+  expect not model.source_vertices.has(4)
+  expect model.mesh.triangles.size == 3 and model.source_triangles.has(8)
+}
+
+test "no collapse leaves two of its own triangles folded flat on each other" {
+  points = [
+    (0.0, 0.0, 0.0),
+    (2.0, -3.0, 0.0),
+    (-4.0, 2.0, -1.0),
+    (1.0, 4.0, 0.0),
+    (4.0, -1.0, 0.0),
+    (0.0, -4.0, 0.0),
+    (-3.0, 4.0, 0.0),
+  ]
+
+  scan = shapes.bare(points, [[0, 1, 2], [0, 2, 3], [0, 3, 4], [0, 4, 5], [0, 5, 6], [0, 6, 1]])
+  reduction = reduce_to(scan, 0)
+  expect reduction.stop == :no_safe_collapse and reduction.model.mesh.triangles.size == 6
+}
+
 test "a surface that's in the scan twice still gets light, whichever way its double faces" {
   double = each(shapes.ball(8), shapes.turned_over(shapes.ball(8)))
   expect reduce_to(shapes.together(shapes.ball(8), double), 200).stop == :reached_target
