@@ -1,8 +1,6 @@
 // Whether two triangles cross, which they do if their insides meet and they don't lie in one plane.
 import vectors { Vec3, vec3 }
-import ./box_tree { Box3 }
-
-pub type Face = [Vec3<F64>; 3]
+import ./face { Face, normal_of }
 
 pub type Contact =
   // They're apart, only touch, or lie in one plane to within the rounding of their corners.
@@ -39,9 +37,9 @@ pub fn lie_flat(one: Face, other: Face) -> Bool {
 
 // Seen from above the other, it's all outside one of that one's edges.
 fn is_beside(face: Face, other: Face) -> Bool {
-  up = normal(other[0], other[1], other[2])
+  up = normal_of(other)
   for i in 0..3 {
-    if face.all(corner => normal(other[i], other[(i + 1) % 3], corner).dot(up) <= 0.0) {
+    if face.all(corner => normal_of([other[i], other[(i + 1) % 3], corner]).dot(up) <= 0.0) {
       return true
     }
   }
@@ -99,7 +97,7 @@ fn is_in_plane(face: Face, plane: Face) -> Bool {
 
 fn side_as_stored(plane: Face, point: Vec3<F64>) -> Side {
   (b, c, offset) = (plane[1] - plane[0], plane[2] - plane[0], point - plane[0])
-  volume = b.cross(c).dot(offset)
+  volume = normal_of(plane).dot(offset)
   doubt = arithmetic_error * cross_without_signs(b.abs(), c.abs()).dot(offset.abs())
   Int(volume > doubt) - Int(volume < -doubt)
 }
@@ -108,11 +106,11 @@ fn side_as_stored(plane: Face, point: Vec3<F64>) -> Side {
 // changes their volume in proportion to the normal of the other three.
 fn side_despite_rounding(plane: Face, point: Vec3<F64>) -> Side {
   [a, b, c] = plane
-  doubt = normal(a, b, c).abs().dot(point.abs())
-    + normal(point, b, c).abs().dot(a.abs())
-    + normal(a, point, c).abs().dot(b.abs())
-    + normal(a, b, point).abs().dot(c.abs())
-  if normal(a, b, c).dot(point - a).abs() <= storage_error * doubt { return 0 }
+  doubt = normal_of(plane).abs().dot(point.abs())
+    + normal_of([point, b, c]).abs().dot(a.abs())
+    + normal_of([a, point, c]).abs().dot(b.abs())
+    + normal_of([a, b, point]).abs().dot(c.abs())
+  if normal_of(plane).dot(point - a).abs() <= storage_error * doubt { return 0 }
   side_as_stored(plane, point)
 }
 
@@ -121,30 +119,10 @@ fn side_despite_rounding(plane: Face, point: Vec3<F64>) -> Side {
 pub fn clear_side(plane: Face, point: Vec3<F64>) -> Side {
   (b, c, offset) = (plane[1] - plane[0], plane[2] - plane[0], point - plane[0])
   size = (b.length_squared() * c.length_squared() * offset.length_squared()).sqrt()
-  if b.cross(c).dot(offset).abs() <= storage_error * size { return 0 }
+  if normal_of(plane).dot(offset).abs() <= storage_error * size { return 0 }
   side_despite_rounding(plane, point)
 }
 
-pub fn normal(a: Vec3<F64>, b: Vec3<F64>, c: Vec3<F64>) -> Vec3<F64> { (b - a).cross(c - a) }
-
 fn cross_without_signs(a: Vec3<F64>, b: Vec3<F64>) -> Vec3<F64> {
   vec3(a.y * b.z + a.z * b.y, a.z * b.x + a.x * b.z, a.x * b.y + a.y * b.x)
-}
-
-// Every position came from an F32, so nothing is rounded.
-pub fn box_of(face: Face) -> Box3 {
-  Box3.from_points([face[0].to_f32(), face[1].to_f32(), face[2].to_f32()])
-}
-
-// A wider box, which overlaps whatever touches this one to within rounding.
-pub fn with_rounding(box: Box3) -> Box3 { box.expand(rounding_of(box)) }
-
-// Whether it faces along an axis, so that a face can lie on it and only touch its box.
-pub fn is_level(face: Face) -> Bool {
-  box = box_of(face)
-  min(box.size().x, min(box.size().y, box.size().z)) <= rounding_of(box)
-}
-
-fn rounding_of(box: Box3) -> F32 {
-  4.0 * F32.epsilon() * box.low.abs().max(box.high.abs()).max_abs_component()
 }

@@ -1,5 +1,6 @@
 // Distances from a point to a line segment and to a triangle.
 import vectors { Vec3 }
+import ./face { Face, normal_of }
 
 // How far along the segment from `start` to `end` the point nearest to `point` is, from 0 to 1.
 pub fn share_along(point: Vec3<F64>, start: Vec3<F64>, end: Vec3<F64>) -> F64 {
@@ -31,8 +32,9 @@ pub type Facet {
 const edge_margin = 1e-12
 
 // The triangle has to have some area.
-pub fn Facet.new(a: Vec3<F64>, b: Vec3<F64>, c: Vec3<F64>) -> Facet {
-  across = (b - a).cross(c - a)
+pub fn Facet.new(face: Face) -> Facet {
+  [a, b, c] = face
+  across = normal_of(face)
   length = across.length()
   normal = across / length
   Facet {

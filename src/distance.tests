@@ -1,7 +1,7 @@
 import vectors { vec3 }
 
 fn from_triangle_squared(x: F64, y: F64, z: F64) -> F64 {
-  facet = Facet.new(vec3(0.0, 0.0, 0.0), vec3(4.0, 0.0, 0.0), vec3(0.0, 4.0, 0.0))
+  facet = Facet.new([vec3(0.0, 0.0, 0.0), vec3(4.0, 0.0, 0.0), vec3(0.0, 4.0, 0.0)])
   facet.distance_squared(vec3(x, y, z))
 }
 

@@ -50,7 +50,7 @@ pub fn Drift.measure(edit self, fan: Fan, target: Target, deviation: F64, limit:
   @moves.clear()
   for wedge in fan.wedges {
     if wedge.touches(target.vertex) { continue }
-    facet = Facet.new(target.position, wedge.start.position, wedge.end.position)
+    facet = Facet.new([target.position, wedge.start.position, wedge.end.position])
     @landings.push(Landing { triangle: wedge.triangle(), facet })
   }
 

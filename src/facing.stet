@@ -1,5 +1,6 @@
 // Keeps each triangle facing the way that it did, on the surface and in the texture.
 import vectors { Vec3 }
+import ./face { normal_of }
 import ./fan { Fan, Target, Wedge }
 import ./mesh { Mesh, Uv }
 import ./rules { Corners }
@@ -122,7 +123,7 @@ fn Facing.may_stretch(self, fan: Fan, wedge: Wedge, target: Target, up: Vec3<F64
 fn up_from(fan: Fan) -> Vec3<F64> {
   var around = Vec3<F64>.zero()
   for wedge in fan.wedges {
-    around = around + (wedge.start.position - fan.position).cross(wedge.end.position - fan.position)
+    around = around + normal_of([fan.position, wedge.start.position, wedge.end.position])
   }
 
   around.normalize_or_zero()
@@ -138,7 +139,7 @@ fn Shape.of(a: Vec3<F64>, b: Vec3<F64>, c: Vec3<F64>) -> Shape {
 
   Shape {
     corners: proof_only(Corners { a, b, c }),
-    normal: (b - a).cross(c - a),
+    normal: normal_of([a, b, c]),
     longest_edge_squared: max(
       (b - a).length_squared(),
       max((c - b).length_squared(), (a - c).length_squared()),

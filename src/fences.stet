@@ -1,6 +1,6 @@
 // Rules out most of the triangles around a fan at little cost, by looking along one axis.
 import vectors { Vec2, Vec3, vec2 }
-import ./contact { Face }
+import ./face { Face, normal_of }
 import ./fan { Fan }
 
 // One of a fan's outer edges, which has the rest of the fan clearly on its left.
@@ -14,7 +14,7 @@ const least_clearance = 0.01
 
 pub fn Fences.new(fan: Fan) -> Fences {
   first = fan.wedges[0]
-  axis = contact.normal(fan.position, first.start.position, first.end.position).dominant_axis()
+  axis = normal_of([fan.position, first.start.position, first.end.position]).dominant_axis()
   center = seen_along(axis, fan.position)
 
   // On a rim, the last wedge's end is no wedge's start.

@@ -1,7 +1,8 @@
 // Keeps a collapse from pushing triangles through others or past them, however the two are
 // connected.
 import ./box_tree { Box3, BoxTree }
-import ./contact { Face, box_of }
+import ./contact
+import ./face { Face, box_around, box_of, with_rounding }
 import ./fan { Fan, Target }
 import ./fences { Fences }
 import ./surface { Surface }
@@ -92,9 +93,8 @@ pub fn Obstacles.obstruction(self, surface: Surface, fan: Fan, target: Target) -
 // The triangles that a collapse could cross or pass.
 fn Obstacles.near(self, surface: Surface, fan: Fan, sweep: Sweep) -> List<u32> {
   box = box_around(faces_of(fan))
-  var found =
-    @boxes.overlapping(if sweep.needs_margin() { contact.with_rounding(box) } else { box })
-  found.append(surface.spikes.near(contact.with_rounding(box)))
+  var found = @boxes.overlapping(if sweep.needs_margin() { with_rounding(box) } else { box })
+  found.append(surface.spikes.near(with_rounding(box)))
   if found.is_empty() { return found }
 
   fences = Fences.new(fan)
@@ -186,10 +186,4 @@ pub fn stretched_faces(fan: Fan, target: Target) -> List<Face> {
     if wedge.touches(target.vertex) { return none }
     [target.position, wedge.start.position, wedge.end.position]
   })
-}
-
-pub fn box_around(faces: [Face]) -> Box3 {
-  var all = Box3.empty()
-  for face in faces { all = all.union(box_of(face)) }
-  all
 }

@@ -3,8 +3,8 @@
 // All of a thin piece's scan can stay near a surface that has spread over a hole or a notch.
 import vectors { Vec3 }
 import ./box_tree { Box3, BoxTree }
-import ./contact { Face }
 import ./distance { Facet }
+import ./face { Face, middle_of, normal_of }
 import ./fan { Fan, Target, Wedge }
 import ./surface { Surface, no_corner }
 
@@ -60,7 +60,7 @@ pub fn Original.measure(
 
     (start, end) = (wedge.start.position, wedge.end.position)
     survey.triangle = wedge.triangle()
-    _ = try @probe(surface, (target.position + start + end) / 3.0, edit survey)
+    _ = try @probe(surface, middle_of([target.position, start, end]), edit survey)
 
     // The edge to its end is the next wedge's, or an old one, or a rim that Borders measures.
     if not @probe_edge(surface, target.position, start, halvings, edit survey) { return none }
@@ -76,7 +76,7 @@ fn is_folded(fan: Fan) -> Bool {
 }
 
 fn direction(fan: Fan, wedge: Wedge) -> Vec3<F64> {
-  (wedge.start.position - fan.position).cross(wedge.end.position - fan.position).normalize_or_zero()
+  normal_of([fan.position, wedge.start.position, wedge.end.position]).normalize_or_zero()
 }
 
 // Returns false if a point of the edge is beyond the limit.
@@ -129,11 +129,11 @@ fn Original.walk(self, surface: Surface, start: u32, point: Vec3<F64>) -> u32 {
   var triangle = start, entrance = no_corner
   for _ in 0..max_steps {
     [a, b, c] = @face(surface, triangle)
-    normal = (b - a).cross(c - a)
+    normal = normal_of([a, b, c])
     inward = [
-      (b - a).cross(point - a).dot(normal),
-      (c - b).cross(point - b).dot(normal),
-      (a - c).cross(point - c).dot(normal),
+      normal_of([a, b, point]).dot(normal),
+      normal_of([b, c, point]).dot(normal),
+      normal_of([c, a, point]).dot(normal),
     ]
     var side = if inward[1] < inward[0] { 1 } else { 0 }
     if inward[2] < inward[side] { side = 2 }
@@ -157,6 +157,5 @@ fn Original.face(self, surface: Surface, triangle: u32) -> Face {
 }
 
 fn Original.facet(self, surface: Surface, triangle: u32) -> Facet {
-  [a, b, c] = @face(surface, triangle)
-  Facet.new(a, b, c)
+  Facet.new(@face(surface, triangle))
 }

@@ -29,7 +29,7 @@ test "the distance back to the scan is what a plain search finds, and no more th
   var surface = Surface.new(scan), rng = random.new(seed)
   original = Original.new(surface, Obstacles.new(surface).boxes)
   scanned = List.filled_by(scan.triangles.size, triangle => original.face(surface, u32(triangle)))
-  with_area = scanned.filter(face => contact.normal(face[0], face[1], face[2]) != Vec3.zero())
+  with_area = scanned.filter(face => normal_of(face) != Vec3.zero())
   for _ in 0..8 {
     (fan, target) = collapses.draw(surface, edit rng) else continue
     faces = obstacles.stretched_faces(fan, target)

@@ -3,11 +3,9 @@
 // Each keeps its obstruction up to date, from the few triangles that a collapse near it changes.
 // Trying it again each time would be quadratic where a large, flat fan cuts through fine carving.
 import ./box_tree { Box3, BoxTree }
-import ./contact { Face }
+import ./face { Face, box_around, with_rounding }
 import ./fan { Fan, Target }
-import ./obstacles {
-  Crossings, Obstruction, box_around, crossings_between, faces_of, stretched_faces,
-}
+import ./obstacles { Crossings, Obstruction, crossings_between, faces_of, stretched_faces }
 import ./surface { Surface }
 
 data Refusal { target: Target, obstruction: Obstruction }
@@ -31,7 +29,7 @@ pub fn Refusals.new(surface: Surface) -> Refusals {
 
 pub fn Refusals.add(edit self, fan: Fan, target: Target, obstruction: Obstruction) {
   @by_vertex.get_or_insert(fan.center, []).push(Refusal { target, obstruction })
-  @boxes.set(fan.center, contact.with_rounding(box_around(faces_of(fan))))
+  @boxes.set(fan.center, with_rounding(box_around(faces_of(fan))))
 }
 
 // Follows a collapse that the surface has just made, and returns the vertices that it may have

@@ -1,7 +1,7 @@
 // The mesh while it's being reduced, as a table of corners that can be walked around a vertex.
 import graph { UnionFind }
 import vectors { Vec3 }
-import ./contact { Face }
+import ./face { Face, middle_of, normal_of }
 import ./fan { Fan, Target }
 import ./mesh { Mesh, Uv }
 import ./rules
@@ -233,18 +233,11 @@ pub fn Surface.face(self, triangle: u32) -> Face {
 
 pub fn Surface.piece_of(self, triangle: u32) -> u32 { @pieces[@corners[triangle * 3].vertex] }
 
-// It's as long as twice the triangle's area.
-pub fn Surface.normal(self, triangle: u32) -> Vec3<F64> {
-  origin = @position_at(triangle * 3)
-  (@position_at(triangle * 3 + 1) - origin).cross(@position_at(triangle * 3 + 2) - origin)
-}
+pub fn Surface.normal(self, triangle: u32) -> Vec3<F64> { normal_of(@face(triangle)) }
 
 pub fn Surface.has_area(self, triangle: u32) -> Bool { @normal(triangle).length_squared() != 0.0 }
 
-pub fn Surface.middle(self, triangle: u32) -> Vec3<F64> {
-  first = triangle * 3
-  (@position_at(first) + @position_at(first + 1) + @position_at(first + 2)) / 3.0
-}
+pub fn Surface.middle(self, triangle: u32) -> Vec3<F64> { middle_of(@face(triangle)) }
 
 pub fn Surface.is_on_rim(self, vertex: u32) -> Bool { @corners[@vertices[vertex].corner].is_open() }
 

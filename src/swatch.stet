@@ -45,7 +45,7 @@ fn Swatch.to_smear_squared(self, mark: Mark) -> F64? {
   line = if a.uv == b.uv { c.uv - a.uv } else { b.uv - a.uv }
   if line == Vec2.zero() {
     if mark.uv != a.uv { return none }
-    return Facet.new(a.position, b.position, c.position).distance_squared(mark.position)
+    return Facet.new([a.position, b.position, c.position]).distance_squared(mark.position)
   }
 
   if line.cross(mark.uv - a.uv).abs() > rounding * line.length() * (line.length() + a.uv.length()) {

@@ -1,7 +1,8 @@
 // The space that a fan's triangles pass through, as its center slides onto a target.
 import vectors { Vec3, Vec4, vec4 }
 import ./box_tree { Box3 }
-import ./contact { Face, Side }
+import ./contact { Side }
+import ./face { Face, box_of, is_level, normal_of }
 import ./fan { Fan, Target }
 import ./surface { Surface }
 
@@ -36,14 +37,14 @@ pub fn Sweep.new(surface: Surface, fan: Fan, target: Target) -> Sweep {
 
 fn Swing.new(before: Face, target: Vec3<F64>) -> Swing {
   (path, start, end) = (target - before[0], before[1] - before[0], before[2] - before[0])
-  normal = start.cross(end)
+  normal = normal_of(before)
   scale = 1.0 / normal.dot(path)
   Swing {
     before,
     after: [target, before[1], before[2]],
     normal,
     toward: contact.clear_side(before, target),
-    box: contact.box_of(before).expand_to_point(target.to_f32()),
+    box: box_of(before).expand_to_point(target.to_f32()),
     weighers: [normal * scale, end.cross(path) * scale, path.cross(start) * scale],
   }
 }
@@ -53,8 +54,7 @@ pub fn Sweep.is_flat(self) -> Bool { @swings.all(swing => swing.toward == 0) }
 
 // Whether it could pass a triangle that only touches the fan's box.
 pub fn Sweep.needs_margin(self) -> Bool {
-  not @is_flat()
-    and @swings.any(swing => contact.is_level(swing.before) or contact.is_level(swing.after))
+  not @is_flat() and @swings.any(swing => is_level(swing.before) or is_level(swing.after))
 }
 
 // Whether two of the new triangles would lie flat on each other.
@@ -70,7 +70,7 @@ pub fn Sweep.folds_shut(self) -> Bool {
 
 // Whether any of a triangle outside the fan would end up on another side of it.
 pub fn Sweep.passes(self, face: Face, piece: u32) -> Bool {
-  (normal, box) = (normal_of(face), contact.box_of(face))
+  (normal, box) = (normal_of(face), box_of(face))
   for swing in @swings {
     if piece == @piece and swing.folds_onto(face, normal) { return true }
     if swing.toward == 0 { continue }
@@ -142,5 +142,3 @@ fn clipped(polygon: [Vec4<F64>], height: fn(Vec4<F64>) -> F64) -> List<Vec4<F64>
 
   kept
 }
-
-fn normal_of(face: Face) -> Vec3<F64> { contact.normal(face[0], face[1], face[2]) }
