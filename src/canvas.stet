@@ -139,8 +139,7 @@ pub fn Canvas.shift_on(
   island: u32,
   triangle: u32,
 ) -> F64 {
-  is_in_fan = fan.wedges.any(wedge => wedge.triangle() == triangle)
-  if is_in_fan or @islands[triangle] != island { return F64.infinity() }
+  if fan.has_triangle(triangle) or @islands[triangle] != island { return F64.infinity() }
   swatch_of(surface, triangle).shift_of(mark)
 }
 

@@ -48,10 +48,11 @@ pub fn Drift.measure(edit self, fan: Fan, target: Target, deviation: F64, limit:
 
   @landings.clear()
   @moves.clear()
-  for wedge in fan.wedges {
-    if wedge.touches(target.vertex) { continue }
-    facet = Facet.new([target.position, wedge.start.position, wedge.end.position])
-    @landings.push(Landing { triangle: wedge.triangle(), facet })
+  for stretched in fan.stretched(target) {
+    @landings.push(Landing {
+      triangle: stretched.wedge.triangle(),
+      facet: Facet.new(stretched.face),
+    })
   }
 
   (center_triangle, center_squared) = land(@landings, fan.position, deviation * deviation)

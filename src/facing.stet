@@ -122,9 +122,7 @@ fn Facing.may_stretch(self, fan: Fan, wedge: Wedge, target: Target, up: Vec3<F64
 // The way that a fan faces as a whole.
 fn up_from(fan: Fan) -> Vec3<F64> {
   var around = Vec3<F64>.zero()
-  for wedge in fan.wedges {
-    around = around + normal_of([fan.position, wedge.start.position, wedge.end.position])
-  }
+  for wedge in fan.wedges { around = around + normal_of(fan.face(wedge)) }
 
   around.normalize_or_zero()
 }

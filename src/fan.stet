@@ -3,6 +3,7 @@
 // A collapse moves that vertex onto a neighbor, its target. The triangles that touch the target
 // vanish, and the others stretch. So every vertex and uv that's left is one of the scan's own.
 import vectors { Vec3 }
+import ./face { Face }
 import ./mesh { Mesh, Uv }
 import ./rules
 import ./surface { Role, Surface, next, previous, stays_ended }
@@ -30,6 +31,8 @@ pub type Fan {
 pub fn Wedge.triangle(self) -> u32 { @corner / 3 }
 
 pub fn Wedge.touches(self, vertex: u32) -> Bool { @start.vertex == vertex or @end.vertex == vertex }
+
+fn Wedge.face_from(self, center: Vec3<F64>) -> Face { [center, @start.position, @end.position] }
 
 // It's where the scan had its vertex, and the scan gave both of its uvs to that vertex.
 pub spec fn Target.is_in(self, scan: Mesh) -> Bool {
@@ -172,6 +175,34 @@ pub fn Fan.border_count(self) -> Int {
 // The wedges from one of the center's border edges to the other.
 pub fn Fan.side(self, side: Int) -> [Wedge] {
   if side == 0 { @wedges[..@first_side_size] } else { @wedges[@first_side_size..] }
+}
+
+pub fn Fan.face(self, wedge: Wedge) -> Face { wedge.face_from(@position) }
+
+pub fn Fan.faces(self) -> List<Face> { @wedges.map(wedge => @face(wedge)) }
+
+// A triangle that a collapse leaves: the wedge that it is now, and the face that it would become.
+pub data Stretched { wedge: Wedge, face: Face }
+
+pub type Stretching { wedges: [Wedge], target: Target, index: Size = 0 }
+
+// The triangles that a collapse would leave in the fan's place, in the order of their wedges.
+pub fn Fan.stretched(self, target: Target) -> Stretching { Stretching { wedges: @wedges, target } }
+
+pub fn Fan.stretched_faces(self, target: Target) -> List<Face> {
+  @stretched(target).map(stretched => stretched.face)
+}
+
+pub Stretching is Iterator {
+  fn next(edit self) -> Stretched? {
+    loop {
+      wedge = try @wedges.get(@index)
+      @index += 1
+      if not wedge.touches(@target.vertex) {
+        return Stretched { wedge, face: wedge.face_from(@target.position) }
+      }
+    }
+  }
 }
 
 // Whether the surface would still be connected in the same way, with the same pieces, holes, seams

@@ -1,3 +1,4 @@
+import arrays
 import random
 import ./mesh { Mesh }
 import ./model { Model }
@@ -22,6 +23,19 @@ fn collapse_at_random(scan: Mesh, seed: u32) -> Mesh {
 test "no run of collapses changes how a mesh is connected" (shape: Shape, seed: u32) {
   scan = shapes.damaged(shape.mesh(6), seed)
   expect connections.of(collapse_at_random(scan, seed)) == connections.of(scan)
+}
+
+test "the stretched triangles are the ones that a collapse leaves" (shape: Shape, seed: u32) {
+  var surface = Surface.new(shapes.damaged(shape.mesh(5), seed)), rng = random.new(seed)
+  for _ in 0..30 {
+    (fan, target) = collapses.draw(surface, edit rng) else continue
+    surface.collapse(fan, target)
+    left = fan.wedges.filter(wedge => surface.triangles.is_alive[wedge.triangle()])
+    expect fan.stretched(target).list() == left.map(wedge => {
+      corners = [wedge.corner, next(wedge.corner), previous(wedge.corner)]
+      Stretched { wedge, face: arrays.map(corners, corner => surface.position_at(corner)) }
+    })
+  }
 }
 
 test "a sheet shrinks to one triangle and no further" (seed: u32) {

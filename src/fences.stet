@@ -13,8 +13,7 @@ pub type Fences { axis: Int, all: List<Fence> }
 const least_clearance = 0.01
 
 pub fn Fences.new(fan: Fan) -> Fences {
-  first = fan.wedges[0]
-  axis = normal_of([fan.position, first.start.position, first.end.position]).dominant_axis()
+  axis = normal_of(fan.face(fan.wedges[0])).dominant_axis()
   center = seen_along(axis, fan.position)
 
   // On a rim, the last wedge's end is no wedge's start.

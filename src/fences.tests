@@ -1,4 +1,4 @@
-import ./obstacles { crossings_between, faces_of, stretched_faces }
+import ./obstacles { crossings_between }
 import ./surface { Surface }
 import ./sweep { Sweep }
 import /tests/collapses
@@ -13,7 +13,7 @@ test "no collapse of a fan could cross or pass a face that's kept out" (wall: Wa
     fan = collapses.fan_at(surface, vertex)
     (fences, target) = (Fences.new(fan), fan.targets[seed % fan.targets.size])
     sweep = Sweep.new(surface, fan, target)
-    faces = faces_of(fan) + stretched_faces(fan, target)
+    faces = fan.faces() + fan.stretched_faces(target)
     for triangle in 0..u32(surface.triangles.count) {
       face = surface.face(triangle)
       if not fences.keep_out(face) { continue }

@@ -72,16 +72,16 @@ pub type Obstruction =
 pub fn Obstacles.obstruction(self, surface: Surface, fan: Fan, target: Target) -> Obstruction? {
   // A collapse that crosses nothing has no excess, and where nothing crosses yet, every other does.
   spec nearby = @near(surface, fan, Sweep.new(surface, fan, target))
-  spec crosses_nothing = has_room(stretched_faces(fan, target), nearby, surface)
+  spec crosses_nothing = has_room(fan.stretched_faces(target), nearby, surface)
 
   claim if crosses_nothing { result is not some(:excess(_)) }
-  claim if result is none and has_room(faces_of(fan), nearby, surface) { crosses_nothing }
+  claim if result is none and has_room(fan.faces(), nearby, surface) { crosses_nothing }
 
   sweep = Sweep.new(surface, fan, target)
   near = @near(surface, fan, sweep)
-  after = crossings_of(stretched_faces(fan, target), near, surface)
+  after = crossings_of(fan.stretched_faces(target), near, surface)
   if after.count > 0 {
-    excess = after.minus(crossings_of(faces_of(fan), near, surface))
+    excess = after.minus(crossings_of(fan.faces(), near, surface))
     if excess.is_any() { return :excess(excess) }
   }
 
@@ -92,7 +92,7 @@ pub fn Obstacles.obstruction(self, surface: Surface, fan: Fan, target: Target) -
 
 // The triangles that a collapse could cross or pass.
 fn Obstacles.near(self, surface: Surface, fan: Fan, sweep: Sweep) -> List<u32> {
-  box = box_around(faces_of(fan))
+  box = box_around(fan.faces())
   var found = @boxes.overlapping(if sweep.needs_margin() { with_rounding(box) } else { box })
   found.append(surface.spikes.near(with_rounding(box)))
   if found.is_empty() { return found }
@@ -111,7 +111,7 @@ fn find_passed(sweep: Sweep, near: [u32], surface: Surface, fan: Fan) -> u32? {
     piece = surface.piece_of(triangle)
     if cut_pieces.has(piece) or not sweep.passes(surface.face(triangle), piece) { continue }
 
-    faces = faces_of(fan)
+    faces = fan.faces()
     of_piece = near.filter(other => surface.piece_of(other) == piece)
     if not of_piece.any(other => cuts(faces, [surface.face(other)])) { return triangle }
     cut_pieces.push(piece)
@@ -174,16 +174,4 @@ fn Crossings.add(edit self, face: Face, others: [Face], boxes: [Box3]) {
     if found is not :clear { @count += 1 }
     if found is :deep { @deep_count += 1 }
   }
-}
-
-pub fn faces_of(fan: Fan) -> List<Face> {
-  fan.wedges.map(wedge => [fan.position, wedge.start.position, wedge.end.position])
-}
-
-// The faces that a collapse would leave in a fan's place.
-pub fn stretched_faces(fan: Fan, target: Target) -> List<Face> {
-  fan.wedges.filter_map(wedge => {
-    if wedge.touches(target.vertex) { return none }
-    [target.position, wedge.start.position, wedge.end.position]
-  })
 }

@@ -5,7 +5,7 @@ import vectors { Vec3 }
 import ./box_tree { Box3, BoxTree }
 import ./distance { Facet }
 import ./face { Face, middle_of, normal_of }
-import ./fan { Fan, Target, Wedge }
+import ./fan { Fan, Stretched, Target, Wedge }
 import ./surface { Surface, no_corner }
 
 // The scan's triangles, as the surface had them at first. It still has each vertex's position.
@@ -52,18 +52,16 @@ pub fn Original.measure(
 
   halvings = if is_folded(fan) { max_halvings } else { 0 }
   var survey = Survey { worst: deviation, limit, triangle: 0 }
-  for wedge in fan.wedges {
+  for stretched in fan.stretched(target) {
     invariant identical(survey.limit, limit)
     invariant if deviation <= limit { deviation <= survey.worst <= limit }
 
-    if wedge.touches(target.vertex) { continue }
-
-    (start, end) = (wedge.start.position, wedge.end.position)
+    Stretched { wedge, face } = stretched
     survey.triangle = wedge.triangle()
-    _ = try @probe(surface, middle_of([target.position, start, end]), edit survey)
+    _ = try @probe(surface, middle_of(face), edit survey)
 
     // The edge to its end is the next wedge's, or an old one, or a rim that Borders measures.
-    if not @probe_edge(surface, target.position, start, halvings, edit survey) { return none }
+    if not @probe_edge(surface, face[0], face[1], halvings, edit survey) { return none }
   }
 
   survey.worst
@@ -75,9 +73,7 @@ fn is_folded(fan: Fan) -> Bool {
   fan.wedges[1..].any(wedge => direction(fan, wedge).dot(first) < 0.5)
 }
 
-fn direction(fan: Fan, wedge: Wedge) -> Vec3<F64> {
-  normal_of([fan.position, wedge.start.position, wedge.end.position]).normalize_or_zero()
-}
+fn direction(fan: Fan, wedge: Wedge) -> Vec3<F64> { normal_of(fan.face(wedge)).normalize_or_zero() }
 
 // Returns false if a point of the edge is beyond the limit.
 fn Original.probe_edge(

@@ -32,7 +32,7 @@ test "the distance back to the scan is what a plain search finds, and no more th
   with_area = scanned.filter(face => normal_of(face) != Vec3.zero())
   for _ in 0..8 {
     (fan, target) = collapses.draw(surface, edit rng) else continue
-    faces = obstacles.stretched_faces(fan, target)
+    faces = fan.stretched_faces(target)
     found = original.measure(surface, fan, target, 0.0, F64.infinity()) else panic("no limit")
     expect plain_distance(scanned, faces, 2) - 1e-9 <= found
     expect found <= plain_distance(with_area, faces, 64) + 1e-9

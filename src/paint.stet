@@ -104,10 +104,13 @@ pub fn Paint.measure(
   @patches.clear()
   @moves.clear()
   for wedge in fan.wedges {
-    (triangle, island) = (wedge.triangle(), @canvas.islands[wedge.triangle()])
-    @line_up(@first_samples[triangle], island)
-    if wedge.touches(target.vertex) { continue }
-    @patches.push(Patch { triangle, island, swatch: stretched_swatch(surface, fan, wedge, target) })
+    @line_up(@first_samples[wedge.triangle()], @canvas.islands[wedge.triangle()])
+  }
+
+  for stretched in fan.stretched(target) {
+    triangle = stretched.wedge.triangle()
+    swatch = stretched_swatch(surface, fan, stretched.wedge, target)
+    @patches.push(Patch { triangle, island: @canvas.islands[triangle], swatch })
   }
 
   // What held back one of a vertex's collapses usually holds back the others, and needs no search.

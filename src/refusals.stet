@@ -5,7 +5,7 @@
 import ./box_tree { Box3, BoxTree }
 import ./face { Face, box_around, with_rounding }
 import ./fan { Fan, Target }
-import ./obstacles { Crossings, Obstruction, crossings_between, faces_of, stretched_faces }
+import ./obstacles { Crossings, Obstruction, crossings_between }
 import ./surface { Surface }
 
 data Refusal { target: Target, obstruction: Obstruction }
@@ -29,7 +29,7 @@ pub fn Refusals.new(surface: Surface) -> Refusals {
 
 pub fn Refusals.add(edit self, fan: Fan, target: Target, obstruction: Obstruction) {
   @by_vertex.get_or_insert(fan.center, []).push(Refusal { target, obstruction })
-  @boxes.set(fan.center, with_rounding(box_around(faces_of(fan))))
+  @boxes.set(fan.center, with_rounding(box_around(fan.faces())))
 }
 
 // Follows a collapse that the surface has just made, and returns the vertices that it may have
@@ -42,7 +42,7 @@ pub fn Refusals.update(edit self, surface: Surface, fan: Fan, target: Target) ->
     @forget(wedge.end.vertex)
   }
 
-  change = Change { removed: faces_of(fan), added: stretched_faces(fan, target) }
+  change = Change { removed: fan.faces(), added: fan.stretched_faces(target) }
   var freed = List<u32>()
   for vertex in @boxes.overlapping(box_around(change.removed)) {
     if @is_freed_by(change, fan, surface, vertex) { freed.push(vertex) }
@@ -68,12 +68,12 @@ fn Refusals.is_freed_by(
   vertex: u32,
 ) -> Bool {
   @fan.load(surface, vertex)
-  on_fan = change.effect_on(faces_of(@fan))
+  on_fan = change.effect_on(@fan.faces())
   edit refusals = @by_vertex.get(vertex) else panic("only a vertex with refusals has a box")
   for edit refusal in refusals {
     match refusal.obstruction {
       :excess(was) => {
-        excess = was.plus(change.effect_on(stretched_faces(@fan, refusal.target))).minus(on_fan)
+        excess = was.plus(change.effect_on(@fan.stretched_faces(refusal.target))).minus(on_fan)
         if not excess.is_any() { return true }
         refusal.obstruction = :excess(excess)
       }
@@ -81,7 +81,7 @@ fn Refusals.is_freed_by(
         // It has moved, or its piece now cuts through the vertex's fan.
         if changed.has_triangle(triangle) { return true }
         is_its_piece = surface.piece_of(triangle) == surface.pieces[changed.center]
-        if is_its_piece and obstacles.cuts(change.added, faces_of(@fan)) { return true }
+        if is_its_piece and obstacles.cuts(change.added, @fan.faces()) { return true }
       }
     }
   }

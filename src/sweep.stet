@@ -27,21 +27,18 @@ const touching_weight = 1e-7
 const weight_rounding = 1e-14
 
 pub fn Sweep.new(surface: Surface, fan: Fan, target: Target) -> Sweep {
-  swings = fan.wedges.filter_map(wedge => {
-    if wedge.touches(target.vertex) { return none }
-    Swing.new([fan.position, wedge.start.position, wedge.end.position], target.position)
-  })
-
+  swings = fan.stretched(target).map(each => Swing.new(fan.face(each.wedge), each.face))
   Sweep { piece: surface.pieces[fan.center], swings }
 }
 
-fn Swing.new(before: Face, target: Vec3<F64>) -> Swing {
+fn Swing.new(before: Face, after: Face) -> Swing {
+  target = after[0]
   (path, start, end) = (target - before[0], before[1] - before[0], before[2] - before[0])
   normal = normal_of(before)
   scale = 1.0 / normal.dot(path)
   Swing {
     before,
-    after: [target, before[1], before[2]],
+    after,
     normal,
     toward: contact.clear_side(before, target),
     box: box_of(before).expand_to_point(target.to_f32()),
