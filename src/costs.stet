@@ -46,7 +46,7 @@ pub fn Costs.least(self, surface: Surface, source: u32) -> F64 {
   var least = F64.infinity()
   for corner in surface.around(source) {
     least = min(least, @of(surface, source, surface.corners[next(corner)].vertex))
-    if surface.corners[previous(corner)].is_open() {
+    if not surface.corners[previous(corner)].has_twin() {
       least = min(least, @of(surface, source, surface.corners[previous(corner)].vertex))
     }
   }

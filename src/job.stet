@@ -187,7 +187,7 @@ fn Job.prefetch_beyond_fan(self) {
   for wedge in @fan.wedges {
     @obstacles.boxes.prefetch_near(wedge.triangle())
     edge = @surface.corners[next(wedge.corner)]
-    if edge.is_open() { continue }
+    if not edge.has_twin() { continue }
 
     far = @surface.corners[previous(edge.twin)]
     @surface.vertices.prefetch(far.vertex)

@@ -3,6 +3,7 @@
 // Going by positions alone would weld objects that touch. An edge that has both of its triangles
 // needs no other, and one that's open takes just one partner.
 import graph { UnionFind }
+import ./edges { edges_of, ends_of, pair_key }
 import ./mesh { Mesh, Point }
 import ./rules
 
@@ -14,7 +15,12 @@ pub data Joins {
 }
 
 // Its ends are in the order of their places. An upward one runs from `low` to `high`.
-data Edge { low: u32, high: u32, is_upward: Bool, order: Int }
+data OpenEdge {
+  low: u32,
+  high: u32,
+  is_upward: Bool,
+  places_key: Int,  // It's the same for edges that match.
+}
 
 // `scan` has to have been validated.
 pub fn find(scan: Mesh) -> Joins {
@@ -35,12 +41,16 @@ pub fn find(scan: Mesh) -> Joins {
 
     matching = edges[start..end]
     if 2 * matching.count(edge => edge.is_upward) == matching.size {
-      for index in 0..matching.size / 2 {
-        invariant if scan.has_meaning() { joins_only_copies(joined, scan) }
+      // The first each way are paired, then the second each way, and so on.
+      var up = 0
+      for down in matching {
+        invariant up >= 0 and if scan.has_meaning() { joins_only_copies(joined, scan) }
 
-        (down, up) = (matching[index], matching[matching.size / 2 + index])
-        _ = joined.union(down.low, up.low)
-        _ = joined.union(down.high, up.high)
+        if down.is_upward { continue }
+        while not matching[up].is_upward { up += 1 }
+        _ = joined.union(down.low, matching[up].low)
+        _ = joined.union(down.high, matching[up].high)
+        up += 1
       }
     } else if matching.size > 1 {
       for edge in matching { unjoined.extend([edge.low, edge.high]) }
@@ -61,51 +71,38 @@ spec fn joins_only_copies(joined: UnionFind, scan: Mesh) -> Bool {
   }
 }
 
-fn Edge.matches(self, other: Edge, scan: Mesh) -> Bool {
+fn OpenEdge.matches(self, other: OpenEdge, scan: Mesh) -> Bool {
   scan.vertices[@low] == scan.vertices[other.low]
     and scan.vertices[@high] == scan.vertices[other.high]
 }
 
-// Those that match are together, the downward ones first, and then in the order of their triangles.
+// Those that match are together, in the order of their triangles.
 // An edge with no length runs neither way, and is left out.
-fn open_edges(scan: Mesh) -> List<Edge> {
+fn open_edges(scan: Mesh) -> List<OpenEdge> {
   places = number_positions(scan)
-  var edges = List<Edge>()
+  var edges = List<OpenEdge>()
   for corner, is_open in find_open(scan) {
-    (from, to) = ends_of(scan, corner)
+    (from, to) = ends_of(scan, u32(corner))
     if not is_open or places[from] == places[to] { continue }
 
     is_upward = places[from] < places[to]
     (low, high) = if is_upward { (from, to) } else { (to, from) }
-    order = 2 * (Int(places[low]) * places.size + places[high]) + Int(is_upward)
-    edges.push(Edge { low, high, is_upward, order })
+    places_key = pair_key(places[low], places[high], places.size)
+    edges.push(OpenEdge { low, high, is_upward, places_key })
   }
 
-  edges.sort_by_int(edge => edge.order)
+  edges.sort_by_int(edge => edge.places_key)
   edges
 }
 
-// For each corner, whether no other triangle has the edge from it to the next, going by indexes.
+// For each corner, whether its edge is open.
 fn find_open(scan: Mesh) -> List<Bool> {
-  var keys = List.filled_by(3 * scan.triangles.size, corner => {
-    (from, to) = ends_of(scan, corner)
-    (Int(min(from, to)) * scan.vertices.size + max(from, to), corner)
-  })
-
-  keys.sort_by_int(((key, _)) => key)
-  var is_open = List.filled(keys.size, true)
-  for index in 1..keys.size {
-    if keys[index].0 != keys[index - 1].0 { continue }
-    is_open[keys[index].1] = false
-    is_open[keys[index - 1].1] = false
+  var is_open = List.filled(3 * scan.triangles.size, false)
+  for edge in edges_of(scan) {
+    if edge is :open(corner) { is_open[corner] = true }
   }
 
   is_open
-}
-
-fn ends_of(scan: Mesh, corner: Int) -> (u32, u32) {
-  vertices = scan.triangles[corner / 3].vertices
-  (vertices[corner % 3], vertices[(corner + 1) % 3])
 }
 
 // Gives each vertex a number, its place, which only its copies share.

@@ -110,9 +110,9 @@ fn fine_length(surface: Surface) -> F64 {
 // vertex has many fans.
 fn find_sharp_corners(surface: Surface) -> List<u32> {
   var sharp = List<u32>(), is_seen = List.filled(surface.corners.size, false)
-  for must_be_open in [true, false] {  // A walk around an open fan has to start at its beginning.
+  for must_lack_twin in [true, false] {  // A fan with two ends is walked from the first.
     for start in 0..u32(surface.corners.size) {
-      if is_seen[start] or (must_be_open and not surface.corners[start].is_open()) { continue }
+      if is_seen[start] or (must_lack_twin and surface.corners[start].has_twin()) { continue }
 
       var angle = 0.0
       for corner in surface.walk_from(start) {

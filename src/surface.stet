@@ -1,6 +1,7 @@
 // The mesh while it's being reduced, as a table of corners that can be walked around a vertex.
 import graph { UnionFind }
 import vectors { Vec3 }
+import ./edges { edges_of }
 import ./face { Face, middle_of, normal_of }
 import ./fan { Fan, Target }
 import ./mesh { Mesh, Uv }
@@ -19,7 +20,7 @@ pub table Role | can_move: Bool | can_be_target: Bool {
   unused       | false          | false  // It's in no triangle.
 }
 
-// `corner` is where a walk around the vertex starts. On a rim, it's the one whose edge is open.
+// `corner` is where a walk around the vertex starts. On a rim, it's the one that has no twin.
 pub data Vertex { position: Vec3<F64>, corner: u32, role: Role }
 
 // Triangle t has the corners 3t to 3t + 2. A corner also stands for the edge from it to the next
@@ -65,7 +66,8 @@ pub spec fn Surface.is_unflipped(self, triangle: Int) -> Bool {
     and rules.is_unflipped(@scan, triangle, a.vertex, b.vertex, c.vertex)
 }
 
-pub fn Corner.is_open(self) -> Bool { @twin == no_corner }
+// It has none if its edge is open or flawed.
+pub fn Corner.has_twin(self) -> Bool { @twin != no_corner }
 
 pub fn next(corner: u32) -> u32 {
   if corner % 3 == 2 { corner - 2 } else { corner + 1 }
@@ -96,7 +98,7 @@ pub fn Surface.new(scan: Mesh, flaws: [u32] = []) -> Surface {
   }
 
   for vertex in flaws { surface.vertices[vertex].role = :set_aside }
-  surface.pair_edges()
+  surface.pair_edges(scan)
   surface.set_aside_triangles_without_area()
   surface.set_aside_touching_rims()
   surface.set_aside_spikes()
@@ -113,34 +115,17 @@ fn find_pieces(scan: Mesh) -> List<u32> {
   List.filled_by(scan.vertices.size, vertex => u32(joined.find(vertex)))
 }
 
-// Finds each edge's twin. An edge that has over two triangles, or two that face opposite ways, is
-// set aside.
-fn Surface.pair_edges(edit self) {
-  var edges = List.filled_by(@corners.size, corner => (@edge_key(u32(corner)), u32(corner)))
-  edges.sort_by_int(((key, _)) => key)
-
-  var start = 0
-  while start < edges.size {
-    (key, first) = edges[start]
-    var end = start + 1
-    while end < edges.size and edges[end].0 == key { end += 1 }
-
-    (_, last) = edges[end - 1]
-    if end - start == 2 and @corners[first].vertex != @corners[last].vertex {
-      @join(first, last)
-    } else if end - start > 1 {
-      @set_aside(first)
-      @set_aside(next(first))
+fn Surface.pair_edges(edit self, scan: Mesh) {
+  for edge in edges_of(scan) {
+    match edge {
+      :open(_) => {}
+      :shared(corner, twin) => @join(corner, twin)
+      :flawed(corner) => {
+        @set_aside(corner)
+        @set_aside(next(corner))
+      }
     }
-
-    start = end
   }
-}
-
-// A number that's the same for an edge in both of its directions.
-fn Surface.edge_key(self, corner: u32) -> Int {
-  (from, to) = (@corners[corner].vertex, @corners[next(corner)].vertex)
-  Int(min(from, to)) * @vertices.size + max(from, to)
 }
 
 fn Surface.join(edit self, edge: u32, twin: u32) {
@@ -166,7 +151,7 @@ fn Surface.set_aside_triangles_without_area(edit self) {
 fn Surface.set_aside_touching_rims(edit self) {
   var spots = List<Spot>()
   for corner in 0..u32(@corners.size) {
-    if not @corners[corner].is_open() { continue }
+    if @corners[corner].has_twin() { continue }
 
     position = @position_at(corner)
     reach = touching_share * (@position_at(next(corner)) - position).length()
@@ -191,7 +176,7 @@ fn Surface.assign_roles(edit self) {
   for index, corner in @corners {
     corner_counts[corner.vertex] += 1
     edit vertex = @vertices[corner.vertex]
-    if vertex.corner == no_corner or corner.is_open() { vertex.corner = u32(index) }
+    if vertex.corner == no_corner or not corner.has_twin() { vertex.corner = u32(index) }
   }
 
   for vertex, corner_count in corner_counts {
@@ -239,7 +224,9 @@ pub fn Surface.has_area(self, triangle: u32) -> Bool { @normal(triangle).length_
 
 pub fn Surface.middle(self, triangle: u32) -> Vec3<F64> { middle_of(@face(triangle)) }
 
-pub fn Surface.is_on_rim(self, vertex: u32) -> Bool { @corners[@vertices[vertex].corner].is_open() }
+pub fn Surface.is_on_rim(self, vertex: u32) -> Bool {
+  not @corners[@vertices[vertex].corner].has_twin()
+}
 
 // Whether the triangles on an edge's two sides give either of its ends different uvs.
 pub fn Surface.is_seam(self, edge: u32) -> Bool {
@@ -248,7 +235,9 @@ pub fn Surface.is_seam(self, edge: u32) -> Bool {
   @corners[edge].uv != @corners[next(twin)].uv or @corners[next(edge)].uv != @corners[twin].uv
 }
 
-pub fn Surface.is_border(self, edge: u32) -> Bool { @corners[edge].is_open() or @is_seam(edge) }
+pub fn Surface.is_border(self, edge: u32) -> Bool {
+  not @corners[edge].has_twin() or @is_seam(edge)
+}
 
 pub type Walk { corners: [Corner], start: u32, current: u32 }
 
@@ -360,7 +349,7 @@ fn Surface.mend_start(edit self, corner: u32) {
 
   var start = corner
   if @is_on_rim(vertex) {
-    while not @corners[start].is_open() { start = next(@corners[start].twin) }
+    while @corners[start].has_twin() { start = next(@corners[start].twin) }
   }
 
   @vertices[vertex].corner = start
