@@ -255,7 +255,7 @@ No real scan has been tried.
 |-|-|
 | reducer.stet | The interface, and the main loop |
 | src/job.stet | One step of a reduction, which uses the other modules in src/ |
-| src/drift.stet, src/original.stet | The deviation, from the scan to the model and back |
+| src/scan_to_model.stet, src/model_to_scan.stet | The deviation, from the scan to the model and back |
 | src/obstacles.stet, src/sweep.stet | What a collapse would cross, or pass on the way |
 | src/joins.stet, src/copies.stet | Merging the copies of a vertex, before the reduction starts |
 | src/rules.stet | The geometry that the claims are stated in |

@@ -1,15 +1,15 @@
 // One reduction, which goes a step at a time, and has a sound surface after each.
 import ./borders { Borders }
 import ./costs { Costs }
-import ./drift { Drift }
 import ./facing { Facing }
 import ./fan { Fan, Target }
 import ./mesh { Mesh }
+import ./model_to_scan { ModelToScan }
 import ./obstacles { Obstacles }
-import ./original { Original }
 import ./paint { Paint }
 import ./queue { Entry, Queue }
 import ./refusals { Refusals }
+import ./scan_to_model { ScanToModel }
 import ./surface { Surface, next, previous }
 
 pub type Job {
@@ -18,8 +18,9 @@ pub type Job {
   pub readonly max_paint_shift: F64,
   pub readonly deviation: F64 = 0.0,
   pub readonly paint_shift: F64 = 0.0,
-  drift: Drift,
-  original: Original,
+  // These measure the two directions of the deviation.
+  scan_to_model: ScanToModel,
+  model_to_scan: ModelToScan,
   paint: Paint?,  // It's none if there's no texture, or once the shift is infinite.
   costs: Costs,
   facing: Facing,
@@ -69,8 +70,8 @@ pub fn Job.new(
   var job = Job {
     max_error,
     max_paint_shift,
-    drift: Drift.new(surface),
-    original: Original.new(surface, obstacles.boxes),
+    scan_to_model: ScanToModel.new(surface),
+    model_to_scan: ModelToScan.new(surface, obstacles.boxes),
     paint: if scan.uvs.is_empty() { none } else { Paint.new(surface) },
     costs: Costs.new(surface),
     facing: Facing.new(surface),
@@ -106,8 +107,8 @@ pub fn Job.step(edit self) {
     Facing.is_kept(_, fan, target) returned true
       and Fan.keeps_connections(fan, _, target) returned true
       and Borders.gap_without(_, fan) returned some(_)
-      and Drift.measure(_, fan, target) returned some(_)
-      and Original.measure(_, _, fan, target) returned some(_)
+      and ScanToModel.measure(_, fan, target) returned some(_)
+      and ModelToScan.measure(_, _, fan, target) returned some(_)
       and Job.paint_shift_after(_, target) returned some(_)
       and Obstacles.obstruction(_, _, fan, target) returned none
       and Borders.remove_center(_, fan) returned _
@@ -172,8 +173,8 @@ fn Job.prefetch_fan(self) {
     @costs.prefetch(wedge.start.vertex)
     @queue.prefetch(wedge.start.vertex)
     @facing.prefetch(wedge.triangle())
-    @drift.prefetch(wedge.triangle())
-    @original.prefetch(wedge.triangle())
+    @scan_to_model.prefetch(wedge.triangle())
+    @model_to_scan.prefetch(wedge.triangle())
     @obstacles.boxes.prefetch(wedge.triangle())
     @surface.pieces.prefetch(wedge.start.vertex)
     if @paint is some(paint) { paint.prefetch(wedge.triangle()) }
@@ -218,8 +219,9 @@ fn Job.movement_if_allowed(edit self, target: Target) -> Movement? {
   is_paint_first = @max_paint_shift < @max_error
   var movement = Movement { deviation: max(@deviation, border_gap), paint_shift: @paint_shift }
   if is_paint_first { movement.paint_shift = try @paint_shift_after(target) }
-  movement.deviation = try @drift.measure(@fan, target, movement.deviation, @max_error)
-  movement.deviation = try @original.measure(@surface, @fan, target, movement.deviation, @max_error)
+  movement.deviation = try @scan_to_model.measure(@fan, target, movement.deviation, @max_error)
+  movement.deviation =
+    try @model_to_scan.measure(@surface, @fan, target, movement.deviation, @max_error)
   if not is_paint_first { movement.paint_shift = try @paint_shift_after(target) }
 
   // This comes last, so that a refusal is only kept up to date if nothing else holds it back.
@@ -244,7 +246,7 @@ fn Job.collapse(edit self, target: Target) {
   proved require @fan.is_in(@surface) and target.is_in(@surface.scan)
   proved require @fan.flips_nothing(@surface.scan, target.vertex)
 
-  @drift.accept(@fan)
+  @scan_to_model.accept(@fan)
   @borders.remove_center(@fan)
   @costs.merge(@surface, @fan.center, target.vertex)
   @surface.collapse(@fan, target)

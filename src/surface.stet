@@ -1,6 +1,7 @@
 // The mesh while it's being reduced, as a table of corners that can be walked around a vertex.
 import graph { UnionFind }
 import vectors { Vec3 }
+import ./coincident { Spot }
 import ./edges { edges_of }
 import ./face { Face, middle_of, normal_of }
 import ./fan { Fan, Target }
@@ -8,7 +9,6 @@ import ./mesh { Mesh, Uv }
 import ./rules
 import ./spikes { Spikes }
 import ./survivors { Survivors }
-import ./touching { Spot }
 
 // What a vertex may do. A border is an open rim or a texture seam.
 pub table Role | can_move: Bool | can_be_target: Bool {
@@ -31,7 +31,7 @@ pub const no_corner = u32.max_value()
 
 // Two rim vertices are at the same place if they're this close, as a share of the shorter of the
 // edges that leave them. Copies of a vertex often differ by rounding.
-const touching_share = 0.01
+const coincident_share = 0.01
 
 pub type Surface {
   pub readonly vertices: List<Vertex>,
@@ -100,7 +100,7 @@ pub fn Surface.new(scan: Mesh, flaws: [u32] = []) -> Surface {
   for vertex in flaws { surface.vertices[vertex].role = :set_aside }
   surface.pair_edges(scan)
   surface.set_aside_triangles_without_area()
-  surface.set_aside_touching_rims()
+  surface.set_aside_coincident_rims()
   surface.set_aside_spikes()
   surface.assign_roles()
   surface
@@ -148,17 +148,17 @@ fn Surface.set_aside_triangles_without_area(edit self) {
 
 // Rim vertices at the same place may be two sides of a seam, which would crack if they moved
 // separately, or two surfaces, which mustn't be welded. Leaving them alone is right for both.
-fn Surface.set_aside_touching_rims(edit self) {
+fn Surface.set_aside_coincident_rims(edit self) {
   var spots = List<Spot>()
   for corner in 0..u32(@corners.size) {
     if @corners[corner].has_twin() { continue }
 
     position = @position_at(corner)
-    reach = touching_share * (@position_at(next(corner)) - position).length()
+    reach = coincident_share * (@position_at(next(corner)) - position).length()
     spots.push(Spot { corner, position, reach })
   }
 
-  for corner in touching.find(spots) { @set_aside(corner) }
+  for corner in coincident.find(spots) { @set_aside(corner) }
 }
 
 // A fan that had one of a spike's triangles would be as long, and near every other spike.

@@ -1,4 +1,4 @@
-// Measures how far the surface has grown away from the scan, which is the way back from Drift's.
+// Measures the deviation from the model back to the scan. ScanToModel measures the other way.
 //
 // All of a thin piece's scan can stay near a surface that has spread over a hole or a notch.
 import vectors { Vec3 }
@@ -9,7 +9,7 @@ import ./fan { Fan, Stretched, Target, Wedge }
 import ./surface { Surface, no_corner }
 
 // The scan's triangles, as the surface had them at first. It still has each vertex's position.
-pub type Original { corners: List<Link>, boxes: BoxTree<Box3> }
+pub type ModelToScan { corners: List<Link>, boxes: BoxTree<Box3> }
 
 data Link { vertex: u32, twin: u32 }
 
@@ -31,16 +31,16 @@ const max_steps = 64
 
 // `boxes` are around the triangles of a surface that has had no collapse. Leaving out its flaws can
 // only raise a distance.
-pub fn Original.new(surface: Surface, take boxes: BoxTree<Box3>) -> Original {
+pub fn ModelToScan.new(surface: Surface, take boxes: BoxTree<Box3>) -> ModelToScan {
   corners = surface.corners.map(corner => Link { vertex: corner.vertex, twin: corner.twin })
-  Original { corners, boxes }
+  ModelToScan { corners, boxes }
 }
 
-pub fn Original.prefetch(self, triangle: u32) { @corners.prefetch(triangle * 3) }
+pub fn ModelToScan.prefetch(self, triangle: u32) { @corners.prefetch(triangle * 3) }
 
 // Returns a distance from the scan that the middle of no triangle or edge would pass after a
 // collapse, given one that none does now. It returns none as soon as a point is beyond `limit`.
-pub fn Original.measure(
+pub fn ModelToScan.measure(
   self,
   surface: Surface,
   fan: Fan,
@@ -76,7 +76,7 @@ fn is_folded(fan: Fan) -> Bool {
 fn direction(fan: Fan, wedge: Wedge) -> Vec3<F64> { normal_of(fan.face(wedge)).normalize_or_zero() }
 
 // Returns false if a point of the edge is beyond the limit.
-fn Original.probe_edge(
+fn ModelToScan.probe_edge(
   self,
   surface: Surface,
   from: Vec3<F64>,
@@ -101,7 +101,7 @@ fn Original.probe_edge(
 
 // Counts a point in a survey, and returns a triangle of the scan that's near enough to it, or else
 // the nearest. It's none if that's beyond the limit.
-fn Original.probe(self, surface: Surface, point: Vec3<F64>, edit survey: Survey) -> Facet? {
+fn ModelToScan.probe(self, surface: Surface, point: Vec3<F64>, edit survey: Survey) -> Facet? {
   claim survey.follows(old survey)
 
   survey.triangle = @walk(surface, survey.triangle, point)
@@ -121,7 +121,7 @@ fn Original.probe(self, surface: Surface, point: Vec3<F64>, edit survey: Survey)
 }
 
 // Goes over the scan from one triangle toward a point, and usually ends at the one below it.
-fn Original.walk(self, surface: Surface, start: u32, point: Vec3<F64>) -> u32 {
+fn ModelToScan.walk(self, surface: Surface, start: u32, point: Vec3<F64>) -> u32 {
   var triangle = start, entrance = no_corner
   for _ in 0..max_steps {
     [a, b, c] = @face(surface, triangle)
@@ -143,7 +143,7 @@ fn Original.walk(self, surface: Surface, start: u32, point: Vec3<F64>) -> u32 {
   triangle
 }
 
-fn Original.face(self, surface: Surface, triangle: u32) -> Face {
+fn ModelToScan.face(self, surface: Surface, triangle: u32) -> Face {
   (corners, vertices) = (@corners[triangle * 3..], surface.vertices[..])
   [
     vertices[corners[0].vertex].position,
@@ -152,6 +152,6 @@ fn Original.face(self, surface: Surface, triangle: u32) -> Face {
   ]
 }
 
-fn Original.facet(self, surface: Surface, triangle: u32) -> Facet {
+fn ModelToScan.facet(self, surface: Surface, triangle: u32) -> Facet {
   Facet.new(@face(surface, triangle))
 }

@@ -27,17 +27,17 @@ test "the distance back to the scan is what a plain search finds, and no more th
 ) {
   scan = each(shapes.damaged(shape.mesh(5), seed), flake.mesh(seed))
   var surface = Surface.new(scan), rng = random.new(seed)
-  original = Original.new(surface, Obstacles.new(surface).boxes)
-  scanned = List.filled_by(scan.triangles.size, triangle => original.face(surface, u32(triangle)))
+  way_back = ModelToScan.new(surface, Obstacles.new(surface).boxes)
+  scanned = List.filled_by(scan.triangles.size, triangle => way_back.face(surface, u32(triangle)))
   with_area = scanned.filter(face => normal_of(face) != Vec3.zero())
   for _ in 0..8 {
     (fan, target) = collapses.draw(surface, edit rng) else continue
     faces = fan.stretched_faces(target)
-    found = original.measure(surface, fan, target, 0.0, F64.infinity()) else panic("no limit")
+    found = way_back.measure(surface, fan, target, 0.0, F64.infinity()) else panic("no limit")
     expect plain_distance(scanned, faces, 2) - 1e-9 <= found
     expect found <= plain_distance(with_area, faces, 64) + 1e-9
-    expect original.measure(surface, fan, target, 0.0, found * 1.01) is not none
-    expect found == 0.0 or original.measure(surface, fan, target, 0.0, found * 0.49) is none
+    expect way_back.measure(surface, fan, target, 0.0, found * 1.01) is not none
+    expect found == 0.0 or way_back.measure(surface, fan, target, 0.0, found * 0.49) is none
     surface.collapse(fan, target)
   }
 }

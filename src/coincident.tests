@@ -8,10 +8,10 @@ test "it finds the same spots as comparing every pair" (count: u8, seed: u32) {
     spots.push(Spot { corner, position, reach: 0.6 * F64(rng.below(4)) })
   }
 
-  touching = spots.filter(a => spots.any(b => {
+  expected = spots.filter(a => spots.any(b => {
     gap = (a.position - b.position).length()
     a.corner != b.corner and gap <= a.reach and gap <= b.reach
   }))
 
-  expect find(spots).sorted() == touching.map(spot => spot.corner)
+  expect find(spots).sorted() == expected.map(spot => spot.corner)
 }
