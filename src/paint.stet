@@ -5,39 +5,30 @@
 import ./borders { Mark }
 import ./canvas { Canvas, Landing, Region, corners_of, region_around, region_of, stretched_swatch }
 import ./fan { Fan, Target }
+import ./samples { Move, Sample, Samples }
 import ./snags { Snag, Snags }
 import ./surface { Surface }
 import ./swatch { Swatch }
 
-// Each triangle's samples are a linked list.
-data Sample { mark: Mark, next: u32 }
-
-const no_sample = u32.max_value()
-
 // A triangle as it would be after a collapse.
 data Patch { triangle: u32, island: u32, swatch: Swatch }
 
-data Move { sample: u32, island: u32, triangle: u32 }
-
 pub type Paint {
   canvas: Canvas,
-  first_samples: List<u32>,
-  samples: List<Sample> = [],
-  snags: Snags? = none,  // It's only made once a collapse has been refused.
-  // These describe the collapse that was measured last.
-  patches: List<Patch> = [],
-  moves: List<Move> = [],
+  samples: Samples<Mark>,
+  snags: Snags? = none,       // It's only made once a collapse has been refused.
+  patches: List<Patch> = [],  // Those of the collapse that was measured last.
 }
 
 pub fn Paint.new(surface: Surface) -> Paint {
   count = surface.corners.size / 3
-  var paint = Paint { canvas: Canvas.new(surface), first_samples: List.filled(count, no_sample) }
+  var paint = Paint { canvas: Canvas.new(surface), samples: Samples.new(count) }
   for triangle in 0..u32(count) {
     marks = corners_of(surface, triangle)
     uv = (marks[0].uv + marks[1].uv + marks[2].uv) / 3.0
-    paint.add(Mark { position: surface.middle(triangle), uv }, triangle)
+    paint.samples.add(Mark { position: surface.middle(triangle), uv }, triangle)
     for i, mark in marks {
-      if needs_sample(surface, triangle * 3 + u32(i)) { paint.add(mark, triangle) }
+      if needs_sample(surface, triangle * 3 + u32(i)) { paint.samples.add(mark, triangle) }
     }
   }
 
@@ -52,20 +43,16 @@ fn needs_sample(surface: Surface, corner: u32) -> Bool {
   vertex.role.can_move and vertex.corner == corner
 }
 
-fn Paint.add(edit self, mark: Mark, triangle: u32) {
-  next = replace(edit @first_samples[triangle], u32(@samples.size))
-  @samples.push(Sample { mark, next })
-}
-
 pub fn Paint.prefetch(self, triangle: u32) {
-  @first_samples.prefetch(triangle)
+  @samples.prefetch(triangle)
   @canvas.islands.prefetch(triangle)
 }
 
-// The move's triangle is a patch or outside the fan, and shows its sample's uv within `reach`.
+// The move is to a patch or a triangle outside the fan, in the island that it's from, which shows
+// its sample's uv within `reach`.
 spec fn lands(
   move: Move,
-  samples: [Sample],
+  samples: [Sample<Mark>],
   patches: [Patch],
   rest: Canvas,
   surface: Surface,
@@ -73,11 +60,12 @@ spec fn lands(
   reach: F64,
 ) -> Bool {
   sample = samples.get(move.sample) else return false
-  rest.shift_on(surface, fan, sample.mark, move.island, move.triangle) <= reach
+  island = rest.islands.get(move.from) else return false
+  rest.shift_on(surface, fan, sample.point, island, move.triangle) <= reach
     or any patch in patches {
       patch.triangle == move.triangle
-        and patch.island == move.island
-        and patch.swatch.shift_of(sample.mark) <= reach
+        and patch.island == island
+        and patch.swatch.shift_of(sample.point) <= reach
     }
 }
 
@@ -96,17 +84,12 @@ pub fn Paint.measure(
 
   // Each sample that it hands on is really that near, on a triangle of the island that it was in.
   claim if result is some(worst) and 0.0 <= shift and worst < F64.infinity() {
-    every move in @moves {
-      lands(move, @samples, @patches, @canvas, surface, fan, worst)
+    every move in @samples.moves {
+      lands(move, @samples.all, @patches, @canvas, surface, fan, worst)
     }
   }
 
   @patches.clear()
-  @moves.clear()
-  for wedge in fan.wedges {
-    @line_up(@first_samples[wedge.triangle()], @canvas.islands[wedge.triangle()])
-  }
-
   for stretched in fan.stretched(target) {
     triangle = stretched.wedge.triangle()
     swatch = stretched_swatch(surface, fan, stretched.wedge, target)
@@ -115,16 +98,15 @@ pub fn Paint.measure(
 
   // What held back one of a vertex's collapses usually holds back the others, and needs no search.
   if @snags is some(all)
-      and all.of(fan.center).any(snag => not can_land(snag, @samples, @patches, limit)) {
+      and all.of(fan.center).any(snag => not can_land(snag, @samples.all, @patches, limit)) {
     return none
   }
 
-  // The lists are walked side by side, so that their cache misses overlap.
+  @samples.start_moves(fan)
   var worst = shift, index = 0
-  while index < @moves.size {
-    Move { sample, island, .. } = @moves[index]
-    Sample { mark, next } = @samples[sample]
-    @line_up(next, island)
+  while index < @samples.moves.size {
+    Move { sample, triangle, .. } = @samples.moves[index]
+    (mark, island) = (@samples.visit(index), @canvas.islands[triangle])
 
     var landing = land(@patches, mark, island, worst)
     if landing.shift > worst {
@@ -138,7 +120,7 @@ pub fn Paint.measure(
       worst = max(worst, landing.shift)
     }
 
-    @moves[index].triangle = landing.triangle
+    @samples.send(index, landing.triangle)
     index += 1
   }
 
@@ -149,13 +131,6 @@ fn Paint.add_snag(edit self, surface: Surface, vertex: u32, snag: Snag, region: 
   var all = @snags.take() else Snags.new(surface)
   all.add(vertex, snag, region)
   @snags = all
-}
-
-// Adds a sample to the moves, whose triangle is filled in when its turn comes.
-fn Paint.line_up(edit self, sample: u32, island: u32) {
-  if sample == no_sample { return }
-  @samples.prefetch(sample)
-  @moves.push(Move { sample, island, triangle: 0 })
 }
 
 // Returns the patch on which a mark has shifted least. To save time, it settles for `enough`.
@@ -184,22 +159,18 @@ fn land(patches: [Patch], mark: Mark, island: u32, enough: F64) -> Landing {
   best
 }
 
-fn can_land(snag: Snag, samples: [Sample], patches: [Patch], limit: F64) -> Bool {
-  land(patches, samples[snag.sample].mark, snag.island, limit).shift <= limit
+fn can_land(snag: Snag, samples: [Sample<Mark>], patches: [Patch], limit: F64) -> Bool {
+  land(patches, samples[snag.sample].point, snag.island, limit).shift <= limit
 }
 
 // Follows the collapse that was measured last, which the surface has just made. It returns the
 // vertices outside the fan that should be tried again.
 pub fn Paint.accept(edit self, surface: Surface, fan: Fan, limit: F64) -> List<u32> {
-  for wedge in fan.wedges { @first_samples[wedge.triangle()] = no_sample }
-  for move in @moves {
-    @samples[move.sample].next = replace(edit @first_samples[move.triangle], move.sample)
-  }
-
+  @samples.accept(fan)
   @canvas.update(surface, fan)
 
   edit all = @snags else return []
   var changed = Region.empty()
   for patch in @patches { changed = changed.union(region_of(patch.swatch)) }
-  all.update(fan, changed, snag => can_land(snag, @samples, @patches, limit))
+  all.update(fan, changed, snag => can_land(snag, @samples.all, @patches, limit))
 }
