@@ -6,17 +6,22 @@ import ./borders { Mark }
 import ./canvas { Canvas, Landing, Region, corners_of, region_around, region_of, stretched_swatch }
 import ./fan { Fan, Target }
 import ./samples { Move, Sample, Samples }
-import ./snags { Snag, Snags }
 import ./surface { Surface }
 import ./swatch { Swatch }
+import ./waitlist { Waitlist }
 
 // A triangle as it would be after a collapse.
 data Patch { triangle: u32, island: u32, swatch: Swatch }
 
+// A sample that a collapse would have moved too far, and that can't land anywhere outside its fan.
+// Where a texture is mirrored or repeated, another collapse can bring a copy of its uv near enough.
+data Snag { sample: u32, island: u32 }
+
 pub type Paint {
   canvas: Canvas,
   samples: Samples<Mark>,
-  snags: Snags? = none,       // It's only made once a collapse has been refused.
+  // A vertex's area is where its snags could land. It's only made once a collapse has been refused.
+  snags: Waitlist<Snag, Region>? = none,
   patches: List<Patch> = [],  // Those of the collapse that was measured last.
 }
 
@@ -128,7 +133,7 @@ pub fn Paint.measure(
 }
 
 fn Paint.add_snag(edit self, surface: Surface, vertex: u32, snag: Snag, region: Region) {
-  var all = @snags.take() else Snags.new(surface)
+  var all = @snags.take() else Waitlist<Snag, Region>.new(surface)
   all.add(vertex, snag, region)
   @snags = all
 }
@@ -172,5 +177,9 @@ pub fn Paint.accept(edit self, surface: Surface, fan: Fan, limit: F64) -> List<u
   edit all = @snags else return []
   var changed = Region.empty()
   for patch in @patches { changed = changed.union(region_of(patch.swatch)) }
-  all.update(fan, changed, snag => can_land(snag, @samples.all, @patches, limit))
+  all.update(
+    fan,
+    changed,
+    (_, edit snags) => snags.any(snag => can_land(snag, @samples.all, @patches, limit)),
+  )
 }

@@ -18,11 +18,11 @@ test "each refusal stays what a new try would give, and a vertex is freed when o
 
     surface.collapse(fan, target)
     others.update(surface, fan)
-    before = copy refusals.by_vertex
+    before = copy refusals.waiting.by_vertex
     freed = refusals.update(surface, fan, target)
     for center, refused in before {
       if center == fan.center or fan.wedges.any(wedge => wedge.touches(center)) {
-        expect not refusals.by_vertex.has(center)
+        expect not refusals.waiting.by_vertex.has(center)
         continue
       }
 
@@ -35,7 +35,7 @@ test "each refusal stays what a new try would give, and a vertex is freed when o
       }
 
       if freed.has(center) { continue }
-      for index, refusal in refusals.by_vertex.get(center) else panic("it wasn't freed") {
+      for index, refusal in refusals.waiting.by_vertex.get(center) else panic("it wasn't freed") {
         match refusal.obstruction {
           :excess(_) => expect tries[index] == refusal.obstruction
           :blocker(_) => expect tries[index] is not none
