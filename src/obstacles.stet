@@ -5,12 +5,16 @@ import ./contact
 import ./face { Face, box_around, box_of, with_rounding }
 import ./fan { Fan, Target }
 import ./fences { Fences }
+import ./spike_tree { SpikeTree }
 import ./surface { Surface }
 import ./sweep { Sweep }
 
-// It has a box around each triangle that's left, flawed or not. It's empty for a spike, which the
-// surface finds itself, and for one with no area, which is in nothing's way.
-pub type Obstacles { pub readonly boxes: BoxTree<Box3> }
+pub type Obstacles {
+  // Around each triangle that's left, flawed or not. It's empty for a spike, and for one with no
+  // area, which is in nothing's way.
+  pub readonly boxes: BoxTree<Box3>,
+  spikes: SpikeTree,
+}
 
 // A number of pairs that cross, or a change in one. Deep ones are also counted alone, or a scan
 // that only touches itself, to within rounding, could have that traded for a real crossing.
@@ -37,8 +41,8 @@ pub fn Obstacles.new(surface: Surface) -> Obstacles {
     },
   )
 
-  for triangle in surface.spikes.triangles { boxes.set(triangle, Box3.empty()) }
-  Obstacles { boxes }
+  for tip in surface.spike_tips { boxes.set(tip / 3, Box3.empty()) }
+  Obstacles { boxes, spikes: SpikeTree.new(surface) }
 }
 
 // Follows a collapse that the surface has just made.
@@ -94,7 +98,7 @@ pub fn Obstacles.obstruction(self, surface: Surface, fan: Fan, target: Target) -
 fn Obstacles.near(self, surface: Surface, fan: Fan, sweep: Sweep) -> List<u32> {
   box = box_around(fan.faces())
   var found = @boxes.overlapping(if sweep.needs_margin() { with_rounding(box) } else { box })
-  found.append(surface.spikes.near(with_rounding(box)))
+  found.append(@spikes.near(with_rounding(box)))
   if found.is_empty() { return found }
 
   fences = Fences.new(fan)

@@ -7,7 +7,7 @@ import ./face { Face, middle_of, normal_of }
 import ./fan { Fan, Target }
 import ./mesh { Mesh, Uv }
 import ./rules
-import ./spikes { Spikes }
+import ./spikes
 import ./survivors { Survivors }
 
 // What a vertex may do. A border is an open rim or a texture seam.
@@ -39,7 +39,7 @@ pub type Surface {
   pub readonly triangles: Survivors,
   // For each vertex, a number that it shares with all that triangles connect it to.
   pub readonly pieces: List<u32>,
-  pub readonly spikes: Spikes = Spikes.empty(),
+  pub readonly spike_tips: List<u32> = [],  // The corner at the tip of each triangle in a spike.
   pub readonly scan: ProofOnly<Mesh>,
 }
   claim every corner in @corners { @scan.has_corner(corner.vertex, corner.uv) }
@@ -163,12 +163,12 @@ fn Surface.set_aside_coincident_rims(edit self) {
 
 // A fan that had one of a spike's triangles would be as long, and near every other spike.
 fn Surface.set_aside_spikes(edit self) {
-  found = Spikes.find(self)
-  for triangle in found.triangles {
-    for i in 0..u32(3) { @set_aside(triangle * 3 + i) }
+  tips = spikes.find_tips(self)
+  for tip in tips {
+    for corner in [tip, next(tip), previous(tip)] { @set_aside(corner) }
   }
 
-  @spikes = found
+  @spike_tips = tips
 }
 
 fn Surface.assign_roles(edit self) {

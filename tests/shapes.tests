@@ -234,3 +234,11 @@ pub fn cube(n: Int) -> Mesh {
 pub fn ball(n: Int) -> Mesh {
   moved(cube(n), p => (p - vec3(0.5, 0.5, 0.5) * F64(n)).normalize_or_zero())
 }
+
+// A plate of 8 by 8 cells, with some of its vertices moved to one place.
+pub fn with_dropouts(vertices: [Int], place: Vec3<F64>) -> Mesh {
+  var scan = flat_plate(8)
+  for vertex in vertices { scan.vertices[vertex] = point(place.x, place.y, place.z) }
+
+  scan
+}
