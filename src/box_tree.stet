@@ -101,6 +101,9 @@ pub fn BoxTree.set(edit self, item: u32, box: B) {
   }
 }
 
+// The item is never found again, unless it's given a new box.
+pub fn BoxTree.remove(edit self, item: u32) { @set(item, B.empty()) }
+
 // Boxes that only touch don't overlap, but a flat one overlaps any that reaches both its sides.
 pub fn overlap<T: Float + Ordered>(a: Bounds<T>, b: Bounds<T>) -> Bool {
   (a.low.x < b.high.x)

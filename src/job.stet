@@ -66,17 +66,17 @@ pub fn Job.new(
   claim identical(result.surface.scan, scan)
 
   surface = Surface.new(scan, flaws)
-  obstacles = Obstacles.new(surface)
+  boxes = surface.boxes()  // Copying a tree is much quicker than arranging another.
   var job = Job {
     max_error,
     max_paint_shift,
     scan_to_model: ScanToModel.new(surface),
-    model_to_scan: ModelToScan.new(surface, obstacles.boxes),
+    model_to_scan: ModelToScan.new(surface, boxes),
     paint: if scan.uvs.is_empty() { none } else { Paint.new(surface) },
     costs: Costs.new(surface),
     facing: Facing.new(surface),
     borders: Borders.new(surface),
-    obstacles,
+    obstacles: Obstacles.new(surface, boxes),
     refusals: Refusals.new(surface),
     queue: Queue.new(scan.vertices.size),
     surface,
@@ -175,7 +175,7 @@ fn Job.prefetch_fan(self) {
     @facing.prefetch(wedge.triangle())
     @scan_to_model.prefetch(wedge.triangle())
     @model_to_scan.prefetch(wedge.triangle())
-    @obstacles.boxes.prefetch(wedge.triangle())
+    @obstacles.prefetch(wedge.triangle())
     @surface.pieces.prefetch(wedge.start.vertex)
     if @paint is some(paint) { paint.prefetch(wedge.triangle()) }
     @surface.corners.prefetch(@surface.corners[next(wedge.corner)].twin)
@@ -186,7 +186,7 @@ fn Job.prefetch_fan(self) {
 // The same for the next ring of triangles, which the neighbors' new costs depend on.
 fn Job.prefetch_beyond_fan(self) {
   for wedge in @fan.wedges {
-    @obstacles.boxes.prefetch_near(wedge.triangle())
+    @obstacles.prefetch_near(wedge.triangle())
     edge = @surface.corners[next(wedge.corner)]
     if not edge.has_twin() { continue }
 

@@ -29,9 +29,12 @@ const max_halvings = 5
 // A walk that's longer than this is slower than a search, or is going in circles.
 const max_steps = 64
 
-// `boxes` are around the triangles of a surface that has had no collapse. Leaving out its flaws can
-// only raise a distance.
+// `boxes` are the surface's, with every triangle, and it has had no collapse.
 pub fn ModelToScan.new(surface: Surface, take boxes: BoxTree<Box3>) -> ModelToScan {
+  // The sculpture was never where these are. Leaving them out can only raise a distance.
+  for triangle in surface.triangles_without_area { boxes.remove(triangle) }
+  for tip in surface.spike_tips { boxes.remove(tip / 3) }
+
   corners = surface.corners.map(corner => Link { vertex: corner.vertex, twin: corner.twin })
   ModelToScan { corners, boxes }
 }

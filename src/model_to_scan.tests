@@ -1,5 +1,4 @@
 import random
-import ./obstacles { Obstacles }
 import /tests/audit
 import /tests/collapses
 import /tests/flakes { Flake }
@@ -27,7 +26,7 @@ test "the distance back to the scan is what a plain search finds, and no more th
 ) {
   scan = each(shapes.damaged(shape.mesh(5), seed), flake.mesh(seed))
   var surface = Surface.new(scan), rng = random.new(seed)
-  way_back = ModelToScan.new(surface, Obstacles.new(surface).boxes)
+  way_back = ModelToScan.new(surface, surface.boxes())
   scanned = List.filled_by(scan.triangles.size, triangle => way_back.face(surface, u32(triangle)))
   with_area = scanned.filter(face => normal_of(face) != Vec3.zero())
   for _ in 0..8 {

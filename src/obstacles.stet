@@ -10,9 +10,7 @@ import ./surface { Surface }
 import ./sweep { Sweep }
 
 pub type Obstacles {
-  // Around each triangle that's left, flawed or not. It's empty for a spike, and for one with no
-  // area, which is in nothing's way.
-  pub readonly boxes: BoxTree<Box3>,
+  boxes: BoxTree<Box3>,  // Around each triangle that's left and has an area, apart from the spikes.
   spikes: SpikeTree,
 }
 
@@ -30,20 +28,17 @@ pub fn Crossings.minus(self, other: Crossings) -> Crossings {
   Crossings { count: @count - other.count, deep_count: @deep_count - other.deep_count }
 }
 
-pub fn Obstacles.new(surface: Surface) -> Obstacles {
-  var boxes = BoxTree.new(
-    surface.corners.size / 3,
-    triangle => surface.middle(triangle).to_f32(),
-    triangle => if surface.has_area(triangle) {
-      box_of(surface.face(triangle))
-    } else {
-      Box3.empty()
-    },
-  )
-
-  for tip in surface.spike_tips { boxes.set(tip / 3, Box3.empty()) }
+// `boxes` are the surface's, with every triangle.
+pub fn Obstacles.new(surface: Surface, take boxes: BoxTree<Box3>) -> Obstacles {
+  // It's in nothing's way.
+  for triangle in surface.triangles_without_area { boxes.remove(triangle) }
+  for tip in surface.spike_tips { boxes.remove(tip / 3) }
   Obstacles { boxes, spikes: SpikeTree.new(surface) }
 }
+
+pub fn Obstacles.prefetch(self, triangle: u32) { @boxes.prefetch(triangle) }
+
+pub fn Obstacles.prefetch_near(self, triangle: u32) { @boxes.prefetch_near(triangle) }
 
 // Follows a collapse that the surface has just made.
 pub fn Obstacles.update(edit self, surface: Surface, fan: Fan) {

@@ -14,7 +14,7 @@ fn may_flatten(pieces: [Mesh]) -> Bool {
 fn may_move(scan: Mesh, vertex: u32) -> Bool {
   surface = Surface.new(scan)
   fan = collapses.fan_at(surface, vertex)
-  Obstacles.new(surface).obstruction(surface, fan, fan.targets[0]) is none
+  Obstacles.new(surface, surface.boxes()).obstruction(surface, fan, fan.targets[0]) is none
 }
 
 test "a collapse may come close to a triangle or touch it, but not cross it" {
@@ -104,6 +104,6 @@ test "a neighbor isn't in the way of a ridge that's only bent by the sine of hal
   fan = collapses.fan_at(surface, u32(21 + each(1..6)))
   for target in fan.targets {
     if target.position.y != 0.5 { continue }
-    expect Obstacles.new(surface).obstruction(surface, fan, target) is none
+    expect Obstacles.new(surface, surface.boxes()).obstruction(surface, fan, target) is none
   }
 }

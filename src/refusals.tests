@@ -8,7 +8,7 @@ test "each refusal stays what a new try would give, and a vertex is freed when o
   seed: u32,
 ) {
   var surface = Surface.new(wall.mesh(5, seed)), rng = random.new(seed)
-  var others = Obstacles.new(surface), refusals = Refusals.new(surface)
+  var others = Obstacles.new(surface, surface.boxes()), refusals = Refusals.new(surface)
   for _ in 0..200 {
     (fan, target) = collapses.draw(surface, edit rng) else continue
     if others.obstruction(surface, fan, target) is some(obstruction) {

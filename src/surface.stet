@@ -1,9 +1,10 @@
 // The mesh while it's being reduced, as a table of corners that can be walked around a vertex.
 import graph { UnionFind }
 import vectors { Vec3 }
+import ./box_tree { Box3, BoxTree }
 import ./coincident { Spot }
 import ./edges { edges_of }
-import ./face { Face, middle_of, normal_of }
+import ./face { Face, box_of, middle_of, normal_of }
 import ./fan { Fan, Target }
 import ./mesh { Mesh, Uv }
 import ./rules
@@ -39,6 +40,7 @@ pub type Surface {
   pub readonly triangles: Survivors,
   // For each vertex, a number that it shares with all that triangles connect it to.
   pub readonly pieces: List<u32>,
+  pub readonly triangles_without_area: List<u32> = [],
   pub readonly spike_tips: List<u32> = [],  // The corner at the tip of each triangle in a spike.
   pub readonly scan: ProofOnly<Mesh>,
 }
@@ -140,9 +142,10 @@ fn Surface.set_aside(edit self, corner: u32) {
 // Such a triangle faces no way, so nothing could tell whether a collapse had flipped it.
 fn Surface.set_aside_triangles_without_area(edit self) {
   for triangle in 0..u32(@corners.size / 3) {
-    if not @has_area(triangle) {
-      for i in 0..u32(3) { @set_aside(triangle * 3 + i) }
-    }
+    if @has_area(triangle) { continue }
+
+    @triangles_without_area.push(triangle)
+    for i in 0..u32(3) { @set_aside(triangle * 3 + i) }
   }
 }
 
@@ -223,6 +226,15 @@ pub fn Surface.normal(self, triangle: u32) -> Vec3<F64> { normal_of(@face(triang
 pub fn Surface.has_area(self, triangle: u32) -> Bool { @normal(triangle).length_squared() != 0.0 }
 
 pub fn Surface.middle(self, triangle: u32) -> Vec3<F64> { middle_of(@face(triangle)) }
+
+// A new tree with a box around every triangle, for a surface that has had no collapse.
+pub fn Surface.boxes(self) -> BoxTree<Box3> {
+  BoxTree.new(
+    @corners.size / 3,
+    triangle => @middle(triangle).to_f32(),
+    triangle => box_of(@face(triangle)),
+  )
+}
 
 pub fn Surface.is_on_rim(self, vertex: u32) -> Bool {
   not @corners[@vertices[vertex].corner].has_twin()

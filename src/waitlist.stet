@@ -53,5 +53,5 @@ pub fn Waitlist.update(
 }
 
 fn Waitlist.forget(edit self, vertex: u32) {
-  if @by_vertex.swap_remove(vertex) is not none { @areas.set(vertex, Area.empty()) }
+  if @by_vertex.swap_remove(vertex) is not none { @areas.remove(vertex) }
 }
