@@ -86,6 +86,14 @@ test "a surface may leave one that lies on its face, but not go into it" {
   expect may_move(shapes.together(plinth, turned_over(plinth)), 4) == is_away
 }
 
+test "of a surface and its double, the one whose first vertex comes later is in front" {
+  (height, is_backing_away) = each((F32(0.2), true), (F32(-0.2), false))
+  var doubled = shapes.together(tent(height), tent(height))
+  if each(false, true) { doubled.triangles.reverse() }
+  expect may_move(doubled, 4) == is_backing_away
+  expect may_move(doubled, 9 + 4) != is_backing_away
+}
+
 test "a surface may come to lie on another's face, but not on its back" {
   floor = shapes.bare([(0.3, 0.2, 0.0), (0.4, 0.2, 0.0), (0.4, 0.3, 0.0)], [[0, 1, 2]])
   expect not may_flatten([turned_over(floor)])

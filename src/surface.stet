@@ -38,7 +38,7 @@ pub type Surface {
   pub readonly vertices: List<Vertex>,
   pub readonly corners: List<Corner>,
   pub readonly triangles: Survivors,
-  // For each vertex, a number that it shares with all that triangles connect it to.
+  // For each vertex, the first of all those that triangles connect it to, which names their piece.
   pub readonly pieces: List<u32>,
   pub readonly triangles_without_area: List<u32> = [],
   pub readonly spike_tips: List<u32> = [],  // The corner at the tip of each triangle in a spike.
@@ -109,12 +109,17 @@ pub fn Surface.new(scan: Mesh, flaws: [u32] = []) -> Surface {
 }
 
 fn find_pieces(scan: Mesh) -> List<u32> {
+  // No vertex of a piece comes before the one that names it.
+  claim if scan.has_meaning() {
+    every vertex, first in result { first <= vertex and result[first] == first }
+  }
+
   var joined = UnionFind.new()
   for triangle in scan.triangles {
     for vertex in triangle.vertices[1..] { _ = joined.union(triangle.vertices[0], vertex) }
   }
 
-  List.filled_by(scan.vertices.size, vertex => u32(joined.find(vertex)))
+  joined.labels(scan.vertices.size).map(first => u32(first))
 }
 
 fn Surface.pair_edges(edit self, scan: Mesh) {

@@ -35,6 +35,11 @@ test roles_of_five {
   [[0, 2, 3]]                       => "!u!!u"  // Its corners are in a line.
 }
 
+test "a piece is named by its first vertex, whatever the order of the triangles" {
+  scan = shapes.bare([(0.0, 0.0, 0.0); 9], [[7, 5, 3], [6, 4, 1], [5, 8, 0]])
+  expect Surface.new(scan).pieces == [0, 1, 2, 0, 1, 0, 1, 0, 0]
+}
+
 test "rims that touch are set aside" {
   scan = shapes.together(shapes.flat_plate(1), shapes.shifted(shapes.flat_plate(1), 1.0, 0.0, 0.0))
   expect roles(scan) == "r!r!" + "!r!r"

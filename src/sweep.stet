@@ -22,6 +22,9 @@ type Swing {
 
 pub type Sweep { piece: u32, swings: List<Swing> }
 
+// A triangle outside the fan. Its piece is named by that piece's first vertex.
+data Bystander { face: Face, normal: Vec3<F64>, box: Box3, piece: u32 }
+
 // A point with a weight that's under this only touches a tetrahedron, as the fan's neighbors do.
 const touching_weight = 1e-7
 const weight_rounding = 1e-14
@@ -67,31 +70,41 @@ pub fn Sweep.folds_shut(self) -> Bool {
 
 // Whether any of a triangle outside the fan would end up on another side of it.
 pub fn Sweep.passes(self, face: Face, piece: u32) -> Bool {
-  (normal, box) = (normal_of(face), box_of(face))
-  for swing in @swings {
-    if piece == @piece and swing.folds_onto(face, normal) { return true }
-    if swing.toward == 0 { continue }
+  other = Bystander { face, normal: normal_of(face), box: box_of(face), piece }
+  if piece == @piece { @passes_own_piece(other) } else { @passes_another_piece(other) }
+}
 
-    // Two objects that lie face to face are in front of each other, so they can part and meet
-    // again. So can a surface and its double, in the order of their pieces.
-    side = if piece > @piece or normal.dot(swing.normal) < 0.0 { 1 } else { -1 }
-    is_passed = if piece != @piece and contact.lie_flat(face, swing.before) {
-      side == swing.toward
-    } else if piece != @piece and contact.lie_flat(face, swing.after) {
-      side != swing.toward
-    } else {
-      box_tree.overlap(box, swing.box) and @meets(swing, face)
-    }
-
-    if is_passed { return true }
-  }
-
-  false
+fn Sweep.passes_own_piece(self, other: Bystander) -> Bool {
+  @swings.any(swing => swing.folds_onto(other.face, other.normal) or @runs_into(swing, other))
 }
 
 // Where a piece's two sides lie on each other, it has no inside, and nothing shows which is which.
 fn Swing.folds_onto(self, face: Face, normal: Vec3<F64>) -> Bool {
   normal.dot(@normal) < 0.0 and (contact.lie_flat(face, @after) or contact.lie_flat(face, @before))
+}
+
+// Two pieces may lie flat on each other, as long as each leaves and comes back on its own side.
+fn Sweep.passes_another_piece(self, other: Bystander) -> Bool {
+  @swings.any(swing => {
+    if swing.toward == 0 { return false }
+    if contact.lie_flat(other.face, swing.before) { return swing.toward == @side_of(other, swing) }
+    if contact.lie_flat(other.face, swing.after) { return swing.toward != @side_of(other, swing) }
+    @runs_into(swing, other)
+  })
+}
+
+// Which side of a swing another piece counts as being on, where they lie flat. It's 1 in front.
+fn Sweep.side_of(self, other: Bystander, swing: Swing) -> Side {
+  // Two objects that lie face to face are in front of each other.
+  if other.normal.dot(swing.normal) < 0.0 { return 1 }
+
+  // Of a surface and its double, the one whose first vertex comes later is in front.
+  if other.piece > @piece { 1 } else { -1 }
+}
+
+// Whether any of a triangle is in the space that a swing passes through.
+fn Sweep.runs_into(self, swing: Swing, other: Bystander) -> Bool {
+  swing.toward != 0 and box_tree.overlap(other.box, swing.box) and @meets(swing, other.face)
 }
 
 // Whether any of a face is left once it's been cut down to a swing's tetrahedron.
