@@ -65,7 +65,8 @@ spec fn misses_all(face: Face, others: [Face]) -> Bool {
 
 pub type Obstruction =
   | excess(Crossings)  // How many more pairs would cross after a collapse than now.
-  | blocker(u32)       // A triangle that it would pass, or fold flat onto.
+  | blocker(u32)       // A triangle outside the fan that it would pass, or fold flat onto.
+  | shut_fold          // Two of its own triangles would lie flat on each other.
 
 // What makes a collapse unsafe, or none if nothing is in its way.
 pub fn Obstacles.obstruction(self, surface: Surface, fan: Fan, target: Target) -> Obstruction? {
@@ -85,7 +86,7 @@ pub fn Obstacles.obstruction(self, surface: Surface, fan: Fan, target: Target) -
   }
 
   if sweep.is_flat() { return none }
-  if sweep.folds_shut() { return :blocker(fan.wedges[0].triangle()) }
+  if sweep.folds_shut() { return :shut_fold }
   :blocker(try find_passed(sweep, near, surface, fan))
 }
 

@@ -51,13 +51,21 @@ fn Change.frees(self, surface: Surface, fan: Fan, edit refusals: [Refusal]) -> B
         refusal.obstruction = :excess(excess)
       }
       :blocker(triangle) => {
-        // It has moved, or its piece now cuts through the vertex's fan.
-        if @fan.has_triangle(triangle) { return true }
-        is_its_piece = surface.piece_of(triangle) == surface.pieces[@fan.center]
-        if is_its_piece and obstacles.cuts(@added, fan.faces()) { return true }
+        has_moved = @fan.has_triangle(triangle)
+        if has_moved or @cuts_through(surface, fan, surface.piece_of(triangle)) { return true }
+      }
+      :shut_fold => {
+        // Only a change to the fan itself can open the fold, so this try will be refused too. But
+        // each try changes the order of ties in the queue, so dropping it could change a model.
+        if @cuts_through(surface, fan, surface.pieces[fan.center]) { return true }
       }
     }
   }
 
   false
+}
+
+// Whether it's a change to a piece, which now cuts through a fan. The fan may then pass that piece.
+fn Change.cuts_through(self, surface: Surface, fan: Fan, piece: u32) -> Bool {
+  piece == surface.pieces[@fan.center] and obstacles.cuts(@added, fan.faces())
 }

@@ -38,7 +38,7 @@ test "each refusal stays what a new try would give, and a vertex is freed when o
       for index, refusal in refusals.waiting.by_vertex.get(center) else panic("it wasn't freed") {
         match refusal.obstruction {
           :excess(_) => expect tries[index] == refusal.obstruction
-          :blocker(_) => expect tries[index] is not none
+          :blocker(_) | :shut_fold => expect tries[index] is not none
         }
       }
     }
