@@ -110,6 +110,8 @@ pub fn Paint.measure(
   @samples.start_moves(fan)
   var worst = shift, index = 0
   while index < @samples.moves.size {
+    invariant 0 <= index <= @samples.moves.size and @samples.are_unsent_from(index)
+
     Move { sample, triangle, .. } = @samples.moves[index]
     (mark, island) = (@samples.visit(index), @canvas.islands[triangle])
 

@@ -30,9 +30,16 @@ pub fn Samples.add(edit self, point: Point, triangle: u32) {
 
 pub fn Samples.prefetch(self, triangle: u32) { @firsts.prefetch(triangle) }
 
+// Each move from this one on still has the triangle that it's from.
+pub spec fn Samples.are_unsent_from(self, first: Int) -> Bool {
+  every index, move in @moves { index < first or move.triangle == move.from }
+}
+
 // Starts the moves afresh, with the first sample of each of a fan's triangles. The caller then
 // visits each move in turn, while more are added, and says where it goes.
 pub fn Samples.start_moves(edit self, fan: Fan) {
+  claim @are_unsent_from(0)
+
   @moves.clear()
   for wedge in fan.wedges { @line_up(@firsts[wedge.triangle()], wedge.triangle()) }
 }
