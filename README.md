@@ -7,7 +7,6 @@ model, an estimate of how far that strays from the scan, how far its paint moved
 
 ## Try it
 
-    stet release reducer.stet --lib c -o dist/c
     make
     dist/scan_tool bust 500000 10000 1 dist/bust
 
@@ -44,7 +43,7 @@ int main() {
 }
 ```
 
-    c++ -std=c++17 -Ihosts/cpp -Idist/c example.cpp dist/reducer_rt.o dist/reducer_try.o dist/c/libreducer.a -pthread
+    c++ -std=c++17 -Ihosts/cpp -Ihosts/scan_tool -Idist/c example.cpp dist/reducer_rt.o dist/reducer_try.o dist/c/libreducer.a -pthread
 
 Each corner of a triangle has an index in `vertices` and one in `uvs`, as in an OBJ file. A seam is
 an edge whose two triangles share its vertices but give them different uvs. Leave `uvs` empty if
@@ -261,5 +260,6 @@ No real scan has been tried.
 | src/rules.stet | The geometry that the claims are stated in |
 | proofs/found/ | Proofs that took a long search, which `stet prove` keeps |
 | tests/ | Shapes and independent checks for the tests |
-| hosts/cpp/ | reducer.hpp, which is the header to include, the scanning tool and the C++ tests |
-| test/ | Scripts that build and run those |
+| hosts/cpp/ | reducer.hpp, which is the header to include |
+| hosts/scan_tool/ | The scanning tool |
+| test/ | The C++ tests, and scripts that build and run them |

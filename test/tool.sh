@@ -1,11 +1,9 @@
 #!/bin/sh
-# Builds the library and its C++ callers, and runs them. It runs in the package's folder.
+# Tests the C++ header and the scanning tool. Scripts run side by side in the package's folder, so
+# each of the others builds in a folder of its own.
 set -eu
 
-stet build --lib c reducer.stet -o dist/c
-make --silent --jobs=2 dist/scan_tool dist/tests dist/real_size
-dist/tests
-dist/real_size
+make --silent --jobs all check-interface
 
 # The tool saves the models that it reports, and says why it stopped.
 models=$(mktemp -d)
