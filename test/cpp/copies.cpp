@@ -8,6 +8,7 @@
 #include "checked.hpp"
 #include "compare.hpp"
 #include "formats.hpp"
+#include "meshes.hpp"
 #include "walls.hpp"
 
 static Reduction merged(const char *name, const Mesh &scan, uint64_t target, double max_error,
@@ -92,7 +93,7 @@ static void a_loose_hollow_ball_is_closed_and_never_crosses() {
 
 static void cubes_that_touch_stay_separate_and_closed() {
   for (const audit::Vector corner : {audit::Vector{100, 100, 100}, {100, 100, 0}, {0, 0, 100}}) {
-    const Mesh whole = walls::together(walls::cube({0, 0, 0}), walls::cube(corner));
+    const Mesh whole = meshes::together(meshes::cube({0, 0, 0}), meshes::cube(corner));
     for (const Mesh &scan : {whole, formats::loose(whole)}) {
       const Mesh model = reduce(scan, 0, 0.1, {}, 0, INFINITY, true).mesh;
       EXPECT(model.triangles.size() == 24 && model.vertices.size() == 16);

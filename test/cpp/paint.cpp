@@ -4,7 +4,7 @@
 
 #include "checked.hpp"
 #include "compare.hpp"
-#include "walls.hpp"
+#include "meshes.hpp"
 
 static Reduction limited(const char *name, const Mesh &scan, uint64_t target, double max_error,
                          double max_paint_shift) {
@@ -62,7 +62,7 @@ static void each_island_keeps_its_own_paint() {
   EXPECT(stops_for_paint(limited("seamed panel", shapes::seamed_panel(), 0, 0, 0.5), 200));
 
   const Mesh panel = shapes::panel(shapes::bulging);
-  const Mesh stacked = walls::together(panel, shapes::panel(shapes::bulging, 0.05f));
+  const Mesh stacked = meshes::together(panel, shapes::panel(shapes::bulging, 0.05f));
   EXPECT(stops_for_paint(limited("stacked panels", stacked, 0, 0, 0.5), 300));
 }
 

@@ -3,7 +3,7 @@
 #include <thread>
 
 #include "checked.hpp"
-#include "walls.hpp"
+#include "meshes.hpp"
 
 using audit::Vector;
 
@@ -26,7 +26,7 @@ static double time_to_reduce(const char *name, const Mesh &scan, double most_sec
 }
 
 static Mesh depth_scan(uint32_t cells) {
-  return walls::sheet(cells, cells, [](double a, double b) {
+  return meshes::sheet(cells, cells, [](double a, double b) {
     return Vector{200 * a - 100, 200 * b - 100, 500 + 10 * std::sin(20 * a) * std::sin(15 * b)};
   });
 }
@@ -45,11 +45,11 @@ static Mesh with_dropouts(Mesh scan, Vector place, bool are_welded, std::mt19937
   std::vector<bool> is_lost(scan.vertices.size());
   for (size_t vertex = 0; vertex < is_lost.size(); vertex++) is_lost[vertex] = random() % 100 == 0;
 
-  scan.vertices.push_back(walls::rounded(place));
+  scan.vertices.push_back(meshes::rounded(place));
   for (auto &triangle : scan.triangles) {
     for (uint32_t &vertex : triangle.vertices.data) {
       if (!is_lost[vertex]) continue;
-      scan.vertices[vertex] = walls::rounded(place);
+      scan.vertices[vertex] = meshes::rounded(place);
       if (are_welded) vertex = is_lost.size();
     }
   }
@@ -57,7 +57,7 @@ static Mesh with_dropouts(Mesh scan, Vector place, bool are_welded, std::mt19937
 }
 
 // The bust has a texture, and the spikes pass through it to reach its far side.
-static void so_do_any_dropouts_wherever_the_scanner_was(uint32_t seed) {
+static void dropouts_at_any_place_take_at_most_four_times_as_long(uint32_t seed) {
   std::mt19937 random(seed);
   const auto drawn = [&] { return random() / 2147483648.0 - 1; };
   for (const Mesh &scan : {depth_scan(400), shapes::bust(400)}) {
@@ -70,8 +70,8 @@ static void so_do_any_dropouts_wherever_the_scanner_was(uint32_t seed) {
 int main() {
   std::thread tests[] = {
       std::thread(a_million_triangles_with_dropouts_take_at_most_four_times_as_long),
-      std::thread(so_do_any_dropouts_wherever_the_scanner_was, 1),
-      std::thread(so_do_any_dropouts_wherever_the_scanner_was, 2),
+      std::thread(dropouts_at_any_place_take_at_most_four_times_as_long, 1),
+      std::thread(dropouts_at_any_place_take_at_most_four_times_as_long, 2),
   };
   for (auto &test : tests) test.join();
 }

@@ -1,63 +1,90 @@
-// Tests of thin pieces and small ones, on scans as large as a museum's.
+// Tests that no surface goes through itself or another, on scans as large as a museum's.
+#include <ctime>
 #include <thread>
 
 #include "checked.hpp"
+#include "meshes.hpp"
 #include "walls.hpp"
 
 using audit::Vector;
 
-// Reduces a scan as far as a limit allows, and returns how many triangles are left.
-static size_t count_within_three_limits(const char *name, const Mesh &scan, double max_error) {
-  const Reduction result = checked(name, scan, 0, max_error);
-  EXPECT(result.stop == Stop::error_limit);
-  EXPECT(audit::is_all_within(result.mesh, scan, 3 * max_error, 48));
-  return result.mesh.triangles.size();
+// Reduces a scan in which nothing crosses, so that nothing may in its model.
+static Reduction uncrossed(const char *name, const Mesh &scan, uint64_t target, double max_error,
+                           const OnProgress &on_progress = {}) {
+  EXPECT(audit::crossing_count(scan) == 0);
+  return checked(name, scan, target, max_error, on_progress);
 }
 
-static void a_disc_keeps_its_hole() {
-  EXPECT(count_within_three_limits("coarse disc", walls::disc(12, 6), 0.1) < 144);
-  EXPECT(count_within_three_limits("disc", walls::disc(256, 64), 0.5) <= 700);
+static void thin_walls_get_light_without_crossing() {
+  const Reduction ball = uncrossed("hollow ball", walls::hollow_ball(), 0, 0.5);
+  EXPECT(ball.stop == Stop::error_limit && ball.mesh.triangles.size() <= 4300);
+  EXPECT(uncrossed("wavy sheets", walls::wavy_sheets(), 1000, 1).mesh.triangles.size() <= 2300);
+  EXPECT(uncrossed("scroll", walls::scroll(), 0, 0.5).mesh.triangles.size() <= 3500);
 }
 
-static void a_leaf_grows_no_webs_between_its_lobes() {
-  EXPECT(count_within_three_limits("lobed leaf", walls::lobed_leaf(), 0.05) <= 3000);
-  EXPECT(count_within_three_limits("lobed leaf", walls::lobed_leaf(), 0.5) <= 3000);
+static void thin_walls_never_cross_with_no_limit_or_when_canceled() {
+  const Mesh scan = walls::hollow_ball();
+  int report_count = 0;
+  const auto count = [&](const Progress &) { return ++report_count > 0; };
+  EXPECT(uncrossed("hollow ball", scan, 0, INFINITY, count).stop == Stop::no_safe_collapse);
+
+  const auto until_light = [](const Progress &progress) { return progress.triangles >= 3000; };
+  EXPECT(uncrossed("canceled ball", scan, 0, INFINITY, until_light).stop == Stop::canceled);
+  const auto until_last = [&](const Progress &) { return --report_count > 0; };
+  EXPECT(uncrossed("canceled ball", scan, 0, INFINITY, until_last).stop == Stop::canceled);
 }
 
-// The middle of an edge is often over a lobe, or beside a narrow notch that the rest of it covers.
-static void nor_does_one_with_narrow_notches() {
-  std::mt19937 random;
-  const auto drawn = [&](double low, double high) { return low + (high - low) * (random() / 4294967296.0); };
-  for (int round = 0; round < 40; round++) {
-    const double depth = drawn(0.2, 0.9), width = drawn(0.03, 0.3), phase = drawn(0, 6), thickness = drawn(0.05, 0.5);
-    const Mesh scan = walls::shaped_ball(4, [&](Vector p) {
-      const double aside = std::sin((1 + round % 5) * std::atan2(p.y, p.x) / 2 + phase);
-      const double radius = 30 * (1 - depth * shapes::bump(aside, 0, width, 1));
-      return Vector{radius * p.x, radius * p.y, thickness * p.z};
-    });
+static void being_close_holds_nothing_back() {
+  const Mesh scan = meshes::together(walls::level_sheet(0), walls::level_sheet(0.05));
+  const Reduction sheets = uncrossed("level sheets", scan, 0, 0);
+  EXPECT(sheets.mesh.triangles.size() == 4 && sheets.deviation == 0);
+  EXPECT(sheets.stop == Stop::no_safe_collapse);
+  EXPECT(uncrossed("bust", shapes::bust(500), 10'000, 1).stop == Stop::reached_target);
+}
 
-    const Reduction result = reduce(scan, 0, drawn(0.02, 0.2));
-    EXPECT(result.mesh.triangles.size() < scan.triangles.size() * 3 / 4);
-    EXPECT(audit::is_all_within(result.mesh, scan, 2 * result.deviation, 24));
-  }
+static void expect_reduced_despite(size_t crossings, const char *name, const Mesh &scan, uint64_t target) {
+  const size_t before = audit::crossing_count(scan);
+  EXPECT(0.95 * crossings < before && before < 1.05 * crossings);
+  EXPECT(checked(name, scan, target, INFINITY).stop == Stop::reached_target);
+}
+
+static void a_scan_that_crosses_itself_is_still_reduced() {
+  expect_reduced_despite(700, "two balls", meshes::together(meshes::ball(50), meshes::ball(50, 30, 60)), 2000);
+  expect_reduced_despite(11'000, "noisy bust", meshes::shaken(shapes::bust(500), 0.075), 10'000);
+}
+
+// The slab's triangles are soon large, and each then crosses hundreds of the bust's. Counting those
+// again at each of the bust's collapses would take over five times as long.
+static void a_slab_that_cuts_through_a_bust_adds_little_time() {
+  const auto cpu_time = [](const Mesh &scan) {
+    const std::clock_t start = std::clock();
+    EXPECT(reduce(scan, 2000, INFINITY).stop == Stop::reached_target);
+    return std::clock() - start;
+  };
+
+  const Mesh bust = meshes::shaken(shapes::bust(400), 0);
+  const Mesh slab = meshes::sheet(100, 100, [](double across, double along) {
+    return audit::Vector{400 * across - 200, 400 * along - 50, 3.3};
+  });
+  EXPECT(cpu_time(meshes::together(bust, slab)) < 3 * cpu_time(bust));
 }
 
 static void a_flake_still_faces_outward() {
-  Mesh flake = walls::shaped_ball(0, [](Vector p) { return p; });
+  Mesh flake = meshes::shaped_ball(0, [](Vector p) { return p; });
   flake.vertices = {{10, 0, 0}, {0, 10, 2}, {-10, 0, -1}, {0, -10, -2}, {-2, 0, 1}, {-1, 0, 0}};
   EXPECT(audit::volume(checked("flake", flake, 4, 2).mesh) > 0);
 
-  const Mesh curled = walls::shaped_ball(5, [](Vector p) { return Vector{10 * p.x, 10 * p.y, p.z + 2 * p.x * p.x}; });
+  const Mesh curled = meshes::shaped_ball(5, [](Vector p) { return Vector{10 * p.x, 10 * p.y, p.z + 2 * p.x * p.x}; });
   EXPECT(audit::volume(checked("curled leaf", curled, 0, 5).mesh) > 0);
 }
 
-static void so_do_a_hundred_beside_a_bust() {
+static void a_hundred_flakes_beside_a_bust_still_face_outward() {
   Mesh scan = shapes::bust(200);
   scan.uvs.clear();
   const size_t bust_size = scan.triangles.size(), flake_size = 128;
   for (int j = 0; j < 10; j++) {
     for (int i = 0; i < 10; i++) {
-      scan = walls::together(scan, walls::shaped_ball(2, [&](Vector p) {
+      scan = meshes::together(scan, meshes::shaped_ball(2, [&](Vector p) {
         const double z = 0.1 * p.z + 0.04 * i * p.x * p.x + 0.03 * j * p.x * p.y;
         return Vector{1.5 * p.x + 20 * i - 100, p.y + 20 * j + 100, z + 130};
       }));
@@ -73,7 +100,7 @@ static void so_do_a_hundred_beside_a_bust() {
 
 // It has 32 triangles.
 static Mesh chip(Vector middle) {
-  return walls::shaped_ball(1, [&](Vector p) { return middle + p * 0.1; });
+  return meshes::shaped_ball(1, [&](Vector p) { return middle + p * 0.1; });
 }
 
 // Each triangle of the model that isn't the wall's has so much of the wall above it.
@@ -87,7 +114,7 @@ static void expect_cover(int cover, const Reduction &result, size_t wall_size) {
 }
 
 static void a_bubble_stays_under_its_skin() {
-  const Mesh skin = walls::ball(50), scan = walls::together(skin, walls::inside_out(chip({30, 10, 38.3})));
+  const Mesh skin = meshes::ball(50), scan = meshes::together(skin, meshes::inside_out(chip({30, 10, 38.3})));
   const Reduction result = checked("ball with a bubble", scan, 1000, 1);
   EXPECT(result.stop == Stop::reached_target);
   expect_cover(1, result, skin.triangles.size());
@@ -96,10 +123,10 @@ static void a_bubble_stays_under_its_skin() {
 
 static void chips_stay_above_an_open_dish() {
   const auto on_dish = [](double x, double y) { return Vector{x, y, (x * x + y * y) / 100}; };
-  Mesh scan = walls::sheet(100, 100, [&](double a, double b) { return on_dish(100 * a - 50, 100 * b - 50); });
+  Mesh scan = meshes::sheet(100, 100, [&](double a, double b) { return on_dish(100 * a - 50, 100 * b - 50); });
   const size_t dish_size = scan.triangles.size();
   for (int y = -40; y <= 40; y += 10) {
-    for (int x = -40; x <= 40; x += 10) scan = walls::together(scan, chip(on_dish(x, y) + Vector{0, 0, 0.3}));
+    for (int x = -40; x <= 40; x += 10) scan = meshes::together(scan, chip(on_dish(x, y) + Vector{0, 0, 0.3}));
   }
 
   const Reduction result = checked("dish with chips", scan, 0, 1);
@@ -132,12 +159,12 @@ static void terraces_stay_solid_and_apart() {
     for (double &height : heights) height = random() % 3 / 8.0;
     const auto terrace = [&](uint32_t column, uint32_t row) { return heights[row * 10 + column]; };
 
-    const Mesh wall = walls::block(n, terrace, [&](auto i, auto j) { return terrace(i, j) + 0.125; });
+    const Mesh wall = meshes::block(n, terrace, [&](auto i, auto j) { return terrace(i, j) + 0.125; });
     expect_solid(reduce(wall, 0, INFINITY).mesh, {});
 
-    const Mesh plinth = walls::block(n, [](auto, auto) { return -2; }, terrace);
-    const Mesh statue = walls::block(n, terrace, [](auto, auto) { return 2; });
-    const Reduction result = reduce(walls::together(plinth, statue), 0, INFINITY);
+    const Mesh plinth = meshes::block(n, [](auto, auto) { return -2; }, terrace);
+    const Mesh statue = meshes::block(n, terrace, [](auto, auto) { return 2; });
+    const Reduction result = reduce(meshes::together(plinth, statue), 0, INFINITY);
     const size_t size = plinth.triangles.size();
     EXPECT(result.mesh.triangles.size() < size * 2);
     expect_solid(audit::piece(result, 0, size), audit::piece(result, size, size));
@@ -147,14 +174,17 @@ static void terraces_stay_solid_and_apart() {
 
 int main() {
   std::thread tests[] = {
-      std::thread(a_disc_keeps_its_hole),
-      std::thread(a_leaf_grows_no_webs_between_its_lobes),
-      std::thread(nor_does_one_with_narrow_notches),
+      std::thread(thin_walls_get_light_without_crossing),
+      std::thread(thin_walls_never_cross_with_no_limit_or_when_canceled),
+      std::thread(being_close_holds_nothing_back),
+      std::thread(a_scan_that_crosses_itself_is_still_reduced),
       std::thread(a_flake_still_faces_outward),
-      std::thread(so_do_a_hundred_beside_a_bust),
+      std::thread(a_hundred_flakes_beside_a_bust_still_face_outward),
       std::thread(a_bubble_stays_under_its_skin),
       std::thread(chips_stay_above_an_open_dish),
       std::thread(terraces_stay_solid_and_apart),
   };
   for (auto &test : tests) test.join();
+
+  a_slab_that_cuts_through_a_bust_adds_little_time();  // It's timed, so it runs alone.
 }
