@@ -5,7 +5,7 @@
 
 static void a_bust_keeps_its_nose_and_chisel_marks() {
   const Mesh scan = shapes::bust(708);
-  const Reduction result = checked("bust", scan, 20'000, INFINITY);
+  const Reduction result = checked("bust", scan, {.target = 20'000});
   EXPECT(result.stop == Stop::reached_target);
 
   // The nose stands out 24 mm and the marks are over 2 mm deep, and neither is lost or filled in.
@@ -14,7 +14,7 @@ static void a_bust_keeps_its_nose_and_chisel_marks() {
 }
 
 static void a_plaque_spends_its_triangles_on_the_carving() {
-  const Mesh lighter = checked("plaque", shapes::plaque(300), 3000, 1).mesh;
+  const Mesh lighter = checked("plaque", shapes::plaque(300), {.target = 3000, .max_error = 1}).mesh;
 
   // Two thirds of the scan is outside the ring, and flat.
   const auto outside = std::count_if(lighter.vertices.begin(), lighter.vertices.end(),
@@ -27,7 +27,7 @@ static void a_rough_plaque_stops_at_the_limit_and_faces_forward() {
   scan.uvs.clear();
   for (uint32_t i = 0; i < scan.vertices.size(); i++) scan.vertices[i].z += 0.6 * shapes::noise(i, 7);
 
-  const Reduction result = checked("rough plaque", scan, 0, 1.2);
+  const Reduction result = checked("rough plaque", scan, {.max_error = 1.2});
   EXPECT(result.stop == Stop::error_limit);
   for (const auto &triangle : result.mesh.triangles) {
     EXPECT(audit::normal(audit::corners(result.mesh, triangle)).z > 0);
@@ -35,24 +35,25 @@ static void a_rough_plaque_stops_at_the_limit_and_faces_forward() {
 }
 
 static void a_base_of_slivers_is_reduced_like_any_flat_area() {
-  EXPECT(checked("turntable base", shapes::turntable_base(30), 500, 0.1).stop == Stop::reached_target);
+  const Mesh scan = shapes::turntable_base(30);
+  EXPECT(checked("turntable base", scan, {.target = 500, .max_error = 0.1}).stop == Stop::reached_target);
 }
 
 static void hundreds_of_jagged_seams_are_kept() {
   const Mesh scan = shapes::photographed_bust(500);
   const audit::Borders before = audit::borders(scan);
   EXPECT(before.island_count > 300 && before.sides.size() > 40'000);
-  EXPECT(checked("photographed bust", scan, 100'000, 0.5).stop == Stop::reached_target);
+  EXPECT(checked("photographed bust", scan, {.target = 100'000, .max_error = 0.5}).stop == Stop::reached_target);
 
   // With nothing else to stop it, the seams are thinned out as far as they may be, and no further.
-  const Reduction least = checked("photographed bust", scan, 0, INFINITY);
+  const Reduction least = checked("photographed bust", scan, {.target = 0});
   EXPECT(least.stop == Stop::no_safe_collapse && least.mesh.triangles.size() < 25'000);
   EXPECT(audit::borders(least.mesh).sides.size() < before.sides.size() * 2 / 3);
 }
 
 static void a_canceled_bust_keeps_every_rule() {
   const auto until_a_tenth = [](const Progress &progress) { return progress.triangles > 18'000; };
-  const Reduction result = checked("canceled bust", shapes::bust(300), 0, INFINITY, until_a_tenth);
+  const Reduction result = checked("canceled bust", shapes::bust(300), {.on_progress = until_a_tenth});
   EXPECT(result.stop == Stop::canceled && result.mesh.triangles.size() > 15'000);
 }
 

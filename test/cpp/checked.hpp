@@ -28,20 +28,31 @@ inline void expect_no_flips(const Mesh &scan, const Reduction &result) {
   }
 }
 
+// What a test asks for, with each part named, as in `{.target = 1000, .max_error = 0.5}`.
+struct Goal {
+  uint64_t target = 0;  // As light as it can get.
+  double max_error = INFINITY;
+  double max_paint_shift = INFINITY;
+  bool merge_copies = false;
+  OnProgress on_progress = {};
+};
+
+inline Reduction unchecked(const Mesh &scan, const Goal &goal) {
+  return reduce(scan, goal.target, goal.max_error, goal.on_progress, 0, goal.max_paint_shift, goal.merge_copies);
+}
+
 // Reduces a scan, and checks what's true of any result.
-inline Reduction checked(const char *name, const Mesh &given, uint64_t target, double max_error,
-                         const OnProgress &on_progress = {}, double max_paint_shift = INFINITY,
-                         bool merge_copies = false) {
-  const Mesh scan = merge_copies ? formats::merged_by_hand(given) : given;
+inline Reduction checked(const char *name, const Mesh &given, const Goal &goal) {
+  const Mesh scan = goal.merge_copies ? formats::merged_by_hand(given) : given;
   const auto start = std::chrono::steady_clock::now();
-  const Reduction result = reduce(given, target, max_error, on_progress, 0, max_paint_shift, merge_copies);
+  const Reduction result = unchecked(given, goal);
   const std::chrono::duration<double> time = std::chrono::steady_clock::now() - start;
   std::printf("%s: %zu triangles to %zu, straying %.3f mm and its paint %.3f, in %.1f s\n", name,
               scan.triangles.size(), result.mesh.triangles.size(), result.deviation, result.paint_shift,
               time.count());
 
-  EXPECT((result.stop == Stop::reached_target) == (result.mesh.triangles.size() <= target));
-  EXPECT(result.deviation <= max_error);
+  EXPECT((result.stop == Stop::reached_target) == (result.mesh.triangles.size() <= goal.target));
+  EXPECT(result.deviation <= goal.max_error);
   EXPECT(audit::used_vertex_count(result.mesh) == result.mesh.vertices.size());
   EXPECT(audit::euler_number(result.mesh) == audit::euler_number(scan));
   EXPECT(audit::crossing_count(result.mesh) <= audit::crossing_count(scan));
@@ -56,7 +67,7 @@ inline Reduction checked(const char *name, const Mesh &given, uint64_t target, d
          !audit::is_within(scan, result.mesh, result.deviation / 2) ||
          !audit::is_all_within(result.mesh, scan, result.deviation / 2));
 
-  EXPECT(result.paint_shift <= max_paint_shift);
+  EXPECT(result.paint_shift <= goal.max_paint_shift);
   EXPECT(std::isfinite(result.paint_shift));
   EXPECT(audit::paint_shift(scan, result, result.paint_shift) <= result.paint_shift + audit::rounding);
   return result;

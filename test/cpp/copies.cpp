@@ -11,11 +11,6 @@
 #include "meshes.hpp"
 #include "walls.hpp"
 
-static Reduction merged(const char *name, const Mesh &scan, uint64_t target, double max_error,
-                        double max_paint_shift = INFINITY, const OnProgress &on_progress = {}) {
-  return checked(name, scan, target, max_error, on_progress, max_paint_shift, true);
-}
-
 // The edges that have just one triangle, going by the indexes of their vertices.
 static std::vector<audit::Side> open_edges(const Mesh &mesh) {
   std::vector<audit::Side> found;
@@ -27,7 +22,7 @@ static std::vector<audit::Side> open_edges(const Mesh &mesh) {
 
 static void a_loose_panel_becomes_two_triangles() {
   const Mesh scan = formats::loose(shapes::panel([](double x, double) { return x / 200; }));
-  const Reduction result = merged("loose panel", scan, 0, 0);
+  const Reduction result = checked("loose panel", scan, {.max_error = 0, .merge_copies = true});
   EXPECT(result.mesh.triangles.size() == 2 && result.mesh.vertices.size() == 4);
   EXPECT(result.deviation == 0 && result.stop == Stop::no_safe_collapse);
 
@@ -38,9 +33,9 @@ static void a_loose_panel_becomes_two_triangles() {
 static void a_split_seam_is_thinned_out_and_stays_closed() {
   const Mesh scan = formats::split(shapes::seamed_panel());
   EXPECT(scan.vertices.size() == 10'302);
-  EXPECT(reduce(scan, 0, 0, {}, 0, 0.5).mesh.triangles.size() == 260);
+  EXPECT(unchecked(scan, {.max_error = 0, .max_paint_shift = 0.5}).mesh.triangles.size() == 260);
 
-  const Reduction result = merged("split panel", scan, 0, 0, 0.5);
+  const Reduction result = checked("split panel", scan, {.max_error = 0, .max_paint_shift = 0.5, .merge_copies = true});
   const Mesh &mesh = result.mesh;
   EXPECT(result.stop == Stop::paint_limit && mesh.triangles.size() <= 150);
   for (const audit::Side &side : open_edges(mesh)) {
@@ -57,7 +52,7 @@ static void a_loose_bust_gives_what_merging_by_hand_does() {
   const Mesh scan = formats::loose(shapes::bust(500));
   EXPECT(scan.vertices.size() == 1'498'500);
 
-  const Reduction result = merged("loose bust", scan, 10'000, 1);
+  const Reduction result = checked("loose bust", scan, {.target = 10'000, .max_error = 1, .merge_copies = true});
   const Reduction by_hand = reduce(formats::merged_by_hand(scan), 10'000, 1);
   EXPECT(result.stop == Stop::reached_target && same(result.mesh, by_hand.mesh));
   EXPECT(result.source_vertices == by_hand.source_vertices);
@@ -68,7 +63,9 @@ static void a_loose_bust_gives_what_merging_by_hand_does() {
 
 static void a_canceled_bust_is_still_merged() {
   const auto cancel = [](const Progress &) { return false; };
-  const Reduction result = reduce(formats::loose(shapes::bust(500)), 10'000, 1, cancel, 0, INFINITY, true);
+  const Mesh scan = formats::loose(shapes::bust(500));
+  const Reduction result =
+      unchecked(scan, {.target = 10'000, .max_error = 1, .merge_copies = true, .on_progress = cancel});
   EXPECT(result.stop == Stop::canceled && result.deviation == 0);
   EXPECT(result.mesh.triangles.size() == 499'500 && result.mesh.vertices.size() == 250'001);
   EXPECT(open_edges(result.mesh).size() == 500);
@@ -78,7 +75,8 @@ static void hundreds_of_split_islands_are_joined() {
   const Mesh whole = shapes::photographed_bust(500), scan = formats::split(whole);
   EXPECT(scan.vertices.size() == 270'285 && open_edges(whole).size() == 1248);
 
-  const Reduction result = merged("split photographed bust", scan, 30'000, 1);
+  const Reduction result =
+      checked("split photographed bust", scan, {.target = 30'000, .max_error = 1, .merge_copies = true});
   EXPECT(result.stop == Stop::reached_target && open_edges(result.mesh).size() <= 1248);
 
   const Reduction unmerged = reduce(scan, 30'000, 1);
@@ -86,7 +84,8 @@ static void hundreds_of_split_islands_are_joined() {
 }
 
 static void a_loose_hollow_ball_is_closed_and_never_crosses() {
-  const Reduction result = merged("loose hollow ball", formats::loose(walls::hollow_ball()), 0, 0.5);
+  const Mesh scan = formats::loose(walls::hollow_ball());
+  const Reduction result = checked("loose hollow ball", scan, {.max_error = 0.5, .merge_copies = true});
   EXPECT(result.stop == Stop::error_limit && result.mesh.triangles.size() <= 2500);
   EXPECT(open_edges(result.mesh).empty() && audit::crossing_count(result.mesh) == 0);
 }
@@ -95,7 +94,7 @@ static void cubes_that_touch_stay_separate_and_closed() {
   for (const audit::Vector corner : {audit::Vector{100, 100, 100}, {100, 100, 0}, {0, 0, 100}}) {
     const Mesh whole = meshes::together(meshes::cube({0, 0, 0}), meshes::cube(corner));
     for (const Mesh &scan : {whole, formats::loose(whole)}) {
-      const Mesh model = reduce(scan, 0, 0.1, {}, 0, INFINITY, true).mesh;
+      const Mesh model = unchecked(scan, {.max_error = 0.1, .merge_copies = true}).mesh;
       EXPECT(model.triangles.size() == 24 && model.vertices.size() == 16);
       EXPECT(audit::borders(model).island_count == 2 && open_edges(model).empty());
     }
@@ -109,7 +108,7 @@ static pid_t start_large_bust(bool is_loose) {
   if (child > 0) return child;
 
   const Mesh scan = is_loose ? formats::loose(shapes::bust(708)) : shapes::bust(708);
-  EXPECT(reduce(scan, 20'000, 1, {}, 0, INFINITY, is_loose).stop == Stop::reached_target);
+  EXPECT(unchecked(scan, {.target = 20'000, .max_error = 1, .merge_copies = is_loose}).stop == Stop::reached_target);
   std::exit(0);
 }
 

@@ -9,7 +9,7 @@ using audit::Vector;
 
 // Only some points are measured. README.md says how much farther off the others were found to be.
 static void expect_estimate_within(double factor, const Mesh &scan, double max_error) {
-  const Reduction result = checked("estimate", scan, 0, max_error);
+  const Reduction result = checked("estimate", scan, {.max_error = max_error});
   EXPECT(audit::is_all_within(scan, result.mesh, factor * result.deviation));
   EXPECT(audit::is_all_within(result.mesh, scan, factor * result.deviation));
 }
@@ -21,7 +21,7 @@ static void the_estimate_is_no_worse_than_the_readme_says() {
 
 // Reduces a scan as far as a limit allows, and returns how many triangles are left.
 static size_t count_within_three_limits(const char *name, const Mesh &scan, double max_error) {
-  const Reduction result = checked(name, scan, 0, max_error);
+  const Reduction result = checked(name, scan, {.max_error = max_error});
   EXPECT(result.stop == Stop::error_limit);
   EXPECT(audit::is_all_within(result.mesh, scan, 3 * max_error, 48));
   return result.mesh.triangles.size();

@@ -6,11 +6,6 @@
 #include "compare.hpp"
 #include "meshes.hpp"
 
-static Reduction limited(const char *name, const Mesh &scan, uint64_t target, double max_error,
-                         double max_paint_shift) {
-  return checked(name, scan, target, max_error, {}, max_paint_shift);
-}
-
 static bool stops_for_paint(const Reduction &result, size_t most_triangles) {
   return result.stop == Stop::paint_limit && result.mesh.triangles.size() <= most_triangles;
 }
@@ -26,7 +21,8 @@ static bool is_all_within(double reach, const Mesh &scan, const Reduction &resul
 
 static void a_bulging_panel_keeps_the_triangles_that_its_paint_needs() {
   const Mesh scan = shapes::panel(shapes::bulging);
-  for (const auto &result : {reduce(scan, 0, 0), limited("bulging panel", scan, 0, 0, 11)}) {
+  const Reduction barely_limited = checked("bulging panel", scan, {.max_error = 0, .max_paint_shift = 11});
+  for (const auto &result : {reduce(scan, 0, 0), barely_limited}) {
     EXPECT(is_two_triangles(result) && 9.99 < result.paint_shift && result.paint_shift < 10.1);
   }
 
@@ -36,80 +32,85 @@ static void a_bulging_panel_keeps_the_triangles_that_its_paint_needs() {
     reports.push_back(progress);
     return true;
   };
-  const Reduction loose = limited("bulging panel", scan, 0, 0, 0.5);
-  const Reduction tight = checked("bulging panel", scan, 0, 0, record, 0.1);
+  const Reduction loose = checked("bulging panel", scan, {.max_error = 0, .max_paint_shift = 0.5});
+  const Reduction tight =
+      checked("bulging panel", scan, {.max_error = 0, .max_paint_shift = 0.1, .on_progress = record});
   EXPECT(stops_for_paint(loose, 150) && loose.deviation == 0);
   EXPECT(stops_for_paint(tight, 800) && tight.mesh.triangles.size() > loose.mesh.triangles.size());
 
   size_t reports_left = reports.size();
   const auto until_last = [&](const Progress &) { return --reports_left > 0; };
-  const Reduction canceled = checked("canceled panel", scan, 0, 0, until_last, 0.1);
+  const Reduction canceled =
+      checked("canceled panel", scan, {.max_error = 0, .max_paint_shift = 0.1, .on_progress = until_last});
   EXPECT(canceled.stop == Stop::canceled && canceled.paint_shift == reports.back().paint_shift);
   EXPECT(canceled.mesh.triangles.size() == size_t(reports.back().triangles));
 }
 
 static void paint_that_never_moves_holds_nothing_back() {
   Mesh scan = shapes::panel([](double x, double) { return x / 200; });
-  EXPECT(is_two_triangles(limited("even panel", scan, 0, 0, 0.001)));
+  EXPECT(is_two_triangles(checked("even panel", scan, {.max_error = 0, .max_paint_shift = 0.001})));
   for (Uv &uv : scan.uvs) uv = {0.25, 0.25};
-  EXPECT(is_two_triangles(limited("plain panel", scan, 0, 0, 0.001)));
+  EXPECT(is_two_triangles(checked("plain panel", scan, {.max_error = 0, .max_paint_shift = 0.001})));
   scan.uvs.clear();
-  const Reduction bare = limited("bare panel", scan, 0, 0, 0.001);
+  const Reduction bare = checked("bare panel", scan, {.max_error = 0, .max_paint_shift = 0.001});
   EXPECT(is_two_triangles(bare) && bare.paint_shift == 0);
 }
 
 static void each_island_keeps_its_own_paint() {
-  EXPECT(stops_for_paint(limited("seamed panel", shapes::seamed_panel(), 0, 0, 0.5), 200));
+  const Goal goal{.max_error = 0, .max_paint_shift = 0.5};
+  EXPECT(stops_for_paint(checked("seamed panel", shapes::seamed_panel(), goal), 200));
 
   const Mesh panel = shapes::panel(shapes::bulging);
   const Mesh stacked = meshes::together(panel, shapes::panel(shapes::bulging, 0.05f));
-  EXPECT(stops_for_paint(limited("stacked panels", stacked, 0, 0, 0.5), 300));
+  EXPECT(stops_for_paint(checked("stacked panels", stacked, goal), 300));
 }
 
 static void a_mirrored_panel_loses_none_of_its_texture() {
   const Mesh scan = shapes::panel([](double x, double) { return std::abs(x / 200 - 0.3); });
   const Reduction free = reduce(scan, 0, 0);
   EXPECT(free.paint_shift == INFINITY && audit::paint_shift(scan, free, 100) == INFINITY);
-  EXPECT(limited("mirrored panel", scan, 0, 0, 0.5).mesh.triangles.size() <= 40);
+  EXPECT(checked("mirrored panel", scan, {.max_error = 0, .max_paint_shift = 0.5}).mesh.triangles.size() <= 40);
 }
 
 static void a_plaque_says_which_limit_stopped_it() {
   const Mesh scan = shapes::plaque(300);
-  const Reduction free = checked("plaque", scan, 3000, 0.5);
+  const Reduction free = checked("plaque", scan, {.target = 3000, .max_error = 0.5});
   EXPECT(fingerprint(free) == 0x45f47013797b132b && 5 < free.paint_shift && free.paint_shift < 6);
-  EXPECT(limited("plaque", scan, 3000, 0.5, 0.5).stop == Stop::reached_target);
-  EXPECT(limited("plaque", scan, 3000, 0.01, 0.5).stop == Stop::error_limit);
+  const Reduction held = checked("plaque", scan, {.target = 3000, .max_error = 0.5, .max_paint_shift = 0.5});
+  const Reduction exact = checked("plaque", scan, {.target = 3000, .max_error = 0.01, .max_paint_shift = 0.5});
+  EXPECT(held.stop == Stop::reached_target && exact.stop == Stop::error_limit);
 
-  const Reduction fine = limited("plaque", scan, 3000, 1, 0.01);
+  const Reduction fine = checked("plaque", scan, {.target = 3000, .max_error = 1, .max_paint_shift = 0.01});
   EXPECT(fine.stop == Stop::paint_limit && is_all_within(0.022, scan, fine));
-  const Reduction light = limited("plaque", scan, 0, INFINITY, 0.5);
+  const Reduction light = checked("plaque", scan, {.max_paint_shift = 0.5});
   EXPECT(stops_for_paint(light, 1000) && is_all_within(0.51, scan, light));
 }
 
 static void a_bust_reaches_its_target_with_its_paint_in_place() {
   const Mesh scan = shapes::bust(500);
-  const Reduction free = checked("bust", scan, 10'000, 1);
+  const Reduction free = checked("bust", scan, {.target = 10'000, .max_error = 1});
   EXPECT(fingerprint(free) == 0xd8413552f6e37019 && 3.9 < free.paint_shift && free.paint_shift < 5);
-  const Reduction held = limited("bust", scan, 10'000, 1, 0.5);
+  const Reduction held = checked("bust", scan, {.target = 10'000, .max_error = 1, .max_paint_shift = 0.5});
   EXPECT(held.stop == Stop::reached_target && is_all_within(0.55, scan, held));
 }
 
 static void a_tight_limit_stops_a_bust_early() {
   const Mesh scan = shapes::bust(500);
   EXPECT(audit::crossing_count(scan) == 0);  // So nothing may cross in any of its models.
-  const Reduction result = limited("bust", scan, 10'000, 1, 0.1);
+  const Reduction result = checked("bust", scan, {.target = 10'000, .max_error = 1, .max_paint_shift = 0.1});
   EXPECT(stops_for_paint(result, 45'000) && is_all_within(0.24, scan, result));
 }
 
 static void jagged_seams_slip_without_losing_paint() {
   const Mesh scan = shapes::photographed_bust(500);
-  const Reduction free = checked("photographed bust", scan, 50'000, 1);
+  const Reduction free = checked("photographed bust", scan, {.target = 50'000, .max_error = 1});
   EXPECT(fingerprint(free) == 0x50925d46bf602136 && free.paint_shift <= 2);
-  const Reduction held = limited("photographed bust", scan, 50'000, 1, 0.3);
+  const Reduction held = checked("photographed bust", scan, {.target = 50'000, .max_error = 1, .max_paint_shift = 0.3});
   EXPECT(held.stop == Stop::reached_target && is_all_within(0.48, scan, held));
 
   const Mesh coarse = shapes::photographed_bust(200);
-  EXPECT(is_all_within(0.036, coarse, limited("photographed bust", coarse, 0, 1, 0.01)));
+  const Reduction fine = checked("photographed bust", coarse, {.max_error = 1, .max_paint_shift = 0.01});
+  EXPECT(is_all_within(0.036, coarse, fine));
 }
 
 // Each uv is shown all over it. Trying every copy would take quadratic time.

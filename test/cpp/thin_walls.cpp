@@ -9,43 +9,43 @@
 using audit::Vector;
 
 // Reduces a scan in which nothing crosses, so that nothing may in its model.
-static Reduction uncrossed(const char *name, const Mesh &scan, uint64_t target, double max_error,
-                           const OnProgress &on_progress = {}) {
+static Reduction uncrossed(const char *name, const Mesh &scan, const Goal &goal) {
   EXPECT(audit::crossing_count(scan) == 0);
-  return checked(name, scan, target, max_error, on_progress);
+  return checked(name, scan, goal);
 }
 
 static void thin_walls_get_light_without_crossing() {
-  const Reduction ball = uncrossed("hollow ball", walls::hollow_ball(), 0, 0.5);
+  const Reduction ball = uncrossed("hollow ball", walls::hollow_ball(), {.max_error = 0.5});
   EXPECT(ball.stop == Stop::error_limit && ball.mesh.triangles.size() <= 4300);
-  EXPECT(uncrossed("wavy sheets", walls::wavy_sheets(), 1000, 1).mesh.triangles.size() <= 2300);
-  EXPECT(uncrossed("scroll", walls::scroll(), 0, 0.5).mesh.triangles.size() <= 3500);
+  const Reduction sheets = uncrossed("wavy sheets", walls::wavy_sheets(), {.target = 1000, .max_error = 1});
+  EXPECT(sheets.mesh.triangles.size() <= 2300);
+  EXPECT(uncrossed("scroll", walls::scroll(), {.max_error = 0.5}).mesh.triangles.size() <= 3500);
 }
 
 static void thin_walls_never_cross_with_no_limit_or_when_canceled() {
   const Mesh scan = walls::hollow_ball();
   int report_count = 0;
   const auto count = [&](const Progress &) { return ++report_count > 0; };
-  EXPECT(uncrossed("hollow ball", scan, 0, INFINITY, count).stop == Stop::no_safe_collapse);
+  EXPECT(uncrossed("hollow ball", scan, {.on_progress = count}).stop == Stop::no_safe_collapse);
 
   const auto until_light = [](const Progress &progress) { return progress.triangles >= 3000; };
-  EXPECT(uncrossed("canceled ball", scan, 0, INFINITY, until_light).stop == Stop::canceled);
+  EXPECT(uncrossed("canceled ball", scan, {.on_progress = until_light}).stop == Stop::canceled);
   const auto until_last = [&](const Progress &) { return --report_count > 0; };
-  EXPECT(uncrossed("canceled ball", scan, 0, INFINITY, until_last).stop == Stop::canceled);
+  EXPECT(uncrossed("canceled ball", scan, {.on_progress = until_last}).stop == Stop::canceled);
 }
 
 static void being_close_holds_nothing_back() {
   const Mesh scan = meshes::together(walls::level_sheet(0), walls::level_sheet(0.05));
-  const Reduction sheets = uncrossed("level sheets", scan, 0, 0);
+  const Reduction sheets = uncrossed("level sheets", scan, {.max_error = 0});
   EXPECT(sheets.mesh.triangles.size() == 4 && sheets.deviation == 0);
   EXPECT(sheets.stop == Stop::no_safe_collapse);
-  EXPECT(uncrossed("bust", shapes::bust(500), 10'000, 1).stop == Stop::reached_target);
+  EXPECT(uncrossed("bust", shapes::bust(500), {.target = 10'000, .max_error = 1}).stop == Stop::reached_target);
 }
 
 static void expect_reduced_despite(size_t crossings, const char *name, const Mesh &scan, uint64_t target) {
   const size_t before = audit::crossing_count(scan);
   EXPECT(0.95 * crossings < before && before < 1.05 * crossings);
-  EXPECT(checked(name, scan, target, INFINITY).stop == Stop::reached_target);
+  EXPECT(checked(name, scan, {.target = target}).stop == Stop::reached_target);
 }
 
 static void a_scan_that_crosses_itself_is_still_reduced() {
@@ -72,10 +72,10 @@ static void a_slab_that_cuts_through_a_bust_adds_little_time() {
 static void a_flake_still_faces_outward() {
   Mesh flake = meshes::shaped_ball(0, [](Vector p) { return p; });
   flake.vertices = {{10, 0, 0}, {0, 10, 2}, {-10, 0, -1}, {0, -10, -2}, {-2, 0, 1}, {-1, 0, 0}};
-  EXPECT(audit::volume(checked("flake", flake, 4, 2).mesh) > 0);
+  EXPECT(audit::volume(checked("flake", flake, {.target = 4, .max_error = 2}).mesh) > 0);
 
   const Mesh curled = meshes::shaped_ball(5, [](Vector p) { return Vector{10 * p.x, 10 * p.y, p.z + 2 * p.x * p.x}; });
-  EXPECT(audit::volume(checked("curled leaf", curled, 0, 5).mesh) > 0);
+  EXPECT(audit::volume(checked("curled leaf", curled, {.max_error = 5}).mesh) > 0);
 }
 
 static void a_hundred_flakes_beside_a_bust_still_face_outward() {
@@ -91,7 +91,7 @@ static void a_hundred_flakes_beside_a_bust_still_face_outward() {
     }
   }
 
-  const Reduction result = checked("bust with flakes", scan, 8000, 1);
+  const Reduction result = checked("bust with flakes", scan, {.target = 8000, .max_error = 1});
   EXPECT(result.stop == Stop::reached_target);
   for (size_t first = bust_size; first < scan.triangles.size(); first += flake_size) {
     EXPECT(audit::volume(audit::piece(result, first, flake_size)) > 0);
@@ -115,10 +115,10 @@ static void expect_cover(int cover, const Reduction &result, size_t wall_size) {
 
 static void a_bubble_stays_under_its_skin() {
   const Mesh skin = meshes::ball(50), scan = meshes::together(skin, meshes::inside_out(chip({30, 10, 38.3})));
-  const Reduction result = checked("ball with a bubble", scan, 1000, 1);
+  const Reduction result = checked("ball with a bubble", scan, {.target = 1000, .max_error = 1});
   EXPECT(result.stop == Stop::reached_target);
   expect_cover(1, result, skin.triangles.size());
-  expect_cover(1, checked("ball with a bubble", scan, 0, INFINITY), skin.triangles.size());
+  expect_cover(1, checked("ball with a bubble", scan, {.target = 0}), skin.triangles.size());
 }
 
 static void chips_stay_above_an_open_dish() {
@@ -129,12 +129,12 @@ static void chips_stay_above_an_open_dish() {
     for (int x = -40; x <= 40; x += 10) scan = meshes::together(scan, chip(on_dish(x, y) + Vector{0, 0, 0.3}));
   }
 
-  const Reduction result = checked("dish with chips", scan, 0, 1);
+  const Reduction result = checked("dish with chips", scan, {.max_error = 1});
   EXPECT(result.mesh.triangles.size() <= 1500);
   expect_cover(0, result, dish_size);
 
   const auto until_light = [](const Progress &progress) { return progress.triangles > 1500; };
-  const Reduction canceled = checked("canceled dish", scan, 0, INFINITY, until_light);
+  const Reduction canceled = checked("canceled dish", scan, {.on_progress = until_light});
   EXPECT(canceled.stop == Stop::canceled);
   expect_cover(0, canceled, dish_size);
 }
