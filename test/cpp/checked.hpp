@@ -1,8 +1,6 @@
 // Reduces a scan of a real size, and checks the rules that always hold.
 #pragma once
 
-#include <chrono>
-
 #include "audit.hpp"
 #include "borders.hpp"
 #include "crossings.hpp"
@@ -10,6 +8,7 @@
 #include "formats.hpp"
 #include "paint.hpp"
 #include "shapes.hpp"
+#include "stopwatch.hpp"
 
 using namespace reducer;
 
@@ -44,12 +43,11 @@ inline Reduction unchecked(const Mesh &scan, const Goal &goal) {
 // Reduces a scan, and checks what's true of any result.
 inline Reduction checked(const char *name, const Mesh &given, const Goal &goal) {
   const Mesh scan = goal.merge_copies ? formats::merged_by_hand(given) : given;
-  const auto start = std::chrono::steady_clock::now();
+  const Stopwatch stopwatch;
   const Reduction result = unchecked(given, goal);
-  const std::chrono::duration<double> time = std::chrono::steady_clock::now() - start;
   std::printf("%s: %zu triangles to %zu, straying %.3f mm and its paint %.3f, in %.1f s\n", name,
               scan.triangles.size(), result.mesh.triangles.size(), result.deviation, result.paint_shift,
-              time.count());
+              stopwatch.seconds());
 
   EXPECT((result.stop == Stop::reached_target) == (result.mesh.triangles.size() <= goal.target));
   EXPECT(result.deviation <= goal.max_error);

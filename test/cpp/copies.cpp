@@ -101,33 +101,46 @@ static void cubes_that_touch_stay_separate_and_closed() {
   }
 }
 
-// Reduces a bust of a million triangles in a process of its own, so that its memory can be measured.
-static pid_t start_large_bust(bool is_loose) {
-  const pid_t child = fork();
-  EXPECT(child >= 0);
-  if (child > 0) return child;
-
-  const Mesh scan = is_loose ? formats::loose(shapes::bust(708)) : shapes::bust(708);
-  EXPECT(unchecked(scan, {.target = 20'000, .max_error = 1, .merge_copies = is_loose}).stop == Stop::reached_target);
-  std::exit(0);
-}
-
 struct Cost {
   double seconds, memory;
 };
 
-static Cost cost_of(pid_t child) {
-  int status;
-  rusage usage;
-  EXPECT(wait4(child, &status, 0, &usage) == child && status == 0);
-  const auto seconds = [](timeval time) { return time.tv_sec + time.tv_usec / 1e6; };
-  return {seconds(usage.ru_utime) + seconds(usage.ru_stime), double(usage.ru_maxrss)};
-}
+// Makes and reduces a bust of a million triangles in a process of its own, so that its memory can be
+// measured.
+class LargeBust {
+ public:
+  explicit LargeBust(bool is_loose) {
+    EXPECT(pipe(ends) == 0);
+    child = fork();
+    EXPECT(child >= 0);
+    if (child > 0) return;
+
+    const Stopwatch stopwatch;
+    const Mesh scan = is_loose ? formats::loose(shapes::bust(708)) : shapes::bust(708);
+    const Reduction result = unchecked(scan, {.target = 20'000, .max_error = 1, .merge_copies = is_loose});
+    const double seconds = stopwatch.seconds();
+    EXPECT(result.stop == Stop::reached_target && write(ends[1], &seconds, sizeof seconds) == sizeof seconds);
+    std::exit(0);
+  }
+
+  Cost wait() const {
+    int status;
+    rusage usage;
+    double seconds;
+    EXPECT(wait4(child, &status, 0, &usage) == child && status == 0);
+    EXPECT(read(ends[0], &seconds, sizeof seconds) == sizeof seconds);
+    return {seconds, double(usage.ru_maxrss)};
+  }
+
+ private:
+  pid_t child;
+  int ends[2];  // Of a pipe, through which the child sends its time.
+};
 
 // The two run side by side, so that a busy machine slows them alike.
 static void a_million_loose_triangles_cost_at_most_twice_as_much() {
-  const pid_t first = start_large_bust(false), second = start_large_bust(true);
-  const Cost whole = cost_of(first), loose = cost_of(second);
+  const LargeBust first(false), second(true);
+  const Cost whole = first.wait(), loose = second.wait();
   std::printf("A million loose triangles took %.2f times the time, and %.2f times the memory\n",
               loose.seconds / whole.seconds, loose.memory / whole.memory);
   EXPECT(loose.seconds <= 2 * whole.seconds && loose.memory <= 2 * whole.memory);

@@ -1,5 +1,4 @@
 // Tests of the paint shift and its limit, on scans as large as a museum's.
-#include <ctime>
 #include <thread>
 
 #include "checked.hpp"
@@ -116,9 +115,9 @@ static void jagged_seams_slip_without_losing_paint() {
 // Each uv is shown all over it. Trying every copy would take quadratic time.
 static void a_texture_of_noise_is_searched_quickly() {
   const auto cpu_time = [](const Mesh &scan) {
-    const std::clock_t start = std::clock();
+    const Stopwatch stopwatch;
     EXPECT(std::isfinite(reduce(scan, 0, 1).paint_shift));
-    return std::clock() - start;
+    return stopwatch.seconds();
   };
 
   Mesh scan = shapes::bust(200);
@@ -142,5 +141,5 @@ int main() {
   };
   for (auto &test : tests) test.join();
 
-  a_texture_of_noise_is_searched_quickly();  // It's timed, so it runs alone.
+  a_texture_of_noise_is_searched_quickly();  // It's timed, which is steadier when it runs alone.
 }

@@ -1,5 +1,4 @@
 // Tests that no surface goes through itself or another, on scans as large as a museum's.
-#include <ctime>
 #include <thread>
 
 #include "checked.hpp"
@@ -57,9 +56,9 @@ static void a_scan_that_crosses_itself_is_still_reduced() {
 // again at each of the bust's collapses would take over five times as long.
 static void a_slab_that_cuts_through_a_bust_adds_little_time() {
   const auto cpu_time = [](const Mesh &scan) {
-    const std::clock_t start = std::clock();
+    const Stopwatch stopwatch;
     EXPECT(reduce(scan, 2000, INFINITY).stop == Stop::reached_target);
-    return std::clock() - start;
+    return stopwatch.seconds();
   };
 
   const Mesh bust = meshes::shaken(shapes::bust(400), 0);
@@ -186,5 +185,5 @@ int main() {
   };
   for (auto &test : tests) test.join();
 
-  a_slab_that_cuts_through_a_bust_adds_little_time();  // It's timed, so it runs alone.
+  a_slab_that_cuts_through_a_bust_adds_little_time();  // It's timed, which is steadier when it runs alone.
 }
