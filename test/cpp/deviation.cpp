@@ -7,16 +7,18 @@
 
 using audit::Vector;
 
-// Only some points are measured. README.md says how much farther off the others were found to be.
-static void expect_estimate_within(double factor, const Mesh &scan, double max_error) {
+// Only some points are measured. README.md says that no other was found over this many times as far off.
+constexpr double readme_factor = 2.2;
+
+static void expect_estimate_as_in_readme(const Mesh &scan, double max_error) {
   const Reduction result = checked("estimate", scan, {.max_error = max_error});
-  EXPECT(audit::is_all_within(scan, result.mesh, factor * result.deviation));
-  EXPECT(audit::is_all_within(result.mesh, scan, factor * result.deviation));
+  EXPECT(audit::is_all_within(scan, result.mesh, readme_factor * result.deviation));
+  EXPECT(audit::is_all_within(result.mesh, scan, readme_factor * result.deviation));
 }
 
 static void the_estimate_is_no_worse_than_the_readme_says() {
-  expect_estimate_within(2.5, shapes::bust(500), 0.05);
-  expect_estimate_within(3.5, shapes::photographed_bust(200), 0.01);
+  expect_estimate_as_in_readme(shapes::bust(500), 0.05);
+  expect_estimate_as_in_readme(shapes::photographed_bust(200), 0.01);
 }
 
 // Reduces a scan as far as a limit allows, and returns how many triangles are left.

@@ -14,7 +14,7 @@ static bool is_two_triangles(const Reduction &result) {
 }
 
 // Only some points count. README.md says how far the paint was found to move between them.
-static bool is_all_within(double reach, const Mesh &scan, const Reduction &result) {
+static bool is_paint_within(const Mesh &scan, const Reduction &result, double reach) {
   return audit::paint_shift(scan, result, reach, audit::all_over()) <= reach;
 }
 
@@ -80,9 +80,9 @@ static void a_plaque_says_which_limit_stopped_it() {
   EXPECT(held.stop == Stop::reached_target && exact.stop == Stop::error_limit);
 
   const Reduction fine = checked("plaque", scan, {.target = 3000, .max_error = 1, .max_paint_shift = 0.01});
-  EXPECT(fine.stop == Stop::paint_limit && is_all_within(0.022, scan, fine));
+  EXPECT(fine.stop == Stop::paint_limit && is_paint_within(scan, fine, 0.022));
   const Reduction light = checked("plaque", scan, {.max_paint_shift = 0.5});
-  EXPECT(stops_for_paint(light, 1000) && is_all_within(0.51, scan, light));
+  EXPECT(stops_for_paint(light, 1000) && is_paint_within(scan, light, 0.51));
 }
 
 static void a_bust_reaches_its_target_with_its_paint_in_place() {
@@ -90,14 +90,14 @@ static void a_bust_reaches_its_target_with_its_paint_in_place() {
   const Reduction free = checked("bust", scan, {.target = 10'000, .max_error = 1});
   EXPECT(fingerprint(free) == 0xd8413552f6e37019 && 3.9 < free.paint_shift && free.paint_shift < 5);
   const Reduction held = checked("bust", scan, {.target = 10'000, .max_error = 1, .max_paint_shift = 0.5});
-  EXPECT(held.stop == Stop::reached_target && is_all_within(0.55, scan, held));
+  EXPECT(held.stop == Stop::reached_target && is_paint_within(scan, held, 0.55));
 }
 
 static void a_tight_limit_stops_a_bust_early() {
   const Mesh scan = shapes::bust(500);
   EXPECT(audit::crossing_count(scan) == 0);  // So nothing may cross in any of its models.
   const Reduction result = checked("bust", scan, {.target = 10'000, .max_error = 1, .max_paint_shift = 0.1});
-  EXPECT(stops_for_paint(result, 45'000) && is_all_within(0.24, scan, result));
+  EXPECT(stops_for_paint(result, 45'000) && is_paint_within(scan, result, 0.24));
 }
 
 static void jagged_seams_slip_without_losing_paint() {
@@ -105,11 +105,11 @@ static void jagged_seams_slip_without_losing_paint() {
   const Reduction free = checked("photographed bust", scan, {.target = 50'000, .max_error = 1});
   EXPECT(fingerprint(free) == 0x50925d46bf602136 && free.paint_shift <= 2);
   const Reduction held = checked("photographed bust", scan, {.target = 50'000, .max_error = 1, .max_paint_shift = 0.3});
-  EXPECT(held.stop == Stop::reached_target && is_all_within(0.48, scan, held));
+  EXPECT(held.stop == Stop::reached_target && is_paint_within(scan, held, 0.48));
 
   const Mesh coarse = shapes::photographed_bust(200);
   const Reduction fine = checked("photographed bust", coarse, {.max_error = 1, .max_paint_shift = 0.01});
-  EXPECT(is_all_within(0.036, coarse, fine));
+  EXPECT(is_paint_within(coarse, fine, 0.036));
 }
 
 // Each uv is shown all over it. Trying every copy would take quadratic time.
