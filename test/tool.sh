@@ -30,3 +30,38 @@ dist/scan_tool bust 20000 100 inf "$models" 0.5 2>/dev/null | grep -q 'would pas
 
 if dist/scan_tool bust 20000 100 1 "$models" -1 2>"$models/said"; then exit 1; fi
 grep -q 'the paint limit has to be 0 or more' "$models/said"
+
+# With no arguments it prints its usage.
+status=0
+dist/scan_tool >"$models/said" 2>"$models/usage" || status=$?
+test "$status" = 2
+test ! -s "$models/said"
+grep -q '^usage: scan_tool ' "$models/usage"
+
+# It says what's wrong with an argument, and makes no folder.
+expect_refused() {
+  message=$1
+  shift
+  status=0
+  dist/scan_tool "$@" "$models/out" 2>"$models/said" || status=$?
+  test "$status" = 1
+  test ! -e "$models/out"
+  test "$(cat "$models/said")" = "scan_tool: $message"
+}
+
+expect_refused "there's no shape called 'cube'" cube 1000 10 1
+expect_refused 'a shape needs at least 32 triangles' bust 31 10 1
+expect_refused "'ten' isn't a number that fits there" bust 1000 ten 1
+
+# After Ctrl-C it saves the model as far as it got.
+mkfifo "$models/reports"
+dist/scan_tool bust 500000 10000 1 "$models/out" >"$models/said" 2>"$models/reports" &
+tool=$!
+while read -r report; do
+  case $report in 10%*) kill -INT "$tool" ;; esac
+done <"$models/reports"
+wait "$tool"
+grep -qx 'Stopped early: canceled.' "$models/said"
+left=$(grep -c '^f ' "$models/out/after.obj")
+test "$left" -gt 10000
+grep -q "^499500 triangles became $left," "$models/said"

@@ -3,6 +3,7 @@
 
 #include "compare.hpp"
 #include "expect.hpp"
+#include "formats.hpp"
 #include "reducer.hpp"
 #include "shapes.hpp"
 
@@ -65,6 +66,17 @@ static void copies_are_merged_on_request() {
   EXPECT(thrown_by<std::invalid_argument>(merged) == "triangle 1 names a vertex that doesn't exist");
 }
 
+static void a_call_that_ran_out_of_memory_succeeds_with_more() {
+  const Mesh scan = formats::loose(shapes::bust(60));
+  EXPECT(scan.triangles.size() == 7140);
+  const auto within = [&](size_t max_bytes) { return reduce(scan, 1000, INFINITY, {}, max_bytes, INFINITY, true); };
+  EXPECT(thrown_by<std::bad_alloc>([&] { within(100'000); }) != "");
+
+  const Reduction limited = within(100'000'000), unlimited = within(0);
+  EXPECT(limited.mesh.triangles.size() == 999);
+  EXPECT(same(limited.mesh, unlimited.mesh) && fingerprint(limited) == fingerprint(unlimited));
+}
+
 static void threads_share_a_scan_and_agree() {
   const Mesh scan = shapes::bust(100);
   std::vector<Reduction> results(4);
@@ -78,6 +90,7 @@ int main() {
   each_stop_comes_through();
   errors_become_exceptions();
   copies_are_merged_on_request();
+  a_call_that_ran_out_of_memory_succeeds_with_more();
   threads_share_a_scan_and_agree();
   std::puts("The C++ tests passed.");
 }
