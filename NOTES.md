@@ -44,7 +44,8 @@
 - However loose the error limit is, a rim or a seam stays within a thousandth of the square root of
   the scan's area, and its texture slips by at most 1/2048 in uv. So a target that's very low is spent
   on them first.
-- Uvs are compared by value, so repeating one under another index makes no seam.
+- A seam is an edge whose two triangles share its vertices but give them different uvs. Uvs are compared
+  by value, so repeating one under another index makes no seam.
 - A triangle turns by under 60 degrees in one collapse. None is made to lean over 45 degrees from the
   surface around it, unless it already leaned as far.
 - No collapse makes a new sliver, which is a triangle thinner than 1 in 50. So a long, narrow face

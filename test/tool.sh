@@ -1,6 +1,6 @@
 #!/bin/sh
-# Tests the C++ header and the scanning tool. Scripts run side by side in the package's folder, so
-# each of the others builds in a folder of its own.
+# Tests the C++ header, the scanning tool and README.md's example. Scripts run side by side in the
+# package's folder, so each of the others builds in a folder of its own.
 set -eu
 
 make --silent --jobs all check-interface
@@ -65,3 +65,11 @@ grep -qx 'Stopped early: canceled.' "$models/said"
 left=$(grep -c '^f ' "$models/out/after.obj")
 test "$left" -gt 10000
 grep -q "^499500 triangles became $left," "$models/said"
+
+# README.md's example runs as it's shown.
+block() { sed -n "/^\`\`\`$1\$/,/^\`\`\`\$/p" README.md | sed '1d;$d'; }
+block cpp >"$models/example.cpp"
+block sh >"$models/example.sh"
+ln -s "$PWD/hosts" "$PWD/dist" "$models"
+(cd "$models" && sh -e example.sh >said)
+grep -q '^[0-9]* triangles, within about 0\.[0-5][0-9] mm$' "$models/said"

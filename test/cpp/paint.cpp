@@ -13,7 +13,8 @@ static bool is_two_triangles(const Reduction &result) {
   return result.mesh.triangles.size() == 2 && result.deviation == 0 && result.stop == Stop::no_safe_collapse;
 }
 
-// Only some points count. README.md says how far the paint was found to move between them.
+// Only some points count toward the limit, and this measures between them too. README.md gives the
+// worst that these tests allow, which is 3.6 times a limit.
 static bool is_paint_within(const Mesh &scan, const Reduction &result, double reach) {
   return audit::paint_shift(scan, result, reach, audit::all_over()) <= reach;
 }
