@@ -46,8 +46,8 @@
   on them first.
 - A seam is an edge whose two triangles share its vertices but give them different uvs. Uvs are compared
   by value, so repeating one under another index makes no seam.
-- A triangle turns by under 60 degrees in one collapse. None is made to lean over 45 degrees from the
-  surface around it, unless it already leaned as far.
+- No collapse makes a triangle lean over 45 degrees from the surface around it, unless it already
+  leaned as far.
 - No collapse makes a new sliver, which is a triangle thinner than 1 in 50. So a long, narrow face
   keeps more triangles than its shape needs. A sliver that's already there may lose up to half of its
   height in one collapse.

@@ -112,7 +112,8 @@ These hold for every call that returns. Angles and distances are exact only to w
 - Only vertices at exactly the same position are merged, and merging keeps every triangle and uv.
 
 A collapse moves one vertex onto a neighbor. These hold for every collapse.
-- No triangle turns 60 degrees or more, newly becomes a sliver, or has its texture mirrored or flattened.
+- No triangle turns 60 degrees or more, or has its texture mirrored or flattened. None becomes a sliver
+  on the surface unless it already was one.
 - A flaw never moves, and nor does a vertex where rims or seams meet or end. Any other vertex on a rim
   or a seam only moves along it, and the new edge passes close to each vertex that it replaces.
 - The two vertices have no neighbor in common, apart from in the triangles that vanish.

@@ -30,7 +30,7 @@ pub fn Crossings.minus(self, other: Crossings) -> Crossings {
 
 // `boxes` are the surface's, with every triangle.
 pub fn Obstacles.new(surface: Surface, take boxes: BoxTree<Box3>) -> Obstacles {
-  // It's in nothing's way.
+  // A triangle with no area is in nothing's way, and the spikes have a tree of their own.
   for triangle in surface.triangles_without_area { boxes.remove(triangle) }
   for tip in surface.spike_tips { boxes.remove(tip / 3) }
   Obstacles { boxes, spikes: SpikeTree.new(surface) }

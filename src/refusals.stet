@@ -56,7 +56,8 @@ fn Change.frees(self, surface: Surface, fan: Fan, edit refusals: [Refusal]) -> B
       }
       :shut_fold => {
         // Only a change to the fan itself can open the fold, so this try will be refused too. But
-        // each try changes the order of ties in the queue, so dropping it could change a model.
+        // a try can change the order of ties in the queue, so without it some scans get other
+        // models.
         if @cuts_through(surface, fan, surface.pieces[fan.center]) { return true }
       }
     }
