@@ -1,4 +1,3 @@
-import arrays
 import random
 import ./mesh { Mesh }
 import ./model { Model }
@@ -32,8 +31,9 @@ test "the stretched triangles are the ones that a collapse leaves" (shape: Shape
     surface.collapse(fan, target)
     left = fan.wedges.filter(wedge => surface.triangles.is_alive[wedge.triangle()])
     expect fan.stretched(target).list() == left.map(wedge => {
-      corners = [wedge.corner, next(wedge.corner), previous(wedge.corner)]
-      Stretched { wedge, face: arrays.map(corners, corner => surface.position_at(corner)) }
+      (a, b, c) = (wedge.corner, next(wedge.corner), previous(wedge.corner))
+      face = [surface.position_at(a), surface.position_at(b), surface.position_at(c)]
+      Stretched { wedge, face }
     })
   }
 }
